@@ -1,0 +1,50 @@
+// feed-relay --listen HOST:PORT --site FILE [--silence-limit 5s]
+//
+// Passes a fish farm's machines between the barge and the shore desks. TOKENS has a `name:token`
+// pair for each desk and machine.
+
+import cli
+import net
+import settings
+import tasks
+import server/config
+import server/listener
+import ./site { Site, SiteFile }
+import ./talk
+
+data Options is cli.Cli {
+  listen: net.Address,           // where machines and desks dial in
+  site: cli.File,                // the JSON file that lists the machines and their pipes
+  silence_limit: Duration = 5s,  // a desk or a machine that sends no line for this long is lost
+}
+
+// The exit code is 2 for a bad option, site file or TOKENS, and 1 for any other failure.
+fn main() {
+  options = cli.read<Options>("feed-relay")
+  if options.silence_limit <= 0s {
+    fail config.invalid("--silence-limit", "it has to be over 0")
+  }
+
+  site = Site(settings.json_file<SiteFile>(options.site.path()))
+  tokens = read_tokens(site)
+
+  has_listened = listener.serve(
+    options.listen.host,
+    options.listen.port,
+    talk.options(options.silence_limit),
+    port => Console.line("listening on {options.listen.line_with_port(port)}"),
+    connection => talk.handle_connection(edit connection, site, tokens),
+    talk.send_goodbye,
+  )
+  if not has_listened { tasks.quit(1) }
+}
+
+// A missing token is better found now than when the barge needs to send a stop.
+fn read_tokens(site: Site) -> config.Tokens {
+  tokens = config.tokens_from_env("TOKENS")
+  for name in site.client_names() {
+    if not tokens.has(name) { fail config.invalid("TOKENS", "it has no token for {name}") }
+  }
+
+  tokens
+}

@@ -1,0 +1,73 @@
+// These tests run the real main on a simulated network and clock.
+import server/scenarios { checkpoint, run_command, send_sigterm, wait, write_bytes }
+import ./sample { site_json }
+import ./scene { dial, hello, receive, send, token, tokens_setting }
+
+// The long default for `silence_limit` spares most tests from sending heartbeats.
+fn with_relay(silence_limit: Str = "10m", scenario: fn()) {
+  scenarios.run(
+    main,
+    settings: [
+      tokens_setting(),
+      "--listen",
+      "127.0.0.1:8090",
+      "--site",
+      "site.json",
+      "--silence-limit",
+      silence_limit,
+    ],
+    files: [("site.json", site_json)],
+    scenario,
+  )
+}
+
+test "a client signs in with its own token, and no other" with scenarios {
+  with_relay(() => {
+    expect dial("barge")[0] == "ok"
+    expect send("barge", "ping") == ["ok"]
+
+    for line in ["ping", "hello barge wrong", "hello barge {token("shore-1")}", hello("boat")] {
+      reply = write_bytes(line, "{line}\nping\n", 1s)
+      expect reply.bytes() == "bye denied\n"
+      expect reply.is_closed()
+    }
+  })
+}
+
+test "the relay doesn't start unless the barge has a token" with scenarios {
+  tokens = tokens_setting().replace("barge:", "brage:")
+  scenarios.run(
+    main,
+    autostart: false,
+    settings: [tokens],
+    files: [("site.json", site_json)],
+    () => {
+      result = run_command("--listen 127.0.0.1:8090 --site site.json")
+      expect result.exit_code == 2
+      expect result.stderr.contains("no token for")
+    },
+  )
+}
+
+test "a client that goes silent is dropped" with scenarios {
+  with_relay("5s", () => {
+    _ = dial("shore-1")
+    wait(4s)
+    expect send("shore-1", "ping") == ["ok"]
+    wait(4s)
+    expect receive("shore-1") == []
+    wait(1s)
+    expect receive("shore-1") == ["bye silent"]
+  })
+}
+
+test "a shutdown tells the machines, and doesn't wait for them" with scenarios {
+  with_relay(() => {
+    _ = dial("blower-1")
+    since = checkpoint()
+    send_sigterm()
+    expect since.exit_codes() == [0]
+    expect checkpoint().at - since.at < 1000
+    expect receive("blower-1") == ["bye shutdown"]
+  })
+}

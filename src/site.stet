@@ -1,0 +1,81 @@
+// The farm as it's built: its desks, its machines and the pipes between them. None of this changes
+// while the relay runs.
+import json { Json }
+
+pub const max_machines = 256
+pub const max_settings = 16
+pub const max_pipes = 16
+
+pub table Desk | label: Str {
+  barge        | "barge"
+  shore_1      | "shore-1"
+  shore_2      | "shore-2"
+}
+
+// A machine's position in the site file.
+pub type MachineId = Size
+
+// Whoever dials in.
+pub type Client = desk(Desk) | machine(MachineId)
+
+pub type Kind = doser | blower | selector
+
+// A setting's value, in whatever unit its machine uses.
+pub type Level = Int where -1_000_000_000 <= it <= 1_000_000_000
+
+pub type Name = Text where is_name(it), "must be 1 to 32 lower-case letters, digits or hyphens"
+
+fn is_name(text: Str) -> Bool {
+  1 <= text.size <= 32 and text.bytes.all(byte => byte is 'a'..='z' | '0'..='9' | '-')
+}
+
+// The protocol uses these words where a machine's name could also stand.
+fn is_reserved(name: Str) -> Bool {
+  name == "all" or name == "none" or Desk.all.any(desk => desk.label == name)
+}
+
+pub data Setting { name: Name, min: Level, max: Level, tolerance: Level }
+  where min <= max, "min can't be above max", tolerance >= 0, "tolerance can't be negative"
+
+pub fn Setting.allows(self, value: Int) -> Bool { @min <= value <= @max }
+
+pub data Equipment { name: Name, kind: Kind, pipes: List<Name>, settings: List<Setting> }
+  where not is_reserved(name), "a machine can't be named all or none, or after a desk",
+    pipes.size <= max_pipes, "a machine can be on at most 16 pipes",
+    settings.size <= max_settings, "a machine can have at most 16 settings",
+    settings.all(a => settings.count(b => a.name == b.name) == 1), "two settings have one name"
+
+pub type PurgeSeconds = Int where 0 <= it <= 3600
+
+pub data SiteFile is Json { purge_seconds: PurgeSeconds, machines: List<Equipment> }
+  where machines.size <= max_machines, "a site can have at most 256 machines",
+    machines.all(a => machines.count(b => a.name == b.name) == 1), "two machines have one name"
+
+pub type Site {
+  pub readonly machines: List<Equipment>,
+  pub readonly purge_time: Duration,  // how long a blower needs to clear a pipe of feed
+}
+
+pub fn Site.new(file: SiteFile) -> Site {
+  Site { machines: file.machines, purge_time: Duration.from_seconds(file.purge_seconds) }
+}
+
+pub fn Site.find_machine(self, name: Str) -> MachineId? {
+  @machines.find_where(machine => machine.name == name)
+}
+
+pub fn Site.find_client(self, name: Str) -> Client? {
+  if Desk.all.first_where(desk => desk.label == name) is some(desk) { return :desk(desk) }
+  :machine(try @find_machine(name))
+}
+
+pub fn Site.client_name(self, client: Client) -> Text {
+  match client {
+    :desk(desk) => desk.label
+    :machine(id) => @machines[id].name
+  }
+}
+
+pub fn Site.client_names(self) -> List<Text> {
+  Desk.all.map(desk => "{desk.label}") + @machines.map(machine => "{machine.name}")
+}
