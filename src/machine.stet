@@ -1,0 +1,86 @@
+// What the relay knows of one machine, and what it has told it. Who may tell it is up to the plant.
+import ./site { Level }
+
+// All that a machine should be doing. Each order replaces the one before, so only the latest has to
+// be delivered, and a stop never waits in a queue.
+pub data Order { number: Int, is_run: Bool, values: List<Level> }
+
+// A machine's account of itself. `number` is the last order that it has carried out, which tells
+// a status that crossed an order on the wire from the answer to that order.
+pub data Status { number: Int, is_running: Bool, values: List<Level> }
+
+pub type Motion =
+  | stopped
+  | running
+  | stopping  // It has to stop, and hasn't yet said that it has.
+
+pub type Machine {
+  pub readonly motion: Motion = :stopped,
+  pub readonly values: List<Level> = [],  // as last ordered or confirmed, whichever came later
+  pub readonly order: Order? = none,      // none while it's offline
+  pub readonly confirmed_number: Int = 0,
+}
+
+pub fn Machine.new() -> Machine { Machine {} }
+
+pub fn Machine.is_online(self) -> Bool { @order is not none }
+
+// Orders are numbered from 1 on each connection.
+fn Machine.order_number(self) -> Int { @order?.number else 0 }
+
+// Whether `values` is what the machine is really set to, with no order on its way.
+pub fn Machine.is_steady(self) -> Bool {
+  @order is some(order) and order.number == @confirmed_number
+}
+
+// Whether it may be moving.
+pub fn Machine.is_active(self) -> Bool { @motion is not :stopped }
+
+// Whether the relay wants it to be moving.
+pub fn Machine.is_driven(self) -> Bool { @motion.is_driven() }
+
+fn Motion.is_driven(self) -> Bool { self is :running }
+
+fn Machine.send_order(edit self, motion: Motion, values: [Level]) {
+  number = @order_number() + 1
+  @motion = motion
+  @values = values
+  @order = Order { number, is_run: motion.is_driven(), values }
+}
+
+pub fn Machine.stop(edit self) {
+  motion: Motion = if @is_active() { :stopping } else { :stopped }
+  if @is_online() { @send_order(motion, @values) } else { @motion = motion }
+}
+
+pub fn Machine.start(edit self) { @send_order(:running, @values) }
+
+pub fn Machine.adjust(edit self, values: [Level]) { @send_order(@motion, values) }
+
+// Its motion stays as it was, since a machine that can't be heard may still be moving.
+pub fn Machine.go_offline(edit self) {
+  @order = none
+  @confirmed_number = 0
+}
+
+pub fn Machine.could_confirm(self, number: Int) -> Bool {
+  @confirmed_number <= number <= @order_number()
+}
+
+pub fn Machine.report(edit self, status: Status) {
+  is_current = status.number == @order_number()
+  motion = motion_after(@motion, status.is_running, is_current)
+  @confirmed_number = status.number
+  if is_current { @values = status.values }
+
+  // A machine that started by itself is told to stop, and so is one that stopped by itself, or its
+  // standing order would start it again.
+  has_acted_alone = motion != @motion and @motion is not :stopping
+  if has_acted_alone or not @is_online() { @send_order(motion, @values) } else { @motion = motion }
+}
+
+table motion_after(motion: Motion, is_running: Bool, is_current: Bool) -> Motion {
+  :stopped | true  | _    => :stopping
+  _        | false | true => :stopped
+  _        | _     | _    => motion
+}
