@@ -45,6 +45,11 @@ pub data Equipment { name: Name, kind: Kind, pipes: List<Name>, settings: List<S
     settings.size <= max_settings, "a machine can have at most 16 settings",
     settings.all(a => settings.count(b => a.name == b.name) == 1), "two settings have one name"
 
+// Whether there's a value for each setting, and each is in its range.
+pub fn Equipment.allows(self, values: [Level]) -> Bool {
+  values.size == @settings.size and every at in 0..values.size { @settings[at].allows(values[at]) }
+}
+
 pub type PurgeSeconds = Int where 0 <= it <= 3600
 
 pub data SiteFile is Json { purge_seconds: PurgeSeconds, machines: List<Equipment> }

@@ -1,0 +1,25 @@
+import ./sample { blower_1, sample_site }
+
+fn from_blower(line: Str) -> Message { parse(sample_site(), :machine(blower_1), line) }
+
+fn from_barge(line: Str) -> Message { parse(sample_site(), :desk(:barge), line) }
+
+expect from_blower("status 7 running speed=60")
+  == :status(blower_1, Status { number: 7, is_running: true, values: [60] })
+
+test "a status has to give just the machine's own settings" {
+  line = each(
+    "status 7 running",
+    "status 7 running rate=60",
+    "status 7 running speed=60 speed=60",
+    "status 7 running speed=99999999999",
+    "status 7 idling speed=60",
+    "status x running speed=60",
+  )
+  expect from_blower(line) fails :bad_line
+}
+
+test "machines and desks can't send each other's lines" {
+  expect from_blower("ping") fails :bad_line
+  expect from_barge("status 7 running speed=60") fails :bad_line
+}
