@@ -9,6 +9,7 @@ import settings
 import tasks
 import server/config
 import server/listener
+import ./hub { Shared }
 import ./site { Site, SiteFile }
 import ./talk
 
@@ -28,15 +29,17 @@ fn main() {
   site = Site(settings.json_file<SiteFile>(options.site.path()))
   tokens = read_tokens(site)
 
-  has_listened = listener.serve(
-    options.listen.host,
-    options.listen.port,
-    talk.options(options.silence_limit),
-    port => Console.line("listening on {options.listen.line_with_port(port)}"),
-    connection => talk.handle_connection(edit connection, site, tokens),
-    talk.send_goodbye,
-  )
-  if not has_listened { tasks.quit(1) }
+  with Shared = hub.new(site) {
+    has_listened = listener.serve(
+      options.listen.host,
+      options.listen.port,
+      talk.options(options.silence_limit),
+      port => Console.line("listening on {options.listen.line_with_port(port)}"),
+      connection => talk.handle_connection(edit connection, site, tokens),
+      talk.send_goodbye,
+    )
+    if not has_listened { tasks.quit(1) }
+  }
 }
 
 // A missing token is better found now than when the barge needs to send a stop.

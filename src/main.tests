@@ -1,5 +1,5 @@
 // These tests run the real main on a simulated network and clock.
-import server/scenarios { checkpoint, run_command, send_sigterm, wait, write_bytes }
+import server/scenarios { checkpoint, close, run_command, send_sigterm, wait, write_bytes }
 import ./sample { site_json }
 import ./scene { dial, hello, receive, send, token, tokens_setting }
 
@@ -23,7 +23,7 @@ fn with_relay(silence_limit: Str = "10m", scenario: fn()) {
 
 test "a client signs in with its own token, and no other" with scenarios {
   with_relay(() => {
-    expect dial("barge")[0] == "ok"
+    expect dial("barge").last() == "ok"
     expect send("barge", "ping") == ["ok"]
 
     for line in ["ping", "hello barge wrong", "hello barge {token("shore-1")}", hello("boat")] {
@@ -69,5 +69,44 @@ test "a shutdown tells the machines, and doesn't wait for them" with scenarios {
     expect since.exit_codes() == [0]
     expect checkpoint().at - since.at < 1000
     expect receive("blower-1") == ["bye shutdown"]
+  })
+}
+
+test "every desk watches a machine come and go" with scenarios {
+  with_relay(() => {
+    expect dial("barge").has("machine blower-1 stopped offline")
+    _ = dial("shore-1")
+    expect dial("blower-1") == ["ok"]
+    expect send("blower-1", "status 0 stopped speed=40") == ["order 1 stop speed=40", "ok"]
+    for _ in 0..2 {
+      expect send("blower-1", "status 1 stopped speed=40") == ["ok"]
+    }
+
+    close("blower-1")
+
+    for desk in ["barge", "shore-1"] {
+      expect receive(desk) == [
+        "machine blower-1 stopped busy speed=40",
+        "machine blower-1 stopped steady speed=40",
+        "machine blower-1 stopped offline speed=40",
+      ]
+    }
+  })
+}
+
+test "a client that dials in again displaces its old connection" with scenarios {
+  with_relay(() => {
+    _ = dial("barge")
+    expect send("again", hello("barge")).last() == "ok"
+    expect receive("barge") == ["bye replaced"]
+    expect send("again", "ping") == ["ok"]
+  })
+}
+
+test "nonsense costs a machine its connection, but not a desk" with scenarios {
+  with_relay(() => {
+    for name in ["barge", "blower-1"] { _ = dial(name) }
+    expect send("barge", "dance\nping") == ["no bad-line", "ok"]
+    expect send("blower-1", "status 0 stopped speed=101") == ["bye bad-status"]
   })
 }

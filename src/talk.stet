@@ -4,6 +4,9 @@ import tasks
 import server/auth_throttle
 import server/config
 import server/listener { Connection }
+import ./hub { Session, SessionError }
+import ./plant { Refusal }
+import ./protocol { ParseError }
 import ./site { Client, Site }
 
 const max_line_size = 1024  // The longest status that a site can call for is under 800 bytes.
@@ -19,16 +22,94 @@ pub fn options(silence_limit: Duration) -> listener.Options {
   }
 }
 
+// Even if its task panics, the client counts as lost.
+unique type SignedIn { session: Session } cleanup hub.sign_out(session)
+
+// Reading and writing have a task each, so that a stop is still read while the desk that sent it is
+// too backed up to be written to.
 pub fn handle_connection(edit connection: Connection, site: Site, tokens: config.Tokens) {
   client = read_hello(edit connection, site, tokens) else return connection.send("bye denied\n")
-  Log.line("{site.client_name(client)} signed in")
-  connection.send("ok\n")
+  session = hub.sign_in(client)
+  _signed_in = SignedIn { session }
+  output = Output { socket: connection.socket, timeout: connection.idle_timeout }
+
+  reason = tasks.cancel_when(
+    () => read_messages(edit connection, site, session),
+    () => write_updates(output, session),
+  ) catch e {
+    unsent = hub.sign_out(session) else return output.write_last("bye replaced\n")
+    output.write_last(unsent)
+    fail e
+  }
+
+  output.write_last("{hub.sign_out(session) else ""}bye {reason}\n")
+}
+
+// Returns the reason for the `bye`, if it's the relay that hangs up.
+fn read_messages(edit connection: Connection, site: Site, session: Session) -> Text {
   loop {
     connection.mark_idle()
     line = connection.read_line(max_line_size)
-    connection.send(if line == "ping" { "ok\n" } else { "no bad-line\n" })
+    answer(site, session, line) catch e {
+      return match e {
+        SessionError(:replaced) => "replaced"
+        SessionError(:too_far_behind) => "too-far-behind"
+        BadStatus(_) => "bad-status"
+      }
+    }
   }
 }
+
+data BadStatus {}
+
+// A desk's mistake is only refused, since hanging up would stop its machines. But if a machine
+// makes no sense, the relay no longer knows what it's doing.
+fn answer(site: Site, session: Session, line: [u8]) {
+  reply = hub.handle(session, protocol.parse(site, session.client, line)) catch e {
+    reason = match e {
+      ParseError(error) => error.label
+      Refusal(refusal) => refusal.label
+      SessionError(error) => fail error
+    }
+
+    if session.client is :machine(_) { fail BadStatus {} }
+    return hub.queue_reply(session, "no {reason}")
+  }
+
+  hub.queue_reply(session, reply.label)
+}
+
+// The view goes ahead of the replies, so a desk that has its `ok` has also seen the result.
+fn write_updates(output: Output, session: Session) {
+  var seen_version = 0, shown = Set<Text>()
+  loop {
+    update = hub.next_update(session, seen_version) else return
+    seen_version = update.version
+    var text = ""
+    if update.view is some(lines) {
+      for line in lines {
+        if not shown.has(line) { text.add("{line}\n") }
+      }
+
+      shown = Set.of(lines)
+    }
+
+    if not output.write(text + update.replies) { break }
+  }
+
+  // Returning cancels the reader, which may have yet to reach a stop that was sent before the
+  // connection broke.
+  _ = tasks.sleep(1s)
+}
+
+data Output { socket: net.ConnId, timeout: Duration }
+
+fn Output.write(self, text: Str) -> Bool {
+  text.is_empty() or tasks.idle_write_timeout(@timeout, () => Net.write(@socket, text)) is :sent
+}
+
+// The connection is ending, whether or not this arrives.
+fn Output.write_last(self, text: Str) { _ = @write(text) }
 
 // Returns who has dialed in, or none unless the first line has a name and that name's own token.
 fn read_hello(edit connection: Connection, site: Site, tokens: config.Tokens) -> Client? {

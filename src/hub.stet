@@ -1,0 +1,124 @@
+// The state that all connections share: the relay, and which connection speaks for each client.
+import shared_state { SharedState, Table, Tx, Visitor }
+import tasks
+import ./protocol { Message }
+import ./relay { Relay, Reply }
+import ./site { Client, Site }
+import ./view
+
+const max_unsent_size = 64 << 10
+const news = tasks.Notify.new()
+
+pub shared port Shared = SharedState<Hub>
+
+// One connection of a client. Only the newest is obeyed.
+pub data Session { client: Client, id: Int }
+
+pub type SessionError = replaced | too_far_behind
+
+data Seat { session_id: Int, unsent_replies: Text = "" }
+
+pub type Hub {
+  relay: Relay,
+  version: Int = 1,  // goes up whenever the relay changes
+  seats: Table<Client, Seat> = Table(),
+  last_session_id: Int = 0,
+}
+
+fn Hub.visit_tables(edit self, edit visitor: Visitor) { @seats.visit(edit visitor) }
+
+pub fn new(take site: Site) -> SharedState<Hub> {
+  shared_state.new(Hub { relay: Relay(site) }, Hub.visit_tables)
+}
+
+fn Hub.is_seated(self, session: Session) -> Bool {
+  @seats.get(session.client)?.session_id == session.id
+}
+
+// Most messages are heartbeats, which change nothing and so wake nobody.
+fn Hub.change_relay<R: Owned, E>(edit self, edit tx: Tx, change: fn(edit Relay) -> R fails E) -> R {
+  before = copy @relay
+  result = change(edit @relay)
+  if @relay != before {
+    @version += 1
+    @seats.each((_, seat) => tx.wake_all(news.derive(seat.session_id)))
+  }
+
+  result
+}
+
+// Ends the client's session, if it has one, and returns the replies that it wasn't sent.
+fn Hub.unseat(edit self, edit tx: Tx, client: Client) -> Text? {
+  seat = copy (try @seats.get(client))
+  @seats.remove(client)
+  @change_relay(edit tx, (edit relay) => relay.lose(client))
+  tx.wake_all(news.derive(seat.session_id))
+  tx.log_after_commit("lost {@relay.plant.site.client_name(client)}")
+  seat.unsent_replies
+}
+
+// A client that dials in again displaces its old connection, which may be dead without the relay
+// knowing yet. Otherwise the barge would have to wait for that to time out before it could stop
+// anything.
+pub fn sign_in(client: Client) -> Session {
+  shared_state.change(Shared, (hub, tx) => {
+    _ = hub.unseat(edit tx, client)
+    hub.last_session_id += 1
+    hub.seats.put(client, Seat { session_id: hub.last_session_id, unsent_replies: "ok\n" })
+    tx.log_after_commit("{hub.relay.plant.site.client_name(client)} signed in")
+    Session { client, id: hub.last_session_id }
+  })
+}
+
+// Returns the replies that weren't sent, or none if the session had already ended.
+pub fn sign_out(session: Session) -> Text? {
+  shared_state.change(Shared, (hub, tx) => {
+    if hub.is_seated(session) { hub.unseat(edit tx, session.client) } else { none }
+  })
+}
+
+pub fn handle(session: Session, message: Message) -> Reply {
+  shared_state.change(Shared, (hub, tx) => {
+    if not hub.is_seated(session) { fail SessionError.replaced }
+    hub.change_relay(edit tx, (edit relay) => relay.handle(message))
+  })
+}
+
+pub fn queue_reply(session: Session, line: Str) {
+  shared_state.change(Shared, (hub, tx) => {
+    if not hub.is_seated(session) { fail SessionError.replaced }
+    edit seat = hub.seats.at_to_edit(session.client)
+    if seat.unsent_replies.size > max_unsent_size { fail SessionError.too_far_behind }
+    seat.unsent_replies.add("{line}\n")
+    tx.wake_all(news.derive(session.id))
+  })
+}
+
+pub data Update { version: Int, view: List<Text>?, replies: Text }
+
+// Waits until there's a reply to send, or the relay has changed since `seen_version`. Returns none
+// once the session has ended, or the task is canceled.
+pub fn next_update(session: Session, seen_version: Int) -> Update? {
+  has_news = news.derive(session.id).wait_until(forever, () => {
+    shared_state.read(Shared, hub => {
+      not hub.is_seated(session)
+        or hub.version != seen_version
+        or hub.seats.at(session.client).unsent_replies != ""
+    })
+  })
+
+  if not has_news or tasks.is_canceled() { return none }
+
+  shared_state.change(Shared, (hub, _) => {
+    if not hub.is_seated(session) { return none }
+    Update {
+      version: hub.version,
+      view: if hub.version == seen_version {
+        none
+      } else {
+        view.lines(hub.relay.plant, session.client)
+      },
+      replies: replace(edit hub.seats.at_to_edit(session.client).unsent_replies, ""),
+    }
+  })
+}
