@@ -19,6 +19,7 @@ pub type Machine {
   pub readonly values: List<Level> = [],  // as last ordered or confirmed, whichever came later
   pub readonly order: Order? = none,      // none while it's offline
   pub readonly confirmed_number: Int = 0,
+  switch_number: Int = 0,  // the order that last switched between run and stop
 }
 
 pub fn Machine.new() -> Machine { Machine {} }
@@ -43,6 +44,7 @@ fn Motion.is_driven(self) -> Bool { self is :running }
 
 fn Machine.send_order(edit self, motion: Motion, values: [Level]) {
   number = @order_number() + 1
+  if @order?.is_run != motion.is_driven() { @switch_number = number }
   @motion = motion
   @values = values
   @order = Order { number, is_run: motion.is_driven(), values }
@@ -61,6 +63,7 @@ pub fn Machine.adjust(edit self, values: [Level]) { @send_order(@motion, values)
 pub fn Machine.go_offline(edit self) {
   @order = none
   @confirmed_number = 0
+  @switch_number = 0
 }
 
 pub fn Machine.could_confirm(self, number: Int) -> Bool {
@@ -68,10 +71,9 @@ pub fn Machine.could_confirm(self, number: Int) -> Bool {
 }
 
 pub fn Machine.report(edit self, status: Status) {
-  is_current = status.number == @order_number()
-  motion = motion_after(@motion, status.is_running, is_current)
+  motion = motion_after(@motion, status.is_running, status.number >= @switch_number)
   @confirmed_number = status.number
-  if is_current { @values = status.values }
+  if status.number == @order_number() { @values = status.values }
 
   // A machine that started by itself is told to stop, and so is one that stopped by itself, or its
   // standing order would start it again.
@@ -79,7 +81,7 @@ pub fn Machine.report(edit self, status: Status) {
   if has_acted_alone or not @is_online() { @send_order(motion, @values) } else { @motion = motion }
 }
 
-table motion_after(motion: Motion, is_running: Bool, is_current: Bool) -> Motion {
+table motion_after(motion: Motion, is_running: Bool, has_switched: Bool) -> Motion {
   :stopped | true  | _    => :stopping
   _        | false | true => :stopped
   _        | _     | _    => motion

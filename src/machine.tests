@@ -53,6 +53,14 @@ test "a machine that trips isn't started again" {
   expect machine.order == Order { number: 3, is_run: false, values: [40] }
 }
 
+test "a trip is noticed while a new setting is on its way" {
+  var machine = idle_machine()
+  machine.start()
+  machine.adjust([70])
+  machine.report(stopped(2))
+  expect machine.order == Order { number: 4, is_run: false, values: [70] }
+}
+
 test "a machine that starts by itself is told to stop" {
   var machine = idle_machine()
   machine.report(running(1))
