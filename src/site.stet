@@ -59,10 +59,20 @@ pub data SiteFile is Json { purge_seconds: PurgeSeconds, machines: List<Equipmen
 pub type Site {
   pub readonly machines: List<Equipment>,
   pub readonly purge_time: Duration,  // how long a blower needs to clear a pipe of feed
-}
+  // `shares_pipe` for each pair, since finding a group asks about them all
+  sharing: List<List<Bool>>,
+} where sharing.size == machines.size and every row in sharing { row.size == machines.size }
 
 pub fn Site.new(file: SiteFile) -> Site {
-  Site { machines: file.machines, purge_time: Duration.from_seconds(file.purge_seconds) }
+  machines = file.machines
+  sharing = machines.map(a => machines.map(b => a.pipes.any(pipe => b.pipes.has(pipe))))
+  Site { machines, purge_time: Duration.from_seconds(file.purge_seconds), sharing }
+}
+
+pub fn Site.shares_pipe(self, a: MachineId, b: MachineId) -> Bool {
+  require a < @machines.size and b < @machines.size
+
+  @sharing[a][b]
 }
 
 pub fn Site.find_machine(self, name: Str) -> MachineId? {

@@ -1,0 +1,33 @@
+// Works out which machines have to change hands together.
+import ./machine { Machine }
+import ./site { MachineId, Site }
+
+// A pipe is running while any machine on it may be moving. Two idle machines on such a pipe are
+// tied through the one that's moving.
+pub fn are_tied(site: Site, machines: [Machine], a: MachineId, b: MachineId) -> Bool {
+  require machines.size == site.machines.size and a < machines.size and b < machines.size
+
+  site.shares_pipe(a, b) and (machines[a].is_active() or machines[b].is_active())
+}
+
+// Returns `id`, and then each machine that a chain of running pipes ties to it.
+pub fn group_of(site: Site, machines: [Machine], id: MachineId) -> List<MachineId> {
+  require machines.size == site.machines.size and id < machines.size
+
+  var members: List<MachineId> = [id]
+  var is_member = List.filled(machines.size, false), done = 0
+  is_member[id] = true
+  while done < members.size {
+    member = members[done]
+    for other in 0..machines.size {
+      if not is_member[other] and are_tied(site, machines, member, other) {
+        is_member[other] = true
+        members.push(other)
+      }
+    }
+
+    done += 1
+  }
+
+  members
+}
