@@ -1,18 +1,102 @@
 // All the machines, and the rules for who may do what with them. Nothing here waits or reads a
 // clock.
+import ./controls { Controls }
+import ./groups { group_of }
 import ./machine { Machine, Status }
-import ./site { MachineId, Site }
+import ./site { Desk, Level, MachineId, Site }
 
 pub table Refusal | label: Str {
+  not_yours       | "not-yours"
+  shared_pipe     | "shared-pipe"
+  offline         | "offline"
+  busy            | "busy"
+  unmatched       | "unmatched"
+  stopping        | "stopping"
   bad_status      | "bad-status"
 }
 
-pub type Plant { pub readonly site: Frozen<Site>, pub readonly machines: List<Machine> }
-  where machines.size == site.machines.size
+pub type Plant {
+  pub readonly site: Frozen<Site>,
+  pub readonly machines: List<Machine>,
+  pub readonly operators: List<Desk?>,  // who holds each machine
+} where machines.size == site.machines.size and operators.size == machines.size
 
 pub fn Plant.new(take site: Site) -> Plant {
-  machines = List.filled(site.machines.size, Machine())
-  Plant { site: Frozen.of(site), machines }
+  count = site.machines.size
+  Plant {
+    site: Frozen.of(site),
+    machines: List.filled(count, Machine()),
+    operators: List.filled(count, none),
+  }
+}
+
+// Returns the machines that change hands with this one, beginning with itself.
+pub fn Plant.group(self, id: MachineId) -> List<MachineId> {
+  require id < @machines.size
+
+  group_of(@site, @machines, id)
+}
+
+// Returns where the desk's levers stand, or fails with what keeps it from taking this machine.
+pub fn Plant.match_controls(self, id: MachineId, controls: Controls) -> List<Level> {
+  require id < @machines.size
+
+  machine = @machines[id]
+  if not machine.is_online() { fail Refusal.offline }
+  if not machine.is_steady() { fail Refusal.busy }
+  controls.matching(id, @site.machines[id].settings, machine.values) else fail Refusal.unmatched
+}
+
+// Gives the desk this machine's whole group, or none of it. Its levers then set the machines.
+pub fn Plant.take_over(edit self, desk: Desk, id: MachineId, controls: Controls) {
+  require id < @machines.size
+
+  if @operators[id] == desk { return }
+  members = @group(id)
+  var machines = copy @machines
+  for member in members {
+    positions = @match_controls(member, controls)
+    if positions != machines[member].values { machines[member].adjust(positions) }
+  }
+
+  @machines = machines
+  for member in members { @operators[member] = desk }
+}
+
+pub fn Plant.set(edit self, desk: Desk, id: MachineId, at: Size, value: Level) {
+  require id < @machines.size and at < @site.machines[id].settings.size
+  require @site.machines[id].settings[at].allows(value)
+
+  if @operators[id] != desk { fail Refusal.not_yours }
+  if not @machines[id].is_online() { fail Refusal.offline }
+  var values = copy @machines[id].values
+  values[at] = value
+
+  // A desk that repeats its levers' positions mustn't keep the machine too busy to hand over.
+  if values != @machines[id].values { @machines[id].adjust(values) }
+}
+
+// Starting a machine makes its pipes run, so the desk has to hold everything on them already.
+pub fn Plant.start(edit self, desk: Desk, id: MachineId) {
+  require id < @machines.size
+
+  if @operators[id] != desk { fail Refusal.not_yours }
+  for other, machine in @machines {
+    if other != id and not @site.shares_pipe(id, other) { continue }
+    if @operators[other] != desk { fail Refusal.shared_pipe }
+    if not machine.is_online() { fail Refusal.offline }
+  }
+
+  // A stop can't be overtaken before the machine has carried it out.
+  if @machines[id].motion is :stopping { fail Refusal.stopping }
+  if @machines[id].motion is :stopped { @machines[id].start() }
+}
+
+pub fn Plant.stop(edit self, desk: Desk, id: MachineId) {
+  require id < @machines.size
+
+  if @operators[id] != desk { fail Refusal.not_yours }
+  @machines[id].stop()
 }
 
 pub fn Plant.report(edit self, id: MachineId, status: Status) {

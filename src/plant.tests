@@ -1,4 +1,16 @@
-import ./sample { blower_1, sample_site }
+import ./machine { Order }
+import ./sample {
+  blower_1, blower_2, doser_1, doser_2, idle_plant, matching_controls, obey, plant_run_by,
+  sample_site, selector,
+}
+
+fn Plant.held_by(self, desk: Desk) -> List<Int> {
+  List.filled_by(@machines.size, id => Int(id)).filter(id => @operators[id] == desk)
+}
+
+fn Plant.take_matched(edit self, desk: Desk, id: MachineId) {
+  @take_over(desk, id, matching_controls(self))
+}
 
 test "a status is refused if it's out of range, or confirms an order that wasn't sent" {
   var plant = Plant(sample_site())
@@ -9,4 +21,64 @@ test "a status is refused if it's out of range, or confirms an order that wasn't
   )
   expect plant.report(blower_1, status) fails :bad_status
   expect not plant.machines[blower_1].is_online()
+}
+
+test "only the holder commands a machine" {
+  var plant = plant_run_by(:shore_1, [blower_1])
+  expect plant.set(:barge, blower_1, 0, 60) fails :not_yours
+  expect plant.start(:barge, doser_1) fails :not_yours
+  expect plant.stop(:shore_2, blower_1) fails :not_yours
+  plant.set(:shore_1, blower_1, 0, 60)
+  expect plant.machines[blower_1].order == Order { number: 3, is_run: true, values: [60] }
+}
+
+test "a running pipe changes hands whole, or not at all" {
+  var plant = plant_run_by(:shore_1, [blower_1])
+  var controls = matching_controls(plant)
+  controls.move_lever(blower_1, 0, 7)
+  controls.move_lever(selector, 0, 6)
+  expect plant.take_over(:barge, doser_1, controls) fails :unmatched
+  expect plant == plant_run_by(:shore_1, [blower_1])
+
+  controls.move_lever(selector, 0, 5)
+  plant.take_over(:barge, doser_1, controls)
+  expect plant.held_by(:barge) == [doser_1, blower_1, selector]
+  expect plant.machines[blower_1].order == Order { number: 3, is_run: true, values: [7] }
+}
+
+test "nothing changes hands while an order is on its way, or a machine can't be heard" {
+  var plant = plant_run_by(:shore_1, [blower_1])
+  plant.set(:shore_1, doser_1, 0, 300)
+  expect plant.take_matched(:barge, blower_1) fails :busy
+  plant.lose_machine(doser_1)
+  expect plant.take_matched(:barge, blower_1) fails :offline
+}
+
+test "a holder that repeats itself doesn't hold up a handover" {
+  var plant = plant_run_by(:shore_1, [blower_1])
+  plant.set(:shore_1, blower_1, 0, 5)
+  plant.start(:shore_1, blower_1)
+  plant.take_matched(:barge, blower_1)
+  expect plant.operators[blower_1] == :barge
+}
+
+test "a machine starts only if its holder has everything on its pipes, and can hear it" {
+  var plant = idle_plant()
+  for id in [doser_1, blower_1] { plant.take_matched(:shore_1, id) }
+  for id in [doser_2, blower_2] { plant.take_matched(:shore_2, id) }
+  expect plant.start(:shore_1, blower_1) fails :shared_pipe
+
+  plant.take_matched(:shore_1, selector)
+  expect plant.start(:shore_2, blower_2) fails :shared_pipe
+  plant.lose_machine(doser_1)
+  expect plant.start(:shore_1, blower_1) fails :offline
+}
+
+test "a pipe runs until its machines say that they've stopped" {
+  var plant = plant_run_by(:shore_1, [blower_1])
+  plant.stop(:shore_1, blower_1)
+  expect plant.group(doser_1) == [doser_1, blower_1, selector]
+  expect plant.start(:shore_1, blower_1) fails :stopping
+  obey(edit plant, blower_1)
+  expect plant.group(doser_1) == [doser_1]
 }

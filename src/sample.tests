@@ -1,7 +1,10 @@
 // The farm in site.json, which most tests use. Its north and south pipes each have a doser and a
 // blower, and meet at the selector. blower-3 has a pipe to itself.
 import json
-import ./site { Site, SiteFile }
+import ./controls { Controls }
+import ./machine { Status }
+import ./plant { Plant }
+import ./site { Desk, MachineId, Site, SiteFile }
 
 pub const site_json: [u8] = embed "../site.json"
 
@@ -14,4 +17,43 @@ pub const blower_3 = 5
 
 pub fn sample_site() -> Site {
   Site(json.decode<SiteFile>(site_json) catch e { panic("{e}") })
+}
+
+// Has a machine carry out its order, and say so.
+pub fn obey(edit plant: Plant, id: MachineId) {
+  order = plant.machines[id].order else return
+  plant.report(id, Status { number: order.number, is_running: order.is_run, values: order.values })
+}
+
+pub fn obey_all(edit plant: Plant) {
+  for id in 0..plant.machines.size { obey(edit plant, id) }
+}
+
+// Every machine is online and stopped, with its setting at 5, and nobody holds any.
+pub fn idle_plant() -> Plant {
+  var plant = Plant(sample_site())
+  for id in 0..plant.machines.size {
+    plant.report(id, Status { number: 0, is_running: false, values: [5] })
+  }
+
+  obey_all(edit plant)
+  plant
+}
+
+pub fn matching_controls(plant: Plant) -> Controls {
+  var controls = Controls()
+  for id, machine in plant.machines {
+    for at, value in machine.values { controls.move_lever(id, at, value) }
+  }
+
+  controls
+}
+
+// The desk holds every machine, and runs those that are listed.
+pub fn plant_run_by(desk: Desk, running: [MachineId]) -> Plant {
+  var plant = idle_plant()
+  for id in 0..plant.machines.size { plant.take_over(desk, id, matching_controls(plant)) }
+  for id in running { plant.start(desk, id) }
+  obey_all(edit plant)
+  plant
 }

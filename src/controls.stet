@@ -1,0 +1,50 @@
+// Where one desk's levers stand, and whether they agree with a machine.
+import ./site { Level, MachineId, Setting }
+
+// A lever is known by its machine and the position of its setting. One that the desk hasn't
+// reported matches nothing.
+pub type Controls { levers: Map<(MachineId, Size), Level> = Map() }
+
+pub fn Controls.new() -> Controls { Controls {} }
+
+pub fn Controls.lever(self, id: MachineId, at: Size) -> Level? { @levers.get((id, at)) }
+
+pub fn Controls.move_lever(edit self, id: MachineId, at: Size, value: Level) {
+  @levers[(id, at)] = value
+}
+
+// The lever positions that match a setting, including both ends.
+pub data Window { low: Int, high: Int }
+
+pub fn window(setting: Setting, value: Level) -> Window {
+  Window {
+    low: max(value - setting.tolerance, setting.min),
+    high: min(value + setting.tolerance, setting.max),
+  }
+}
+
+pub type Advice = report | raise | lower | matched
+
+pub fn Window.advice(self, lever: Level?) -> Advice {
+  position = lever else return :report
+  if position < @low { :raise } else if position > @high { :lower } else { :matched }
+}
+
+// Returns where a machine's levers stand, or none unless every one matches its value.
+pub fn Controls.matching(
+  self,
+  id: MachineId,
+  settings: [Setting],
+  values: [Level],
+) -> List<Level>? {
+  require values.size == settings.size
+
+  var positions = List<Level>()
+  for at, setting in settings {
+    position = try @lever(id, at)
+    if window(setting, values[at]).advice(position) is not :matched { return none }
+    positions.push(position)
+  }
+
+  positions
+}
