@@ -1,7 +1,10 @@
 // These tests run the real main on a simulated network and clock.
+import tasks
 import server/scenarios { checkpoint, close, run_command, send_sigterm, wait, write_bytes }
 import ./sample { site_json }
-import ./scene { dial, hello, receive, send, token, tokens_setting }
+import ./scene {
+  ask, dial, feed_north_pipe, hello, match_north_pipe, receive, send, token, tokens_setting,
+}
 
 // The long default for `silence_limit` spares most tests from sending heartbeats.
 fn with_relay(silence_limit: Str = "10m", scenario: fn()) {
@@ -74,7 +77,7 @@ test "a shutdown tells the machines, and doesn't wait for them" with scenarios {
 
 test "every desk watches a machine come and go" with scenarios {
   with_relay(() => {
-    expect dial("barge").has("machine blower-1 stopped offline")
+    expect dial("barge").has("machine blower-1 nobody stopped offline")
     _ = dial("shore-1")
     expect dial("blower-1") == ["ok"]
     expect send("blower-1", "status 0 stopped speed=40") == ["order 1 stop speed=40", "ok"]
@@ -86,9 +89,9 @@ test "every desk watches a machine come and go" with scenarios {
 
     for desk in ["barge", "shore-1"] {
       expect receive(desk) == [
-        "machine blower-1 stopped busy speed=40",
-        "machine blower-1 stopped steady speed=40",
-        "machine blower-1 stopped offline speed=40",
+        "machine blower-1 nobody stopped busy speed=40",
+        "machine blower-1 nobody stopped steady speed=40",
+        "machine blower-1 nobody stopped offline speed=40",
       ]
     }
   })
@@ -108,5 +111,47 @@ test "nonsense costs a machine its connection, but not a desk" with scenarios {
     for name in ["barge", "blower-1"] { _ = dial(name) }
     expect send("barge", "dance\nping") == ["no bad-line", "ok"]
     expect send("blower-1", "status 0 stopped speed=101") == ["bye bad-status"]
+  })
+}
+
+test "the holder's commands are forwarded, while the others watch" with scenarios {
+  with_relay(() => {
+    feed_north_pipe("shore-1")
+    _ = dial("shore-2")
+    expect send("shore-2", "set blower-1 speed 90\nstop blower-1") == ["ok noted", "no not-yours"]
+    expect ask("shore-1", "set blower-1 speed 101") == "no out-of-range"
+    expect receive("blower-1") == []
+
+    expect ask("shore-1", "set blower-1 speed 70") == "ok"
+    expect receive("blower-1") == ["order 3 run speed=70"]
+    expect receive("shore-2") == ["machine blower-1 shore-1 running busy speed=70"]
+  })
+}
+
+test "a lever that's pushed out of range no longer matches" with scenarios {
+  with_relay(() => {
+    feed_north_pipe("shore-1")
+    _ = dial("barge")
+    match_north_pipe("barge", speed: 60)
+    expect ask("barge", "set blower-1 speed 101") == "no out-of-range"
+    expect ask("barge", "take blower-1") == "no unmatched"
+  })
+}
+
+// Each is within 2 of the blower, but if both got it, its speed would jump by 4.
+test "of two desks that take over at once, one gets the whole pipe" with scenarios {
+  with_relay(() => {
+    feed_north_pipe("barge")
+    rivals = [("shore-1", 58), ("shore-2", 62)]
+    for (desk, speed) in rivals {
+      _ = dial(desk)
+      match_north_pipe(desk, speed)
+    }
+
+    replies = simulate(only: [], () => tasks.map(rivals, rival => ask(rival.0, "take doser-1")))
+    expect replies.sorted() == ["no busy", "ok"]
+    (winner, speed) = rivals[replies.find("ok") else panic("nobody won")]
+    expect receive("blower-1") == ["order 3 run speed={speed}"]
+    expect receive("barge").count(line => line.contains(winner)) == 3
   })
 }

@@ -12,6 +12,7 @@ pub table Refusal | label: Str {
   busy            | "busy"
   unmatched       | "unmatched"
   stopping        | "stopping"
+  out_of_range    | "out-of-range"
   bad_status      | "bad-status"
 }
 
@@ -65,8 +66,8 @@ pub fn Plant.take_over(edit self, desk: Desk, id: MachineId, controls: Controls)
 
 pub fn Plant.set(edit self, desk: Desk, id: MachineId, at: Size, value: Level) {
   require id < @machines.size and at < @site.machines[id].settings.size
-  require @site.machines[id].settings[at].allows(value)
 
+  if not @site.machines[id].settings[at].allows(value) { fail Refusal.out_of_range }
   if @operators[id] != desk { fail Refusal.not_yours }
   if not @machines[id].is_online() { fail Refusal.offline }
   var values = copy @machines[id].values

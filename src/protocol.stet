@@ -2,30 +2,53 @@
 import ./machine { Status }
 import ./site { Client, Desk, Equipment, Level, MachineId, Site }
 
-pub type Command = ping
+pub type Command =
+  | ping
+  | set(id: MachineId, at: Size, value: Level)
+  | take_over(MachineId)
+  | start(MachineId)
+  | stop(MachineId)
 
 pub type Message = command(Desk, Command) | status(MachineId, Status)
 
 pub table ParseError | label: Str {
   bad_line           | "bad-line"
+  unknown_machine    | "unknown-machine"
+  unknown_setting    | "unknown-setting"
 }
 
 pub fn parse(site: Site, sender: Client, line: [u8]) -> Message {
   text = line.utf8() else fail ParseError.bad_line
   words = text.words().list()
   match sender {
-    :desk(desk) => :command(desk, parse_command(words))
+    :desk(desk) => :command(desk, parse_command(site, words))
     :machine(id) =>
       :status(id, parse_status(site.machines[id], words) else fail ParseError.bad_line)
   }
 }
 
-fn parse_command(words: [Str]) -> Command {
+fn parse_command(site: Site, words: [Str]) -> Command {
   match words {
     ["ping"] => :ping
+    ["set", name, setting, value] => parse_set(site, machine_named(site, name), setting, value)
+    ["take", name] => :take_over(machine_named(site, name))
+    ["start", name] => :start(machine_named(site, name))
+    ["stop", name] => :stop(machine_named(site, name))
     else => fail ParseError.bad_line
   }
 }
+
+fn machine_named(site: Site, name: Str) -> MachineId {
+  site.find_machine(name) else fail ParseError.unknown_machine
+}
+
+fn parse_set(site: Site, id: MachineId, name: Str, value: Str) -> Command {
+  settings = site.machines[id].settings
+  at = settings.find_where(setting => setting.name == name) else fail ParseError.unknown_setting
+  :set(id, at, parse_level(value) else fail ParseError.bad_line)
+}
+
+fn parse_level(text: Str) -> Level? { Level.of(try text.to_int()) }
 
 // The settings have to be named, in the site file's order, so that a machine whose list differs
 // from the file's is noticed.
@@ -37,7 +60,7 @@ fn parse_status(equipment: Equipment, words: [Str]) -> Status? {
   var values = List<Level>()
   for at, pair in pairs {
     value = try pair.strip_prefix("{equipment.settings[at].name}=")
-    values.push(try Level.of(try value.to_int()))
+    values.push(try parse_level(value))
   }
 
   Status { number: try number.to_int(), is_running: motion == "running", values }

@@ -7,6 +7,11 @@ fn from_barge(line: Str) -> Message { parse(sample_site(), :desk(:barge), line) 
 expect from_blower("status 7 running speed=60")
   == :status(blower_1, Status { number: 7, is_running: true, values: [60] })
 
+expect from_barge("set blower-1 speed 60") == :command(:barge, :set(blower_1, 0, 60))
+expect from_barge("set blower-9 speed 60") fails :unknown_machine
+expect from_barge("set blower-1 rate 60") fails :unknown_setting
+expect from_barge(each("set blower-1 speed 6.5", "stop", "")) fails :bad_line
+
 test "a status has to give just the machine's own settings" {
   line = each(
     "status 7 running",

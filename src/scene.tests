@@ -21,3 +21,32 @@ fn exchange(connection: Str, text: Str) -> List<Text> {
 
 // Signs in, on a connection that has the client's own name.
 pub fn dial(name: Str) -> List<Text> { send(name, hello(name)) }
+
+// Sends a command, and returns just its reply.
+pub fn ask(desk: Str, line: Str) -> Text { send(desk, line).last() else "no reply" }
+
+// The north pipe's machines dial in, and the desk takes them and starts the blower and the doser.
+// The next order for each of those is number 3.
+pub fn feed_north_pipe(desk: Str) {
+  north = [("blower-1", "speed", 60), ("selector", "pen", 2), ("doser-1", "rate", 200)]
+  _ = dial(desk)
+  for (name, setting, value) in north {
+    _ = dial(name)
+    for number in 0..=1 { _ = send(name, "status {number} stopped {setting}={value}") }
+    expect ask(desk, "set {name} {setting} {value}\ntake {name}") == "ok"
+  }
+
+  for (name, setting, value) in north {
+    if name == "selector" { continue }  // That would make the south pipe run too.
+    expect ask(desk, "start {name}") == "ok"
+    expect receive(name) == ["order 2 run {setting}={value}"]
+    _ = send(name, "status 2 running {setting}={value}")
+  }
+
+  _ = receive(desk)
+}
+
+pub fn match_north_pipe(desk: Str, speed: Int) {
+  lines = "set blower-1 speed {speed}\nset selector pen 2\nset doser-1 rate 200"
+  expect ask(desk, lines) == "ok noted"
+}

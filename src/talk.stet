@@ -5,7 +5,6 @@ import server/auth_throttle
 import server/config
 import server/listener { Connection }
 import ./hub { Session, SessionError }
-import ./plant { Refusal }
 import ./protocol { ParseError }
 import ./site { Client, Site }
 
@@ -62,21 +61,20 @@ fn read_messages(edit connection: Connection, site: Site, session: Session) -> T
 
 data BadStatus {}
 
+fn answer(site: Site, session: Session, line: [u8]) {
+  message = protocol.parse(site, session.client, line) catch e { return refuse(session, e.label) }
+  match hub.handle(session, message) {
+    :done => hub.queue_reply(session, "ok")
+    :noted => hub.queue_reply(session, "ok noted")
+    :refused(refusal) => refuse(session, refusal.label)
+  }
+}
+
 // A desk's mistake is only refused, since hanging up would stop its machines. But if a machine
 // makes no sense, the relay no longer knows what it's doing.
-fn answer(site: Site, session: Session, line: [u8]) {
-  reply = hub.handle(session, protocol.parse(site, session.client, line)) catch e {
-    reason = match e {
-      ParseError(error) => error.label
-      Refusal(refusal) => refusal.label
-      SessionError(error) => fail error
-    }
-
-    if session.client is :machine(_) { fail BadStatus {} }
-    return hub.queue_reply(session, "no {reason}")
-  }
-
-  hub.queue_reply(session, reply.label)
+fn refuse(session: Session, reason: Str) {
+  if session.client is :machine(_) { fail BadStatus {} }
+  hub.queue_reply(session, "no {reason}")
 }
 
 // The view goes ahead of the replies, so a desk that has its `ok` has also seen the result.

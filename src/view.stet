@@ -33,7 +33,8 @@ fn machine_line(plant: Plant, id: MachineId) -> Text {
     "offline"
   }
 
-  "machine {equipment.name} {motion} {link}{named_values(equipment, machine.values)}"
+  operator = plant.operators[id]?.label else "nobody"
+  "machine {equipment.name} {operator} {motion} {link}{named_values(equipment, machine.values)}"
 }
 
 // Each one has a space before it.
