@@ -1,10 +1,10 @@
 import ./machine { Status }
-import ./sample { blower_1, blower_2, doser_1, doser_2, sample_site, selector }
+import ./sample { at_second, blower_1, blower_2, doser_1, doser_2, sample_site, selector }
 import ./site { Equipment, SiteFile }
 
 fn machine_that(is_running: Bool) -> Machine {
   var machine = Machine()
-  machine.report(Status { number: 0, is_running, values: [] })
+  machine.report(Status { number: 0, is_running, values: [] }, at_second(0))
   machine
 }
 

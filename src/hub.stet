@@ -51,7 +51,7 @@ fn Hub.change_relay<R: Owned, E>(edit self, edit tx: Tx, change: fn(edit Relay) 
 fn Hub.unseat(edit self, edit tx: Tx, client: Client) -> Text? {
   seat = copy (try @seats.get(client))
   @seats.remove(client)
-  @change_relay(edit tx, (edit relay) => relay.lose(client))
+  @change_relay(edit tx, (edit relay) => relay.lose(client, Clock.monotonic()))
   tx.wake_all(news.derive(seat.session_id))
   tx.log_after_commit("lost {@relay.plant.site.client_name(client)}")
   seat.unsent_replies
@@ -80,8 +80,19 @@ pub fn sign_out(session: Session) -> Text? {
 pub fn handle(session: Session, message: Message) -> Reply {
   shared_state.change(Shared, (hub, tx) => {
     if not hub.is_seated(session) { fail SessionError.replaced }
-    hub.change_relay(edit tx, (edit relay) => relay.handle(message))
+    hub.change_relay(edit tx, (edit relay) => relay.handle(message, Clock.monotonic()))
   })
+}
+
+// Keeps ordered stops moving when nobody sends anything.
+pub fn keep_time() {
+  while tasks.sleep(100ms) is :woke {
+    shared_state.change(Shared, (hub, tx) => {
+      if hub.relay.plant.machines.any(machine => machine.motion is :winding_down(_)) {
+        hub.change_relay(edit tx, (edit relay) => relay.advance(Clock.monotonic()))
+      }
+    })
+  }
 }
 
 pub fn queue_reply(session: Session, line: Str) {

@@ -12,13 +12,15 @@ pub data Status { number: Int, is_running: Bool, values: List<Level> }
 pub type Motion =
   | stopped
   | running
-  | stopping  // It has to stop, and hasn't yet said that it has.
+  | winding_down(deadline: MonotonicTime)  // It runs on until its turn in an ordered stop.
+  | stopping                               // It has to stop, and hasn't yet said that it has.
 
 pub type Machine {
   pub readonly motion: Motion = :stopped,
   pub readonly values: List<Level> = [],  // as last ordered or confirmed, whichever came later
   pub readonly order: Order? = none,      // none while it's offline
   pub readonly confirmed_number: Int = 0,
+  pub readonly stopped_at: MonotonicTime? = none,  // when it last came to rest
   switch_number: Int = 0,  // the order that last switched between run and stop
 }
 
@@ -40,7 +42,7 @@ pub fn Machine.is_active(self) -> Bool { @motion is not :stopped }
 // Whether the relay wants it to be moving.
 pub fn Machine.is_driven(self) -> Bool { @motion.is_driven() }
 
-fn Motion.is_driven(self) -> Bool { self is :running }
+fn Motion.is_driven(self) -> Bool { self is :running | :winding_down(_) }
 
 fn Machine.send_order(edit self, motion: Motion, values: [Level]) {
   number = @order_number() + 1
@@ -53,6 +55,10 @@ fn Machine.send_order(edit self, motion: Motion, values: [Level]) {
 pub fn Machine.stop(edit self) {
   motion: Motion = if @is_active() { :stopping } else { :stopped }
   if @is_online() { @send_order(motion, @values) } else { @motion = motion }
+}
+
+pub fn Machine.wind_down(edit self, deadline: MonotonicTime) {
+  if @motion is :running { @motion = :winding_down(deadline) }
 }
 
 pub fn Machine.start(edit self) { @send_order(:running, @values) }
@@ -70,8 +76,9 @@ pub fn Machine.could_confirm(self, number: Int) -> Bool {
   @confirmed_number <= number <= @order_number()
 }
 
-pub fn Machine.report(edit self, status: Status) {
+pub fn Machine.report(edit self, status: Status, now: MonotonicTime) {
   motion = motion_after(@motion, status.is_running, status.number >= @switch_number)
+  if @is_active() and motion is :stopped { @stopped_at = now }
   @confirmed_number = status.number
   if status.number == @order_number() { @values = status.values }
 

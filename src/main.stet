@@ -37,6 +37,7 @@ fn main() {
       port => Console.line("listening on {options.listen.line_with_port(port)}"),
       connection => talk.handle_connection(edit connection, site, tokens),
       talk.send_goodbye,
+      background: hub.keep_time,
     )
     if not has_listened { tasks.quit(1) }
   }

@@ -155,3 +155,45 @@ test "of two desks that take over at once, one gets the whole pipe" with scenari
     expect receive("barge").count(line => line.contains(winner)) == 3
   })
 }
+
+test "a desk that hangs up or dials in again triggers an ordered stop" with scenarios {
+  hangs_up = each(true, false)
+  with_relay(() => {
+    feed_north_pipe("shore-1")
+    if hangs_up { close("shore-1") } else { _ = send("again", hello("shore-1")) }
+    expect receive("doser-1") == ["order 3 stop rate=200"]
+    _ = send("doser-1", "status 3 stopped rate=200")
+    wait(9s)
+    expect receive("blower-1") == []
+    wait(1s)
+    expect receive("blower-1") == ["order 3 stop speed=60"]
+  })
+}
+
+test "so does a desk that goes silent, even partway through a line" with scenarios {
+  dribble = each("", "p")
+  with_relay("5s", () => {
+    feed_north_pipe("shore-1")
+    expect ask("shore-1", "ping") == "ok"
+    for _ in 0..4 {
+      _ = write_bytes("shore-1", dribble, 100ms)
+      wait(800ms)
+      expect send("blower-1", "status 2 running speed=60") == ["ok"]
+      expect send("doser-1", "status 2 running rate=200") == ["ok"]
+    }
+
+    wait(1s)
+    expect receive("doser-1") == ["order 3 stop rate=200"]
+  })
+}
+
+test "a desk that comes back has to report its levers again" with scenarios {
+  with_relay(() => {
+    feed_north_pipe("shore-1")
+    _ = dial("barge")
+    match_north_pipe("barge", speed: 60)
+    close("barge")
+    _ = dial("barge")
+    expect ask("barge", "take blower-1") == "no unmatched"
+  })
+}

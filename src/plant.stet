@@ -3,6 +3,7 @@
 import ./controls { Controls }
 import ./groups { group_of }
 import ./machine { Machine, Status }
+import ./ordered_stop
 import ./site { Desk, Level, MachineId, Site }
 
 pub table Refusal | label: Str {
@@ -61,7 +62,7 @@ pub fn Plant.take_over(edit self, desk: Desk, id: MachineId, controls: Controls)
   }
 
   @machines = machines
-  for member in members { @operators[member] = desk }
+  assign(edit @operators, members, desk)
 }
 
 pub fn Plant.set(edit self, desk: Desk, id: MachineId, at: Size, value: Level) {
@@ -86,6 +87,7 @@ pub fn Plant.start(edit self, desk: Desk, id: MachineId) {
     if other != id and not @site.shares_pipe(id, other) { continue }
     if @operators[other] != desk { fail Refusal.shared_pipe }
     if not machine.is_online() { fail Refusal.offline }
+    if machine.motion is :winding_down(_) { fail Refusal.stopping }
   }
 
   // A stop can't be overtaken before the machine has carried it out.
@@ -100,16 +102,57 @@ pub fn Plant.stop(edit self, desk: Desk, id: MachineId) {
   @machines[id].stop()
 }
 
-pub fn Plant.report(edit self, id: MachineId, status: Status) {
+pub fn Plant.report(edit self, id: MachineId, status: Status, now: MonotonicTime) {
   require id < @machines.size
 
   if not @machines[id].could_confirm(status.number) { fail Refusal.bad_status }
   if not @site.machines[id].allows(status.values) { fail Refusal.bad_status }
-  @machines[id].report(status)
+  before = @machines[id].motion
+  @machines[id].report(status, now)
+
+  has_tripped = before is :running and not @machines[id].is_active()
+  has_started_alone = before is :stopped and @machines[id].is_active()
+  if not (has_tripped or has_started_alone) { return }
+  members = group_of(@site, @machines, id)
+  wind_down(@site, edit @machines, members, now)
+
+  // It may have tied together the machines of two desks, and neither has the better claim.
+  if has_started_alone { assign(edit @operators, members, none) }
 }
 
-pub fn Plant.lose_machine(edit self, id: MachineId) {
+// The rest of its group stops too, or a doser could go on feeding a pipe that has no air.
+pub fn Plant.lose_machine(edit self, id: MachineId, now: MonotonicTime) {
   require id < @machines.size
 
+  if @machines[id].is_active() { wind_down(@site, edit @machines, @group(id), now) }
   @machines[id].go_offline()
+}
+
+pub fn Plant.lose_desk(edit self, desk: Desk, now: MonotonicTime) {
+  for id in 0..@machines.size {
+    if @operators[id] != desk { continue }
+    @operators[id] = none
+    @machines[id].wind_down(now + ordered_stop.longest_wait(@site, id))
+  }
+}
+
+// Stops each machine whose turn has come in an ordered stop.
+pub fn Plant.advance(edit self, now: MonotonicTime) {
+  for id in 0..@machines.size {
+    if ordered_stop.is_due(@site, @machines, id, now) { @machines[id].stop() }
+  }
+}
+
+fn wind_down(site: Site, edit machines: [Machine], members: [MachineId], now: MonotonicTime) {
+  require machines.size == site.machines.size
+
+  for id in 0..machines.size {
+    if members.has(id) {
+      machines[id].wind_down(now + ordered_stop.longest_wait(site, id))
+    }
+  }
+}
+
+fn assign(edit operators: [Desk?], members: [MachineId], operator: Desk?) {
+  for id in members { operators[id] = operator }
 }

@@ -1,7 +1,7 @@
 import ./machine { Order }
 import ./sample {
-  blower_1, blower_2, doser_1, doser_2, idle_plant, matching_controls, obey, plant_run_by,
-  sample_site, selector,
+  at_second, blower_1, blower_2, doser_1, doser_2, idle_plant, matching_controls, obey,
+  plant_run_by, sample_site, selector,
 }
 
 fn Plant.held_by(self, desk: Desk) -> List<Int> {
@@ -19,7 +19,7 @@ test "a status is refused if it's out of range, or confirms an order that wasn't
     Status { number: 1, is_running: false, values: [40] },
     Status { number: -1, is_running: false, values: [40] },
   )
-  expect plant.report(blower_1, status) fails :bad_status
+  expect plant.report(blower_1, status, at_second(0)) fails :bad_status
   expect not plant.machines[blower_1].is_online()
 }
 
@@ -50,7 +50,7 @@ test "nothing changes hands while an order is on its way, or a machine can't be 
   var plant = plant_run_by(:shore_1, [blower_1])
   plant.set(:shore_1, doser_1, 0, 300)
   expect plant.take_matched(:barge, blower_1) fails :busy
-  plant.lose_machine(doser_1)
+  plant.lose_machine(doser_1, at_second(0))
   expect plant.take_matched(:barge, blower_1) fails :offline
 }
 
@@ -70,7 +70,7 @@ test "a machine starts only if its holder has everything on its pipes, and can h
 
   plant.take_matched(:shore_1, selector)
   expect plant.start(:shore_2, blower_2) fails :shared_pipe
-  plant.lose_machine(doser_1)
+  plant.lose_machine(doser_1, at_second(0))
   expect plant.start(:shore_1, blower_1) fails :offline
 }
 

@@ -19,11 +19,12 @@ pub type Reply =
   | noted  // A watcher moved a lever, which goes no further than the relay.
   | refused(Refusal)
 
-pub fn Relay.handle(edit self, message: Message) -> Reply {
+pub fn Relay.handle(edit self, message: Message, now: MonotonicTime) -> Reply {
   match message {
     :command(desk, command) => @run_command(desk, command) catch refusal { :refused(refusal) }
     :status(id, status) => {
-      @plant.report(id, status) catch refusal { return :refused(refusal) }
+      @plant.report(id, status, now) catch refusal { return :refused(refusal) }
+      @advance(now)
       :done
     }
   }
@@ -46,9 +47,16 @@ fn Relay.run_command(edit self, desk: Desk, command: Command) -> Reply {
   :done
 }
 
-pub fn Relay.lose(edit self, client: Client) {
+pub fn Relay.lose(edit self, client: Client, now: MonotonicTime) {
   match client {
-    :machine(id) => @plant.lose_machine(id)
-    :desk(desk) => @panels[Int(desk)] = Panel {}
+    :machine(id) => @plant.lose_machine(id, now)
+    :desk(desk) => {
+      @plant.lose_desk(desk, now)
+      @panels[Int(desk)] = Panel {}
+    }
   }
+
+  @advance(now)
 }
+
+pub fn Relay.advance(edit self, now: MonotonicTime) { @plant.advance(now) }

@@ -19,10 +19,18 @@ pub fn sample_site() -> Site {
   Site(json.decode<SiteFile>(site_json) catch e { panic("{e}") })
 }
 
+pub fn at_second(second: Int) -> MonotonicTime {
+  MonotonicTime.distant_past() + Duration.from_seconds(second)
+}
+
 // Has a machine carry out its order, and say so.
-pub fn obey(edit plant: Plant, id: MachineId) {
+pub fn obey(edit plant: Plant, id: MachineId, second: Int = 0) {
   order = plant.machines[id].order else return
-  plant.report(id, Status { number: order.number, is_running: order.is_run, values: order.values })
+  plant.report(
+    id,
+    Status { number: order.number, is_running: order.is_run, values: order.values },
+    at_second(second),
+  )
 }
 
 pub fn obey_all(edit plant: Plant) {
@@ -33,7 +41,7 @@ pub fn obey_all(edit plant: Plant) {
 pub fn idle_plant() -> Plant {
   var plant = Plant(sample_site())
   for id in 0..plant.machines.size {
-    plant.report(id, Status { number: 0, is_running: false, values: [5] })
+    plant.report(id, Status { number: 0, is_running: false, values: [5] }, at_second(0))
   }
 
   obey_all(edit plant)

@@ -18,7 +18,13 @@ pub type MachineId = Size
 // Whoever dials in.
 pub type Client = desk(Desk) | machine(MachineId)
 
-pub type Kind = doser | blower | selector
+// An ordered stop goes by stages: it shuts off the feed, then the air, and only then the valve that
+// they pass through.
+pub table Kind | stop_stage: Int {
+  doser        | 0
+  blower       | 1
+  selector     | 2
+}
 
 // A setting's value, in whatever unit its machine uses.
 pub type Level = Int where -1_000_000_000 <= it <= 1_000_000_000

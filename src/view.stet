@@ -22,6 +22,7 @@ fn machine_line(plant: Plant, id: MachineId) -> Text {
   motion = match machine.motion {
     :stopped => "stopped"
     :running => "running"
+    :winding_down(_) => "winding-down"
     :stopping => "stopping"
   }
 

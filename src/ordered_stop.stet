@@ -1,0 +1,43 @@
+// Decides when each machine's turn comes in an ordered stop.
+import ./machine { Machine }
+import ./site { MachineId, Site }
+
+// How long a stage gets to confirm its stop. A machine that's dead or stuck mustn't keep the later
+// ones running with nobody watching.
+const stage_time = 5s
+
+// The longest that a machine runs on after an ordered stop begins.
+pub fn longest_wait(site: Site, id: MachineId) -> Duration {
+  require id < site.machines.size
+
+  match site.machines[id].kind {
+    :doser => 0s
+    :blower => site.purge_time + stage_time
+    :selector => site.purge_time + stage_time * 2
+  }
+}
+
+pub fn is_due(site: Site, machines: [Machine], id: MachineId, now: MonotonicTime) -> Bool {
+  require machines.size == site.machines.size and id < machines.size
+
+  :winding_down(deadline) = machines[id].motion else return false
+  now >= deadline or every other in 0..machines.size {
+    not waits_for(site, id, other) or is_out_of_the_way(site, other, machines[other], now)
+  }
+}
+
+fn waits_for(site: Site, id: MachineId, other: MachineId) -> Bool {
+  require id < site.machines.size and other < site.machines.size
+
+  site.shares_pipe(id, other)
+    and site.machines[other].kind.stop_stage < site.machines[id].kind.stop_stage
+}
+
+// A doser's feed is still in the pipe for a while after it has stopped.
+fn is_out_of_the_way(site: Site, id: MachineId, machine: Machine, now: MonotonicTime) -> Bool {
+  require id < site.machines.size
+
+  if machine.is_active() { return false }
+  stopped_at = machine.stopped_at else return true
+  site.machines[id].kind is not :doser or now >= stopped_at + site.purge_time
+}
