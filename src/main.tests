@@ -77,7 +77,7 @@ test "a shutdown tells the machines, and doesn't wait for them" with scenarios {
 
 test "every desk watches a machine come and go" with scenarios {
   with_relay(() => {
-    expect dial("barge").has("machine blower-1 nobody stopped offline")
+    expect dial("barge").has("machine blower-1 nobody stopped offline free")
     _ = dial("shore-1")
     expect dial("blower-1") == ["ok"]
     expect send("blower-1", "status 0 stopped speed=40") == ["order 1 stop speed=40", "ok"]
@@ -89,9 +89,9 @@ test "every desk watches a machine come and go" with scenarios {
 
     for desk in ["barge", "shore-1"] {
       expect receive(desk) == [
-        "machine blower-1 nobody stopped busy speed=40",
-        "machine blower-1 nobody stopped steady speed=40",
-        "machine blower-1 nobody stopped offline speed=40",
+        "machine blower-1 nobody stopped busy free speed=40",
+        "machine blower-1 nobody stopped steady free speed=40",
+        "machine blower-1 nobody stopped offline free speed=40",
       ]
     }
   })
@@ -124,7 +124,7 @@ test "the holder's commands are forwarded, while the others watch" with scenario
 
     expect ask("shore-1", "set blower-1 speed 70") == "ok"
     expect receive("blower-1") == ["order 3 run speed=70"]
-    expect receive("shore-2") == ["machine blower-1 shore-1 running busy speed=70"]
+    expect receive("shore-2") == ["machine blower-1 shore-1 running busy free speed=70"]
   })
 }
 
@@ -195,5 +195,53 @@ test "a desk that comes back has to report its levers again" with scenarios {
     close("barge")
     _ = dial("barge")
     expect ask("barge", "take blower-1") == "no unmatched"
+  })
+}
+
+test "the barge stops everything, and a machine that was offline gets its stop later"
+    with scenarios {
+  with_relay(() => {
+    feed_north_pipe("shore-1")
+    _ = dial("barge")
+    expect ask("barge", "stop doser-1") == "ok"
+    expect receive("doser-1") == ["order 3 stop rate=200"]
+
+    close("blower-1")
+    expect ask("barge", "stop all") == "ok offline"
+    _ = dial("blower-1")
+    expect send("blower-1", "status 0 running speed=60") == ["order 1 stop speed=60", "ok"]
+    _ = send("blower-1", "status 1 stopped speed=60")
+
+    expect ask("shore-1", "start blower-1") == "no locked"
+    expect ask("barge", "unlock all") == "ok"
+    expect ask("shore-1", "start blower-1") == "ok"
+  })
+}
+
+test "stop all from the shore reaches only that desk's machines" with scenarios {
+  with_relay(() => {
+    feed_north_pipe("shore-1")
+    _ = dial("shore-2")
+    expect ask("shore-2", "stop all") == "ok"
+    expect receive("blower-1") == []
+    expect ask("shore-1", "stop all") == "ok"
+    expect receive("blower-1") == ["order 3 stop speed=60"]
+  })
+}
+
+test "a stop from the barge wins a race with the holder and a newcomer" with scenarios {
+  with_relay(() => {
+    feed_north_pipe("shore-1")
+    for desk in ["barge", "shore-2"] { _ = dial(desk) }
+    match_north_pipe("shore-2", speed: 61)
+    commands = [
+      ("barge", "stop blower-1"),
+      ("shore-1", "set blower-1 speed 90\nstart blower-1"),
+      ("shore-2", "take blower-1\nstart blower-1"),
+    ]
+
+    replies = simulate(only: [], () => tasks.map(commands, command => ask(command.0, command.1)))
+    expect replies[0] == "ok"
+    expect receive("blower-1").last() is some(order) and order.contains(" stop ")
   })
 }

@@ -13,6 +13,8 @@ pub table Refusal | label: Str {
   busy            | "busy"
   unmatched       | "unmatched"
   stopping        | "stopping"
+  locked          | "locked"
+  barge_only      | "barge-only"
   out_of_range    | "out-of-range"
   bad_status      | "bad-status"
 }
@@ -21,6 +23,8 @@ pub type Plant {
   pub readonly site: Frozen<Site>,
   pub readonly machines: List<Machine>,
   pub readonly operators: List<Desk?>,  // who holds each machine
+  // stopped by the barge, so the shore can't start them
+  pub readonly locked: Set<MachineId> = Set(),
 } where machines.size == site.machines.size and operators.size == machines.size
 
 pub fn Plant.new(take site: Site) -> Plant {
@@ -83,6 +87,7 @@ pub fn Plant.start(edit self, desk: Desk, id: MachineId) {
   require id < @machines.size
 
   if @operators[id] != desk { fail Refusal.not_yours }
+  if @locked.has(id) and desk is not :barge { fail Refusal.locked }
   for other, machine in @machines {
     if other != id and not @site.shares_pipe(id, other) { continue }
     if @operators[other] != desk { fail Refusal.shared_pipe }
@@ -93,13 +98,26 @@ pub fn Plant.start(edit self, desk: Desk, id: MachineId) {
   // A stop can't be overtaken before the machine has carried it out.
   if @machines[id].motion is :stopping { fail Refusal.stopping }
   if @machines[id].motion is :stopped { @machines[id].start() }
+  @locked.swap_remove(id)
+}
+
+pub fn Plant.may_stop(self, desk: Desk, id: MachineId) -> Bool {
+  require id < @machines.size
+
+  desk is :barge or @operators[id] == desk
 }
 
 pub fn Plant.stop(edit self, desk: Desk, id: MachineId) {
   require id < @machines.size
 
-  if @operators[id] != desk { fail Refusal.not_yours }
+  if not @may_stop(desk, id) { fail Refusal.not_yours }
   @machines[id].stop()
+  if desk is :barge { @locked.add(id) }
+}
+
+pub fn Plant.unlock(edit self, desk: Desk, id: MachineId) {
+  if desk is not :barge { fail Refusal.barge_only }
+  @locked.swap_remove(id)
 }
 
 pub fn Plant.report(edit self, id: MachineId, status: Status, now: MonotonicTime) {

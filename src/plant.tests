@@ -82,3 +82,32 @@ test "a pipe runs until its machines say that they've stopped" {
   obey(edit plant, blower_1)
   expect plant.group(doser_1) == [doser_1]
 }
+
+test "a stop from the barge stays in force until the barge lifts it" {
+  var plant = plant_run_by(:shore_1, [blower_1])
+  plant.stop(:barge, blower_1)
+  obey(edit plant, blower_1)
+  plant.take_matched(:shore_2, blower_1)
+  expect plant.start(:shore_2, blower_1) fails :locked
+  expect plant.unlock(:shore_2, blower_1) fails :barge_only
+
+  plant.unlock(:barge, blower_1)
+  plant.take_matched(:shore_1, blower_1)
+  plant.start(:shore_1, blower_1)
+  expect plant.machines[blower_1].is_driven()
+}
+
+test "the barge can restart what it has stopped" {
+  var plant = plant_run_by(:barge, [blower_1])
+  plant.stop(:barge, blower_1)
+  obey(edit plant, blower_1)
+  plant.start(:barge, blower_1)
+  expect plant.machines[blower_1].is_driven() and plant.locked.is_empty()
+}
+
+test "a stop from the barge doesn't wait its turn in an ordered stop" {
+  var plant = plant_run_by(:shore_1, [doser_1, blower_1])
+  plant.lose_desk(:shore_1, at_second(0))
+  plant.stop(:barge, blower_1)
+  expect plant.machines[blower_1].order == Order { number: 3, is_run: false, values: [5] }
+}

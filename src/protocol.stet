@@ -8,6 +8,9 @@ pub type Command =
   | take_over(MachineId)
   | start(MachineId)
   | stop(MachineId)
+  | stop_all
+  | unlock(MachineId)
+  | unlock_all
 
 pub type Message = command(Desk, Command) | status(MachineId, Status)
 
@@ -33,7 +36,10 @@ fn parse_command(site: Site, words: [Str]) -> Command {
     ["set", name, setting, value] => parse_set(site, machine_named(site, name), setting, value)
     ["take", name] => :take_over(machine_named(site, name))
     ["start", name] => :start(machine_named(site, name))
+    ["stop", "all"] => :stop_all
     ["stop", name] => :stop(machine_named(site, name))
+    ["unlock", "all"] => :unlock_all
+    ["unlock", name] => :unlock(machine_named(site, name))
     else => fail ParseError.bad_line
   }
 }

@@ -16,7 +16,8 @@ pub fn Relay.panel(self, desk: Desk) -> read Panel { @panels[Int(desk)] }
 
 pub type Reply =
   | done
-  | noted  // A watcher moved a lever, which goes no further than the relay.
+  | noted        // A watcher moved a lever, which goes no further than the relay.
+  | undelivered  // A stop is in force, but a machine is offline and gets it only when it's back.
   | refused(Refusal)
 
 pub fn Relay.handle(edit self, message: Message, now: MonotonicTime) -> Reply {
@@ -41,10 +42,27 @@ fn Relay.run_command(edit self, desk: Desk, command: Command) -> Reply {
     }
     :take_over(id) => @plant.take_over(desk, id, panel.controls)
     :start(id) => @plant.start(desk, id)
-    :stop(id) => @plant.stop(desk, id)
+    :stop(id) => {
+      @plant.stop(desk, id)
+      if not @plant.machines[id].is_online() { return :undelivered }
+    }
+    :stop_all => return @stop_all(desk)
+    :unlock(id) => @plant.unlock(desk, id)
+    :unlock_all => for id in 0..@plant.machines.size { @plant.unlock(desk, id) }
   }
 
   :done
+}
+
+fn Relay.stop_all(edit self, desk: Desk) -> Reply {
+  var reply = Reply.done
+  for id in 0..@plant.machines.size {
+    if not @plant.may_stop(desk, id) { continue }
+    @plant.stop(desk, id)
+    if not @plant.machines[id].is_online() { reply = :undelivered }
+  }
+
+  reply
 }
 
 pub fn Relay.lose(edit self, client: Client, now: MonotonicTime) {

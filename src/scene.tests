@@ -23,7 +23,9 @@ fn exchange(connection: Str, text: Str) -> List<Text> {
 pub fn dial(name: Str) -> List<Text> { send(name, hello(name)) }
 
 // Sends a command, and returns just its reply.
-pub fn ask(desk: Str, line: Str) -> Text { send(desk, line).last() else "no reply" }
+pub fn ask(desk: Str, line: Str) -> Text {
+  send(desk, line).last_where(reply => reply.cut(' ').0 is "ok" | "no") else "no reply"
+}
 
 // The north pipe's machines dial in, and the desk takes them and starts the blower and the doser.
 // The next order for each of those is number 3.

@@ -66,6 +66,7 @@ fn answer(site: Site, session: Session, line: [u8]) {
   match hub.handle(session, message) {
     :done => hub.queue_reply(session, "ok")
     :noted => hub.queue_reply(session, "ok noted")
+    :undelivered => hub.queue_reply(session, "ok offline")
     :refused(refusal) => refuse(session, refusal.label)
   }
 }

@@ -35,7 +35,8 @@ fn machine_line(plant: Plant, id: MachineId) -> Text {
   }
 
   operator = plant.operators[id]?.label else "nobody"
-  "machine {equipment.name} {operator} {motion} {link}{named_values(equipment, machine.values)}"
+  lock = if plant.locked.has(id) { "locked" } else { "free" }
+  "machine {equipment.name} {operator} {motion} {link} {lock}{named_values(equipment, machine.values)}"
 }
 
 // Each one has a space before it.
