@@ -124,11 +124,7 @@ pub fn next_update(session: Session, seen_version: Int) -> Update? {
     if not hub.is_seated(session) { return none }
     Update {
       version: hub.version,
-      view: if hub.version == seen_version {
-        none
-      } else {
-        view.lines(hub.relay.plant, session.client)
-      },
+      view: if hub.version == seen_version { none } else { view.lines(hub.relay, session.client) },
       replies: replace(edit hub.seats.at_to_edit(session.client).unsent_replies, ""),
     }
   })

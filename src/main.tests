@@ -245,3 +245,39 @@ test "a stop from the barge wins a race with the holder and a newcomer" with sce
     expect receive("blower-1").last() is some(order) and order.contains(" stop ")
   })
 }
+
+test "a newcomer is guided into agreement, and takes over a running pipe" with scenarios {
+  with_relay(() => {
+    feed_north_pipe("barge")
+    _ = dial("shore-1")
+    expect send("shore-1", "request blower-1") == [
+      "request shore-1 blower-1 doser-1 selector",
+      "guide blower-1 speed report 58 62",
+      "guide doser-1 rate report 190 210",
+      "guide selector pen report 2 2",
+      "handover blower-1 unmatched",
+      "ok",
+    ]
+    expect receive("barge") == ["request shore-1 blower-1 doser-1 selector"]
+    expect send("shore-1", "set blower-1 speed 30")[0] == "guide blower-1 speed raise 58 62"
+    expect send("shore-1", "set blower-1 speed 61")[0] == "guide blower-1 speed matched 58 62"
+    expect ask("shore-1", "take blower-1") == "no unmatched"
+
+    // The guide follows the machine when its holder changes it.
+    _ = send("barge", "set blower-1 speed 50")
+    _ = send("blower-1", "status 3 running speed=50")
+    expect receive("shore-1").has("guide blower-1 speed lower 48 52")
+
+    _ = send("shore-1", "set selector pen 2\nset doser-1 rate 200")
+    expect send("shore-1", "set blower-1 speed 52").has("handover blower-1 ready")
+    expect send("shore-1", "take blower-1") == [
+      "machine doser-1 shore-1 running steady free rate=200",
+      "machine blower-1 shore-1 running busy free speed=52",
+      "machine selector shore-1 stopped steady free pen=2",
+      "request shore-1 none",
+      "ok",
+    ]
+    expect receive("blower-1") == ["order 4 run speed=52"]
+    expect ask("barge", "set blower-1 speed 90") == "ok noted"
+  })
+}

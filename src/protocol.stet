@@ -5,6 +5,8 @@ import ./site { Client, Desk, Equipment, Level, MachineId, Site }
 pub type Command =
   | ping
   | set(id: MachineId, at: Size, value: Level)
+  | request(MachineId)
+  | cancel
   | take_over(MachineId)
   | start(MachineId)
   | stop(MachineId)
@@ -34,6 +36,8 @@ fn parse_command(site: Site, words: [Str]) -> Command {
   match words {
     ["ping"] => :ping
     ["set", name, setting, value] => parse_set(site, machine_named(site, name), setting, value)
+    ["request", name] => :request(machine_named(site, name))
+    ["cancel"] => :cancel
     ["take", name] => :take_over(machine_named(site, name))
     ["start", name] => :start(machine_named(site, name))
     ["stop", "all"] => :stop_all

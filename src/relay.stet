@@ -2,9 +2,12 @@
 import ./controls { Controls }
 import ./plant { Plant, Refusal }
 import ./protocol { Command, Message }
-import ./site { Client, Desk, Site }
+import ./site { Client, Desk, MachineId, Site }
 
-pub data Panel { controls: Controls = Controls() }
+pub data Panel {
+  controls: Controls = Controls(),
+  request: MachineId? = none,  // the machine that the desk is being guided to take
+}
 
 pub type Relay { pub readonly plant: Plant, panels: [Panel; 3] }
 
@@ -40,7 +43,12 @@ fn Relay.run_command(edit self, desk: Desk, command: Command) -> Reply {
       panel.controls.move_lever(id, at, value)
       @plant.set(desk, id, at, value) catch :not_yours { return :noted }
     }
-    :take_over(id) => @plant.take_over(desk, id, panel.controls)
+    :request(id) => panel.request = if @plant.operators[id] == desk { none } else { id }
+    :cancel => panel.request = none
+    :take_over(id) => {
+      @plant.take_over(desk, id, panel.controls)
+      if panel.request is some(wanted) and @plant.operators[wanted] == desk { panel.request = none }
+    }
     :start(id) => @plant.start(desk, id)
     :stop(id) => {
       @plant.stop(desk, id)
