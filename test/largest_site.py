@@ -1,0 +1,189 @@
+#!/usr/bin/env python3
+"""Runs the built relay on real sockets, with the largest site that it allows: 256 machines with
+16 settings each, all on one running pipe, and every name and number as long as it can be."""
+import asyncio
+import json
+import os
+import socket
+import subprocess
+import time
+
+PORT = int(os.environ["PORT"])
+DESKS = ["barge", "shore-1", "shore-2"]
+MACHINES = [f"m{n:031}" for n in range(256)]
+SETTINGS = [f"s{n:031}" for n in range(16)]
+KINDS = ["doser", "blower", "selector"]
+LOWEST = -1_000_000_000
+
+running = set()
+values = {name: " ".join(f"{setting}={LOWEST}" for setting in SETTINGS) for name in MACHINES}
+stopped_stages = []
+
+
+def hello(name):
+    return f"hello {name} secret-token-of-{name}\n".encode()
+
+
+def start_relay():
+    settings = [{"name": name, "min": LOWEST, "max": -LOWEST, "tolerance": 2} for name in SETTINGS]
+    machines = [
+        {
+            "name": name,
+            "kind": KINDS[n % 3],
+            "pipes": [f"p{n:015}-{pipe:015}" for pipe in range(15)] + ["manifold"],
+            "settings": settings,
+        }
+        for n, name in enumerate(MACHINES)
+    ]
+    with open("site.json", "w") as file:
+        json.dump({"purge_seconds": 1, "machines": machines}, file)
+
+    tokens = ",".join(f"{name}:secret-token-of-{name}" for name in DESKS + MACHINES)
+    options = ["--listen", f"127.0.0.1:{PORT}", "--site", "site.json", "--silence-limit", "10m"]
+    return subprocess.Popen(
+        [os.environ["PROGRAM"], *options], env={**os.environ, "TOKENS": tokens}, stdout=subprocess.PIPE
+    )
+
+
+async def play_machine(name):
+    reader, writer = await asyncio.open_connection("127.0.0.1", PORT)
+    writer.write(hello(name) + f"status 0 stopped {values[name]}\n".encode())
+    async for line in reader:
+        if not line.startswith(b"order "):
+            continue
+        _, number, action, values[name] = line.decode().strip().split(" ", 3)
+        if action == "run":
+            running.add(name)
+        elif name in running:
+            running.remove(name)
+            stopped_stages.append(MACHINES.index(name) % 3)
+        motion = "running" if name in running else "stopped"
+        writer.write(f"status {number} {motion} {values[name]}\n".encode())
+    writer.close()
+
+
+class Desk:
+    async def dial(self, name):
+        self.reader, self.writer = await asyncio.open_connection("127.0.0.1", PORT)
+        self.links = {}
+        self.writer.write(hello(name))
+        assert await self.reply() == "ok"
+        return self
+
+    async def reply(self):
+        while True:
+            words = (await self.reader.readline()).decode().split()
+            if words[0] == "machine":
+                self.links[words[1]] = words[4]
+            elif words[0] in ("ok", "no", "bye"):
+                return " ".join(words)
+
+    async def expect(self, reply, lines):
+        self.writer.write("".join(f"{line}\n" for line in lines).encode())
+        for line in lines:
+            actual = await self.reply()
+            assert actual == reply, (line, actual)
+
+    async def move_every_lever(self, value):
+        lines = [f"set {name} {setting} {value}" for name in MACHINES for setting in SETTINGS]
+        await self.expect("ok noted", lines)
+
+    async def until_steady(self):
+        await self.expect("ok", ["ping"])
+        while set(self.links.values()) != {"steady"}:
+            await asyncio.sleep(0.01)
+            await self.expect("ok", ["ping"])
+
+    async def start_everything(self):
+        await self.until_steady()
+        await self.expect("ok", [f"start {name}" for name in MACHINES])
+        await self.until_steady()
+        assert len(running) == len(MACHINES)
+
+
+async def timed(label, work):
+    began = time.monotonic()
+    await work
+    print(f"{label}: {time.monotonic() - began:.3f}s", flush=True)
+
+
+async def until_stopped():
+    deadline = time.monotonic() + 20
+    while running:
+        assert time.monotonic() < deadline, f"{len(running)} machines are still running"
+        await asyncio.sleep(0.001)
+
+
+async def hand_over(first, second):
+    await first.until_steady()
+    await timed("4096 levers", first.move_every_lever(LOWEST))
+    await first.expect("ok", [f"take {name}" for name in MACHINES])
+    await timed("start", first.start_everything())
+
+    await second.expect("ok", [f"request {MACHINES[0]}"])
+    await second.expect("no unmatched", [f"take {MACHINES[0]}"])
+    await timed("4096 guided levers", second.move_every_lever(LOWEST + 2))
+    await timed("handover", second.expect("ok", [f"take {MACHINES[0]}"]))
+    await second.until_steady()
+    assert all(text.count(f"={LOWEST + 2}") == len(SETTINGS) for text in values.values())
+    assert len(running) == len(MACHINES)
+
+
+async def stop_from_a_barge_that_reads_nothing(holder):
+    with socket.socket() as barge:
+        # With small segments, the system buffers much less than the board that the relay sends.
+        barge.setsockopt(socket.SOL_SOCKET, socket.SO_RCVBUF, 1024)
+        barge.setsockopt(socket.IPPROTO_TCP, socket.TCP_MAXSEG, 256)
+        barge.connect(("127.0.0.1", PORT))
+        barge.sendall(hello("barge"))
+        for value in range(5):
+            await holder.expect("ok", [f"set {name} {SETTINGS[0]} {value}" for name in MACHINES])
+        barge.sendall(b"stop all\n")
+        await timed("stop from a backed-up barge", until_stopped())
+
+
+async def stop_from_a_barge_that_hangs_up(holder):
+    barge = await Desk().dial("barge")
+    await barge.expect("ok", ["unlock all"])
+    await holder.start_everything()
+    flood = [f"set {MACHINES[0]} {SETTINGS[0]} {value}" for value in range(2000)]
+    flooding = asyncio.create_task(holder.expect("ok", flood))
+    await asyncio.sleep(0.01)
+    with socket.create_connection(("127.0.0.1", PORT)) as hasty:
+        hasty.sendall(hello("barge") + b"ping\n" * 50 + b"stop all\n")
+    await timed("stop from a barge that hangs up, in a flood", until_stopped())
+    await flooding
+
+
+async def lose_the_holder(holder):
+    barge = await Desk().dial("barge")
+    await barge.expect("ok", ["unlock all"])
+    await holder.start_everything()
+    stopped_stages.clear()
+    holder.writer.close()
+    await timed("ordered stop", until_stopped())
+    assert stopped_stages == sorted(stopped_stages)
+
+
+async def play(relay):
+    machines = [asyncio.create_task(play_machine(name)) for name in MACHINES]
+    first, second = await Desk().dial("shore-1"), await Desk().dial("shore-2")
+    await hand_over(first, second)
+    await stop_from_a_barge_that_reads_nothing(second)
+    await stop_from_a_barge_that_hangs_up(second)
+    await lose_the_holder(second)
+    relay.terminate()
+    await asyncio.gather(*machines)
+
+
+def main():
+    relay = start_relay()
+    try:
+        assert relay.stdout.readline().startswith(b"listening on")
+        asyncio.run(asyncio.wait_for(play(relay), 240))
+        assert relay.wait(10) == 0
+    finally:
+        relay.kill()
+
+
+main()
