@@ -5,7 +5,8 @@ import ./protocol { Command, Message }
 import ./site { Client, Desk, MachineId, Site }
 
 pub data Panel {
-  controls: Controls = Controls(),
+  // so that a draft of the relay needn't copy it
+  controls: Frozen<Controls> = Frozen.of(Controls()),
   request: MachineId? = none,  // the machine that the desk is being guided to take
 }
 
@@ -40,7 +41,7 @@ fn Relay.run_command(edit self, desk: Desk, command: Command) -> Reply {
     :ping => {}
     :set(id, at, value) => {
       // The lever has moved even if this is refused, and its old position mustn't go on matching.
-      panel.controls.move_lever(id, at, value)
+      panel.controls.edit_value(controls => controls.move_lever(id, at, value))
       @plant.set(desk, id, at, value) catch :not_yours { return :noted }
     }
     :request(id) => panel.request = if @plant.operators[id] == desk { none } else { id }
