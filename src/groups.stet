@@ -13,6 +13,19 @@ pub fn are_tied(site: Site, machines: [Machine], a: MachineId, b: MachineId) -> 
 // Returns `id`, and then each machine that a chain of running pipes ties to it.
 pub fn group_of(site: Site, machines: [Machine], id: MachineId) -> List<MachineId> {
   require machines.size == site.machines.size and id < machines.size
+  claim result.size > 0 and result[0] == id
+  claim every member in result { member < machines.size }
+
+  // Nothing is left behind, and nothing is dragged along without a reason.
+  claim every member in result {
+    every other in 0..machines.size {
+      if are_tied(site, machines, member, other) { result.has(other) }
+    }
+  }
+
+  claim every at in 1..result.size {
+    any earlier in 0..at { are_tied(site, machines, result[earlier], result[at]) }
+  }
 
   var members: List<MachineId> = [id]
   var is_member = List.filled(machines.size, false), done = 0

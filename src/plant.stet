@@ -4,7 +4,7 @@ import ./controls { Controls }
 import ./groups { group_of }
 import ./machine { Machine, Status }
 import ./ordered_stop
-import ./site { Desk, Level, MachineId, Site }
+import ./site { Desk, Level, MachineId, Site, sharing_is_mutual }
 
 pub table Refusal | label: Str {
   not_yours       | "not-yours"
@@ -26,6 +26,14 @@ pub type Plant {
   // stopped by the barge, so the shore can't start them
   pub readonly locked: Set<MachineId> = Set(),
 } where machines.size == site.machines.size and operators.size == machines.size
+  // Machines that share a running pipe have the same operator.
+  claim every a in 0..@machines.size {
+    every b in 0..@machines.size {
+      if @machines[a].motion is not :stopped and @site.shares_pipe(a, b) {
+        @operators[a] == @operators[b]
+      }
+    }
+  }
 
 pub fn Plant.new(take site: Site) -> Plant {
   count = site.machines.size
@@ -61,10 +69,14 @@ pub fn Plant.take_over(edit self, desk: Desk, id: MachineId, controls: Controls)
   members = @group(id)
   var machines = copy @machines
   for member in members {
+    invariant machines.size == @machines.size
+    invariant every other in 0..machines.size { machines[other].motion == @machines[other].motion }
+
     positions = @match_controls(member, controls)
     if positions != machines[member].values { machines[member].adjust(positions) }
   }
 
+  proof sharing_is_mutual(@site)
   @machines = machines
   assign(edit @operators, members, desk)
 }
@@ -131,6 +143,7 @@ pub fn Plant.report(edit self, id: MachineId, status: Status, now: MonotonicTime
   has_tripped = before is :running and not @machines[id].is_active()
   has_started_alone = before is :stopped and @machines[id].is_active()
   if not (has_tripped or has_started_alone) { return }
+  proof sharing_is_mutual(@site)
   members = group_of(@site, @machines, id)
   wind_down(@site, edit @machines, members, now)
 
@@ -147,11 +160,20 @@ pub fn Plant.lose_machine(edit self, id: MachineId, now: MonotonicTime) {
 }
 
 pub fn Plant.lose_desk(edit self, desk: Desk, now: MonotonicTime) {
-  for id in 0..@machines.size {
-    if @operators[id] != desk { continue }
-    @operators[id] = none
-    @machines[id].wind_down(now + ordered_stop.longest_wait(@site, id))
+  held = @held_by(desk)
+  wind_down(@site, edit @machines, held, now)
+  assign(edit @operators, held, none)
+}
+
+fn Plant.held_by(self, desk: Desk) -> List<MachineId> {
+  claim every id in 0..@operators.size { result.has(id) == (@operators[id] == desk) }
+
+  var held = List<MachineId>()
+  for id, operator in @operators {
+    if operator == desk { held.push(id) }
   }
+
+  held
 }
 
 // Stops each machine whose turn has come in an ordered stop.
@@ -163,6 +185,7 @@ pub fn Plant.advance(edit self, now: MonotonicTime) {
 
 fn wind_down(site: Site, edit machines: [Machine], members: [MachineId], now: MonotonicTime) {
   require machines.size == site.machines.size
+  claim every id in 0..machines.size { machines[id].is_active() == (old machines)[id].is_active() }
 
   for id in 0..machines.size {
     if members.has(id) {
@@ -172,5 +195,9 @@ fn wind_down(site: Site, edit machines: [Machine], members: [MachineId], now: Mo
 }
 
 fn assign(edit operators: [Desk?], members: [MachineId], operator: Desk?) {
+  claim every id in 0..operators.size {
+    operators[id] == if members.has(id) { operator } else { (old operators)[id] }
+  }
+
   for id in members { operators[id] = operator }
 }

@@ -4,10 +4,6 @@ import ./sample {
   plant_run_by, sample_site, selector,
 }
 
-fn Plant.held_by(self, desk: Desk) -> List<Int> {
-  List.filled_by(@machines.size, id => Int(id)).filter(id => @operators[id] == desk)
-}
-
 fn Plant.take_matched(edit self, desk: Desk, id: MachineId) {
   @take_over(desk, id, matching_controls(self))
 }

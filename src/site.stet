@@ -68,6 +68,11 @@ pub type Site {
   // `shares_pipe` for each pair, since finding a group asks about them all
   sharing: List<List<Bool>>,
 } where sharing.size == machines.size and every row in sharing { row.size == machines.size }
+  claim every a in 0..@machines.size {
+    every b in 0..@machines.size {
+      @sharing[a][b] == @machines[a].pipes.any(pipe => @machines[b].pipes.has(pipe))
+    }
+  }
 
 pub fn Site.new(file: SiteFile) -> Site {
   machines = file.machines
@@ -77,6 +82,7 @@ pub fn Site.new(file: SiteFile) -> Site {
 
 pub fn Site.shares_pipe(self, a: MachineId, b: MachineId) -> Bool {
   require a < @machines.size and b < @machines.size
+  claim result == any pipe in @machines[a].pipes { @machines[b].pipes.has(pipe) }
 
   @sharing[a][b]
 }
@@ -99,4 +105,10 @@ pub fn Site.client_name(self, client: Client) -> Text {
 
 pub fn Site.client_names(self) -> List<Text> {
   Desk.all.map(desk => "{desk.label}") + @machines.map(machine => "{machine.name}")
+}
+
+pub proof fn sharing_is_mutual(site: Site) {
+  claim every a in 0..site.machines.size {
+    every b in 0..site.machines.size { site.shares_pipe(a, b) == site.shares_pipe(b, a) }
+  }
 }
