@@ -13,6 +13,15 @@ pub fn Controls.move_lever(edit self, id: MachineId, at: Size, value: Level) {
   @levers[(id, at)] = value
 }
 
+// Every lever has been reported, is in its range, and is within tolerance of its value.
+pub spec fn Controls.agree_with(self, id: MachineId, settings: [Setting], values: [Level]) -> Bool {
+  values.size == settings.size and every at in 0..settings.size {
+    @lever(id, at) is some(lever)
+      and settings[at].min <= lever <= settings[at].max
+      and (lever - values[at]).abs() <= settings[at].tolerance
+  }
+}
+
 // The lever positions that match a setting, including both ends.
 pub data Window { low: Int, high: Int }
 
@@ -38,6 +47,10 @@ pub fn Controls.matching(
   values: [Level],
 ) -> List<Level>? {
   require values.size == settings.size
+  claim (result is not none) == @agree_with(id, settings, values)
+  claim if result is some(levers) {
+    levers.size == settings.size and every at in 0..levers.size { @lever(id, at) == levers[at] }
+  }
 
   var positions = List<Level>()
   for at, setting in settings {

@@ -23,6 +23,10 @@ pub type Machine {
   pub readonly stopped_at: MonotonicTime? = none,  // when it last came to rest
   switch_number: Int = 0,  // the order that last switched between run and stop
 }
+  // The order that goes out says what the relay wants.
+  claim if @order is some(order) { order.is_run == @motion.is_driven() }
+  claim if @order is some(order) and order.number != @confirmed_number { order.values == @values }
+  claim 0 <= @confirmed_number <= (@order?.number else 0)
 
 pub fn Machine.new() -> Machine { Machine {} }
 
@@ -77,6 +81,8 @@ pub fn Machine.could_confirm(self, number: Int) -> Bool {
 }
 
 pub fn Machine.report(edit self, status: Status, now: MonotonicTime) {
+  require @could_confirm(status.number)
+
   motion = motion_after(@motion, status.is_running, status.number >= @switch_number)
   if @is_active() and motion is :stopped { @stopped_at = now }
   @confirmed_number = status.number

@@ -4,7 +4,7 @@ import ./controls { Controls }
 import ./groups { group_of }
 import ./machine { Machine, Status }
 import ./ordered_stop
-import ./site { Desk, Level, MachineId, Site, sharing_is_mutual }
+import ./site { Desk, Level, MachineId, Setting, Site, sharing_is_mutual }
 
 pub table Refusal | label: Str {
   not_yours       | "not-yours"
@@ -34,6 +34,16 @@ pub type Plant {
       }
     }
   }
+  // Nobody gets a machine but by taking it over.
+  claim every pub method except [take_over] {
+    every each in 0..@operators.size {
+      @operators[each] is none or @operators[each] == (old @operators)[each]
+    }
+  }
+  // A setting is changed only by its holder, a handover or the machine itself.
+  claim every pub method except [set, take_over, report] {
+    every each in 0..@machines.size { @machines[each].values == (old @machines)[each].values }
+  }
 
 pub fn Plant.new(take site: Site) -> Plant {
   count = site.machines.size
@@ -51,9 +61,29 @@ pub fn Plant.group(self, id: MachineId) -> List<MachineId> {
   group_of(@site, @machines, id)
 }
 
+spec fn Plant.is_matched(self, id: MachineId, controls: Controls) -> Bool {
+  id < @machines.size
+    and @machines[id].is_steady()
+    and controls.agree_with(id, @site.machines[id].settings, @machines[id].values)
+}
+
+// The machine goes on as it was, and no setting has moved by more than its tolerance.
+spec fn is_bumpless(settings: [Setting], before: Machine, after: Machine) -> Bool {
+  after.motion == before.motion
+    and after.values.size == before.values.size
+    and every at in 0..min(settings.size, after.values.size) {
+      (after.values[at] - before.values[at]).abs() <= settings[at].tolerance
+    }
+}
+
 // Returns where the desk's levers stand, or fails with what keeps it from taking this machine.
 pub fn Plant.match_controls(self, id: MachineId, controls: Controls) -> List<Level> {
   require id < @machines.size
+  claim succeeds == @is_matched(id, controls)
+  claim if succeeds {
+    result.size == @machines[id].values.size
+      and every at in 0..result.size { controls.lever(id, at) == result[at] }
+  }
 
   machine = @machines[id]
   if not machine.is_online() { fail Refusal.offline }
@@ -64,13 +94,30 @@ pub fn Plant.match_controls(self, id: MachineId, controls: Controls) -> List<Lev
 // Gives the desk this machine's whole group, or none of it. Its levers then set the machines.
 pub fn Plant.take_over(edit self, desk: Desk, id: MachineId, controls: Controls) {
   require id < @machines.size
+  claim if fails { identical(self, old self) } else { @operators[id] == desk }
+  claim succeeds
+    == ((old @operators)[id] == desk
+      or every member in (old self).group(id) { (old self).is_matched(member, controls) })
+  claim every other in 0..@machines.size {
+    if @operators[other] != (old @operators)[other] {
+      @operators[other] == desk
+        and (old self).group(id).has(other)
+        and (old self).is_matched(other, controls)
+    }
+  }
+
+  claim every other in 0..@machines.size {
+    is_bumpless(@site.machines[other].settings, (old @machines)[other], @machines[other])
+  }
 
   if @operators[id] == desk { return }
   members = @group(id)
   var machines = copy @machines
   for member in members {
     invariant machines.size == @machines.size
-    invariant every other in 0..machines.size { machines[other].motion == @machines[other].motion }
+    invariant every other in 0..machines.size {
+      is_bumpless(@site.machines[other].settings, @machines[other], machines[other])
+    }
 
     positions = @match_controls(member, controls)
     if positions != machines[member].values { machines[member].adjust(positions) }
@@ -81,8 +128,19 @@ pub fn Plant.take_over(edit self, desk: Desk, id: MachineId, controls: Controls)
   assign(edit @operators, members, desk)
 }
 
+spec fn Plant.differs_only_at(self, id: MachineId, before: Plant) -> Bool {
+  @machines.size == before.machines.size and every other in 0..@machines.size {
+    other == id
+      or (@machines[other] == before.machines[other]
+        and @locked.has(other) == before.locked.has(other))
+  }
+}
+
 pub fn Plant.set(edit self, desk: Desk, id: MachineId, at: Size, value: Level) {
   require id < @machines.size and at < @site.machines[id].settings.size
+  claim if (old @operators)[id] != desk { fails }
+  claim if fails { identical(self, old self) } else { @machines[id].values.get(at) == value }
+  claim @differs_only_at(id, old self)
 
   if not @site.machines[id].settings[at].allows(value) { fail Refusal.out_of_range }
   if @operators[id] != desk { fail Refusal.not_yours }
