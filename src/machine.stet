@@ -56,6 +56,14 @@ fn Machine.send_order(edit self, motion: Motion, values: [Level]) {
   @order = Order { number, is_run: motion.is_driven(), values }
 }
 
+// It isn't to run, and if it can be reached, it has a new order that says so.
+pub spec fn Machine.was_told_to_stop(self, before: Machine) -> Bool {
+  @motion is (:stopped | :stopping)
+    and if before.order is some(earlier) {
+      @order is some(order) and not order.is_run and order.number > earlier.number
+    }
+}
+
 pub fn Machine.stop(edit self) {
   motion: Motion = if @is_active() { :stopping } else { :stopped }
   if @is_online() { @send_order(motion, @values) } else { @motion = motion }

@@ -2,7 +2,7 @@
 // clock.
 import ./controls { Controls }
 import ./groups { group_of }
-import ./machine { Machine, Status }
+import ./machine { Machine, Motion, Status }
 import ./ordered_stop
 import ./site { Desk, Level, MachineId, Setting, Site, sharing_is_mutual }
 
@@ -34,6 +34,32 @@ pub type Plant {
       }
     }
   }
+  // Nothing is left running without an operator, or beside a machine that's winding down.
+  claim every a in 0..@machines.size {
+    if @machines[a].motion is :running { @operators[a] is not none }
+  }
+  claim every a in 0..@machines.size {
+    every b in 0..@machines.size {
+      if @machines[a].motion is :running and @site.shares_pipe(a, b) {
+        @machines[b].motion is not :winding_down(_)
+      }
+    }
+  }
+  // What the barge has stopped isn't told to run.
+  claim every each in 0..@machines.size {
+    if @locked.has(each) { not @machines[each].is_driven() }
+  }
+  claim every pub method except [start, unlock] {
+    every each in 0..@machines.size {
+      if (old @locked).has(each) { @locked.has(each) }
+    }
+  }
+  // Only `start` starts a machine, and nothing calls off a stop or puts off its deadline.
+  claim every pub method except [start] {
+    every each in 0..@machines.size {
+      only_slows((old @machines)[each].motion, @machines[each].motion)
+    }
+  }
   // Nobody gets a machine but by taking it over.
   claim every pub method except [take_over] {
     every each in 0..@operators.size {
@@ -44,6 +70,10 @@ pub type Plant {
   claim every pub method except [set, take_over, report] {
     every each in 0..@machines.size { @machines[each].values == (old @machines)[each].values }
   }
+
+spec fn only_slows(before: Motion, after: Motion) -> Bool {
+  after == before or before is :running or after is (:stopped | :stopping)
+}
 
 pub fn Plant.new(take site: Site) -> Plant {
   count = site.machines.size
@@ -155,7 +185,12 @@ pub fn Plant.set(edit self, desk: Desk, id: MachineId, at: Size, value: Level) {
 // Starting a machine makes its pipes run, so the desk has to hold everything on them already.
 pub fn Plant.start(edit self, desk: Desk, id: MachineId) {
   require id < @machines.size
+  claim if (old @operators)[id] != desk or ((old @locked).has(id) and desk is not :barge) { fails }
+  claim if (old @machines)[id].motion is (:stopping | :winding_down(_)) { fails }
+  claim if fails { identical(self, old self) } else { @machines[id].motion is :running }
+  claim @differs_only_at(id, old self)
 
+  proof sharing_is_mutual(@site)
   if @operators[id] != desk { fail Refusal.not_yours }
   if @locked.has(id) and desk is not :barge { fail Refusal.locked }
   for other, machine in @machines {
@@ -179,6 +214,15 @@ pub fn Plant.may_stop(self, desk: Desk, id: MachineId) -> Bool {
 
 pub fn Plant.stop(edit self, desk: Desk, id: MachineId) {
   require id < @machines.size
+  claim succeeds == (desk is :barge or (old @operators)[id] == desk)
+  claim if fails {
+    identical(self, old self)
+  } else {
+    @machines[id].was_told_to_stop((old @machines)[id])
+  }
+
+  claim if desk is :barge { @locked.has(id) }
+  claim @differs_only_at(id, old self)
 
   if not @may_stop(desk, id) { fail Refusal.not_yours }
   @machines[id].stop()
@@ -186,6 +230,9 @@ pub fn Plant.stop(edit self, desk: Desk, id: MachineId) {
 }
 
 pub fn Plant.unlock(edit self, desk: Desk, id: MachineId) {
+  claim if desk is :barge { succeeds and not @locked.has(id) } else { identical(self, old self) }
+  claim @differs_only_at(id, old self)
+
   if desk is not :barge { fail Refusal.barge_only }
   @locked.swap_remove(id)
 }
@@ -243,7 +290,15 @@ pub fn Plant.advance(edit self, now: MonotonicTime) {
 
 fn wind_down(site: Site, edit machines: [Machine], members: [MachineId], now: MonotonicTime) {
   require machines.size == site.machines.size
-  claim every id in 0..machines.size { machines[id].is_active() == (old machines)[id].is_active() }
+  claim every id in 0..machines.size {
+    machines[id].values == (old machines)[id].values
+      and if members.has(id) and (old machines)[id].motion is :running {
+        machines[id].motion is :winding_down(deadline)
+          and deadline == now + ordered_stop.longest_wait(site, id)
+      } else {
+        machines[id].motion == (old machines)[id].motion
+      }
+  }
 
   for id in 0..machines.size {
     if members.has(id) {

@@ -24,7 +24,20 @@ pub type Reply =
   | undelivered  // A stop is in force, but a machine is offline and gets it only when it's back.
   | refused(Refusal)
 
+spec fn is_halted(plant: Plant, before: Plant, id: MachineId) -> Bool {
+  id < plant.machines.size
+    and id < before.machines.size
+    and plant.locked.has(id)
+    and plant.machines[id].was_told_to_stop(before.machines[id])
+}
+
 pub fn Relay.handle(edit self, message: Message, now: MonotonicTime) -> Reply {
+  // A stop from the barge gets through, whatever state the relay is in.
+  claim if message is :command(:barge, :stop(id)) { is_halted(@plant, old @plant, id) }
+  claim if message is :command(:barge, :stop_all) {
+    every id in 0..@plant.machines.size { is_halted(@plant, old @plant, id) }
+  }
+
   match message {
     :command(desk, command) => @run_command(desk, command) catch refusal { :refused(refusal) }
     :status(id, status) => {
@@ -66,6 +79,15 @@ fn Relay.run_command(edit self, desk: Desk, command: Command) -> Reply {
 fn Relay.stop_all(edit self, desk: Desk) -> Reply {
   var reply = Reply.done
   for id in 0..@plant.machines.size {
+    invariant @plant.machines.size == (old @plant).machines.size
+    invariant every rest in id..@plant.machines.size {
+      @plant.machines[rest] == (old @plant).machines[rest]
+    }
+
+    invariant if desk is :barge {
+      every done in 0..id { is_halted(@plant, old @plant, done) }
+    }
+
     if not @plant.may_stop(desk, id) { continue }
     @plant.stop(desk, id)
     if not @plant.machines[id].is_online() { reply = :undelivered }
