@@ -1,4 +1,6 @@
 // Where one desk's levers stand, and whether they agree with a machine.
+must only panic explicitly
+
 import ./site { Level, MachineId, Setting }
 
 // A lever is known by its machine and the position of its setting. One that the desk hasn't

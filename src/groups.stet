@@ -1,4 +1,6 @@
 // Works out which machines have to change hands together.
+must only panic explicitly
+
 import ./machine { Machine }
 import ./site { MachineId, Site }
 

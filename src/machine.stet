@@ -1,4 +1,6 @@
 // What the relay knows of one machine, and what it has told it. Who may tell it is up to the plant.
+must only panic explicitly
+
 import ./site { Level }
 
 // All that a machine should be doing. Each order replaces the one before, so only the latest has to
@@ -49,7 +51,7 @@ pub fn Machine.is_driven(self) -> Bool { @motion.is_driven() }
 fn Motion.is_driven(self) -> Bool { self is :running | :winding_down(_) }
 
 fn Machine.send_order(edit self, motion: Motion, values: [Level]) {
-  number = @order_number() + 1
+  number = @order_number().checked_add(1) else panic("no connection lasts for 2^63 orders")
   if @order?.is_run != motion.is_driven() { @switch_number = number }
   @motion = motion
   @values = values

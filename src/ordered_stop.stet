@@ -1,4 +1,6 @@
 // Decides when each machine's turn comes in an ordered stop.
+must only panic explicitly
+
 import ./machine { Machine }
 import ./site { MachineId, Site }
 
@@ -9,6 +11,8 @@ const stage_time = 5s
 // The longest that a machine runs on after an ordered stop begins.
 pub fn longest_wait(site: Site, id: MachineId) -> Duration {
   require id < site.machines.size
+  claim result <= site.purge_time + 10s
+  claim if site.machines[id].kind is :doser { result == 0s }
 
   match site.machines[id].kind {
     :doser => 0s
@@ -17,8 +21,30 @@ pub fn longest_wait(site: Site, id: MachineId) -> Duration {
   }
 }
 
+// Stopping this machine leaves no feed in a pipe, and shuts no valve against a blower.
+pub spec fn is_safe_to_stop(
+  site: Site,
+  machines: [Machine],
+  id: MachineId,
+  now: MonotonicTime,
+) -> Bool {
+  machines.size == site.machines.size and id < machines.size and every other in 0..machines.size {
+    if site.shares_pipe(id, other) {
+      match (site.machines[id].kind, site.machines[other].kind) {
+        (:blower | :selector, :doser) => machines[other].motion is :stopped
+          and if machines[other].stopped_at is some(time) { time + site.purge_time <= now }
+        (:selector, :blower) => machines[other].motion is :stopped
+        else => true
+      }
+    }
+  }
+}
+
 pub fn is_due(site: Site, machines: [Machine], id: MachineId, now: MonotonicTime) -> Bool {
   require machines.size == site.machines.size and id < machines.size
+  claim result
+    == (machines[id].motion is :winding_down(limit)
+      and (now >= limit or is_safe_to_stop(site, machines, id, now)))
 
   :winding_down(deadline) = machines[id].motion else return false
   now >= deadline or every other in 0..machines.size {

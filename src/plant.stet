@@ -1,5 +1,7 @@
 // All the machines, and the rules for who may do what with them. Nothing here waits or reads a
 // clock.
+must only panic explicitly
+
 import ./controls { Controls }
 import ./groups { group_of }
 import ./machine { Machine, Motion, Status }
@@ -33,6 +35,9 @@ pub type Plant {
         @operators[a] == @operators[b]
       }
     }
+  }
+  claim every a in 0..@machines.size {
+    if @machines[a].is_online() { @machines[a].values.size == @site.machines[a].settings.size }
   }
   // Nothing is left running without an operator, or beside a machine that's winding down.
   claim every a in 0..@machines.size {
@@ -265,6 +270,19 @@ pub fn Plant.lose_machine(edit self, id: MachineId, now: MonotonicTime) {
 }
 
 pub fn Plant.lose_desk(edit self, desk: Desk, now: MonotonicTime) {
+  claim every id in 0..@machines.size {
+    if (old @operators)[id] == desk {
+      @operators[id] is none
+        and if (old @machines)[id].motion is :running {
+          @machines[id].motion is :winding_down(deadline)
+            and deadline == now + ordered_stop.longest_wait(@site, id)
+        }
+    } else {
+      @operators[id] == (old @operators)[id] and @machines[id].motion == (old @machines)[id].motion
+    }
+  }
+
+  proof sharing_is_mutual(@site)
   held = @held_by(desk)
   wind_down(@site, edit @machines, held, now)
   assign(edit @operators, held, none)
@@ -281,9 +299,29 @@ fn Plant.held_by(self, desk: Desk) -> List<MachineId> {
   held
 }
 
+spec fn Plant.has_advanced(self, id: MachineId, before: Plant, now: MonotonicTime) -> Bool {
+  if id >= @machines.size or id >= before.machines.size { return false }
+  is_due = before.machines[id].motion is :winding_down(deadline)
+    and (now >= deadline or ordered_stop.is_safe_to_stop(before.site, before.machines, id, now))
+  if is_due {
+    @machines[id].was_told_to_stop(before.machines[id])
+  } else {
+    @machines[id] == before.machines[id]
+  }
+}
+
 // Stops each machine whose turn has come in an ordered stop.
 pub fn Plant.advance(edit self, now: MonotonicTime) {
+  claim every id in 0..@machines.size { @has_advanced(id, old self, now) }
+
   for id in 0..@machines.size {
+    invariant every done in 0..id { @has_advanced(done, old self, now) }
+    invariant every rest in id..@machines.size { @machines[rest] == (old @machines)[rest] }
+    invariant every each in 0..@machines.size {
+      @machines[each].is_active() == (old @machines)[each].is_active()
+        and @machines[each].stopped_at == (old @machines)[each].stopped_at
+    }
+
     if ordered_stop.is_due(@site, @machines, id, now) { @machines[id].stop() }
   }
 }
@@ -308,6 +346,7 @@ fn wind_down(site: Site, edit machines: [Machine], members: [MachineId], now: Mo
 }
 
 fn assign(edit operators: [Desk?], members: [MachineId], operator: Desk?) {
+  require every id in members { id < operators.size }
   claim every id in 0..operators.size {
     operators[id] == if members.has(id) { operator } else { (old operators)[id] }
   }

@@ -67,7 +67,9 @@ pub type Site {
   pub readonly purge_time: Duration,  // how long a blower needs to clear a pipe of feed
   // `shares_pipe` for each pair, since finding a group asks about them all
   sharing: List<List<Bool>>,
-} where sharing.size == machines.size and every row in sharing { row.size == machines.size }
+}
+  where purge_time >= 0s,
+    sharing.size == machines.size and every row in sharing { row.size == machines.size }
   claim every a in 0..@machines.size {
     every b in 0..@machines.size {
       @sharing[a][b] == @machines[a].pipes.any(pipe => @machines[b].pipes.has(pipe))
