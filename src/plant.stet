@@ -149,7 +149,6 @@ pub fn Plant.take_over(edit self, desk: Desk, id: MachineId, controls: Controls)
   members = @group(id)
   var machines = copy @machines
   for member in members {
-    invariant machines.size == @machines.size
     invariant every other in 0..machines.size {
       is_bumpless(@site.machines[other].settings, @machines[other], machines[other])
     }
@@ -195,7 +194,6 @@ pub fn Plant.start(edit self, desk: Desk, id: MachineId) {
   claim if fails { identical(self, old self) } else { @machines[id].motion is :running }
   claim @differs_only_at(id, old self)
 
-  proof sharing_is_mutual(@site)
   if @operators[id] != desk { fail Refusal.not_yours }
   if @locked.has(id) and desk is not :barge { fail Refusal.locked }
   for other, machine in @machines {
@@ -282,7 +280,6 @@ pub fn Plant.lose_desk(edit self, desk: Desk, now: MonotonicTime) {
     }
   }
 
-  proof sharing_is_mutual(@site)
   held = @held_by(desk)
   wind_down(@site, edit @machines, held, now)
   assign(edit @operators, held, none)

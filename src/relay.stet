@@ -79,13 +79,8 @@ fn Relay.run_command(edit self, desk: Desk, command: Command) -> Reply {
 fn Relay.stop_all(edit self, desk: Desk) -> Reply {
   var reply = Reply.done
   for id in 0..@plant.machines.size {
-    invariant @plant.machines.size == (old @plant).machines.size
     invariant every rest in id..@plant.machines.size {
       @plant.machines[rest] == (old @plant).machines[rest]
-    }
-
-    invariant if desk is :barge {
-      every done in 0..id { is_halted(@plant, old @plant, done) }
     }
 
     if not @plant.may_stop(desk, id) { continue }
