@@ -2,8 +2,10 @@
 
 ## Open questions
 - **Should the holder have to agree to a handover?** The spec's only condition is that the settings match, so any desk that matches may take over.
-- **Should a stop from the barge stay in force?** Here it does, until the barge lifts it, since otherwise the shore could undo it a moment later. So the crew has to unlock the machines before they leave.
+- **Should a stop from the barge stay in force?** Here it does, until the barge lifts it, since otherwise the shore could undo it a moment later. So the crew has to unlock the machines before they leave. A restart of the relay forgets the lock, so it doesn't make a machine safe to work on.
 - **What is the order of an ordered stop?** Here it's dosers, then blowers once the pipe is blown clear, then selectors.
+- **Should the relay keep an operator from dosing into a pipe that has no air?** The spec has no such interlock, so `start` and `stop` act on just the machine that's named. Stopping a blower, even from the barge, leaves its doser running.
+- **Should a pipe be usable while one of its machines is offline?** Here nothing on it can start, and while it runs it can't change hands, since the relay can't match or stop that machine. To feed without a broken machine, take it out of the site file.
 
 ## Rules that must always hold
 1. A machine has at most one operator, and nobody else can start it or change its settings.
@@ -11,3 +13,17 @@
 3. I only get a machine when my controls match it, so a handover never makes a setting jump beyond its tolerance.
 4. A stop from the barge always gets through, whoever holds control, and the shore can't undo it.
 5. When a desk is lost, everything that it was running stops, in order and within a fixed time.
+
+## Other rules
+- A pipe runs from when any machine on it is told to start until they've all said that they have stopped. A machine on several pipes makes them all run.
+- To start a machine, a desk has to hold every machine on its pipes.
+- Levers have to match even for a machine that's stopped, or that nobody holds. At a handover, the machines move to the newcomer's levers.
+- A desk has one request at a time. A request never transfers anything by itself, and `take` works without one.
+- A lost desk's levers and request are forgotten, and its machines are held by nobody.
+- A client that dials in again replaces its old connection, which counts as lost.
+- An ordered stop runs to its end even if another desk takes over, and nothing can start beside a machine that's winding down.
+- If earlier machines don't confirm, an ordered stop ends a blower after the purge time plus 5 s, and a selector 5 s later. The purge time can be up to an hour.
+- A machine that trips, or is lost while it may be moving, triggers an ordered stop of all that's tied to it. Its holder keeps them.
+- A machine that starts by itself is told to stop at once. All that's tied to it stops in order, and is then held by nobody.
+- A desk is dropped if it accepts no output for the silence limit, or has 64 KB of replies waiting.
+- The relay saves nothing. After a restart nobody holds anything, and a machine that dials in running is told to stop at once.
