@@ -281,3 +281,19 @@ test "a newcomer is guided into agreement, and takes over a running pipe" with s
     expect ask("barge", "set blower-1 speed 90") == "ok noted"
   })
 }
+
+test "a desk that talks but never listens is lost" with scenarios {
+  with_relay(() => {
+    feed_north_pipe("shore-1")
+    _ = write_bytes("shore-1", "?\n".repeat(15_000), 0s)
+    expect receive("doser-1") == ["order 3 stop rate=200"]
+  })
+}
+
+test "a line that's too long ends the connection, after the replies before it" with scenarios {
+  with_relay(() => {
+    _ = dial("shore-1")
+    expect send("shore-1", "ping".pad_end(1024)) == ["ok"]
+    expect send("shore-1", "ping\n{"ping".pad_end(1025)}") == ["ok", "bye bad-line"]
+  })
+}
