@@ -7,11 +7,39 @@ import ./site { Level, MachineId, Setting }
 // reported matches nothing.
 pub type Controls { levers: Map<(MachineId, Size), Level> = Map() }
 
-pub fn Controls.new() -> Controls { Controls {} }
+pub fn Controls.new() -> Controls {
+  claim result.is_blank()
+
+  Controls {}
+}
+
+pub spec fn Controls.is_blank(self) -> Bool {
+  every id: MachineId {
+    every at: Size { @lever(id, at) is none }
+  }
+}
 
 pub fn Controls.lever(self, id: MachineId, at: Size) -> Level? { @levers.get((id, at)) }
 
+// That lever stands at the value, and no other has moved.
+pub spec fn Controls.is_one_move_from(
+  self,
+  before: Controls,
+  id: MachineId,
+  at: Size,
+  value: Level,
+) -> Bool {
+  @lever(id, at) == value and every other_id: MachineId {
+    every other_at: Size {
+      (other_id == id and other_at == at)
+        or @lever(other_id, other_at) == before.lever(other_id, other_at)
+    }
+  }
+}
+
 pub fn Controls.move_lever(edit self, id: MachineId, at: Size, value: Level) {
+  claim @is_one_move_from(old self, id, at, value)
+
   @levers[(id, at)] = value
 }
 

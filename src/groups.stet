@@ -6,7 +6,14 @@ import ./site { MachineId, Site }
 
 // A pipe is running while any machine on it may be moving. Two idle machines on such a pipe are
 // tied through the one that's moving.
-pub fn are_tied(site: Site, machines: [Machine], a: MachineId, b: MachineId) -> Bool {
+spec fn share_a_running_pipe(site: Site, machines: [Machine], a: MachineId, b: MachineId) -> Bool {
+  machines.size == site.machines.size
+    and max(a, b) < machines.size
+    and site.shares_pipe(a, b)
+    and not (machines[a].motion is :stopped and machines[b].motion is :stopped)
+}
+
+fn are_tied(site: Site, machines: [Machine], a: MachineId, b: MachineId) -> Bool {
   require machines.size == site.machines.size and a < machines.size and b < machines.size
 
   site.shares_pipe(a, b) and (machines[a].is_active() or machines[b].is_active())
@@ -21,12 +28,14 @@ pub fn group_of(site: Site, machines: [Machine], id: MachineId) -> List<MachineI
   // Nothing is left behind, and nothing is dragged along without a reason.
   claim every member in result {
     every other in 0..machines.size {
-      if are_tied(site, machines, member, other) { result.has(other) }
+      if share_a_running_pipe(site, machines, member, other) { result.has(other) }
     }
   }
 
   claim every at in 1..result.size {
-    any earlier in 0..at { are_tied(site, machines, result[earlier], result[at]) }
+    any earlier in 0..at {
+      share_a_running_pipe(site, machines, result[earlier], result[at])
+    }
   }
 
   var members: List<MachineId> = [id]

@@ -23,12 +23,31 @@ pub type Machine {
   pub readonly order: Order? = none,      // none while it's offline
   pub readonly confirmed_number: Int = 0,
   pub readonly stopped_at: MonotonicTime? = none,  // when it last came to rest
-  switch_number: Int = 0,  // the order that last switched between run and stop
+  pub readonly switch_number: Int = 0,  // the order that last switched between run and stop
 }
   // The order that goes out says what the relay wants.
-  claim if @order is some(order) { order.is_run == @motion.is_driven() }
+  claim if @order is some(order) { order.is_run == (@motion is :running | :winding_down(_)) }
   claim if @order is some(order) and order.number != @confirmed_number { order.values == @values }
   claim 0 <= @confirmed_number <= (@order?.number else 0)
+  claim 0 <= @switch_number <= (@order?.number else 0)
+  // A new order has a new number, so no earlier status can pass for its answer.
+  claim every pub method {
+    if @order is some(order) and @order != old @order {
+      order.number == ((old @order)?.number else 0) + 1
+    }
+  }
+  claim every pub method {
+    if @order is some(order) {
+      @switch_number
+        == if order.is_run == (old @order)?.is_run { old @switch_number } else { order.number }
+    }
+  }
+  // Only the machine's own word confirms an order, or shows that it has come to rest.
+  claim every pub method except [report] {
+    (@order is none or @confirmed_number == old @confirmed_number)
+      and ((old @motion) is :stopped or @motion is not :stopped)
+      and @stopped_at == old @stopped_at
+  }
 
 pub fn Machine.new() -> Machine { Machine {} }
 
@@ -39,6 +58,12 @@ fn Machine.order_number(self) -> Int { @order?.number else 0 }
 
 // Whether `values` is what the machine is really set to, with no order on its way.
 pub fn Machine.is_steady(self) -> Bool {
+  @order is some(order) and order.number == @confirmed_number
+}
+
+// Claims use this and `motion`, and not the helpers that the code decides by, so that a slip in one
+// of those can't change the claims too.
+pub spec fn Machine.has_confirmed_its_order(self) -> Bool {
   @order is some(order) and order.number == @confirmed_number
 }
 
@@ -90,8 +115,23 @@ pub fn Machine.could_confirm(self, number: Int) -> Bool {
   @confirmed_number <= number <= @order_number()
 }
 
+// It says that it's stopped, and didn't say so before it heard that it should start or stop.
+pub spec fn Machine.is_shown_at_rest_by(self, status: Status) -> Bool {
+  not status.is_running and (@motion is :stopped or status.number >= @switch_number)
+}
+
 pub fn Machine.report(edit self, status: Status, now: MonotonicTime) {
   require @could_confirm(status.number)
+  claim @order is not none and @confirmed_number == status.number
+  claim (@motion is :stopped) == (old self).is_shown_at_rest_by(status)
+
+  // Its own word on its settings stands, unless an order that replaces them is on its way.
+  claim @values
+    == if status.number == ((old @order)?.number else 0) { status.values } else { old @values }
+
+  // The purge time is counted from here.
+  claim @stopped_at
+    == if @motion is :stopped and (old @motion) is not :stopped { now } else { old @stopped_at }
 
   motion = motion_after(@motion, status.is_running, status.number >= @switch_number)
   if @is_active() and motion is :stopped { @stopped_at = now }

@@ -14,6 +14,10 @@ pub fn longest_wait(site: Site, id: MachineId) -> Duration {
   claim result <= site.purge_time + 10s
   claim if site.machines[id].kind is :doser { result == 0s }
 
+  // A deadline that came sooner would cut the purge short, or stop the stages out of order.
+  claim if site.machines[id].kind is :blower { result == site.purge_time + 5s }
+  claim if site.machines[id].kind is :selector { result == site.purge_time + 10s }
+
   match site.machines[id].kind {
     :doser => 0s
     :blower => site.purge_time + stage_time

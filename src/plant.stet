@@ -37,7 +37,9 @@ pub type Plant {
     }
   }
   claim every a in 0..@machines.size {
-    if @machines[a].is_online() { @machines[a].values.size == @site.machines[a].settings.size }
+    if @machines[a].order is not none {
+      @machines[a].values.size == @site.machines[a].settings.size
+    }
   }
   // Nothing is left running without an operator, or beside a machine that's winding down.
   claim every a in 0..@machines.size {
@@ -52,7 +54,9 @@ pub type Plant {
   }
   // What the barge has stopped isn't told to run.
   claim every each in 0..@machines.size {
-    if @locked.has(each) { not @machines[each].is_driven() }
+    if @locked.has(each) {
+      @machines[each].order?.is_run != true and @machines[each].motion is (:stopped | :stopping)
+    }
   }
   claim every pub method except [start, unlock] {
     every each in 0..@machines.size {
@@ -98,7 +102,7 @@ pub fn Plant.group(self, id: MachineId) -> List<MachineId> {
 
 spec fn Plant.is_matched(self, id: MachineId, controls: Controls) -> Bool {
   id < @machines.size
-    and @machines[id].is_steady()
+    and @machines[id].has_confirmed_its_order()
     and controls.agree_with(id, @site.machines[id].settings, @machines[id].values)
 }
 
