@@ -91,6 +91,25 @@ pub spec fn Machine.was_told_to_stop(self, before: Machine) -> Bool {
     }
 }
 
+// It goes on as it was but for these values, which a new order carries unless it has them already.
+pub spec fn Machine.was_set_to(self, values: [Level], before: Machine) -> Bool {
+  if values == before.values { return self == before }
+  @motion == before.motion and @values == values and @has_new_order(before)
+}
+
+// It's running at the settings that it had, and has a new order unless it was running already.
+pub spec fn Machine.was_started(self, before: Machine) -> Bool {
+  if before.motion is :running { return self == before }
+  @motion is :running and @values == before.values and @has_new_order(before)
+}
+
+spec fn Machine.has_new_order(self, before: Machine) -> Bool {
+  @order is some(order)
+    and before.order is some(earlier)
+    and order.number > earlier.number
+    and order.values == @values
+}
+
 pub fn Machine.stop(edit self) {
   motion: Motion = if @is_active() { :stopping } else { :stopped }
   if @is_online() { @send_order(motion, @values) } else { @motion = motion }

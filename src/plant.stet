@@ -167,18 +167,34 @@ pub fn Plant.take_over(edit self, desk: Desk, id: MachineId, controls: Controls)
 }
 
 spec fn Plant.differs_only_at(self, id: MachineId, before: Plant) -> Bool {
-  @machines.size == before.machines.size and every other in 0..@machines.size {
+  @operators == before.operators and every other in 0..@machines.size {
     other == id
       or (@machines[other] == before.machines[other]
         and @locked.has(other) == before.locked.has(other))
   }
 }
 
+pub spec fn Plant.accepts_set(self, desk: Desk, id: MachineId, at: Size, value: Level) -> Bool {
+  @site.machines.get(id) is some(equipment)
+    and equipment.settings.get(at) is some(setting)
+    and setting.min <= value <= setting.max
+    and @operators[id] == desk
+    and @machines[id].order is not none
+}
+
+// That one setting has the value, and nothing else has changed.
+pub spec fn Plant.has_set(self, id: MachineId, at: Size, value: Level, before: Plant) -> Bool {
+  @differs_only_at(id, before)
+    and @locked.has(id) == before.locked.has(id)
+    and before.machines.get(id) is some(machine)
+    and at < machine.values.size
+    and @machines[id].was_set_to(machine.values.with_item_at(at, value), machine)
+}
+
 pub fn Plant.set(edit self, desk: Desk, id: MachineId, at: Size, value: Level) {
   require id < @machines.size and at < @site.machines[id].settings.size
-  claim if (old @operators)[id] != desk { fails }
-  claim if fails { identical(self, old self) } else { @machines[id].values.get(at) == value }
-  claim @differs_only_at(id, old self)
+  claim succeeds == (old self).accepts_set(desk, id, at, value)
+  claim if fails { identical(self, old self) } else { @has_set(id, at, value, old self) }
 
   if not @site.machines[id].settings[at].allows(value) { fail Refusal.out_of_range }
   if @operators[id] != desk { fail Refusal.not_yours }
@@ -191,12 +207,29 @@ pub fn Plant.set(edit self, desk: Desk, id: MachineId, at: Size, value: Level) {
 }
 
 // Starting a machine makes its pipes run, so the desk has to hold everything on them already.
+pub spec fn Plant.accepts_start(self, desk: Desk, id: MachineId) -> Bool {
+  id < @machines.size
+    and @machines[id].motion is (:stopped | :running)
+    and (desk is :barge or not @locked.has(id))
+    and every other in 0..@machines.size {
+      if other == id or @site.shares_pipe(id, other) {
+        @operators[other] == desk
+          and @machines[other].order is not none
+          and @machines[other].motion is not :winding_down(_)
+      }
+    }
+}
+
+pub spec fn Plant.has_started(self, id: MachineId, before: Plant) -> Bool {
+  id < @machines.size
+    and @differs_only_at(id, before)
+    and @machines[id].was_started(before.machines[id])
+}
+
 pub fn Plant.start(edit self, desk: Desk, id: MachineId) {
   require id < @machines.size
-  claim if (old @operators)[id] != desk or ((old @locked).has(id) and desk is not :barge) { fails }
-  claim if (old @machines)[id].motion is (:stopping | :winding_down(_)) { fails }
-  claim if fails { identical(self, old self) } else { @machines[id].motion is :running }
-  claim @differs_only_at(id, old self)
+  claim succeeds == (old self).accepts_start(desk, id)
+  claim if fails { identical(self, old self) } else { @has_started(id, old self) }
 
   if @operators[id] != desk { fail Refusal.not_yours }
   if @locked.has(id) and desk is not :barge { fail Refusal.locked }
@@ -228,7 +261,7 @@ pub fn Plant.stop(edit self, desk: Desk, id: MachineId) {
     @machines[id].was_told_to_stop((old @machines)[id])
   }
 
-  claim if desk is :barge { @locked.has(id) }
+  claim @locked.has(id) == (desk is :barge or (old @locked).has(id))
   claim @differs_only_at(id, old self)
 
   if not @may_stop(desk, id) { fail Refusal.not_yours }
@@ -238,7 +271,7 @@ pub fn Plant.stop(edit self, desk: Desk, id: MachineId) {
 
 pub fn Plant.unlock(edit self, desk: Desk, id: MachineId) {
   claim if desk is :barge { succeeds and not @locked.has(id) } else { identical(self, old self) }
-  claim @differs_only_at(id, old self)
+  claim @differs_only_at(id, old self) and @machines == old @machines
 
   if desk is not :barge { fail Refusal.barge_only }
   @locked.swap_remove(id)
