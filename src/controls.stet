@@ -52,6 +52,11 @@ pub spec fn Controls.agree_with(self, id: MachineId, settings: [Setting], values
   }
 }
 
+// These values are just where the machine's levers stand.
+pub spec fn Controls.stand_at(self, id: MachineId, values: [Level]) -> Bool {
+  every at in 0..values.size { @lever(id, at) == values[at] }
+}
+
 // The lever positions that match a setting, including both ends.
 pub data Window { low: Int, high: Int }
 
@@ -78,9 +83,7 @@ pub fn Controls.matching(
 ) -> List<Level>? {
   require values.size == settings.size
   claim (result is not none) == @agree_with(id, settings, values)
-  claim if result is some(levers) {
-    levers.size == settings.size and every at in 0..levers.size { @lever(id, at) == levers[at] }
-  }
+  claim if result is some(levers) { levers.size == settings.size and @stand_at(id, levers) }
 
   var positions = List<Level>()
   for at, setting in settings {

@@ -19,6 +19,15 @@ fn are_tied(site: Site, machines: [Machine], a: MachineId, b: MachineId) -> Bool
   site.shares_pipe(a, b) and (machines[a].is_active() or machines[b].is_active())
 }
 
+// Each member after the first is tied to an earlier one.
+pub spec fn is_chain(site: Site, machines: [Machine], members: [MachineId]) -> Bool {
+  every at in 1..members.size {
+    any earlier in 0..at {
+      share_a_running_pipe(site, machines, members[earlier], members[at])
+    }
+  }
+}
+
 // Returns `id`, and then each machine that a chain of running pipes ties to it.
 pub fn group_of(site: Site, machines: [Machine], id: MachineId) -> List<MachineId> {
   require machines.size == site.machines.size and id < machines.size
@@ -32,11 +41,7 @@ pub fn group_of(site: Site, machines: [Machine], id: MachineId) -> List<MachineI
     }
   }
 
-  claim every at in 1..result.size {
-    any earlier in 0..at {
-      share_a_running_pipe(site, machines, result[earlier], result[at])
-    }
-  }
+  claim is_chain(site, machines, result)
 
   var members: List<MachineId> = [id]
   var is_member = List.filled(machines.size, false), done = 0

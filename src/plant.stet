@@ -3,7 +3,7 @@
 must only panic explicitly
 
 import ./controls { Controls }
-import ./groups { group_of }
+import ./groups { group_of, is_chain }
 import ./machine { Machine, Motion, Status }
 import ./ordered_stop
 import ./site { Desk, Level, MachineId, Setting, Site, sharing_is_mutual }
@@ -100,6 +100,17 @@ pub fn Plant.group(self, id: MachineId) -> List<MachineId> {
   group_of(@site, @machines, id)
 }
 
+// A chain of running pipes has one operator from end to end.
+proof fn has_one_operator(plant: Plant, chain: [MachineId], count: Int) {
+  require 0 <= count <= chain.size
+  require every member in chain { member < plant.machines.size }
+  require is_chain(plant.site, plant.machines, chain)
+  claim every at in 0..count { plant.operators[chain[at]] == plant.operators[chain[0]] }
+
+  sharing_is_mutual(plant.site)
+  if count > 0 { has_one_operator(plant, chain, count - 1) }
+}
+
 spec fn Plant.is_matched(self, id: MachineId, controls: Controls) -> Bool {
   id < @machines.size
     and @machines[id].has_confirmed_its_order()
@@ -115,13 +126,16 @@ spec fn is_bumpless(settings: [Setting], before: Machine, after: Machine) -> Boo
     }
 }
 
+spec fn follows_levers(controls: Controls, id: MachineId, before: Machine, after: Machine) -> Bool {
+  controls.stand_at(id, after.values) and after.was_set_to(after.values, before)
+}
+
 // Returns where the desk's levers stand, or fails with what keeps it from taking this machine.
 pub fn Plant.match_controls(self, id: MachineId, controls: Controls) -> List<Level> {
   require id < @machines.size
   claim succeeds == @is_matched(id, controls)
   claim if succeeds {
-    result.size == @machines[id].values.size
-      and every at in 0..result.size { controls.lever(id, at) == result[at] }
+    result.size == @machines[id].values.size and controls.stand_at(id, result)
   }
 
   machine = @machines[id]
@@ -149,19 +163,42 @@ pub fn Plant.take_over(edit self, desk: Desk, id: MachineId, controls: Controls)
     is_bumpless(@site.machines[other].settings, (old @machines)[other], @machines[other])
   }
 
+  // Each machine that changes hands is left at the newcomer's levers, or the next small move of one
+  // could be a jump. No other machine is touched.
+  claim every other in 0..@machines.size {
+    if @operators[other] == (old @operators)[other] {
+      @machines[other] == (old @machines)[other]
+    } else {
+      follows_levers(controls, other, (old @machines)[other], @machines[other])
+    }
+  }
+
+  claim if succeeds and (old @operators)[id] != desk {
+    every member in (old self).group(id) { @operators[member] == desk }
+  }
+
   if @operators[id] == desk { return }
   members = @group(id)
+  proof sharing_is_mutual(@site)
+  proof has_one_operator(self, members, members.size)
   var machines = copy @machines
-  for member in members {
+  for done, member in members {
     invariant every other in 0..machines.size {
       is_bumpless(@site.machines[other].settings, @machines[other], machines[other])
+    }
+
+    invariant every other in 0..machines.size {
+      if members[..done].has(other) {
+        follows_levers(controls, other, @machines[other], machines[other])
+      } else {
+        machines[other] == @machines[other]
+      }
     }
 
     positions = @match_controls(member, controls)
     if positions != machines[member].values { machines[member].adjust(positions) }
   }
 
-  proof sharing_is_mutual(@site)
   @machines = machines
   assign(edit @operators, members, desk)
 }
