@@ -23,7 +23,7 @@
 - A client that dials in again replaces its old connection, which counts as lost.
 - An ordered stop runs to its end even if another desk takes over, and nothing can start beside a machine that's winding down.
 - If earlier machines don't confirm, an ordered stop ends a blower after the purge time plus 5 s, and a selector 5 s later. The purge time can be up to an hour.
-- A machine that trips, or is lost while it may be moving, triggers an ordered stop of all that's tied to it. Its holder keeps them.
+- A machine that trips, or is lost while it may be moving, triggers an ordered stop of all that's tied to it. Its holder keeps them. A trip is when a machine that's `running` says that it has stopped, so if it was the last one moving on a pipe, that pipe no longer ties anything to it.
 - A machine that starts by itself is told to stop at once. All that's tied to it stops in order, and is then held by nobody.
 - A desk is dropped if it accepts no output for the silence limit, or has 64 KB of replies waiting.
 - The relay saves nothing. After a restart nobody holds anything, and a machine that dials in running is told to stop at once.

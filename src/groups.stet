@@ -19,6 +19,15 @@ fn are_tied(site: Site, machines: [Machine], a: MachineId, b: MachineId) -> Bool
   site.shares_pipe(a, b) and (machines[a].is_active() or machines[b].is_active())
 }
 
+// No member is tied to a machine outside them.
+spec fn is_closed(site: Site, machines: [Machine], members: [MachineId]) -> Bool {
+  every member in members {
+    every other in 0..machines.size {
+      if share_a_running_pipe(site, machines, member, other) { members.has(other) }
+    }
+  }
+}
+
 // Each member after the first is tied to an earlier one.
 pub spec fn is_chain(site: Site, machines: [Machine], members: [MachineId]) -> Bool {
   every at in 1..members.size {
@@ -35,12 +44,7 @@ pub fn group_of(site: Site, machines: [Machine], id: MachineId) -> List<MachineI
   claim every member in result { member < machines.size }
 
   // Nothing is left behind, and nothing is dragged along without a reason.
-  claim every member in result {
-    every other in 0..machines.size {
-      if share_a_running_pipe(site, machines, member, other) { result.has(other) }
-    }
-  }
-
+  claim is_closed(site, machines, result)
   claim is_chain(site, machines, result)
 
   var members: List<MachineId> = [id]
@@ -59,4 +63,36 @@ pub fn group_of(site: Site, machines: [Machine], id: MachineId) -> List<MachineI
   }
 
   members
+}
+
+// A group depends only on which machines are at rest, so an ordered stop doesn't change it as it
+// begins.
+pub proof fn group_is_kept(site: Site, before: [Machine], after: [Machine], id: MachineId) {
+  require before.size == site.machines.size and after.size == before.size and id < before.size
+  require every each in 0..before.size {
+    (before[each].motion is :stopped) == (after[each].motion is :stopped)
+  }
+
+  claim every other in 0..before.size {
+    group_of(site, before, id).has(other) == group_of(site, after, id).has(other)
+  }
+
+  earlier = group_of(site, before, id)
+  later = group_of(site, after, id)
+  chain_stays_inside(site, before, earlier, earlier.size, later)
+  chain_stays_inside(site, before, later, later.size, earlier)
+}
+
+proof fn chain_stays_inside(
+  site: Site,
+  machines: [Machine],
+  chain: [MachineId],
+  count: Int,
+  group: [MachineId],
+) {
+  require 0 <= count <= chain.size and chain.size > 0 and group.has(chain[0])
+  require is_chain(site, machines, chain) and is_closed(site, machines, group)
+  claim every at in 0..count { group.has(chain[at]) }
+
+  if count > 0 { chain_stays_inside(site, machines, chain, count - 1, group) }
 }

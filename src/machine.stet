@@ -139,18 +139,48 @@ pub spec fn Machine.is_shown_at_rest_by(self, status: Status) -> Bool {
   not status.is_running and (@motion is :stopped or status.number >= @switch_number)
 }
 
-pub fn Machine.report(edit self, status: Status, now: MonotonicTime) {
-  require @could_confirm(status.number)
-  claim @order is not none and @confirmed_number == status.number
-  claim (@motion is :stopped) == (old self).is_shown_at_rest_by(status)
+pub spec fn Machine.is_shown_tripped_by(self, status: Status) -> Bool {
+  @motion is :running and @is_shown_at_rest_by(status)
+}
+
+pub spec fn Machine.is_shown_starting_alone_by(self, status: Status) -> Bool {
+  @motion is :stopped and status.is_running
+}
+
+pub spec fn Machine.has_heard(self, status: Status, before: Machine, now: MonotonicTime) -> Bool {
+  motion: Motion = if before.is_shown_at_rest_by(status) {
+    :stopped
+  } else if before.is_shown_starting_alone_by(status) {
+    :stopping
+  } else {
+    before.motion
+  }
 
   // Its own word on its settings stands, unless an order that replaces them is on its way.
-  claim @values
-    == if status.number == ((old @order)?.number else 0) { status.values } else { old @values }
+  values = if status.number == (before.order?.number else 0) {
+    status.values
+  } else {
+    before.values
+  }
 
-  // The purge time is counted from here.
-  claim @stopped_at
-    == if @motion is :stopped and (old @motion) is not :stopped { now } else { old @stopped_at }
+  has_come_to_rest = motion is :stopped and before.motion is not :stopped
+  has_acted_alone = motion != before.motion and before.motion is not :stopping
+
+  @motion == motion
+    and @values == values
+    and @confirmed_number == status.number
+    and @stopped_at == (if has_come_to_rest { now } else { before.stopped_at })
+    and @order is not none
+    and if has_acted_alone {
+      @was_told_to_stop(before)
+    } else {
+      before.order is none or @order == before.order
+    }
+}
+
+pub fn Machine.report(edit self, status: Status, now: MonotonicTime) {
+  require @could_confirm(status.number)
+  claim @has_heard(status, old self, now)
 
   motion = motion_after(@motion, status.is_running, status.number >= @switch_number)
   if @is_active() and motion is :stopped { @stopped_at = now }

@@ -1,7 +1,8 @@
 import ./machine { Status }
 import ./plant { Plant }
 import ./sample {
-  at_second, blower_1, blower_3, doser_1, doser_2, matching_controls, obey, plant_run_by, selector,
+  at_second, blower_1, blower_2, blower_3, doser_1, doser_2, matching_controls, obey, plant_run_by,
+  selector,
 }
 
 // Returns the machines that still have to run at that time.
@@ -69,6 +70,16 @@ test "a blower that trips or is lost stops its doser, and no other pipe" {
   expect not driven_at(edit plant, 0).has(doser_1)
   expect driven_at(edit plant, 99) == [blower_3]
   expect plant.operators[doser_1] == :shore_1
+}
+
+test "a pipe that has come to rest by a trip ties nothing, but one whose blower is lost still does" {
+  var plant = plant_run_by(:shore_1, [blower_1, blower_2])
+  var lost = copy plant
+  plant.report(blower_1, Status { number: 2, is_running: false, values: [5] }, at_second(0))
+  expect driven_at(edit plant, 99) == [blower_2]
+
+  lost.lose_machine(blower_1, at_second(0))
+  expect driven_at(edit lost, 99) == []
 }
 
 test "a machine that starts by itself between two desks takes the pipes from both" {

@@ -3,7 +3,7 @@
 must only panic explicitly
 
 import ./controls { Controls }
-import ./groups { group_of, is_chain }
+import ./groups { group_is_kept, group_of, is_chain }
 import ./machine { Machine, Motion, Status }
 import ./ordered_stop
 import ./site { Desk, Level, MachineId, Setting, Site, sharing_is_mutual }
@@ -314,8 +314,64 @@ pub fn Plant.unlock(edit self, desk: Desk, id: MachineId) {
   @locked.swap_remove(id)
 }
 
+// It answers an order that was sent, in turn, and has a value in range for each setting.
+pub spec fn Plant.accepts_status(self, id: MachineId, status: Status) -> Bool {
+  if id >= @machines.size { return false }
+  settings = @site.machines[id].settings
+  @machines[id].confirmed_number <= status.number <= (@machines[id].order?.number else 0)
+    and status.values.size == settings.size
+    and every at in 0..settings.size { settings[at].min <= status.values[at] <= settings[at].max }
+}
+
+// If it's part of the ordered stop and was running, it now has its deadline. Otherwise it's
+// untouched.
+spec fn Plant.has_wound_down(
+  self,
+  id: MachineId,
+  is_part: Bool,
+  before: Plant,
+  now: MonotonicTime,
+) -> Bool {
+  if id >= @machines.size or id >= before.machines.size { return false }
+  if is_part and before.machines[id].motion is :running {
+    @machines[id].motion is :winding_down(deadline)
+      and deadline == now + ordered_stop.longest_wait(@site, id)
+  } else {
+    @machines[id] == before.machines[id]
+  }
+}
+
 pub fn Plant.report(edit self, id: MachineId, status: Status, now: MonotonicTime) {
   require id < @machines.size
+  spec trips = (old @machines)[id].is_shown_tripped_by(status)
+  spec starts_alone = (old @machines)[id].is_shown_starting_alone_by(status)
+  claim succeeds == (old self).accepts_status(id, status)
+  claim if fails {
+    identical(self, old self)
+  } else {
+    @machines[id].has_heard(status, (old @machines)[id], now)
+  }
+
+  // A machine that trips or starts by itself is told to stop, and all that's tied to it winds down.
+  // No other status affects another machine.
+  claim if succeeds and (trips or starts_alone) {
+    @machines[id].was_told_to_stop((old @machines)[id])
+  }
+
+  claim if succeeds {
+    every other in 0..@machines.size {
+      other == id
+        or @has_wound_down(other, (trips or starts_alone) and @group(id).has(other), old self, now)
+    }
+  }
+
+  // The holder keeps a machine that trips. Nobody holds what's tied to one that starts by itself.
+  claim if succeeds {
+    every other in 0..@machines.size {
+      @operators[other]
+        == if starts_alone and @group(id).has(other) { none } else { (old @operators)[other] }
+    }
+  }
 
   if not @machines[id].could_confirm(status.number) { fail Refusal.bad_status }
   if not @site.machines[id].allows(status.values) { fail Refusal.bad_status }
@@ -327,7 +383,9 @@ pub fn Plant.report(edit self, id: MachineId, status: Status, now: MonotonicTime
   if not (has_tripped or has_started_alone) { return }
   proof sharing_is_mutual(@site)
   members = group_of(@site, @machines, id)
+  spec reported = @machines
   wind_down(@site, edit @machines, members, now)
+  proof group_is_kept(@site, reported, @machines, id)
 
   // It may have tied together the machines of two desks, and neither has the better claim.
   if has_started_alone { assign(edit @operators, members, none) }
@@ -336,6 +394,14 @@ pub fn Plant.report(edit self, id: MachineId, status: Status, now: MonotonicTime
 // The rest of its group stops too, or a doser could go on feeding a pipe that has no air.
 pub fn Plant.lose_machine(edit self, id: MachineId, now: MonotonicTime) {
   require id < @machines.size
+  spec was_moving = (old @machines)[id].motion is not :stopped
+  claim @machines[id].order is none and @machines[id].motion is not :running
+  claim (old @machines)[id].motion is :running or @machines[id].motion == (old @machines)[id].motion
+  claim @operators == old @operators
+  claim every other in 0..@machines.size {
+    (other == id and (old @machines)[id].motion is not :running)
+      or @has_wound_down(other, was_moving and (old self).group(id).has(other), old self, now)
+  }
 
   if @machines[id].is_active() { wind_down(@site, edit @machines, @group(id), now) }
   @machines[id].go_offline()
@@ -343,15 +409,8 @@ pub fn Plant.lose_machine(edit self, id: MachineId, now: MonotonicTime) {
 
 pub fn Plant.lose_desk(edit self, desk: Desk, now: MonotonicTime) {
   claim every id in 0..@machines.size {
-    if (old @operators)[id] == desk {
-      @operators[id] is none
-        and if (old @machines)[id].motion is :running {
-          @machines[id].motion is :winding_down(deadline)
-            and deadline == now + ordered_stop.longest_wait(@site, id)
-        }
-    } else {
-      @operators[id] == (old @operators)[id] and @machines[id].motion == (old @machines)[id].motion
-    }
+    @has_wound_down(id, (old @operators)[id] == desk, old self, now)
+      and @operators[id] == if (old @operators)[id] == desk { none } else { (old @operators)[id] }
   }
 
   held = @held_by(desk)
@@ -405,7 +464,7 @@ fn wind_down(site: Site, edit machines: [Machine], members: [MachineId], now: Mo
         machines[id].motion is :winding_down(deadline)
           and deadline == now + ordered_stop.longest_wait(site, id)
       } else {
-        machines[id].motion == (old machines)[id].motion
+        machines[id] == (old machines)[id]
       }
   }
 
