@@ -144,38 +144,42 @@ pub fn Plant.match_controls(self, id: MachineId, controls: Controls) -> List<Lev
   controls.matching(id, @site.machines[id].settings, machine.values) else fail Refusal.unmatched
 }
 
+// A machine that changes hands was matched, and is left at the newcomer's levers, or the next small
+// move of one could be a jump. Any other machine is untouched.
+pub spec fn Plant.is_fair_handover(
+  self,
+  id: MachineId,
+  desk: Desk,
+  controls: Controls,
+  before: Plant,
+) -> Bool {
+  if id >= @machines.size or id >= before.machines.size { return false }
+  if @operators[id] == before.operators[id] { return @machines[id] == before.machines[id] }
+  @operators[id] == desk
+    and before.is_matched(id, controls)
+    and is_bumpless(@site.machines[id].settings, before.machines[id], @machines[id])
+    and follows_levers(controls, id, before.machines[id], @machines[id])
+}
+
+pub spec fn Plant.are_matched(self, members: [MachineId], controls: Controls) -> Bool {
+  every member in members { @is_matched(member, controls) }
+}
+
 // Gives the desk this machine's whole group, or none of it. Its levers then set the machines.
 pub fn Plant.take_over(edit self, desk: Desk, id: MachineId, controls: Controls) {
   require id < @machines.size
-  claim if fails { identical(self, old self) } else { @operators[id] == desk }
-  claim succeeds
-    == ((old @operators)[id] == desk
-      or every member in (old self).group(id) { (old self).is_matched(member, controls) })
-  claim every other in 0..@machines.size {
-    if @operators[other] != (old @operators)[other] {
-      @operators[other] == desk
-        and (old self).group(id).has(other)
-        and (old self).is_matched(other, controls)
+  spec is_newcomer = (old @operators)[id] != desk
+  claim succeeds == (not is_newcomer or (old self).are_matched((old self).group(id), controls))
+  claim if succeeds and is_newcomer {
+    every other in 0..@machines.size {
+      @operators[other]
+        == if (old self).group(id).has(other) { desk } else { (old @operators)[other] }
     }
+  } else {
+    identical(self, old self)
   }
 
-  claim every other in 0..@machines.size {
-    is_bumpless(@site.machines[other].settings, (old @machines)[other], @machines[other])
-  }
-
-  // Each machine that changes hands is left at the newcomer's levers, or the next small move of one
-  // could be a jump. No other machine is touched.
-  claim every other in 0..@machines.size {
-    if @operators[other] == (old @operators)[other] {
-      @machines[other] == (old @machines)[other]
-    } else {
-      follows_levers(controls, other, (old @machines)[other], @machines[other])
-    }
-  }
-
-  claim if succeeds and (old @operators)[id] != desk {
-    every member in (old self).group(id) { @operators[member] == desk }
-  }
+  claim every other in 0..@machines.size { @is_fair_handover(other, desk, controls, old self) }
 
   if @operators[id] == desk { return }
   members = @group(id)

@@ -13,10 +13,14 @@ pub data Panel {
 pub type Relay { pub readonly plant: Plant, panels: [Panel; 3] }
 
 pub fn Relay.new(take site: Site) -> Relay {
+  claim every desk: Desk { result.controls_of(desk).is_blank() }
+
   Relay { plant: Plant(site), panels: [Panel {}, Panel {}, Panel {}] }
 }
 
 pub fn Relay.panel(self, desk: Desk) -> read Panel { @panels[Int(desk)] }
+
+spec fn Relay.controls_of(self, desk: Desk) -> Controls { @panels[Int(desk)].controls.value }
 
 pub type Reply =
   | done
@@ -36,6 +40,33 @@ pub fn Relay.handle(edit self, message: Message, now: MonotonicTime) -> Reply {
   claim if message is :command(:barge, :stop(id)) { is_halted(@plant, old @plant, id) }
   claim if message is :command(:barge, :stop_all) {
     every id in 0..@plant.machines.size { is_halted(@plant, old @plant, id) }
+  }
+
+  // A desk's levers are where it last said they were, even if that was refused.
+  claim every desk: Desk {
+    if message is :command(sender, :set(id, at, value)) and sender == desk {
+      @controls_of(desk).is_one_move_from((old self).controls_of(desk), id, at, value)
+    } else {
+      identical(@controls_of(desk), (old self).controls_of(desk))
+    }
+  }
+
+  // A `take` is judged by the sender's own levers, and nothing else gives a desk a machine.
+  claim if message is :command(desk, :take_over(id)) {
+    (result is :done)
+        == ((old @plant).operators[id] == desk
+          or (old @plant).are_matched((old @plant).group(id), (old self).controls_of(desk)))
+      and if result is :done { @plant.operators[id] == desk } else { identical(@plant, old @plant) }
+  }
+
+  claim every id in 0..@plant.machines.size {
+    match message {
+      :command(desk, :take_over(_)) =>
+        @plant.is_fair_handover(id, desk, (old self).controls_of(desk), old @plant)
+      :command(_, _) => @plant.operators[id] == (old @plant).operators[id]
+      :status(_, _) =>
+        @plant.operators[id] is none or @plant.operators[id] == (old @plant).operators[id]
+    }
   }
 
   match message {
