@@ -64,11 +64,7 @@ pub type Plant {
     }
   }
   // Only `start` starts a machine, and nothing calls off a stop or puts off its deadline.
-  claim every pub method except [start] {
-    every each in 0..@machines.size {
-      only_slows((old @machines)[each].motion, @machines[each].motion)
-    }
-  }
+  claim every pub method except [start] { @has_only_slowed(old self) }
   // Nobody gets a machine but by taking it over.
   claim every pub method except [take_over] {
     every each in 0..@operators.size {
@@ -79,6 +75,12 @@ pub type Plant {
   claim every pub method except [set, take_over, report] {
     every each in 0..@machines.size { @machines[each].values == (old @machines)[each].values }
   }
+
+pub spec fn Plant.has_only_slowed(self, before: Plant) -> Bool {
+  @machines.size == before.machines.size and every id in 0..@machines.size {
+    only_slows(before.machines[id].motion, @machines[id].motion)
+  }
+}
 
 spec fn only_slows(before: Motion, after: Motion) -> Bool {
   after == before or before is :running or after is (:stopped | :stopping)

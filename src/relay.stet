@@ -35,11 +35,77 @@ spec fn is_halted(plant: Plant, before: Plant, id: MachineId) -> Bool {
     and plant.machines[id].was_told_to_stop(before.machines[id])
 }
 
+spec fn lifts_lock(message: Message, id: MachineId) -> Bool {
+  message is :command(:barge, :unlock_all)
+    or (message is :command(:barge, :unlock(named) | :start(named)) and named == id)
+}
+
+spec fn asks_to_stop(command: Command, id: MachineId) -> Bool {
+  command is :stop_all or (command is :stop(named) and named == id)
+}
+
 pub fn Relay.handle(edit self, message: Message, now: MonotonicTime) -> Reply {
   // A stop from the barge gets through, whatever state the relay is in.
   claim if message is :command(:barge, :stop(id)) { is_halted(@plant, old @plant, id) }
   claim if message is :command(:barge, :stop_all) {
     every id in 0..@plant.machines.size { is_halted(@plant, old @plant, id) }
+  }
+
+  // Only the barge lifts a lock, and only by saying so. Only its stop sets one.
+  claim every id in 0..@plant.machines.size {
+    if lifts_lock(message, id) and result is :done {
+      not @plant.locked.has(id)
+    } else {
+      @plant.locked.has(id)
+        == ((old @plant).locked.has(id)
+          or (message is :command(:barge, command) and asks_to_stop(command, id)))
+    }
+  }
+
+  claim if message is :command(:barge, :unlock(_) | :unlock_all) { result is :done }
+
+  // A holder's stop gets through too.
+  claim if message is :command(desk, command) {
+    every id in 0..@plant.machines.size {
+      if (old @plant).operators[id] == desk and asks_to_stop(command, id) {
+        @plant.machines[id].was_told_to_stop((old @plant).machines[id])
+      }
+    }
+  }
+
+  // A desk can't affect a machine that it doesn't hold, except by a stop from the barge.
+  claim if message is :command(desk, command) {
+    every id in 0..@plant.machines.size {
+      @plant.operators[id] == desk
+        or (desk is :barge and asks_to_stop(command, id))
+        or @plant.machines[id] == (old @plant).machines[id]
+    }
+  }
+
+  claim if message is :command(desk, :set(id, at, value)) {
+    if (old @plant).accepts_set(desk, id, at, value) {
+      result is :done and @plant.has_set(id, at, value, old @plant)
+    } else {
+      result is not :done and identical(@plant, old @plant)
+    }
+  }
+
+  claim if message is :command(desk, :start(id)) {
+    if (old @plant).accepts_start(desk, id) {
+      result is :done and @plant.has_started(id, old @plant)
+    } else {
+      result is :refused(_) and identical(@plant, old @plant)
+    }
+  }
+
+  // Only `start` starts a machine, and nothing calls off a stop or puts off its deadline.
+  claim if message is not :command(_, :start(_)) { @plant.has_only_slowed(old @plant) }
+
+  // Of the commands, only `set` and `take` change a setting.
+  claim if message is :command(_, command) and command is not (:set(_, _, _) | :take_over(_)) {
+    every id in 0..@plant.machines.size {
+      @plant.machines[id].values == (old @plant).machines[id].values
+    }
   }
 
   // A desk's levers are where it last said they were, even if that was refused.
@@ -79,7 +145,7 @@ pub fn Relay.handle(edit self, message: Message, now: MonotonicTime) -> Reply {
   }
 }
 
-fn Relay.run_command(edit self, desk: Desk, command: Command) -> Reply {
+inline fn Relay.run_command(edit self, desk: Desk, command: Command) -> Reply {
   edit panel = @panels[Int(desk)]
   match command {
     :ping => {}
@@ -107,11 +173,30 @@ fn Relay.run_command(edit self, desk: Desk, command: Command) -> Reply {
   :done
 }
 
+spec fn has_stopped_if_allowed(plant: Plant, before: Plant, desk: Desk, id: MachineId) -> Bool {
+  id < plant.machines.size
+    and id < before.machines.size
+    and plant.machines[id].values == before.machines[id].values
+    and plant.locked.has(id) == (desk is :barge or before.locked.has(id))
+    and if desk is :barge or before.operators[id] == desk {
+      plant.machines[id].was_told_to_stop(before.machines[id])
+    } else {
+      plant.machines[id] == before.machines[id]
+    }
+}
+
 fn Relay.stop_all(edit self, desk: Desk) -> Reply {
+  claim succeeds and result is not :refused(_)
+  claim @plant.operators == (old @plant).operators
+  claim every id in 0..@plant.machines.size { has_stopped_if_allowed(@plant, old @plant, desk, id) }
+
   var reply = Reply.done
   for id in 0..@plant.machines.size {
+    invariant @plant.operators == (old @plant).operators
+    invariant every done in 0..id { has_stopped_if_allowed(@plant, old @plant, desk, done) }
     invariant every rest in id..@plant.machines.size {
       @plant.machines[rest] == (old @plant).machines[rest]
+        and @plant.locked.has(rest) == (old @plant).locked.has(rest)
     }
 
     if not @plant.may_stop(desk, id) { continue }
