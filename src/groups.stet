@@ -40,6 +40,8 @@ pub spec fn is_chain(site: Site, machines: [Machine], members: [MachineId]) -> B
 // Returns `id`, and then each machine that a chain of running pipes ties to it.
 pub fn group_of(site: Site, machines: [Machine], id: MachineId) -> List<MachineId> {
   require machines.size == site.machines.size and id < machines.size
+  claim never panics
+  claim terminates
   claim result.size > 0 and result[0] == id
   claim every member in result { member < machines.size }
 
@@ -51,8 +53,13 @@ pub fn group_of(site: Site, machines: [Machine], id: MachineId) -> List<MachineI
   var is_member = List.filled(machines.size, false), done = 0
   is_member[id] = true
   while done < members.size {
+    invariant members.size == is_member.count(each => each)
+    decreases machines.size - done
+
     member = members[done]
     for other in 0..machines.size {
+      invariant members.size == is_member.count(each => each)
+
       if not is_member[other] and are_tied(site, machines, member, other) {
         is_member[other] = true
         members.push(other)

@@ -435,7 +435,7 @@ fn Plant.held_by(self, desk: Desk) -> List<MachineId> {
   held
 }
 
-spec fn Plant.has_advanced(self, id: MachineId, before: Plant, now: MonotonicTime) -> Bool {
+pub spec fn Plant.has_advanced(self, id: MachineId, before: Plant, now: MonotonicTime) -> Bool {
   if id >= @machines.size or id >= before.machines.size { return false }
   is_due = before.machines[id].motion is :winding_down(deadline)
     and (now >= deadline or ordered_stop.is_safe_to_stop(before.site, before.machines, id, now))
@@ -446,9 +446,33 @@ spec fn Plant.has_advanced(self, id: MachineId, before: Plant, now: MonotonicTim
   }
 }
 
+// If it was running, an ordered stop has just taken it in: it has its deadline, or its turn has
+// come already.
+pub spec fn Plant.has_begun_to_stop(
+  self,
+  id: MachineId,
+  before: Plant,
+  now: MonotonicTime,
+) -> Bool {
+  if id >= @machines.size or id >= before.machines.size { return false }
+  if before.machines[id].motion is not :running { return @machines[id].motion is not :running }
+  deadline = now + ordered_stop.longest_wait(@site, id)
+  if now >= deadline or ordered_stop.is_safe_to_stop(@site, @machines, id, now) {
+    @machines[id].was_told_to_stop(before.machines[id])
+  } else {
+    @machines[id].motion == :winding_down(deadline)
+  }
+}
+
 // Stops each machine whose turn has come in an ordered stop.
 pub fn Plant.advance(edit self, now: MonotonicTime) {
   claim every id in 0..@machines.size { @has_advanced(id, old self, now) }
+  claim @operators == old @operators
+  claim every id in 0..@machines.size {
+    (@machines[id].motion is :stopped) == ((old @machines)[id].motion is :stopped)
+      and @machines[id].stopped_at == (old @machines)[id].stopped_at
+      and (@machines[id].order is none) == ((old @machines)[id].order is none)
+  }
 
   for id in 0..@machines.size {
     invariant every done in 0..id { @has_advanced(done, old self, now) }
@@ -456,6 +480,7 @@ pub fn Plant.advance(edit self, now: MonotonicTime) {
     invariant every each in 0..@machines.size {
       @machines[each].is_active() == (old @machines)[each].is_active()
         and @machines[each].stopped_at == (old @machines)[each].stopped_at
+        and (@machines[each].order is none) == ((old @machines)[each].order is none)
     }
 
     if ordered_stop.is_due(@site, @machines, id, now) { @machines[id].stop() }

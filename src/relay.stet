@@ -1,5 +1,8 @@
 // Carries out each message on the plant, and keeps what each desk has told it.
 import ./controls { Controls }
+import ./groups { group_is_kept }
+import ./machine { Status }
+import ./ordered_stop
 import ./plant { Plant, Refusal }
 import ./protocol { Command, Message }
 import ./site { Client, Desk, MachineId, Site }
@@ -11,6 +14,15 @@ pub data Panel {
 }
 
 pub type Relay { pub readonly plant: Plant, panels: [Panel; 3] }
+  // Neither a lost client nor the passing of time starts, sets, locks or unlocks a machine, or
+  // gives it to a desk.
+  claim every pub method except [handle] {
+    @plant.has_only_slowed(old @plant) and every id in 0..@plant.machines.size {
+      @plant.machines[id].values == (old @plant).machines[id].values
+        and @plant.locked.has(id) == (old @plant).locked.has(id)
+        and (@plant.operators[id] is none or @plant.operators[id] == (old @plant).operators[id])
+    }
+  }
 
 pub fn Relay.new(take site: Site) -> Relay {
   claim every desk: Desk { result.controls_of(desk).is_blank() }
@@ -135,14 +147,54 @@ pub fn Relay.handle(edit self, message: Message, now: MonotonicTime) -> Reply {
     }
   }
 
-  match message {
-    :command(desk, command) => @run_command(desk, command) catch refusal { :refused(refusal) }
-    :status(id, status) => {
-      @plant.report(id, status, now) catch refusal { return :refused(refusal) }
-      @advance(now)
-      :done
+  claim if message is :status(id, status) {
+    if (old @plant).accepts_status(id, status) {
+      result is :done and follows_from_status(@plant, old @plant, id, status, now)
+    } else {
+      result is :refused(_) and identical(@plant, old @plant)
     }
   }
+
+  match message {
+    :command(desk, command) => @run_command(desk, command) catch refusal { :refused(refusal) }
+    :status(id, status) => @hear_status(id, status, now) catch refusal { :refused(refusal) }
+  }
+}
+
+// If a machine trips or starts by itself, it's told to stop, and all that's tied to it begins an
+// ordered stop. Whatever else is running goes on.
+spec fn follows_from_status(
+  plant: Plant,
+  before: Plant,
+  sender: MachineId,
+  status: Status,
+  now: MonotonicTime,
+) -> Bool {
+  if sender >= plant.machines.size or plant.machines.size != before.machines.size { return false }
+  starts_alone = before.machines[sender].is_shown_starting_alone_by(status)
+  is_fault = starts_alone or before.machines[sender].is_shown_tripped_by(status)
+  group = plant.group(sender)
+  every id in 0..plant.machines.size {
+    is_tied = is_fault and group.has(id)
+    plant.operators[id] == (if is_tied and starts_alone { none } else { before.operators[id] })
+      and if id == sender {
+        if is_fault { plant.machines[id].was_told_to_stop(before.machines[id]) }
+      } else if is_tied {
+        plant.has_begun_to_stop(id, before, now)
+      } else {
+        runs_on(plant, before, id)
+      }
+  }
+}
+
+fn Relay.hear_status(edit self, id: MachineId, status: Status, now: MonotonicTime) -> Reply {
+  claim if succeeds { follows_from_status(@plant, old @plant, id, status, now) }
+
+  @plant.report(id, status, now)
+  spec reported = @plant
+  @advance(now)
+  proof group_is_kept(@plant.site, reported.machines, @plant.machines, id)
+  :done
 }
 
 inline fn Relay.run_command(edit self, desk: Desk, command: Command) -> Reply {
@@ -167,7 +219,14 @@ inline fn Relay.run_command(edit self, desk: Desk, command: Command) -> Reply {
     }
     :stop_all => return @stop_all(desk)
     :unlock(id) => @plant.unlock(desk, id)
-    :unlock_all => for id in 0..@plant.machines.size { @plant.unlock(desk, id) }
+    :unlock_all => for id in 0..@plant.machines.size {
+      invariant every each in 0..@plant.machines.size {
+        @plant.locked.has(each)
+          == ((old @plant).locked.has(each) and (each >= id or desk is not :barge))
+      }
+
+      @plant.unlock(desk, id)
+    }
   }
 
   :done
@@ -207,7 +266,55 @@ fn Relay.stop_all(edit self, desk: Desk) -> Reply {
   reply
 }
 
+// If it was running, it's untouched.
+spec fn runs_on(plant: Plant, before: Plant, id: MachineId) -> Bool {
+  id < plant.machines.size
+    and id < before.machines.size
+    and if before.machines[id].motion is :running { plant.machines[id] == before.machines[id] }
+}
+
 pub fn Relay.lose(edit self, client: Client, now: MonotonicTime) {
+  // All that a lost desk was running begins its ordered stop, and is held by nobody. What the
+  // others are running goes on.
+  claim if client is :desk(desk) {
+    every id in 0..@plant.machines.size {
+      if (old @plant).operators[id] == desk {
+        @plant.operators[id] is none and @plant.has_begun_to_stop(id, old @plant, now)
+      } else {
+        @plant.operators[id] == (old @plant).operators[id] and runs_on(@plant, old @plant, id)
+      }
+    }
+  }
+
+  // Its levers and its request are forgotten, and no other desk's.
+  claim every desk: Desk {
+    if client == :desk(desk) {
+      @controls_of(desk).is_blank() and @panel(desk).request is none
+    } else {
+      identical(@panel(desk), (old self).panel(desk))
+    }
+  }
+
+  // If a lost machine may be moving, all that's tied to it begins an ordered stop.
+  claim if client is :machine(lost) {
+    @plant.machines[lost].order is none
+      and @plant.operators == (old @plant).operators
+      and every id in 0..@plant.machines.size {
+        if id == lost {
+          if (old @plant).machines[id].motion is :running {
+            @plant.machines[id].motion is :stopping
+              or @plant.machines[id].motion
+                == :winding_down(now + ordered_stop.longest_wait(@plant.site, id))
+          }
+        } else if (old @plant).machines[lost].motion is not :stopped
+            and (old @plant).group(lost).has(id) {
+          @plant.has_begun_to_stop(id, old @plant, now)
+        } else {
+          runs_on(@plant, old @plant, id)
+        }
+      }
+  }
+
   match client {
     :machine(id) => @plant.lose_machine(id, now)
     :desk(desk) => {
@@ -219,4 +326,9 @@ pub fn Relay.lose(edit self, client: Client, now: MonotonicTime) {
   @advance(now)
 }
 
-pub fn Relay.advance(edit self, now: MonotonicTime) { @plant.advance(now) }
+pub fn Relay.advance(edit self, now: MonotonicTime) {
+  claim every id in 0..@plant.machines.size { @plant.has_advanced(id, old @plant, now) }
+  claim @plant.operators == (old @plant).operators and identical(@panels, old @panels)
+
+  @plant.advance(now)
+}
