@@ -16,6 +16,22 @@ pub type Command =
 
 pub type Message = command(Desk, Command) | status(MachineId, Status)
 
+// Whether the site has the machine and the setting that it names.
+pub fn Message.fits(self, site: Site) -> Bool {
+  match self {
+    :command(_, command) => command.fits(site)
+    :status(id, _) => id < site.machines.size
+  }
+}
+
+fn Command.fits(self, site: Site) -> Bool {
+  match self {
+    :set(id, at, _) => id < site.machines.size and at < site.machines[id].settings.size
+    :request(id) | :take_over(id) | :start(id) | :stop(id) | :unlock(id) => id < site.machines.size
+    :ping | :cancel | :stop_all | :unlock_all => true
+  }
+}
+
 pub table ParseError | label: Str {
   bad_line           | "bad-line"
   unknown_machine    | "unknown-machine"
@@ -23,6 +39,16 @@ pub table ParseError | label: Str {
 }
 
 pub fn parse(site: Site, sender: Client, line: [u8]) -> Message {
+  // Whatever a line says, it speaks only for the client that sent it.
+  claim if succeeds {
+    match result {
+      :command(desk, _) => sender == :desk(desk)
+      :status(id, _) => sender == :machine(id)
+    }
+  }
+
+  claim if succeeds { result.fits(site) }
+
   text = line.utf8() else fail ParseError.bad_line
   words = text.words().list()
   match sender {

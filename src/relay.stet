@@ -14,6 +14,9 @@ pub data Panel {
 }
 
 pub type Relay { pub readonly plant: Plant, panels: [Panel; 3] }
+  claim every panel in @panels {
+    if panel.request is some(id) { id < @plant.machines.size }
+  }
   // Neither a lost client nor the passing of time starts, sets, locks or unlocks a machine, or
   // gives it to a desk.
   claim every pub method except [handle] {
@@ -57,6 +60,12 @@ spec fn asks_to_stop(command: Command, id: MachineId) -> Bool {
 }
 
 pub fn Relay.handle(edit self, message: Message, now: MonotonicTime) -> Reply {
+  require message.fits(@plant.site)
+
+  // The other claims are about the calls that return, which all do until order numbers run out.
+  claim never panics except [machine.Machine.send_order]
+  claim terminates
+
   // A stop from the barge gets through, whatever state the relay is in.
   claim if message is :command(:barge, :stop(id)) { is_halted(@plant, old @plant, id) }
   claim if message is :command(:barge, :stop_all) {
@@ -274,6 +283,10 @@ spec fn runs_on(plant: Plant, before: Plant, id: MachineId) -> Bool {
 }
 
 pub fn Relay.lose(edit self, client: Client, now: MonotonicTime) {
+  require if client is :machine(id) { id < @plant.machines.size }
+  claim never panics except [machine.Machine.send_order]
+  claim terminates
+
   // All that a lost desk was running begins its ordered stop, and is held by nobody. What the
   // others are running goes on.
   claim if client is :desk(desk) {
@@ -327,6 +340,8 @@ pub fn Relay.lose(edit self, client: Client, now: MonotonicTime) {
 }
 
 pub fn Relay.advance(edit self, now: MonotonicTime) {
+  claim never panics except [machine.Machine.send_order]
+  claim terminates
   claim every id in 0..@plant.machines.size { @plant.has_advanced(id, old @plant, now) }
   claim @plant.operators == (old @plant).operators and identical(@panels, old @panels)
 
