@@ -1,19 +1,24 @@
 // Runs the relay against pretend machines on slow wires, and judges it by what those machines
 // really do, which can differ from what the relay believes.
 import ./machine { Order, Status }
-import ./sample { at_second, blower_1, blower_2, doser_1, doser_2, sample_site, selector }
-import ./site { Level }
+import ./sample { Layout, at_second, sample_site }
+import ./site { Kind, Level }
 
 type Id = Int where 0 <= it <= 5
+type At = Int where 0 <= it <= 2  // It wraps around, on a machine that has fewer settings.
 type Value = Int where 1 <= it <= 8
 
 type Step =
-  | set(Desk, Id, Value)
+  | set(Desk, Id, At, Value)
   | take_over(Desk, Id)
   | match_and_take(Desk, Id)
   | start(Desk, Id)
   | stop(Desk, Id)
+  | stop_all(Desk)
+  | unlock(Desk, Id)
   | run_everything(Desk)
+  | drift(Id, At, Value)  // The machine changes its own setting.
+  | skip_order(Id)
   | deliver_order(Id)
   | deliver_status(Id)
   | deliver_everything
@@ -26,7 +31,10 @@ type Metal {
   is_running: Bool = false,
   is_tripped: Bool = false,         // It ignores `run` until it has had a `stop`.
   has_started_alone: Bool = false,  // and the relay may not have heard
-  value: Level = 5,
+  values: List<Level>,
+  heard_values: List<Level> = [],  // in the last status that reached the relay
+  has_drifted: Bool = false,       // and the relay may not have heard
+  is_locked: Bool = false,         // The barge has stopped it, and hasn't taken that back.
   done_number: Int = 0,
   sent_number: Int = 0,
   orders: Deque<Order> = Deque(),
@@ -34,20 +42,39 @@ type Metal {
 }
 
 fn Metal.speak(edit self) {
-  @statuses.push_back(Status { number: @done_number, is_running: @is_running, values: [@value] })
+  @statuses.push_back(Status { number: @done_number, is_running: @is_running, values: @values })
 }
 
-type Farm { relay: Relay, metal: List<Metal>, second: Int = 0 }
+type Farm {
+  site: Site,
+  relay: Relay,
+  metal: List<Metal>,
+  levers: Map<(Desk, MachineId, Size), Level> = Map(),  // what each desk has reported
+  second: Int = 0,
+}
 
-fn Farm.new() -> Farm {
-  var farm = Farm { relay: Relay(sample_site()), metal: List.filled(6, Metal {}) }
-  for edit metal in farm.metal { metal.speak() }
-  farm
+fn Farm.new(site: Site) -> Farm {
+  var metal =
+    site.machines.map(equipment => Metal { values: List.filled(equipment.settings.size, 5) })
+  for edit each in metal { each.speak() }
+  Farm { site, relay: Relay(site), metal }
+}
+
+// Returns the machines that have a pipe in common with this one.
+fn Farm.neighbors(self, id: MachineId) -> List<MachineId> {
+  List.filled_by(@metal.size, other => Size(other)).filter(other => {
+    @site.machines[other].pipes.any(pipe => @site.machines[id].pipes.has(pipe))
+  })
+}
+
+fn Farm.is_running_beside(self, id: MachineId, kind: Kind) -> Bool {
+  @neighbors(id).any(other => @site.machines[other].kind == kind and @metal[other].is_running)
 }
 
 fn Farm.post_orders(edit self) {
   for id, machine in @relay.plant.machines {
     if machine.order is some(order) and order.number != @metal[id].sent_number {
+      expect not (order.is_run and @metal[id].is_locked)
       @metal[id].sent_number = order.number
       @metal[id].orders.push_back(order)
     }
@@ -56,16 +83,37 @@ fn Farm.post_orders(edit self) {
 
 fn Farm.command(edit self, desk: Desk, command: Command) {
   before = copy self
-  _ = @relay.handle(:command(desk, command), at_second(@second))
+  reply = @relay.handle(:command(desk, command), at_second(@second))
+  match (desk, command) {
+    (_, :set(id, at, value)) => @levers[(desk, id, at)] = value
+    (:barge, :stop(id)) => @metal[id].is_locked = true
+    (:barge, :unlock(id) | :start(id)) if reply is :done => @metal[id].is_locked = false
+    (:barge, :stop_all | :unlock_all) => for edit metal in @metal {
+      metal.is_locked = command is :stop_all
+    }
+    else => {}
+  }
+
   @post_orders()
 
   for id, operator in @relay.plant.operators {
     if operator == before.relay.plant.operators[id] { continue }
-    lever = @relay.panel(desk).controls.lever(id, 0) else panic("it was taken with no lever")
     expect operator == desk and before.metal[id].orders.is_empty()
-    expect (lever - @metal[id].value).abs() <= @relay.plant.site.machines[id].settings[0].tolerance
-    expect @metal[id].orders.all(order => order.values == [lever])
+    @check_handover(desk, id)
   }
+}
+
+fn Farm.check_handover(self, desk: Desk, id: MachineId) {
+  metal = @metal[id]
+  settings = @site.machines[id].settings
+  levers = List.filled_by(settings.size, at => {
+    @levers.get((desk, id, at)) else panic("it was taken with no lever")
+  })
+
+  // No relay could match a change whose status is still on the wire.
+  values = if metal.has_drifted { metal.heard_values } else { metal.values }
+  for at, setting in settings { expect (levers[at] - values[at]).abs() <= setting.tolerance }
+  expect metal.orders.map(order => order.values) == if levers == values { [] } else { [levers] }
 }
 
 fn Farm.deliver_order(edit self, id: MachineId) {
@@ -73,13 +121,15 @@ fn Farm.deliver_order(edit self, id: MachineId) {
   order = metal.orders.pop_front() else return
   if not order.is_run { metal.is_tripped = false }
   metal.is_running = order.is_run and not metal.is_tripped
-  metal.value = order.values[0]
+  metal.values = order.values
   metal.done_number = order.number
   metal.speak()
 }
 
 fn Farm.deliver_status(edit self, id: MachineId) {
   status = @metal[id].statuses.pop_front() else return
+  @metal[id].heard_values = status.values
+  if @metal[id].statuses.is_empty() { @metal[id].has_drifted = false }
   expect @relay.handle(:status(id, status), at_second(@second)) == :done
   @post_orders()
 }
@@ -93,6 +143,12 @@ fn Farm.deliver_everything(edit self) {
   }
 
   for edit metal in @metal { metal.has_started_alone = false }
+
+  // With nothing left on the wires, the relay knows just what each machine is doing.
+  for id, machine in @relay.plant.machines {
+    expect machine.is_steady() and machine.values == @metal[id].values
+    expect machine.is_active() == @metal[id].is_running
+  }
 }
 
 fn Farm.pass(edit self, seconds: Int) {
@@ -103,15 +159,30 @@ fn Farm.pass(edit self, seconds: Int) {
 
 fn Farm.match_and_take(edit self, desk: Desk, wanted: MachineId) {
   for id in 0..@metal.size {
-    if @relay.plant.machines[id].values is [value] { @command(desk, :set(id, 0, value)) }
+    for at, value in copy @relay.plant.machines[id].values { @command(desk, :set(id, at, value)) }
   }
 
   @command(desk, :take_over(wanted))
 }
 
+fn Farm.drift(edit self, id: MachineId, at: Size, value: Level) {
+  if not @site.machines[id].settings[at].allows(value) { return }
+  @metal[id].values[at] = value
+  @metal[id].has_drifted = true
+  @metal[id].speak()
+}
+
+fn Farm.position(self, id: MachineId, at: At) -> Size? {
+  count = @site.machines[id].settings.size
+  if count == 0 { none } else { at % count }
+}
+
 fn Farm.suffer(edit self, fault: Fault) {
   match fault {
-    :lose_desk(desk) => @relay.lose(:desk(desk), at_second(@second))
+    :lose_desk(desk) => {
+      @relay.lose(:desk(desk), at_second(@second))
+      @levers.retain((key, _) => key.0 != desk)
+    }
     :redial(id) => {
       @relay.lose(:machine(id), at_second(@second))
       @metal[id] = Metal {
@@ -139,16 +210,22 @@ fn Farm.suffer(edit self, fault: Fault) {
 
 fn Farm.step(edit self, step: Step) {
   match step {
-    :set(desk, id, value) => @command(desk, :set(id, 0, value))
+    :set(desk, id, at, value) => if @position(id, at) is some(position) {
+      @command(desk, :set(id, position, value))
+    }
     :take_over(desk, id) => @command(desk, :take_over(id))
     :match_and_take(desk, id) => @match_and_take(desk, id)
     :start(desk, id) => @command(desk, :start(id))
     :stop(desk, id) => @command(desk, :stop(id))
+    :stop_all(desk) => @command(desk, :stop_all)
+    :unlock(desk, id) => @command(desk, :unlock(id))
     :run_everything(desk) => {
       @deliver_everything()
       for id in 0..@metal.size { @match_and_take(desk, id) }
       for id in 0..@metal.size { @command(desk, :start(id)) }
     }
+    :drift(id, at, value) => if @position(id, at) is some(position) { @drift(id, position, value) }
+    :skip_order(id) => if @metal[id].orders.size > 1 { _ = @metal[id].orders.pop_front() }
     :deliver_order(id) => @deliver_order(id)
     :deliver_status(id) => @deliver_status(id)
     :deliver_everything => @deliver_everything()
@@ -157,18 +234,17 @@ fn Farm.step(edit self, step: Step) {
   }
 }
 
-const pipes = [[doser_1, blower_1, selector], [doser_2, blower_2, selector]]
-
-// Plays a day's events, and checks every handover and every running pipe on the way.
-fn farm_after(steps: [Step]) -> Farm {
-  var farm = Farm()
+// Plays a day's events, on the sample farm and on a drawn one, and checks every handover and every
+// running pipe on the way.
+fn farm_after(layout: Layout, steps: [Step]) -> Farm {
+  var farm = Farm(if each(true, false) { sample_site() } else { layout.site() })
   farm.step(:run_everything(:shore_1))
   for step in steps {
     farm.step(step)
     operators = farm.relay.plant.operators
-    for pipe in pipes {
-      if pipe.any(id => farm.metal[id].is_running and not farm.metal[id].has_started_alone) {
-        expect pipe.all(id => operators[id] == operators[selector])
+    for id, metal in farm.metal {
+      if metal.is_running and not metal.has_started_alone {
+        expect farm.neighbors(id).all(other => operators[other] == operators[id])
       }
     }
   }
@@ -176,33 +252,42 @@ fn farm_after(steps: [Step]) -> Farm {
   farm
 }
 
-test "whatever has happened, the barge stops everything" (steps: [Step; 40]) {
-  var farm = farm_after(steps)
+// Waits until any ordered stop has ended.
+fn Farm.settle(edit self) {
+  @deliver_everything()
+  @pass(@site.purge_time.seconds() + 10)
+  @deliver_everything()
+}
+
+test "whatever has happened, the barge stops everything" (layout: Layout, steps: [Step; 40]) {
+  var farm = farm_after(layout, steps)
   farm.command(:barge, :stop_all)
   for desk in [Desk.shore_1, Desk.shore_2] { farm.step(:run_everything(desk)) }
   farm.deliver_everything()
   expect not farm.metal.any(metal => metal.is_running)
 }
 
-test "whatever has happened, losing the desks stops everything in order" (steps: [Step; 40]) {
-  var farm = farm_after(steps)
-  farm.deliver_everything()
-  farm.pass(20)  // Any earlier ordered stop ends.
-  farm.deliver_everything()
-  before = copy farm.metal
+test "whatever has happened, losing the desks stops everything in order" (
+  layout: Layout,
+  steps: [Step; 40],
+) {
+  var farm = farm_after(layout, steps)
+  farm.settle()
+  before = copy farm
   for desk in Desk.all { farm.suffer(:lose_desk(desk)) }
 
-  for second in 0..=10 {
+  purge_seconds = farm.site.purge_time.seconds()
+  for second in 0..=purge_seconds {
     farm.deliver_everything()
-    for [doser, blower, valve] in pipes {
-      expect not farm.metal[doser].is_running
-      if before[doser].is_running and before[blower].is_running {
-        expect farm.metal[blower].is_running == (second < 10)
+    for id, equipment in farm.site.machines {
+      is_needed = match equipment.kind {
+        :doser => false
+        :blower => before.is_running_beside(id, :doser) and second < purge_seconds
+        :selector => farm.is_running_beside(id, :blower)
+          or (before.is_running_beside(id, :doser) and second < purge_seconds)
       }
 
-      if before[valve].is_running and farm.metal[blower].is_running {
-        expect farm.metal[valve].is_running
-      }
+      expect farm.metal[id].is_running == (before.metal[id].is_running and is_needed)
     }
 
     farm.pass(1)
@@ -211,10 +296,29 @@ test "whatever has happened, losing the desks stops everything in order" (steps:
   expect not farm.metal.any(metal => metal.is_running)
 }
 
-test "whatever has happened, feeding can start again" (steps: [Step; 40], desk: Desk) {
-  var farm = farm_after(steps)
+test "whatever has happened, a machine's fault stops all that's on its pipes" (
+  layout: Layout,
+  steps: [Step; 40],
+  id: Id,
+) {
+  var farm = farm_after(layout, steps)
+  farm.settle()
+  farm.suffer(
+    if farm.metal[id].is_running { each(Fault.trip(id), :redial(id)) } else { :start_alone(id) }
+  )
   farm.deliver_everything()
-  farm.pass(20)
+  expect not farm.is_running_beside(id, :doser)
+  farm.settle()
+  expect not (farm.neighbors(id) + [id]).any(other => farm.metal[other].is_running)
+}
+
+test "whatever has happened, feeding can start again" (
+  layout: Layout,
+  steps: [Step; 40],
+  desk: Desk,
+) {
+  var farm = farm_after(layout, steps)
+  farm.settle()
   farm.command(:barge, :unlock_all)
   farm.step(:run_everything(desk))
   farm.deliver_everything()

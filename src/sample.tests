@@ -4,7 +4,7 @@ import json
 import ./controls { Controls }
 import ./machine { Status }
 import ./plant { Plant }
-import ./site { Desk, MachineId, Site, SiteFile }
+import ./site { Desk, Equipment, Kind, MachineId, Setting, Site, SiteFile }
 
 pub const site_json: [u8] = embed "../site.json"
 
@@ -17,6 +17,37 @@ pub const blower_3 = 5
 
 pub fn sample_site() -> Site {
   Site(json.decode<SiteFile>(site_json) catch e { panic("{e}") })
+}
+
+type Pipe = east | west | north | south
+type Low = Int where 1 <= it <= 5
+type High = Int where 5 <= it <= 8
+type Few = Int where 0 <= it <= 3
+type PurgeSeconds = Int where 0 <= it <= 10
+
+data Dial { min: Low, max: High, tolerance: Few }
+data Plan { kind: Kind, pipes: [Pipe?; 2], dials: [Dial?; 3] }
+
+// A farm for tests to draw. It has six machines, as the sample does, and 5 is in every range.
+pub data Layout { plans: [Plan; 6], purge_seconds: PurgeSeconds }
+
+pub fn Layout.site(self) -> Site {
+  machines = List.filled_by(@plans.size, id => {
+    dials = @plans[id].dials.filter_map(dial => dial)
+    Equipment {
+      name: "machine-{id}",
+      kind: @plans[id].kind,
+      pipes: @plans[id].pipes.filter_map(pipe => pipe).map(pipe => "{pipe.name}"),
+      settings: List.filled_by(dials.size, at => Setting {
+        name: "dial-{at}",
+        min: dials[at].min,
+        max: dials[at].max,
+        tolerance: dials[at].tolerance,
+      }),
+    }
+  })
+
+  Site(SiteFile { purge_seconds: @purge_seconds, machines })
 }
 
 pub fn at_second(second: Int) -> MonotonicTime {
