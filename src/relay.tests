@@ -1,8 +1,10 @@
 // Runs the relay against pretend machines on slow wires, and judges it by what those machines
 // really do, which can differ from what the relay believes.
 import ./machine { Order, Status }
+import ./protocol
 import ./sample { Layout, at_second, sample_site }
 import ./site { Kind, Level }
+import ./view
 
 type Id = Int where 0 <= it <= 5
 type At = Int where 0 <= it <= 2  // It wraps around, on a machine that has fewer settings.
@@ -324,4 +326,52 @@ test "whatever has happened, feeding can start again" (
   farm.deliver_everything()
   expect farm.metal.all(metal => metal.is_running)
   expect farm.relay.plant.operators.all(operator => operator == desk)
+}
+
+fn Farm.type_line(edit self, desk: Desk, line: Str) {
+  :command(sender, command) =
+    protocol.parse(@site, :desk(desk), line) else panic("it isn't a command")
+  @command(sender, command)
+}
+
+// Returns the words of each line that the desk is shown and that begins with this word.
+fn Farm.shown(self, desk: Desk, first_word: Str) -> List<List<Text>> {
+  lines = view.lines(@relay, :desk(desk)).map(line => line.words().map(word => "{word}"))
+  lines.filter(words => words[0] == first_word)
+}
+
+test "whatever has happened, a newcomer that does as it's guided gets just what it was shown" (
+  layout: Layout,
+  steps: [Step; 40],
+  desk: Desk,
+  id: Id,
+  is_high: Bool,
+) {
+  var farm = farm_after(layout, steps)
+  farm.deliver_everything()
+  if farm.relay.plant.operators[id] == desk { return }
+  name = farm.site.machines[id].name
+  farm.type_line(desk, "request {name}")
+
+  // Each lever goes to the edge of its window, after one step past it.
+  for guide in farm.shown(desk, "guide") {
+    [_, machine, setting, _, low, high] = guide else panic("a guide has six words")
+    edge = (if is_high { high } else { low }).to_int() else panic("an edge is a number")
+    farm.type_line(desk, "set {machine} {setting} {if is_high { edge + 1 } else { edge - 1 }}")
+    expect farm.shown(desk, "handover") == [["handover", name, "unmatched"]]
+    expect farm.shown(desk, "guide")
+      .has(["guide", machine, setting, if is_high { "lower" } else { "raise" }, low, high])
+    farm.type_line(desk, "set {machine} {setting} {edge}")
+  }
+
+  expect farm.shown(desk, "guide").all(guide => guide[3] == "matched")
+  expect farm.shown(desk, "handover") == [["handover", name, "ready"]]
+  offered = farm.shown(desk, "request")[Int(desk)][2..]
+  before = copy farm.relay.plant.operators
+  farm.type_line(desk, "take {name}")
+  expect offered.has(name) and farm.shown(desk, "handover").is_empty()
+  for other, equipment in farm.site.machines {
+    expect farm.relay.plant.operators[other]
+      == if offered.has(equipment.name) { desk } else { before[other] }
+  }
 }

@@ -1,5 +1,7 @@
+import json
 import ./protocol
-import ./sample { at_second, blower_1, sample_site }
+import ./sample { at_second, blower_1, blower_3, sample_site, selector, site_json }
+import ./site { Site, SiteFile }
 
 fn Relay.hear(edit self, sender: Client, line: Str) {
   _ = @handle(protocol.parse(@plant.site, sender, line), at_second(0))
@@ -29,4 +31,48 @@ test "guidance says what a handover is waiting for, until it's canceled" {
   relay.hear(:desk(:barge), "cancel")
   expect lines(relay, :desk(:barge)) == lines(relay, :desk(:shore_1))
   expect lines(relay, :desk(:barge)).has("request barge none")
+}
+
+test "each of a machine's settings keeps its name, from a status or a lever to the next order" {
+  gate = `"tolerance": 0 }, { "name": "gate", "min": -9, "max": 9, "tolerance": 1`
+  var relay = Relay(Site(json.decode<SiteFile>(site_json.replace(`"tolerance": 0`, gate))))
+  expect relay.hear(:machine(selector), "status 0 stopped gate=3 pen=2") fails :bad_line
+  for number in 0..=1 {
+    relay.hear(:machine(selector), "status {number} stopped pen=2 gate=-3")
+  }
+
+  for line in ["set selector gate -4", "set selector pen 2", "take selector"] {
+    relay.hear(:desk(:shore_1), line)
+  }
+
+  expect lines(relay, :machine(selector)) == ["order 2 stop pen=2 gate=-4"]
+
+  // The machine moves its own gate, and a new pen leaves that alone.
+  relay.hear(:machine(selector), "status 2 stopped pen=2 gate=7")
+  relay.hear(:desk(:shore_1), "set selector pen 3")
+  expect lines(relay, :machine(selector)) == ["order 3 stop pen=3 gate=7"]
+  expect lines(relay, :desk(:barge))[selector]
+    == "machine selector shore-1 stopped busy free pen=3 gate=7"
+}
+
+test "a desk's board shows a lock, until it's lifted" {
+  var relay = Relay(sample_site())
+  for number in 0..=1 {
+    relay.hear(:machine(blower_3), "status {number} stopped speed=40")
+  }
+
+  for line in ["set blower-3 speed 40", "take blower-3", "start blower-3"] {
+    relay.hear(:desk(:shore_1), line)
+  }
+
+  relay.hear(:desk(:barge), "stop blower-3")
+  expect lines(relay, :desk(:shore_1))[blower_3]
+    == "machine blower-3 shore-1 stopping busy locked speed=40"
+  relay.hear(:desk(:barge), "unlock blower-3")
+  expect lines(relay, :desk(:shore_1))[blower_3]
+    == "machine blower-3 shore-1 stopping busy free speed=40"
+
+  // Its own machine needs no guidance.
+  relay.hear(:desk(:shore_1), "request blower-3")
+  expect lines(relay, :desk(:shore_1)).has("request shore-1 none")
 }
