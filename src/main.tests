@@ -1,6 +1,8 @@
 // These tests run the real main on a simulated network and clock.
 import tasks
-import server/scenarios { checkpoint, close, run_command, send_sigterm, wait, write_bytes }
+import server/scenarios {
+  checkpoint, close, kill, run_command, send_sigterm, start, wait, write_bytes,
+}
 import ./sample { site_json }
 import ./scene {
   ask, dial, feed_north_pipe, hello, match_north_pipe, receive, send, token, tokens_setting,
@@ -48,6 +50,24 @@ test "the relay doesn't start unless the barge has a token" with scenarios {
       result = run_command("--listen 127.0.0.1:8090 --site site.json")
       expect result.exit_code == 2
       expect result.stderr.contains("no token for")
+    },
+  )
+}
+
+test "nor if a shore desk has the barge's token, or the silence limit is 0" with scenarios {
+  (tokens, limit, complaint) = each(
+    (tokens_setting().replace(token("shore-1"), token("barge")), "5s", "TOKENS"),
+    (tokens_setting(), "0s", "--silence-limit"),
+  )
+  scenarios.run(
+    main,
+    autostart: false,
+    settings: [tokens],
+    files: [("site.json", site_json)],
+    () => {
+      result = run_command("--listen 127.0.0.1:8090 --site site.json --silence-limit {limit}")
+      expect result.exit_code == 2
+      expect result.stderr.contains(complaint)
     },
   )
 }
@@ -295,5 +315,104 @@ test "a line that's too long ends the connection, after the replies before it" w
     _ = dial("shore-1")
     expect send("shore-1", "ping".pad_end(1024)) == ["ok"]
     expect send("shore-1", "ping\n{"ping".pad_end(1025)}") == ["ok", "bye bad-line"]
+  })
+}
+
+test "a blower that trips, hangs up, dials in again or talks nonsense stops its doser"
+    with scenarios {
+  line = each("status 2 stopped speed=60", "close", "redial", "status 9 running speed=60")
+  with_relay(() => {
+    feed_north_pipe("shore-1")
+    match line {
+      "close" => close("blower-1")
+      "redial" => _ = send("again", hello("blower-1"))
+      else => _ = send("blower-1", line)
+    }
+
+    expect receive("doser-1") == ["order 3 stop rate=200"]
+    expect receive("shore-1").has("machine doser-1 shore-1 stopping busy free rate=200")
+  })
+}
+
+test "so does a blower that goes silent" with scenarios {
+  with_relay("5s", () => {
+    feed_north_pipe("shore-1")
+    expect send("blower-1", "status 2 running speed=60") == ["ok"]
+    for _ in 0..4 {
+      expect ask("shore-1", "ping") == "ok"
+      expect send("doser-1", "status 2 running rate=200") == ["ok"]
+      wait(800ms)
+    }
+
+    wait(1s)
+    expect receive("doser-1") == ["order 3 stop rate=200"]
+    expect receive("blower-1") == ["bye silent"]
+  })
+}
+
+test "a selector that starts by itself is stopped, and so is its pipe" with scenarios {
+  with_relay(() => {
+    feed_north_pipe("shore-1")
+    expect send("selector", "status 1 running pen=2") == ["order 2 stop pen=2", "ok"]
+    expect receive("doser-1") == ["order 3 stop rate=200"]
+    expect receive("shore-1").has("machine blower-1 nobody winding-down steady free speed=60")
+    wait(14s)
+    expect receive("blower-1") == []
+    wait(1s)
+    expect receive("blower-1") == ["order 3 stop speed=60"]
+  })
+}
+
+test "a lock outlasts the barge's connection, and whatever the shore tries" with scenarios {
+  with_relay(() => {
+    feed_north_pipe("shore-1")
+    _ = dial("barge")
+    expect ask("barge", "stop doser-1") == "ok"
+    _ = send("doser-1", "status 3 stopped rate=200")
+    close("barge")
+    expect send("shore-1", "unlock doser-1\nunlock all").last_items(2)
+      == ["no barge-only", "no barge-only"]
+    expect ask("shore-1", "stop doser-1\nstart doser-1") == "no locked"
+
+    _ = dial("barge")
+    expect ask("shore-1", "start doser-1") == "no locked"
+    expect ask("barge", "unlock doser-1") == "ok"
+    expect ask("shore-1", "start doser-1") == "ok"
+    expect receive("doser-1") == ["order 4 stop rate=200", "order 5 run rate=200"]
+  })
+}
+
+test "after a restart nobody holds anything, and what's running is told to stop" with scenarios {
+  with_relay(() => {
+    feed_north_pipe("shore-1")
+    kill()
+    start([])
+    for name in ["doser-1", "shore-1"] { close(name) }
+    _ = dial("doser-1")
+    expect send("doser-1", "status 0 running rate=200") == ["order 1 stop rate=200", "ok"]
+    expect dial("shore-1").has("machine doser-1 nobody stopping busy free rate=200")
+  })
+}
+
+test "a token is never sent back or logged, and a near miss looks like any other" with scenarios {
+  with_relay(() => {
+    since = checkpoint()
+    secret = token("barge")
+    for line in [
+      "hello shore-1 {secret}",
+      "hello {secret} barge",
+      "hello barge {secret} again",
+      "hello barge {secret}x",
+      "hello barge {secret[..secret.size - 1]}",
+      "hello barge",
+    ] {
+      expect send(line, line) == ["bye denied"]
+    }
+
+    _ = dial("shore-1")
+    expect dial("barge") == send("again", hello("shore-1"))
+    expect send("barge", "{hello("barge")}\nstop {secret}") == ["no bad-line", "no unknown-machine"]
+    close("barge")
+    expect since.was_logged("lost") and not since.was_logged(secret)
   })
 }

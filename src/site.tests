@@ -20,3 +20,30 @@ test "a site file that makes no sense is refused, with the reason" {
   second_pen = `"tolerance": 0 }, { "name": "pen", "min": 1, "max": 8, "tolerance": 0`
   expect complaint(`"tolerance": 0`, second_pen).contains("two settings have one name")
 }
+
+// Returns `count` copies of the JSON, each with its own number in place of `#`.
+fn numbered(count: Size, item: Str) -> Text {
+  List.filled_by(count, number => item.replace("#", "{number}")).join(",")
+}
+
+// The sample has 6 machines, and blower-3 has one pipe and the selector one setting.
+test "a site file may reach each limit, but not pass it" {
+  extra = each(0, 1)
+  machine = `{ "name": "m#", "kind": "doser", "pipes": [], "settings": [] }`
+  setting = `{ "name": "s#", "min": 0, "max": 0, "tolerance": 0 }`
+  (part, replacement, reason) = each(
+    (
+      `"machines": [`,
+      `"machines": [` + numbered(250 + extra, machine) + ",",
+      "at most 256 machines",
+    ),
+    (`"nursery"`, numbered(16 + extra, `"p#"`), "at most 16 pipes"),
+    (
+      `"tolerance": 0 }`,
+      `"tolerance": 0 },` + numbered(15 + extra, setting),
+      "at most 16 settings",
+    ),
+    (`"purge_seconds": 10`, `"purge_seconds": ` + "{3600 + extra}", "purge_seconds"),
+  )
+  expect complaint(part, replacement).contains(if extra == 0 { "nothing" } else { reason })
+}
