@@ -19,11 +19,16 @@ fn are_tied(site: Site, machines: [Machine], a: MachineId, b: MachineId) -> Bool
   site.shares_pipe(a, b) and (machines[a].is_active() or machines[b].is_active())
 }
 
-// No member is tied to a machine outside them.
-spec fn is_closed(site: Site, machines: [Machine], members: [MachineId]) -> Bool {
+// None of these members is tied to a machine outside the group.
+spec fn is_closed(
+  site: Site,
+  machines: [Machine],
+  members: [MachineId],
+  group: [MachineId],
+) -> Bool {
   every member in members {
     every other in 0..machines.size {
-      if share_a_running_pipe(site, machines, member, other) { members.has(other) }
+      if share_a_running_pipe(site, machines, member, other) { group.has(other) }
     }
   }
 }
@@ -46,7 +51,7 @@ pub fn group_of(site: Site, machines: [Machine], id: MachineId) -> List<MachineI
   claim every member in result { member < machines.size }
 
   // Nothing is left behind, and nothing is dragged along without a reason.
-  claim is_closed(site, machines, result)
+  claim is_closed(site, machines, result, result)
   claim is_chain(site, machines, result)
 
   var members: List<MachineId> = [id]
@@ -54,11 +59,21 @@ pub fn group_of(site: Site, machines: [Machine], id: MachineId) -> List<MachineI
   is_member[id] = true
   while done < members.size {
     invariant members.size == is_member.count(each => each)
+    invariant every each in 0..machines.size { is_member[each] == members.has(each) }
+    invariant is_closed(site, machines, members[..done], members)
+    invariant is_chain(site, machines, members)
     decreases machines.size - done
 
     member = members[done]
     for other in 0..machines.size {
       invariant members.size == is_member.count(each => each)
+      invariant every each in 0..machines.size { is_member[each] == members.has(each) }
+      invariant done < members.size and members[done] == member
+      invariant is_closed(site, machines, members[..done], members)
+      invariant is_chain(site, machines, members)
+      invariant every each in 0..other {
+        if share_a_running_pipe(site, machines, member, each) { is_member[each] }
+      }
 
       if not is_member[other] and are_tied(site, machines, member, other) {
         is_member[other] = true
@@ -98,7 +113,7 @@ proof fn chain_stays_inside(
   group: [MachineId],
 ) {
   require 0 <= count <= chain.size and chain.size > 0 and group.has(chain[0])
-  require is_chain(site, machines, chain) and is_closed(site, machines, group)
+  require is_chain(site, machines, chain) and is_closed(site, machines, group, group)
   claim every at in 0..count { group.has(chain[at]) }
 
   if count > 0 { chain_stays_inside(site, machines, chain, count - 1, group) }
