@@ -67,10 +67,13 @@ pub fn group_of(site: Site, machines: [Machine], id: MachineId) -> List<MachineI
     member = members[done]
     for other in 0..machines.size {
       invariant members.size == is_member.count(each => each)
-      invariant every each in 0..machines.size { is_member[each] == members.has(each) }
       invariant done < members.size and members[done] == member
+
+      // Adding a member keeps all that the outer loop relies on.
       invariant is_closed(site, machines, members[..done], members)
-      invariant is_chain(site, machines, members)
+        and is_chain(site, machines, members)
+        and every each in 0..machines.size { is_member[each] == members.has(each) }
+
       invariant every each in 0..other {
         if share_a_running_pipe(site, machines, member, each) { is_member[each] }
       }

@@ -109,6 +109,7 @@ proof fn has_one_operator(plant: Plant, chain: [MachineId], count: Int) {
   require is_chain(plant.site, plant.machines, chain)
   claim every at in 0..count { plant.operators[chain[at]] == plant.operators[chain[0]] }
 
+  // Either end of a link may be the one that's moving.
   sharing_is_mutual(plant.site)
   if count > 0 { has_one_operator(plant, chain, count - 1) }
 }

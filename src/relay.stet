@@ -260,7 +260,6 @@ fn Relay.stop_all(edit self, desk: Desk) -> Reply {
 
   var reply = Reply.done
   for id in 0..@plant.machines.size {
-    invariant @plant.operators == (old @plant).operators
     invariant every done in 0..id { has_stopped_if_allowed(@plant, old @plant, desk, done) }
     invariant every rest in id..@plant.machines.size {
       @plant.machines[rest] == (old @plant).machines[rest]
