@@ -168,16 +168,21 @@ pub spec fn Plant.are_matched(self, members: [MachineId], controls: Controls) ->
   every member in members { @is_matched(member, controls) }
 }
 
+pub spec fn Plant.has_handed_group_to(self, desk: Desk, id: MachineId, before: Plant) -> Bool {
+  @operators.size == before.operators.size
+    and id < @operators.size
+    and every other in 0..@operators.size {
+      @operators[other] == if before.group(id).has(other) { desk } else { before.operators[other] }
+    }
+}
+
 // Gives the desk this machine's whole group, or none of it. Its levers then set the machines.
 pub fn Plant.take_over(edit self, desk: Desk, id: MachineId, controls: Controls) {
   require id < @machines.size
   spec is_newcomer = (old @operators)[id] != desk
   claim succeeds == (not is_newcomer or (old self).are_matched((old self).group(id), controls))
   claim if succeeds and is_newcomer {
-    every other in 0..@machines.size {
-      @operators[other]
-        == if (old self).group(id).has(other) { desk } else { (old @operators)[other] }
-    }
+    @has_handed_group_to(desk, id, old self)
   } else {
     identical(self, old self)
   }

@@ -146,6 +146,12 @@ pub fn Relay.handle(edit self, message: Message, now: MonotonicTime) -> Reply {
       and if result is :done { @plant.operators[id] == desk } else { identical(@plant, old @plant) }
   }
 
+  claim if message is :command(desk, :take_over(id))
+      and result is :done
+      and (old @plant).operators[id] != desk {
+    @plant.has_handed_group_to(desk, id, old @plant)
+  }
+
   claim every id in 0..@plant.machines.size {
     match message {
       :command(desk, :take_over(_)) =>
