@@ -6,6 +6,7 @@
 - **What is the order of an ordered stop?** Here it's dosers, then blowers once the pipe is blown clear, then selectors.
 - **Should the relay keep an operator from dosing into a pipe that has no air?** The spec has no such interlock, so `start` and `stop` act on just the machine that's named. Stopping a blower, even from the barge, leaves its doser running.
 - **Should a pipe be usable while one of its machines is offline?** Here nothing on it can start, and while it runs it can't change hands, since the relay can't match or stop that machine. To feed without a broken machine, take it out of the site file.
+- **May a machine change its own settings?** Here it may, and the relay believes it. That leaves two ways for a setting to jump. A handover that crosses the machine's status on the wire is judged by the old value, and may send the machine back to it. Ruling that out needs orders that a machine can refuse. And the holder isn't guided back into agreement, so its next move of that lever is forwarded however far away the machine is.
 
 ## Rules that must always hold
 1. A machine has at most one operator, and nobody else can start it or change its settings.

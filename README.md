@@ -84,18 +84,29 @@ A machine is sent `order NUMBER run|stop SETTING=VALUE…`. Each order replaces 
 
 ## What's proved
 
-These are proved of the relay's record of the machines and the orders that it issues, for any site and any sequence of events:
+These are proved of the relay's record of the machines and the orders that it issues, for any site and any sequence of messages, lost clients and checks of the time:
 
-- A machine has at most one operator. No other desk's start or setting is accepted, and a handover is the only way to become the operator.
-- Machines that share a running pipe have the same operator. A handover moves all that's tied to a machine, and nothing else.
-- A handover happens exactly when each of those machines is steady and each lever is in range and within tolerance. It starts and stops nothing, and moves no setting by more than its tolerance from its recorded value.
-- A stop from the barge is never refused, and gives the machine a new stop order if it's online. It gets no order to run until the barge unlocks or starts it.
-- When a desk is lost, each machine that it was running gets a deadline: at once for a doser, and otherwise at most the purge time plus 10 s. Nothing puts that off, and the first check at or after it orders the stop. An ordered stop ends a blower sooner only once its dosers have stopped and the purge time has passed, and a selector only once its blowers have stopped too.
+- **Who commands.** A machine has at most one operator, and a `take` is the only way to become it. Machines that share a running pipe have the same one. No other desk's command affects a machine, except a stop from the barge. A line speaks only for the client that sent it.
+- **Setting.** A `set` is carried out exactly when it's the holder's, it's in range and the machine is online. It changes that one setting and nothing else.
+- **Starting.** A `start` is carried out exactly when the desk holds the machine and all that's on its pipes, those are online and not winding down, and the machine isn't stopping or locked against that desk. It changes no setting and no other machine.
+- **Handover.** A newcomer's `take` succeeds exactly when each machine that's tied to it is steady, and each of the sender's own levers for them is in range and within tolerance. It moves all of those machines and no others, starts and stops nothing, and moves no setting by more than its tolerance. It leaves them at the newcomer's levers. A desk's levers move only by its own `set`.
+- **Stopping.** A stop from the barge or the holder always takes effect, and gives the machine a new stop order if it's online. After the barge's, it gets no order to run until the barge unlocks or starts it. No other message lifts that lock, and nor does a lost connection.
+- **A lost desk.** Its levers and request are forgotten, nobody holds its machines, and each that was running begins an ordered stop. What other desks are running goes on.
+- **A machine's fault.** If it trips, starts by itself or is lost while it may be moving, all that's tied to it begins an ordered stop. One that trips or starts by itself is told to stop at once. Whatever else is running goes on. The holder keeps them, unless it started by itself.
+- **An ordered stop.** A doser is stopped at once. A blower's deadline is the purge time plus 5 s, and a selector's is 5 s later. Nothing puts that off, and the first check at or after it orders the stop. A check ends a blower sooner only once its dosers have stopped and the purge time has passed, and a selector only once its blowers have stopped too.
+- **The record.** A machine is steady only once its own status has confirmed the latest order, and its recorded settings are then those in its latest status. It may be moving from when it's told to start or says that it's running, until it says that it has stopped, in a status that didn't cross an order to start or stop on the wire.
+- **No crash.** Carrying out a message, a loss or a check always ends, and doesn't panic in the first 2^63 orders on a connection.
+
+The proofs stop at the record. They believe a machine's statuses, and don't know of one that's still on its way. So if a machine has just changed its own setting, a handover is within tolerance of the value that it last reported.
 
 ## What's only tested
 
-- All that touches the wire: signing in, reading lines and passing them to the rules, noticing a lost client, checking the deadlines every 100 ms, and writing orders, the board and guidance. So that a stop *arrives* is tested, including from a barge that reads nothing or hangs up at once, and during a flood from the shore.
-- That the relay's record follows the real machines, through late statuses, trips and lost links, and that feeding can always start again afterward.
+- All that touches the wire: signing in, keeping tokens out of replies and the log, ignoring a replaced connection, reading a line's words and passing them to the rules, noticing a lost client, checking the deadlines every 100 ms, and writing replies, orders and the board. So that a stop *arrives* is tested, including from a barge that reads nothing or hangs up at once, and during a flood from the shore.
+- Guidance: that a newcomer who follows it gets just the machines that it was shown.
+- That the relay's record follows the real machines, through late statuses, skipped orders, trips, lost links and settings that they change themselves, and that feeding can always start again afterward. These days are drawn at random, on the sample site and on drawn ones with six machines and up to three settings each.
+- That a restarted relay stops what's running.
 - The largest site, on real sockets (test/largest_site.py).
 
-The site file's limits are checked when the relay starts.
+## What's checked at run time
+
+The site file's limits and the tokens are checked when the relay starts. That a message names one of the site's machines is proved of the parser, and checked again as it's carried out.
