@@ -238,6 +238,16 @@ test "the barge stops everything, and a machine that was offline gets its stop l
   })
 }
 
+test "a stop that the barge sent just as it dialed in again gets through" with scenarios {
+  with_relay(() => {
+    feed_north_pipe("shore-1")
+    _ = dial("barge")
+    _ = send("again", hello("barge"))
+    _ = send("barge", "stop doser-1")
+    expect receive("doser-1") == ["order 3 stop rate=200"]
+  })
+}
+
 test "stop all from the shore reaches only that desk's machines" with scenarios {
   with_relay(() => {
     feed_north_pipe("shore-1")
