@@ -248,6 +248,37 @@ test "a stop that the barge sent just as it dialed in again gets through" with s
   })
 }
 
+// What may befall the barge's connection ahead of a stop. It reads nothing meanwhile.
+type Mishap = nonsense | long_line | flood | dial_again | other_connection_closes | pause
+
+fn befall_barge(mishap: Mishap, other_connection: Str) {
+  match mishap {
+    :nonsense => _ = write_bytes("barge", "dance\n", 0s)
+    :long_line => _ = write_bytes("barge", "{"x".repeat(3000)}\n", 0s)
+    :flood => _ = write_bytes("barge", "?\n".repeat(12_000), 0s)
+    :dial_again => _ = send(other_connection, hello("barge"))
+    :other_connection_closes => {
+      _ = send(other_connection, hello("barge"))
+      close(other_connection)
+    }
+    :pause => wait(1m)
+  }
+}
+
+test "whatever has befallen the barge's connection, a stop that arrives on it is obeyed" (
+  mishaps: [Mishap?; 3],
+  stops_all: Bool,
+) with scenarios {
+  with_relay(() => {
+    feed_north_pipe("shore-1")
+    _ = dial("barge")
+    for at, mishap in mishaps.filter_map(mishap => mishap) { befall_barge(mishap, "other-{at}") }
+    _ = write_bytes("barge", if stops_all { "stop all\n" } else { "stop doser-1\n" }, 0s)
+    expect receive("doser-1") == ["order 3 stop rate=200"]
+    expect receive("blower-1") == if stops_all { ["order 3 stop speed=60"] } else { [] }
+  })
+}
+
 test "stop all from the shore reaches only that desk's machines" with scenarios {
   with_relay(() => {
     feed_north_pipe("shore-1")
