@@ -22,6 +22,7 @@
 - A desk has one request at a time. A request never transfers anything by itself, and `take` works without one.
 - A lost desk's levers and request are forgotten, and its machines are held by nobody.
 - A client that dials in again replaces its old connection, which counts as lost.
+- A stop that comes late, on a connection that the barge has lost, is obeyed even if the barge has unlocked or started that machine since, on its new one.
 - An ordered stop runs to its end even if another desk takes over, and nothing can start beside a machine that's winding down.
 - If earlier machines don't confirm, an ordered stop ends a blower after the purge time plus 5 s, and a selector 5 s later. The purge time can be up to an hour.
 - A machine that trips, or is lost while it may be moving, triggers an ordered stop of all that's tied to it. Its holder keeps them. A trip is when a machine that's `running` says that it has stopped, so if it was the last one moving on a pipe, that pipe no longer ties anything to it.

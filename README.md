@@ -47,6 +47,8 @@ kill $!
 
 Each message is a line of up to 1024 bytes. A client begins with `hello NAME TOKEN`. Each line gets one reply, in order, which begins with `ok` or `no`. The relay's other lines can come at any time, and those that show a command's result come before its reply. When the relay hangs up, it says `bye` and one of `denied`, `silent`, `replaced`, `bad-line`, `bad-status`, `too-far-behind`, `full` or `shutdown`.
 
+After a `bye` to the barge, the relay keeps that connection open for one more silence limit, unless it's shutting down. It obeys any stop that arrives there, and answers nothing. A stop that got no `ok` may still have been lost on the way, so dial in and repeat it.
+
 ### Desks
 
 The desks are `barge`, `shore-1` and `shore-2`.
@@ -101,7 +103,7 @@ The proofs stop at the record. They believe a machine's statuses, and don't know
 
 ## What's only tested
 
-- All that touches the wire: signing in, keeping tokens out of replies and the log, ignoring a replaced connection, reading a line's words and passing them to the rules, noticing a lost client, checking the deadlines every 100 ms, and writing replies, orders and the board. So that a stop *arrives* is tested, including from a barge that reads nothing or hangs up at once, and during a flood from the shore.
+- All that touches the wire: signing in, keeping tokens out of replies and the log, ignoring a replaced connection, reading a line's words and passing them to the rules, noticing a lost client, checking the deadlines every 100 ms, and writing replies, orders and the board. So that a stop *arrives* is tested, including from a barge that reads nothing, hangs up at once, dials in again or has just been dropped, and during a flood from the shore.
 - Guidance: that a newcomer who follows it gets just the machines that it was shown.
 - That the relay's record follows the real machines, through late statuses, skipped orders, trips, lost links and settings that they change themselves, and that feeding can always start again afterward. These days are drawn at random, on the sample site and on drawn ones with six machines and up to three settings each.
 - That a restarted relay stops what's running.

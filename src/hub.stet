@@ -11,7 +11,7 @@ const news = tasks.Notify.new()
 
 pub shared port Shared = SharedState<Hub>
 
-// One connection of a client. Only the newest is obeyed.
+// One connection of a client. Only the newest is obeyed, except in a stop from the barge.
 pub data Session { client: Client, id: Int }
 
 pub type SessionError = replaced | too_far_behind
@@ -79,7 +79,8 @@ pub fn sign_out(session: Session) -> Text? {
 
 pub fn handle(session: Session, message: Message) -> Reply {
   shared_state.change(Shared, (hub, tx) => {
-    if not hub.is_seated(session) { fail SessionError.replaced }
+    is_barge_stop = message is :command(:barge, :stop(_) | :stop_all)
+    if not (hub.is_seated(session) or is_barge_stop) { fail SessionError.replaced }
     hub.change_relay(edit tx, (edit relay) => relay.handle(message, Clock.monotonic()))
   })
 }

@@ -28,3 +28,11 @@ test "a replaced connection isn't obeyed, and its end doesn't count against the 
   expect sign_out(later) == "ok\n"
   expect blower_3_motion() != :running
 }
+
+test "of what the barge's replaced connection says, just a stop is obeyed" {
+  earlier = sign_in(:desk(:barge))
+  _ = sign_in(:desk(:barge))
+  expect handle(earlier, :command(:barge, each(:stop(blower_3), :stop_all))) == :undelivered
+  expect handle(earlier, :command(:barge, each(:unlock(blower_3), :unlock_all))) fails :replaced
+  expect shared_state.read(Shared, hub => hub.relay.plant.locked.has(blower_3))
+}

@@ -279,6 +279,20 @@ test "whatever has befallen the barge's connection, a stop that arrives on it is
   })
 }
 
+test "after its bye the barge can stop for one silence limit, however much it says" with scenarios {
+  with_relay("5s", () => {
+    _ = dial("barge")
+    wait(5s)
+    expect receive("barge") == ["bye silent"]
+    _ = dial("shore-1")
+    expect send("barge", "stop blower-3\nunlock all") == []
+    expect receive("shore-1") == ["machine blower-3 nobody stopped offline locked"]
+    wait(3s)
+    expect not write_bytes("barge", "ping\n", 100ms).is_closed()
+    expect write_bytes("barge", "ping\n", 2s).is_closed()
+  })
+}
+
 test "stop all from the shore reaches only that desk's machines" with scenarios {
   with_relay(() => {
     feed_north_pipe("shore-1")

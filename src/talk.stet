@@ -32,31 +32,57 @@ pub fn handle_connection(edit connection: Connection, site: Site, tokens: config
   _signed_in = SignedIn { session }
   output = Output { socket: connection.socket, timeout: connection.idle_timeout }
 
-  reason = tasks.cancel_when(
+  goodbye = tasks.cancel_when(
     () => read_messages(edit connection, site, session),
     () => write_updates(output, session),
-  ) catch e {
-    unsent = hub.sign_out(session) else return output.write_last("bye replaced\n")
-    output.write_last(unsent)
-    fail e
+  ) catch reason {
+    // A shutdown cancels this task, so the listener has to send that `bye`.
+    if listener.is_draining() {
+      output.write_last(hub.sign_out(session) else "")
+      fail reason
+    }
+
+    // Otherwise `:draining` only means that the writer has ended, and canceled the reader.
+    if reason is :draining { "" } else { goodbye_for(reason) }
   }
 
-  output.write_last("{hub.sign_out(session) else ""}bye {reason}\n")
+  last_lines = hub.sign_out(session).map(replies => replies + goodbye) else "bye replaced\n"
+  _ = tasks.all(
+    () => if client is :desk(:barge) { read_late_stops(edit connection, site, session) },
+    () => output.write_last(last_lines),
+  )
 }
 
-// Returns the reason for the `bye`, if it's the relay that hangs up.
+// Returns the `bye`, if it's the relay that hangs up.
 fn read_messages(edit connection: Connection, site: Site, session: Session) -> Text {
   loop {
     connection.mark_idle()
     line = connection.read_line(max_line_size)
     answer(site, session, line) catch e {
       return match e {
-        SessionError(:replaced) => "replaced"
-        SessionError(:too_far_behind) => "too-far-behind"
-        BadStatus(_) => "bad-status"
+        SessionError(:replaced) => "bye replaced\n"
+        SessionError(:too_far_behind) => "bye too-far-behind\n"
+        BadStatus(_) => "bye bad-status\n"
       }
     }
   }
+}
+
+// However the barge's session ended, it may have sent a stop before it knew. So its lines still go
+// to the hub for one more silence limit, and the hub obeys just the stops.
+fn read_late_stops(edit connection: Connection, site: Site, session: Session) {
+  tasks.limit_waits(connection.idle_timeout, () => {
+    loop {
+      connection.mark_idle()
+      line = connection.read_line(max_line_size) catch :too_long {
+        connection.skip_line()
+        continue
+      }
+
+      message = protocol.parse(site, session.client, line) catch _ { continue }
+      _ = hub.handle(session, message) catch SessionError(_) { continue }
+    }
+  }) catch _ {}  // The connection has closed, or its time is up.
 }
 
 data BadStatus {}
@@ -96,8 +122,8 @@ fn write_updates(output: Output, session: Session) {
     if not output.write(text + update.replies) { break }
   }
 
-  // Returning cancels the reader, which may have yet to reach a stop that was sent before the
-  // connection broke.
+  // Returning ends the session, and the reader may have yet to reach a command that was sent before
+  // the connection broke.
   _ = tasks.sleep(1s)
 }
 
@@ -120,13 +146,14 @@ fn read_hello(edit connection: Connection, site: Site, tokens: config.Tokens) ->
 }
 
 pub fn send_goodbye(socket: net.Conn, reason: listener.EndReason) {
-  word = match reason {
-    :full => "full"
-    :idle => "silent"
-    :draining => "shutdown"
-    :too_long => "bad-line"
-    :stopped(_) | :closed | :aborted => return
-  }
+  goodbye = goodbye_for(reason)
+  if not goodbye.is_empty() { _ = Net.write(socket, goodbye) }
+}
 
-  _ = Net.write(socket, "bye {word}\n")
+table goodbye_for(reason: listener.EndReason) -> Str {
+  :full                              => "bye full\n"
+  :idle                              => "bye silent\n"
+  :draining                          => "bye shutdown\n"
+  :too_long                          => "bye bad-line\n"
+  :stopped(_) or :closed or :aborted => ""
 }
