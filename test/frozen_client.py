@@ -32,10 +32,10 @@ class Client:
         self.order = "order 0 stop rate=0"
         self.say(f"hello {name} secret-token-of-{name}")
 
-    def say(self, line):
+    def say(self, line, replies=("ok",)):
         self.spoke_at = time.monotonic()
         self.socket.sendall(f"{line}\n".encode())
-        while not (answer := self.lines.readline()).startswith("ok"):
+        while not (answer := self.lines.readline()).startswith(replies):
             assert answer and not answer.startswith(("no", "bye")), (line, answer)
             if answer.startswith("order"):
                 self.order = answer.strip()
@@ -73,7 +73,7 @@ def seconds_until_the_doser_stops(holder_name, frozen_name, last_bytes):
             last_bytes = b""
         for name, client in clients.items():
             if name == holder_name:
-                client.say(f"set blower rate {turn}")
+                client.say(f"set blower rate {turn}", ("ok", "no offline") if frozen_name == "blower" else "ok")
             elif name == "shore-2":
                 client.say("request blower" if turn % 2 else "cancel")
             else:
@@ -93,4 +93,6 @@ def check(holder_name, frozen_name, last_bytes):
         relay.wait()
 
 
-check("shore-1", "shore-1", b"")
+for holder_name, frozen_name in [("shore-1", "shore-1"), ("barge", "barge"), ("shore-1", "blower")]:
+    for last_bytes in [b"", b"half a li"]:
+        check(holder_name, frozen_name, last_bytes)
