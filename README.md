@@ -41,7 +41,7 @@ kill $!
 
 - `--site` names a file like [site.json](site.json). It gives each machine's kind (`doser`, `blower` or `selector`), its pipes and its settings, and how long a blower needs to clear a pipe. There can be 256 machines, each with 16 pipes and 16 settings. Values are whole numbers, within a billion of zero.
 - `TOKENS` needs a token for every desk and machine. Make real ones from 16 random bytes each. The relay doesn't encrypt, so keep it on a private network or a VPN.
-- `--silence-limit` is how long a client may be silent, or take over one line, before it's lost. The default is 5s.
+- `--silence-limit` is how long a client may go without sending a whole line before it's lost. The default is 5s.
 
 ## The protocol
 
@@ -107,6 +107,7 @@ The proofs stop at the record. They believe a machine's statuses, and don't know
 - Guidance: that a newcomer who follows it gets just the machines that it was shown.
 - That the relay's record follows the real machines, through late statuses, skipped orders, trips, lost links and settings that they change themselves, and that feeding can always start again afterward. These days are drawn at random, on the sample site and on drawn ones with six machines and up to three settings each.
 - That a restarted relay stops what's running.
+- That a frozen desk or machine is lost in time, even while it's being sent news (test/frozen_client.py).
 - The largest site, on real sockets (test/largest_site.py).
 
 ## What's checked at run time

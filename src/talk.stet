@@ -13,7 +13,6 @@ const max_line_size = 1024  // The longest status that a site can call for is un
 pub fn options(silence_limit: Duration) -> listener.Options {
   listener.Options {
     idle_timeout: silence_limit,
-    request_read_timeout: silence_limit,
     write_timeout: silence_limit,
     shutdown_timeout: 4s,
     files_per_connection: 0,
@@ -56,8 +55,7 @@ pub fn handle_connection(edit connection: Connection, site: Site, tokens: config
 // Returns the `bye`, if it's the relay that hangs up.
 fn read_messages(edit connection: Connection, site: Site, session: Session) -> Text {
   loop {
-    connection.mark_idle()
-    line = connection.read_line(max_line_size)
+    line = read_line_in_time(edit connection)
     answer(site, session, line) catch e {
       return match e {
         SessionError(:replaced) => "bye replaced\n"
@@ -66,6 +64,13 @@ fn read_messages(edit connection: Connection, site: Site, session: Session) -> T
       }
     }
   }
+}
+
+// The listener's own timeout doesn't run while the client's system is accepting our output, which
+// it goes on doing when the client's program has frozen.
+fn read_line_in_time(edit connection: Connection) -> List<u8> {
+  connection.mark_idle()
+  tasks.limit_waits(connection.idle_timeout, () => connection.read_line(max_line_size))
 }
 
 // However the barge's session ended, it may have sent a stop before it knew. So its lines still go
@@ -138,8 +143,7 @@ fn Output.write_last(self, text: Str) { _ = @write(text) }
 
 // Returns who has dialed in, or none unless the first line has a name and that name's own token.
 fn read_hello(edit connection: Connection, site: Site, tokens: config.Tokens) -> Client? {
-  connection.mark_idle()
-  line = connection.read_line(max_line_size)
+  line = read_line_in_time(edit connection)
   ["hello", name, token] = (try line.utf8()).words().list() else return none
   :valid(owner) = auth_throttle.verify_token_text(connection.socket, token, tokens) else return none
   if owner == name { site.find_client(name) } else { none }
