@@ -158,6 +158,16 @@ test "a lever that's pushed out of range no longer matches" with scenarios {
   })
 }
 
+test "nor does a lever whose value can't be read" with scenarios {
+  with_relay(() => {
+    feed_north_pipe("shore-1")
+    _ = dial("barge")
+    match_north_pipe("barge", speed: 60)
+    expect ask("barge", "set blower-1 speed 95.5") == "no bad-line"
+    expect ask("barge", "take blower-1") == "no unmatched"
+  })
+}
+
 // Each is within 2 of the blower, but if both got it, its speed would jump by 4.
 test "of two desks that take over at once, one gets the whole pipe" with scenarios {
   with_relay(() => {
