@@ -168,6 +168,36 @@ test "nor does a lever whose value can't be read" with scenarios {
   })
 }
 
+type Speed = Int where 55 <= it <= 65
+type Reading = near(Speed) | any_number(Int) | tenths(Speed) | with_unit(Speed) | garbled | blank
+
+fn Reading.bytes(self) -> List<u8> {
+  match self {
+    :near(speed) => concat(["{speed}"])
+    :any_number(number) => concat(["{number}"])
+    :tenths(speed) => concat(["{speed}.5"])
+    :with_unit(speed) => concat(["{speed} rpm"])
+    :garbled => [0xff]
+    :blank => []
+  }
+}
+
+test "whatever a lever has read, only its last reading can match" (earlier: Reading, last: Reading)
+    with scenarios {
+  with_relay(() => {
+    feed_north_pipe("shore-1")
+    _ = dial("barge")
+    match_north_pipe("barge", speed: 60)
+    for reading in [earlier, last] {
+      _ = write_bytes("barge", concat(["set blower-1 speed ", reading.bytes(), "\n"]), 100ms)
+    }
+
+    is_matched = last is (:near(58..=62) | :any_number(58..=62))
+    expect send("barge", "request blower-1").has("handover blower-1 ready") == is_matched
+    expect ask("barge", "take blower-1") == if is_matched { "ok" } else { "no unmatched" }
+  })
+}
+
 // Each is within 2 of the blower, but if both got it, its speed would jump by 4.
 test "of two desks that take over at once, one gets the whole pipe" with scenarios {
   with_relay(() => {
