@@ -21,13 +21,13 @@ pub spec fn Controls.is_blank(self) -> Bool {
 
 pub fn Controls.lever(self, id: MachineId, at: Size) -> Level? { @levers.get((id, at)) }
 
-// That lever stands at the value, and no other has moved.
+// That lever stands at the value, or is unknown if there's none, and no other has moved.
 pub spec fn Controls.is_one_move_from(
   self,
   before: Controls,
   id: MachineId,
   at: Size,
-  value: Level,
+  value: Level?,
 ) -> Bool {
   @lever(id, at) == value and every other_id: MachineId {
     every other_at: Size {
@@ -41,6 +41,12 @@ pub fn Controls.move_lever(edit self, id: MachineId, at: Size, value: Level) {
   claim @is_one_move_from(old self, id, at, value)
 
   @levers[(id, at)] = value
+}
+
+pub fn Controls.forget_lever(edit self, id: MachineId, at: Size) {
+  claim @is_one_move_from(old self, id, at, none)
+
+  @levers.swap_remove((id, at))
 }
 
 // Every lever has been reported, is in its range, and is within tolerance of its value.

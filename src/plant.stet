@@ -18,6 +18,7 @@ pub table Refusal | label: Str {
   locked          | "locked"
   barge_only      | "barge-only"
   out_of_range    | "out-of-range"
+  bad_line        | "bad-line"
   bad_status      | "bad-status"
 }
 

@@ -5,6 +5,7 @@ import ./site { Client, Desk, Equipment, Level, MachineId, Site }
 pub type Command =
   | ping
   | set(id: MachineId, at: Size, value: Level)
+  | bad_set(id: MachineId, at: Size)  // It names a lever, but its value can't be read.
   | request(MachineId)
   | cancel
   | take_over(MachineId)
@@ -26,7 +27,8 @@ pub fn Message.fits(self, site: Site) -> Bool {
 
 fn Command.fits(self, site: Site) -> Bool {
   match self {
-    :set(id, at, _) => id < site.machines.size and at < site.machines[id].settings.size
+    :set(id, at, _) | :bad_set(id, at) =>
+      id < site.machines.size and at < site.machines[id].settings.size
     :request(id) | :take_over(id) | :start(id) | :stop(id) | :unlock(id) => id < site.machines.size
     :ping | :cancel | :stop_all | :unlock_all => true
   }
@@ -49,7 +51,7 @@ pub fn parse(site: Site, sender: Client, line: [u8]) -> Message {
 
   claim if succeeds { result.fits(site) }
 
-  text = line.utf8() else fail ParseError.bad_line
+  text = line.utf8_lossy()
   words = text.words().list()
   match sender {
     :desk(desk) => :command(desk, parse_command(site, words))
@@ -61,7 +63,7 @@ pub fn parse(site: Site, sender: Client, line: [u8]) -> Message {
 fn parse_command(site: Site, words: [Str]) -> Command {
   match words {
     ["ping"] => :ping
-    ["set", name, setting, value] => parse_set(site, machine_named(site, name), setting, value)
+    ["set", name, setting, ..] => parse_set(site, machine_named(site, name), setting, words[3..])
     ["request", name] => :request(machine_named(site, name))
     ["cancel"] => :cancel
     ["take", name] => :take_over(machine_named(site, name))
@@ -78,10 +80,14 @@ fn machine_named(site: Site, name: Str) -> MachineId {
   site.find_machine(name) else fail ParseError.unknown_machine
 }
 
-fn parse_set(site: Site, id: MachineId, name: Str, value: Str) -> Command {
+fn parse_set(site: Site, id: MachineId, name: Str, rest: [Str]) -> Command {
   settings = site.machines[id].settings
   at = settings.find_where(setting => setting.name == name) else fail ParseError.unknown_setting
-  :set(id, at, parse_level(value) else fail ParseError.bad_line)
+  if rest is [word] and parse_level(word) is some(value) {
+    :set(id, at, value)
+  } else {
+    :bad_set(id, at)
+  }
 }
 
 fn parse_level(text: Str) -> Level? { Level.of(try text.to_int()) }

@@ -12,7 +12,8 @@ expect from_barge("unlock blower-1") == :command(:barge, :unlock(blower_1))
 expect parse(sample_site(), :desk(:barge), [0xff]) fails :bad_line
 expect from_barge("set blower-9 speed 60") fails :unknown_machine
 expect from_barge("set blower-1 rate 60") fails :unknown_setting
-expect from_barge(each("set blower-1 speed 6.5", "stop", "")) fails :bad_line
+expect from_barge("set blower-1 speed 6.5") == :command(:barge, :bad_set(blower_1, 0))
+expect from_barge(each("set blower-1", "stop", "")) fails :bad_line
 
 test "a status has to give just the machine's own settings" {
   line = each(

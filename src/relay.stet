@@ -111,6 +111,10 @@ pub fn Relay.handle(edit self, message: Message, now: MonotonicTime) -> Reply {
     }
   }
 
+  claim if message is :command(_, :bad_set(_, _)) {
+    result is :refused(_) and identical(@plant, old @plant)
+  }
+
   claim if message is :command(desk, :start(id)) {
     if (old @plant).accepts_start(desk, id) {
       result is :done and @plant.has_started(id, old @plant)
@@ -129,10 +133,13 @@ pub fn Relay.handle(edit self, message: Message, now: MonotonicTime) -> Reply {
     }
   }
 
-  // A desk's levers are where it last said they were, even if that was refused.
+  // A desk's levers are where it last said they were, even if that was refused. One whose last
+  // value couldn't be read is unknown.
   claim every desk: Desk {
     if message is :command(sender, :set(id, at, value)) and sender == desk {
       @controls_of(desk).is_one_move_from((old self).controls_of(desk), id, at, value)
+    } else if message is :command(sender, :bad_set(id, at)) and sender == desk {
+      @controls_of(desk).is_one_move_from((old self).controls_of(desk), id, at, none)
     } else {
       identical(@controls_of(desk), (old self).controls_of(desk))
     }
@@ -220,6 +227,10 @@ inline fn Relay.run_command(edit self, desk: Desk, command: Command) -> Reply {
       // The lever has moved even if this is refused, and its old position mustn't go on matching.
       panel.controls.edit_value(controls => controls.move_lever(id, at, value))
       @plant.set(desk, id, at, value) catch :not_yours { return :noted }
+    }
+    :bad_set(id, at) => {
+      panel.controls.edit_value(controls => controls.forget_lever(id, at))
+      fail Refusal.bad_line
     }
     :request(id) => panel.request = if @plant.operators[id] == desk { none } else { id }
     :cancel => panel.request = none

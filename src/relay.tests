@@ -12,6 +12,7 @@ type Value = Int where 1 <= it <= 8
 
 type Step =
   | set(Desk, Id, At, Value)
+  | bad_set(Desk, Id, At)
   | take_over(Desk, Id)
   | match_and_take(Desk, Id)
   | start(Desk, Id)
@@ -88,6 +89,7 @@ fn Farm.command(edit self, desk: Desk, command: Command) {
   reply = @relay.handle(:command(desk, command), at_second(@second))
   match (desk, command) {
     (_, :set(id, at, value)) => @levers[(desk, id, at)] = value
+    (_, :bad_set(id, at)) => _ = @levers.swap_remove((desk, id, at))
     (:barge, :stop(id)) => @metal[id].is_locked = true
     (:barge, :unlock(id) | :start(id)) if reply is :done => @metal[id].is_locked = false
     (:barge, :stop_all | :unlock_all) => for edit metal in @metal {
@@ -214,6 +216,9 @@ fn Farm.step(edit self, step: Step) {
   match step {
     :set(desk, id, at, value) => if @position(id, at) is some(position) {
       @command(desk, :set(id, position, value))
+    }
+    :bad_set(desk, id, at) => if @position(id, at) is some(position) {
+      @command(desk, :bad_set(id, position))
     }
     :take_over(desk, id) => @command(desk, :take_over(id))
     :match_and_take(desk, id) => @match_and_take(desk, id)
