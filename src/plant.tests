@@ -107,3 +107,13 @@ test "a stop from the barge doesn't wait its turn in an ordered stop" {
   plant.stop(:barge, blower_1)
   expect plant.machines[blower_1].order == Order { number: 3, is_run: false, values: [5] }
 }
+
+// It ignores `run` until it has had a `stop`, and only the latest order has to reach it.
+test "a machine that has tripped can't be started until it has had its stop" {
+  var plant = plant_run_by(:shore_1, [blower_1])
+  plant.report(blower_1, Status { number: 2, is_running: false, values: [5] }, at_second(0))
+  expect plant.start(:shore_1, blower_1) fails :stopping
+  obey(edit plant, blower_1)
+  plant.start(:shore_1, blower_1)
+  expect plant.machines[blower_1].order == Order { number: 4, is_run: true, values: [5] }
+}
