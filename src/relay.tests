@@ -100,6 +100,14 @@ fn Farm.command(edit self, desk: Desk, command: Command) {
 
   @post_orders()
 
+  // If the relay has heard all that a machine has said, it doesn't start one that would ignore it.
+  // Any earlier order may be skipped.
+  for id, metal in @metal {
+    if @relay.plant.machines[id].is_driven() and not before.relay.plant.machines[id].is_driven() {
+      expect not (metal.is_tripped and metal.statuses.is_empty())
+    }
+  }
+
   for id, operator in @relay.plant.operators {
     if operator == before.relay.plant.operators[id] { continue }
     expect operator == desk and before.metal[id].orders.is_empty()
@@ -317,6 +325,19 @@ test "whatever has happened, a machine's fault stops all that's on its pipes" (
   expect not farm.is_running_beside(id, :doser)
   farm.settle()
   expect not (farm.neighbors(id) + [id]).any(other => farm.metal[other].is_running)
+}
+
+test "whatever has happened, a start just after a trip is refused or obeyed" (
+  layout: Layout,
+  steps: [Step; 40],
+  id: Id,
+) {
+  var farm = farm_after(layout, steps)
+  if not farm.metal[id].is_running { farm.suffer(:start_alone(id)) }
+  farm.suffer(:trip(id))
+  if each(true, false) { farm.suffer(:redial(id)) }
+  while not farm.metal[id].statuses.is_empty() { farm.deliver_status(id) }
+  for desk in Desk.all { farm.command(desk, :start(id)) }
 }
 
 test "whatever has happened, feeding can start again" (
