@@ -18,6 +18,7 @@
 ## Other rules
 - A pipe runs from when any machine on it is told to start until they've all said that they have stopped. A machine on several pipes makes them all run.
 - To start a machine, a desk has to hold every machine on its pipes.
+- A machine that has just tripped or dialed in can't be started until it has confirmed its stop order. Until then `start` gets `no stopping`.
 - Levers have to match even for a machine that's stopped, or that nobody holds. At a handover, the machines move to the newcomer's levers.
 - A desk has one request at a time. A request never transfers anything by itself, and `take` works without one.
 - A lost desk's levers and request are forgotten, and its machines are held by nobody.

@@ -90,7 +90,7 @@ These are proved of the relay's record of the machines and the orders that it is
 
 - **Who commands.** A machine has at most one operator, and a `take` is the only way to become it. Machines that share a running pipe have the same one. No other desk's command affects a machine, except a stop from the barge. A line speaks only for the client that sent it.
 - **Setting.** A `set` is carried out exactly when it's the holder's, it's in range and the machine is online. It changes that one setting and nothing else.
-- **Starting.** A `start` is carried out exactly when the desk holds the machine and all that's on its pipes, those are online and not winding down, and the machine isn't stopping or locked against that desk. It changes no setting and no other machine.
+- **Starting.** A `start` is carried out exactly when the desk holds the machine and all that's on its pipes, those are online and not winding down, and the machine isn't locked against that desk, stopping, or yet to confirm the stop that follows a trip or dialing in. It changes no setting and no other machine.
 - **Handover.** A newcomer's `take` succeeds exactly when each machine that's tied to it is steady, and each of the sender's own levers for them is in range and within tolerance. It moves all of those machines and no others, starts and stops nothing, and moves no setting by more than its tolerance. It leaves them at the newcomer's levers. A desk's levers move only by its own `set`, and one whose last value couldn't be read matches nothing.
 - **Stopping.** A stop from the barge or the holder always takes effect, and gives the machine a new stop order if it's online. After the barge's, it gets no order to run until the barge unlocks or starts it. No other message lifts that lock, and nor does a lost connection.
 - **A lost desk.** Its levers and request are forgotten, nobody holds its machines, and each that was running begins an ordered stop. What other desks are running goes on.

@@ -70,6 +70,12 @@ pub spec fn Machine.has_confirmed_its_order(self) -> Bool {
 // Whether it may be moving.
 pub fn Machine.is_active(self) -> Bool { @motion is not :stopped }
 
+// Whether it has yet to confirm that it's to stand still. One that has stopped by itself is at rest
+// already, but ignores `run` until it has had a stop.
+pub fn Machine.owes_a_stop(self) -> Bool {
+  @motion is :stopping or (@motion is :stopped and @confirmed_number < @switch_number)
+}
+
 // Whether the relay wants it to be moving.
 pub fn Machine.is_driven(self) -> Bool { @motion.is_driven() }
 

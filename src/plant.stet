@@ -259,7 +259,9 @@ pub fn Plant.set(edit self, desk: Desk, id: MachineId, at: Size, value: Level) {
 // Starting a machine makes its pipes run, so the desk has to hold everything on them already.
 pub spec fn Plant.accepts_start(self, desk: Desk, id: MachineId) -> Bool {
   id < @machines.size
-    and @machines[id].motion is (:stopped | :running)
+    and (@machines[id].motion is :running
+      or (@machines[id].motion is :stopped
+        and @machines[id].confirmed_number >= @machines[id].switch_number))
     and (desk is :barge or not @locked.has(id))
     and every other in 0..@machines.size {
       if other == id or @site.shares_pipe(id, other) {
@@ -291,7 +293,7 @@ pub fn Plant.start(edit self, desk: Desk, id: MachineId) {
   }
 
   // A stop can't be overtaken before the machine has carried it out.
-  if @machines[id].motion is :stopping { fail Refusal.stopping }
+  if @machines[id].owes_a_stop() { fail Refusal.stopping }
   if @machines[id].motion is :stopped { @machines[id].start() }
   @locked.swap_remove(id)
 }
