@@ -92,7 +92,7 @@ These are proved of the relay's record of the machines and the orders that it is
 - **Setting.** A `set` is carried out exactly when it's the holder's, it's in range and the machine is online. It changes that one setting and nothing else.
 - **Starting.** A `start` is carried out exactly when the desk holds the machine and all that's on its pipes, those are online and not winding down, and the machine isn't locked against that desk, stopping, or yet to confirm the stop that follows a trip or dialing in. It changes no setting and no other machine.
 - **Handover.** A newcomer's `take` succeeds exactly when each machine that's tied to it is steady, and each of the sender's own levers for them is in range and within tolerance. It moves all of those machines and no others, starts and stops nothing, and moves no setting by more than its tolerance. It leaves them at the newcomer's levers. A desk's levers move only by its own `set`, and one whose last value couldn't be read matches nothing.
-- **Stopping.** A stop from the barge or the holder always takes effect, and gives the machine a new stop order if it's online. After the barge's, it gets no order to run until the barge unlocks or starts it. No other message lifts that lock, and nor does a lost connection.
+- **Stopping.** A stop from the barge or the holder always takes effect, and gives the machine a new stop order if it's online. The reply is `ok offline` exactly when one isn't. After the barge's, it gets no order to run until the barge unlocks or starts it. No other message lifts that lock, and nor does a lost connection.
 - **A lost desk.** Its levers and request are forgotten, nobody holds its machines, and each that was running begins an ordered stop. What other desks are running goes on.
 - **A machine's fault.** If it trips, starts by itself or is lost while it may be moving, all that's tied to it begins an ordered stop. One that trips or starts by itself is told to stop at once. Whatever else is running goes on. The holder keeps them, unless it started by itself.
 - **An ordered stop.** A doser is stopped at once. A blower's deadline is the purge time plus 5 s, and a selector's is 5 s later. Nothing puts that off, and the first check at or after it orders the stop. A check ends a blower sooner only once its dosers have stopped and the purge time has passed, and a selector only once its blowers have stopped too.

@@ -59,6 +59,13 @@ spec fn asks_to_stop(command: Command, id: MachineId) -> Bool {
   command is :stop_all or (command is :stop(named) and named == id)
 }
 
+// The desk may stop it, but it's offline.
+spec fn is_out_of_reach(plant: Plant, desk: Desk, id: MachineId) -> Bool {
+  id < plant.machines.size
+    and (desk is :barge or plant.operators[id] == desk)
+    and plant.machines[id].order is none
+}
+
 pub fn Relay.handle(edit self, message: Message, now: MonotonicTime) -> Reply {
   require message.fits(@plant.site)
 
@@ -91,6 +98,13 @@ pub fn Relay.handle(edit self, message: Message, now: MonotonicTime) -> Reply {
       if (old @plant).operators[id] == desk and asks_to_stop(command, id) {
         @plant.machines[id].was_told_to_stop((old @plant).machines[id])
       }
+    }
+  }
+
+  // A stop gets a plain `ok` only if each machine that it stops can be told now.
+  claim if message is :command(desk, command) and command is (:stop(_) | :stop_all) {
+    (result is :undelivered) == any id in 0..@plant.machines.size {
+      asks_to_stop(command, id) and is_out_of_reach(old @plant, desk, id)
     }
   }
 
@@ -171,7 +185,9 @@ pub fn Relay.handle(edit self, message: Message, now: MonotonicTime) -> Reply {
 
   claim if message is :status(id, status) {
     if (old @plant).accepts_status(id, status) {
-      result is :done and follows_from_status(@plant, old @plant, id, status, now)
+      result is :done
+        and has_recorded(@plant, old @plant, id, status)
+        and follows_from_status(@plant, old @plant, id, status, now)
     } else {
       result is :refused(_) and identical(@plant, old @plant)
     }
@@ -180,6 +196,25 @@ pub fn Relay.handle(edit self, message: Message, now: MonotonicTime) -> Reply {
   match message {
     :command(desk, command) => @run_command(desk, command) catch refusal { :refused(refusal) }
     :status(id, status) => @hear_status(id, status, now) catch refusal { :refused(refusal) }
+  }
+}
+
+// The record has what the sender really said, and no other machine is confirmed, set or at rest
+// because of it.
+spec fn has_recorded(plant: Plant, before: Plant, sender: MachineId, status: Status) -> Bool {
+  plant.machines.size == before.machines.size and every id in 0..plant.machines.size {
+    machine = plant.machines[id]
+    earlier = before.machines[id]
+    if id == sender {
+      is_latest = status.number == (earlier.order?.number else 0)
+      machine.confirmed_number == status.number
+        and machine.values == (if is_latest { status.values } else { earlier.values })
+        and (machine.motion is :stopped) == earlier.is_shown_at_rest_by(status)
+    } else {
+      machine.confirmed_number == earlier.confirmed_number
+        and machine.values == earlier.values
+        and (machine.motion is :stopped) == (earlier.motion is :stopped)
+    }
   }
 }
 
@@ -210,6 +245,7 @@ spec fn follows_from_status(
 }
 
 fn Relay.hear_status(edit self, id: MachineId, status: Status, now: MonotonicTime) -> Reply {
+  claim if succeeds { has_recorded(@plant, old @plant, id, status) }
   claim if succeeds { follows_from_status(@plant, old @plant, id, status, now) }
 
   @plant.report(id, status, now)
@@ -274,10 +310,15 @@ fn Relay.stop_all(edit self, desk: Desk) -> Reply {
   claim succeeds and result is not :refused(_)
   claim @plant.operators == (old @plant).operators
   claim every id in 0..@plant.machines.size { has_stopped_if_allowed(@plant, old @plant, desk, id) }
+  claim succeeds
+    and (result is :undelivered)
+      == any id in 0..@plant.machines.size { is_out_of_reach(old @plant, desk, id) }
 
   var reply = Reply.done
   for id in 0..@plant.machines.size {
     invariant every done in 0..id { has_stopped_if_allowed(@plant, old @plant, desk, done) }
+    invariant (reply is :undelivered)
+      == any done in 0..id { is_out_of_reach(old @plant, desk, done) }
     invariant every rest in id..@plant.machines.size {
       @plant.machines[rest] == (old @plant).machines[rest]
         and @plant.locked.has(rest) == (old @plant).locked.has(rest)
