@@ -397,6 +397,19 @@ test "a newcomer is guided into agreement, and takes over a running pipe" with s
   })
 }
 
+test "a guide stands while its machine is in the desk's request, and is sent again if it returns"
+    with scenarios {
+  with_relay(() => {
+    feed_north_pipe("barge")
+    _ = dial("shore-1")
+    _ = send("shore-1", "request blower-1")
+    expect send("shore-1", "request doser-1")
+      == ["request shore-1 doser-1 blower-1 selector", "handover doser-1 unmatched", "ok"]
+    expect send("shore-1", "cancel") == ["request shore-1 none", "ok"]
+    expect send("shore-1", "request doser-1").count(line => line.starts_with("guide ")) == 3
+  })
+}
+
 test "a desk that talks but never listens is lost" with scenarios {
   with_relay(() => {
     feed_north_pipe("shore-1")
