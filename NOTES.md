@@ -2,10 +2,12 @@
 
 ## Open questions
 - **Should the holder have to agree to a handover?** The spec's only condition is that the settings match, so any desk that matches may take over.
-- **Should a stop from the barge stay in force?** Here it does, until the barge lifts it, since otherwise the shore could undo it a moment later. So the crew has to unlock the machines before they leave. A restart of the relay forgets the lock, so it doesn't make a machine safe to work on.
+- **Should a stop from the barge stay in force?** Here it does, until the barge lifts it, since otherwise the shore could undo it a moment later. So the crew has to unlock the machines before they leave. A restart of the relay forgets the lock, so it doesn't make a machine safe to work on. Nor does a lock freeze settings: the holder can still turn a locked selector to another pen.
 - **What is the order of an ordered stop?** Here it's dosers, then blowers once the pipe is blown clear, then selectors.
 - **Should the relay keep an operator from dosing into a pipe that has no air?** The spec has no such interlock, so `start` and `stop` act on just the machine that's named. Stopping a blower, even from the barge, leaves its doser running.
-- **Should a pipe be usable while one of its machines is offline?** Here nothing on it can start, and while it runs it can't change hands, since the relay can't match or stop that machine. To feed without a broken machine, take it out of the site file.
+- **Should a pipe be usable while one of its machines is offline?** Here nothing on it can start, and while it runs it can't change hands, since the relay can't match or stop that machine. That can idle other pipes too: a blower that's lost while running keeps its pipe running until it's back, so if the selector's holder is then lost, nobody can take the selector. To feed without a broken machine, take it out of the site file.
+- **Should a trip stop as much as a lost machine does?** Here, if the last machine moving on a pipe trips, that pipe ties nothing any more, and other pipes through its selector go on feeding. If the same machine is lost, they stop too.
+- **Should shutting the relay down wait for an ordered stop?** Here it hangs up at once, so the machines all stop by themselves, and feed can be left in a pipe. Waiting would take up to the purge time plus 10 s.
 - **May a machine change its own settings?** Here it may, and the relay believes it. That leaves two ways for a setting to jump. A handover that crosses the machine's status on the wire is judged by the old value, and may send the machine back to it. Ruling that out needs orders that a machine can refuse. And the holder isn't guided back into agreement, so its next move of that lever is forwarded however far away the machine is.
 
 ## Rules that must always hold
@@ -26,7 +28,7 @@
 - A stop that comes late, on a connection that the barge has lost, is obeyed even if the barge has unlocked or started that machine since, on its new one.
 - An ordered stop runs to its end even if another desk takes over, and nothing can start beside a machine that's winding down.
 - If earlier machines don't confirm, an ordered stop ends a blower after the purge time plus 5 s, and a selector 5 s later. The purge time can be up to an hour.
-- A machine that trips, or is lost while it may be moving, triggers an ordered stop of all that's tied to it. Its holder keeps them. A trip is when a machine that's `running` says that it has stopped, so if it was the last one moving on a pipe, that pipe no longer ties anything to it.
+- A machine that trips, or is lost while it may be moving, triggers an ordered stop of all that's tied to it. Its holder keeps them. A trip is when a machine that's `running` says that it has stopped.
 - A machine that starts by itself is told to stop at once. All that's tied to it stops in order, and is then held by nobody.
 - A desk is dropped if it accepts no output for the silence limit, or has 64 KB of replies waiting.
 - The relay saves nothing. After a restart nobody holds anything, and a machine that dials in running is told to stop at once.

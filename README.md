@@ -94,7 +94,7 @@ These are proved of the relay's record of the machines and the orders that it is
 - **Handover.** A newcomer's `take` succeeds exactly when each machine that's tied to it is steady, and each of the sender's own levers for them is in range and within tolerance. It moves all of those machines and no others, starts and stops nothing, and moves no setting by more than its tolerance. It leaves them at the newcomer's levers. A desk's levers move only by its own `set`, and one whose last value couldn't be read matches nothing.
 - **Stopping.** A stop from the barge or the holder always takes effect, and gives the machine a new stop order if it's online. The reply is `ok offline` exactly when one isn't. After the barge's, it gets no order to run until the barge unlocks or starts it. No other message lifts that lock, and nor does a lost connection.
 - **A lost desk.** Its levers and request are forgotten, nobody holds its machines, and each that was running begins an ordered stop. What other desks are running goes on.
-- **A machine's fault.** If it trips, starts by itself or is lost while it may be moving, all that's tied to it begins an ordered stop. One that trips or starts by itself is told to stop at once. Whatever else is running goes on. The holder keeps them, unless it started by itself.
+- **A machine's fault.** If it trips, starts by itself or is lost while it may be moving, all that's tied to it begins an ordered stop. One that trips or starts by itself is told to stop at once. A pipe that a trip has brought to rest ties nothing. Whatever else is running goes on. The holder keeps them, unless it started by itself.
 - **An ordered stop.** A doser is stopped at once. A blower's deadline is the purge time plus 5 s, and a selector's is 5 s later. Nothing puts that off, and the first check at or after it orders the stop. A check ends a blower sooner only once its dosers have stopped and the purge time has passed, and a selector only once its blowers have stopped too.
 - **The record.** A machine is steady only once its own status has confirmed the latest order, and its recorded settings are then those in its latest status. It may be moving from when it's told to start or says that it's running, until it says that it has stopped, in a status that didn't cross an order to start or stop on the wire.
 - **No crash.** Carrying out a message, a loss or a check always ends, and doesn't panic in the first 2^63 orders on a connection.
@@ -103,7 +103,7 @@ The proofs stop at the record. They believe a machine's statuses, and don't know
 
 ## What's only tested
 
-- All that touches the wire: signing in, keeping tokens out of replies and the log, ignoring a replaced connection, reading a line's words and passing them to the rules, noticing a lost client, checking the deadlines every 100 ms, and writing replies, orders and the board. So that a stop *arrives* is tested, including from a barge that reads nothing, hangs up at once, dials in again or has just been dropped, and during a flood from the shore.
+- All that touches the wire: signing in, keeping tokens out of replies and the log, ignoring a replaced connection, reading a line's words and passing them to the rules, noticing a lost client, checking the deadlines every 100 ms, and writing replies, orders and the board. So that a stop *arrives* is tested, including from a barge that reads nothing, hangs up at once, dials in again or has just been dropped, and during a flood from the shore or behind its own lines (test/barge_backlog.py).
 - Guidance: that a newcomer who follows it gets just the machines that it was shown.
 - That the relay's record follows the real machines, through late statuses, skipped orders, trips, lost links and settings that they change themselves, and that feeding can always start again afterward. These days are drawn at random, on the sample site and on drawn ones with six machines and up to three settings each.
 - That a restarted relay stops what's running.
