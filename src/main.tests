@@ -5,7 +5,8 @@ import server/scenarios {
 }
 import ./sample { site_json }
 import ./scene {
-  ask, dial, feed_north_pipe, hello, match_north_pipe, receive, send, token, tokens_setting,
+  ask, dial, feed_north_pipe, hello, match_north_pipe, receive, run_blower_3, send, token,
+  tokens_setting,
 }
 
 // The long default for `silence_limit` spares most tests from sending heartbeats.
@@ -195,6 +196,30 @@ test "whatever a lever has read, only its last reading can match" (earlier: Read
     is_matched = last is (:near(58..=62) | :any_number(58..=62))
     expect send("barge", "request blower-1").has("handover blower-1 ready") == is_matched
     expect ask("barge", "take blower-1") == if is_matched { "ok" } else { "no unmatched" }
+  })
+}
+
+test "a handover that crosses a machine's own change doesn't undo it" with scenarios {
+  with_relay(() => {
+    run_blower_3()
+    expect ask("shore-2", "set blower-3 speed 61") == "ok noted"
+    taken = send("shore-2", "take blower-3")
+    expect receive("blower-3") == []
+    expect taken == ["machine blower-3 shore-2 running steady free speed=60", "ok"]
+
+    expect send("blower-3", "status 2 running speed=20") == ["ok"]
+    expect receive("barge").last() == "machine blower-3 shore-2 running steady free speed=20"
+  })
+}
+
+test "after a handover, a machine stays where it is until a lever is next reported" with scenarios {
+  speed = each(62, 80)
+  with_relay(() => {
+    run_blower_3()
+    expect ask("shore-2", "set blower-3 speed 62\ntake blower-3") == "ok"
+    expect receive("blower-3") == []
+    expect ask("shore-2", "set blower-3 speed {speed}") == "ok"
+    expect receive("blower-3") == ["order 3 run speed={speed}"]
   })
 }
 

@@ -52,3 +52,24 @@ pub fn match_north_pipe(desk: Str, speed: Int) {
   lines = "set blower-1 speed {speed}\nset selector pen 2\nset doser-1 rate 200"
   expect ask(desk, lines) == "ok noted"
 }
+
+// Every machine dials in, and so does every desk. shore-1 runs blower-3 at 60, and its next order
+// is number 3. The rest are stopped, and nobody holds them.
+pub fn run_blower_3() {
+  for equipment in sample_site().machines {
+    value = match equipment.kind {
+      :doser => "rate=200"
+      :blower => "speed=60"
+      :selector => "pen=3"
+    }
+
+    _ = dial(equipment.name)
+    for number in 0..=1 { _ = send(equipment.name, "status {number} stopped {value}") }
+  }
+
+  _ = dial("shore-1")
+  expect ask("shore-1", "set blower-3 speed 60\ntake blower-3\nstart blower-3") == "ok"
+  expect send("blower-3", "status 2 running speed=60") == ["order 2 run speed=60", "ok"]
+  _ = receive("shore-1")
+  for desk in ["barge", "shore-2"] { _ = dial(desk) }
+}
