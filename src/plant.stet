@@ -72,8 +72,8 @@ pub type Plant {
       @operators[each] is none or @operators[each] == (old @operators)[each]
     }
   }
-  // A setting is changed only by its holder, a handover or the machine itself.
-  claim every pub method except [set, take_over, report] {
+  // A setting is changed only by its holder or the machine itself.
+  claim every pub method except [set, report] {
     every each in 0..@machines.size { @machines[each].values == (old @machines)[each].values }
   }
 

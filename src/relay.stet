@@ -140,8 +140,11 @@ pub fn Relay.handle(edit self, message: Message, now: MonotonicTime) -> Reply {
   // Only `start` starts a machine, and nothing calls off a stop or puts off its deadline.
   claim if message is not :command(_, :start(_)) { @plant.has_only_slowed(old @plant) }
 
-  // Of the commands, only `set` and `take` change a setting.
-  claim if message is :command(_, command) and command is not (:set(_, _, _) | :take_over(_)) {
+  // A `take` sends no order, so it can't undo a change that the relay has yet to hear of.
+  claim if message is :command(_, :take_over(_)) { @plant.machines == (old @plant).machines }
+
+  // Of the commands, only `set` changes a setting.
+  claim if message is :command(_, command) and command is not :set(_, _, _) {
     every id in 0..@plant.machines.size {
       @plant.machines[id].values == (old @plant).machines[id].values
     }

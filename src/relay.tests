@@ -340,6 +340,26 @@ test "whatever has happened, a start just after a trip is refused or obeyed" (
   for desk in Desk.all { farm.command(desk, :start(id)) }
 }
 
+test "whatever statuses are on their way, the settings end up as if there had been no handover" (
+  layout: Layout,
+  steps: [Step; 40],
+  desk: Desk,
+  id: Id,
+  levers: [Value; 3],
+  turned_to: Value,
+) {
+  var farm = farm_after(layout, steps)
+  if each(true, false) { farm.deliver_everything() }
+  for at, value in levers { farm.step(:set(desk, id, at, value)) }
+  farm.step(:drift(id, 0, turned_to))
+
+  var untaken = copy farm
+  farm.command(desk, :take_over(id))
+  farm.deliver_everything()
+  untaken.deliver_everything()
+  expect farm.metal.map(metal => metal.values) == untaken.metal.map(metal => metal.values)
+}
+
 test "whatever has happened, feeding can start again" (
   layout: Layout,
   steps: [Step; 40],
