@@ -58,7 +58,7 @@ The desks are `barge`, `shore-1` and `shore-2`.
 | `ping` | Show that it's still there | |
 | `set MACHINE SETTING VALUE` | Report a lever, whenever it moves. The holder's is forwarded | `ok noted` for a watcher; `no out-of-range`, `offline` |
 | `request MACHINE`, `cancel` | Begin or end guidance | |
-| `take MACHINE` | Take it, and all that's tied to it | `no unmatched`, `busy`, `offline` |
+| `take MACHINE` | Take it, and all that's tied to it. No machine is sent an order | `no unmatched`, `busy`, `offline` |
 | `start MACHINE` | Start it | `no not-yours`, `shared-pipe`, `locked`, `stopping`, `offline` |
 | `stop MACHINE`, `stop all` | Stop at once what it holds, or from the barge anything | `ok offline` if a machine can't be told until it's back; `no not-yours` |
 | `unlock MACHINE`, `unlock all` | Let the shore start what the barge has stopped | `no barge-only` |
@@ -91,7 +91,7 @@ These are proved of the relay's record of the machines and the orders that it is
 - **Who commands.** A machine has at most one operator, and a `take` is the only way to become it. Machines that share a running pipe have the same one. No other desk's command affects a machine, except a stop from the barge. A line speaks only for the client that sent it.
 - **Setting.** A `set` is carried out exactly when it's the holder's, it's in range and the machine is online. It changes that one setting and nothing else.
 - **Starting.** A `start` is carried out exactly when the desk holds the machine and all that's on its pipes, those are online and not winding down, and the machine isn't locked against that desk, stopping, or yet to confirm the stop that follows a trip or dialing in. It changes no setting and no other machine.
-- **Handover.** A newcomer's `take` succeeds exactly when each machine that's tied to it is steady, and each of the sender's own levers for them is in range and within tolerance. It moves all of those machines and no others, starts and stops nothing, and moves no setting by more than its tolerance. It leaves them at the newcomer's levers. A desk's levers move only by its own `set`, and one whose last value couldn't be read matches nothing.
+- **Handover.** A newcomer's `take` succeeds exactly when each machine that's tied to it is steady, and each of the sender's own levers for them is in range and within tolerance. It hands over all of those machines and no others. It starts, stops and sets nothing, and issues no order, so it can't undo a change whose status is still on its way. A desk's levers move only by its own `set`, and one whose last value couldn't be read matches nothing.
 - **Stopping.** A stop from the barge or the holder always takes effect, and gives the machine a new stop order if it's online. The reply is `ok offline` exactly when one isn't. After the barge's, it gets no order to run until the barge unlocks or starts it. No other message lifts that lock, and nor does a lost connection.
 - **A lost desk.** Its levers and request are forgotten, nobody holds its machines, and each that was running begins an ordered stop. What other desks are running goes on.
 - **A machine's fault.** If it trips, starts by itself or is lost while it may be moving, all that's tied to it begins an ordered stop. One that trips or starts by itself is told to stop at once. A pipe that a trip has brought to rest ties nothing. Whatever else is running goes on. The holder keeps them, unless it started by itself.
@@ -99,7 +99,7 @@ These are proved of the relay's record of the machines and the orders that it is
 - **The record.** A machine is steady only once its own status has confirmed the latest order, and its recorded settings are then those in its latest status. It may be moving from when it's told to start or says that it's running, until it says that it has stopped, in a status that didn't cross an order to start or stop on the wire.
 - **No crash.** Carrying out a message, a loss or a check always ends, and doesn't panic in the first 2^63 orders on a connection.
 
-The proofs stop at the record. They believe a machine's statuses, and don't know of one that's still on its way. So if a machine has just changed its own setting, a handover is within tolerance of the value that it last reported.
+The proofs stop at the record. They believe a machine's statuses, and don't know of one that's still on its way. So if a machine has just changed its own setting, levers are matched against the value that's still on the board.
 
 ## What's only tested
 

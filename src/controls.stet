@@ -58,11 +58,6 @@ pub spec fn Controls.agree_with(self, id: MachineId, settings: [Setting], values
   }
 }
 
-// These values are just where the machine's levers stand.
-pub spec fn Controls.stand_at(self, id: MachineId, values: [Level]) -> Bool {
-  every at in 0..values.size { @lever(id, at) == values[at] }
-}
-
 // The lever positions that match a setting, including both ends.
 pub data Window { low: Int, high: Int }
 
@@ -80,23 +75,11 @@ pub fn Window.advice(self, lever: Level?) -> Advice {
   if position < @low { :raise } else if position > @high { :lower } else { :matched }
 }
 
-// Returns where a machine's levers stand, or none unless every one matches its value.
-pub fn Controls.matching(
-  self,
-  id: MachineId,
-  settings: [Setting],
-  values: [Level],
-) -> List<Level>? {
+pub fn Controls.all_match(self, id: MachineId, settings: [Setting], values: [Level]) -> Bool {
   require values.size == settings.size
-  claim (result is not none) == @agree_with(id, settings, values)
-  claim if result is some(levers) { levers.size == settings.size and @stand_at(id, levers) }
+  claim result == @agree_with(id, settings, values)
 
-  var positions = List<Level>()
-  for at, setting in settings {
-    position = try @lever(id, at)
-    if window(setting, values[at]).advice(position) is not :matched { return none }
-    positions.push(position)
+  every at in 0..settings.size {
+    window(settings[at], values[at]).advice(@lever(id, at)) is :matched
   }
-
-  positions
 }

@@ -10,9 +10,9 @@ test "every lever has to match, and on the right machine" {
   var controls = Controls()
   controls.move_lever(0, 0, 41)
   controls.move_lever(1, 1, 60)
-  expect controls.matching(0, [speed, speed], [40, 60]) is none
+  expect not controls.all_match(0, [speed, speed], [40, 60])
   controls.move_lever(0, 1, 57)
-  expect controls.matching(0, [speed, speed], [40, 60]) is none
+  expect not controls.all_match(0, [speed, speed], [40, 60])
   controls.move_lever(0, 1, 58)
-  expect controls.matching(0, [speed, speed], [40, 60]) == [41, 58]
+  expect controls.all_match(0, [speed, speed], [40, 60])
 }

@@ -223,8 +223,8 @@ test "after a handover, a machine stays where it is until a lever is next report
   })
 }
 
-// Each is within 2 of the blower, but if both got it, its speed would jump by 4.
-test "of two desks that take over at once, one gets the whole pipe" with scenarios {
+// Each is within 2 of the blower, but if it followed both, its speed would jump by 4.
+test "of two desks that take over at once, one ends up with the whole pipe" with scenarios {
   with_relay(() => {
     feed_north_pipe("barge")
     rivals = [("shore-1", 58), ("shore-2", 62)]
@@ -234,10 +234,10 @@ test "of two desks that take over at once, one gets the whole pipe" with scenari
     }
 
     replies = simulate(only: [], () => tasks.map(rivals, rival => ask(rival.0, "take doser-1")))
-    expect replies.sorted() == ["no busy", "ok"]
-    (winner, speed) = rivals[replies.find("ok") else panic("nobody won")]
-    expect receive("blower-1") == ["order 3 run speed={speed}"]
-    expect receive("barge").count(line => line.contains(winner)) == 3
+    expect replies == ["ok", "ok"]
+    expect receive("blower-1") == []
+    board = receive("barge").last_items(3)
+    expect rivals.any(rival => board.count(line => line.contains(rival.0)) == 3)
   })
 }
 
@@ -412,12 +412,12 @@ test "a newcomer is guided into agreement, and takes over a running pipe" with s
     expect send("shore-1", "set blower-1 speed 52").has("handover blower-1 ready")
     expect send("shore-1", "take blower-1") == [
       "machine doser-1 shore-1 running steady free rate=200",
-      "machine blower-1 shore-1 running busy free speed=52",
+      "machine blower-1 shore-1 running steady free speed=50",
       "machine selector shore-1 stopped steady free pen=2",
       "request shore-1 none",
       "ok",
     ]
-    expect receive("blower-1") == ["order 4 run speed=52"]
+    expect receive("blower-1") == []
     expect ask("barge", "set blower-1 speed 90") == "ok noted"
   })
 }

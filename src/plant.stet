@@ -121,35 +121,20 @@ spec fn Plant.is_matched(self, id: MachineId, controls: Controls) -> Bool {
     and controls.agree_with(id, @site.machines[id].settings, @machines[id].values)
 }
 
-// The machine goes on as it was, and no setting has moved by more than its tolerance.
-spec fn is_bumpless(settings: [Setting], before: Machine, after: Machine) -> Bool {
-  after.motion == before.motion
-    and after.values.size == before.values.size
-    and every at in 0..min(settings.size, after.values.size) {
-      (after.values[at] - before.values[at]).abs() <= settings[at].tolerance
-    }
-}
-
-spec fn follows_levers(controls: Controls, id: MachineId, before: Machine, after: Machine) -> Bool {
-  controls.stand_at(id, after.values) and after.was_set_to(after.values, before)
-}
-
-// Returns where the desk's levers stand, or fails with what keeps it from taking this machine.
-pub fn Plant.match_controls(self, id: MachineId, controls: Controls) -> List<Level> {
+// Fails with what keeps a desk that has these levers from taking this machine.
+pub fn Plant.match_controls(self, id: MachineId, controls: Controls) {
   require id < @machines.size
   claim succeeds == @is_matched(id, controls)
-  claim if succeeds {
-    result.size == @machines[id].values.size and controls.stand_at(id, result)
-  }
 
   machine = @machines[id]
   if not machine.is_online() { fail Refusal.offline }
   if not machine.is_steady() { fail Refusal.busy }
-  controls.matching(id, @site.machines[id].settings, machine.values) else fail Refusal.unmatched
+  if not controls.all_match(id, @site.machines[id].settings, machine.values) {
+    fail Refusal.unmatched
+  }
 }
 
-// A machine that changes hands was matched, and is left at the newcomer's levers, or the next small
-// move of one could be a jump. Any other machine is untouched.
+// A machine changes hands only to this desk, and only if it was matched.
 pub spec fn Plant.is_fair_handover(
   self,
   id: MachineId,
@@ -158,11 +143,8 @@ pub spec fn Plant.is_fair_handover(
   before: Plant,
 ) -> Bool {
   if id >= @machines.size or id >= before.machines.size { return false }
-  if @operators[id] == before.operators[id] { return @machines[id] == before.machines[id] }
-  @operators[id] == desk
-    and before.is_matched(id, controls)
-    and is_bumpless(@site.machines[id].settings, before.machines[id], @machines[id])
-    and follows_levers(controls, id, before.machines[id], @machines[id])
+  @operators[id] == before.operators[id]
+    or (@operators[id] == desk and before.is_matched(id, controls))
 }
 
 pub spec fn Plant.are_matched(self, members: [MachineId], controls: Controls) -> Bool {
@@ -177,7 +159,8 @@ pub spec fn Plant.has_handed_group_to(self, desk: Desk, id: MachineId, before: P
     }
 }
 
-// Gives the desk this machine's whole group, or none of it. Its levers then set the machines.
+// Gives the desk this machine's whole group, or none of it. The machines are sent nothing, since
+// an order could undo a change whose status is still on its way.
 pub fn Plant.take_over(edit self, desk: Desk, id: MachineId, controls: Controls) {
   require id < @machines.size
   spec is_newcomer = (old @operators)[id] != desk
@@ -189,30 +172,13 @@ pub fn Plant.take_over(edit self, desk: Desk, id: MachineId, controls: Controls)
   }
 
   claim every other in 0..@machines.size { @is_fair_handover(other, desk, controls, old self) }
+  claim @machines == old @machines
 
   if @operators[id] == desk { return }
   members = @group(id)
   proof sharing_is_mutual(@site)
   proof has_one_operator(self, members, members.size)
-  var machines = copy @machines
-  for done, member in members {
-    invariant every other in 0..machines.size {
-      is_bumpless(@site.machines[other].settings, @machines[other], machines[other])
-    }
-
-    invariant every other in 0..machines.size {
-      if members[..done].has(other) {
-        follows_levers(controls, other, @machines[other], machines[other])
-      } else {
-        machines[other] == @machines[other]
-      }
-    }
-
-    positions = @match_controls(member, controls)
-    if positions != machines[member].values { machines[member].adjust(positions) }
-  }
-
-  @machines = machines
+  for member in members { @match_controls(member, controls) }
   assign(edit @operators, members, desk)
 }
 

@@ -39,7 +39,7 @@ test "a running pipe changes hands whole, or not at all" {
   controls.move_lever(selector, 0, 5)
   plant.take_over(:barge, doser_1, controls)
   expect plant.held_by(:barge) == [doser_1, blower_1, selector]
-  expect plant.machines[blower_1].order == Order { number: 3, is_run: true, values: [7] }
+  expect plant.machines == plant_run_by(:shore_1, [blower_1]).machines
 }
 
 test "nothing changes hands while an order is on its way, or a machine can't be heard" {

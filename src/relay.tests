@@ -125,7 +125,7 @@ fn Farm.check_handover(self, desk: Desk, id: MachineId) {
   // No relay could match a change whose status is still on the wire.
   values = if metal.has_drifted { metal.heard_values } else { metal.values }
   for at, setting in settings { expect (levers[at] - values[at]).abs() <= setting.tolerance }
-  expect metal.orders.map(order => order.values) == if levers == values { [] } else { [levers] }
+  expect metal.orders.is_empty()
 }
 
 fn Farm.deliver_order(edit self, id: MachineId) {

@@ -45,6 +45,8 @@ test "each of a machine's settings keeps its name, from a status or a lever to t
     relay.hear(:desk(:shore_1), line)
   }
 
+  expect lines(relay, :machine(selector)) == ["order 1 stop pen=2 gate=-3"]
+  relay.hear(:desk(:shore_1), "set selector gate -4")
   expect lines(relay, :machine(selector)) == ["order 2 stop pen=2 gate=-4"]
 
   // The machine moves its own gate, and a new pen leaves that alone.

@@ -125,7 +125,7 @@ async def hand_over(first, second):
     await timed("4096 guided levers", second.move_every_lever(LOWEST + 2))
     await timed("handover", second.expect("ok", [f"take {MACHINES[0]}"]))
     await second.until_steady()
-    assert all(text.count(f"={LOWEST + 2}") == len(SETTINGS) for text in values.values())
+    assert all(text.count(f"={LOWEST}") == len(SETTINGS) for text in values.values())
     assert len(running) == len(MACHINES)
 
 
