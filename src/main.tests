@@ -223,6 +223,16 @@ test "after a handover, a machine stays where it is until a lever is next report
   })
 }
 
+test "a touch of the holder's lever doesn't undo a machine's own change" with scenarios {
+  with_relay(() => {
+    run_blower_3()
+    _ = send("blower-3", "status 2 running speed=20")
+    reply = ask("shore-1", "set blower-3 speed 61")
+    expect receive("blower-3") == []
+    expect reply == "no unmatched"
+  })
+}
+
 // Each is within 2 of the blower, but if it followed both, its speed would jump by 4.
 test "of two desks that take over at once, one ends up with the whole pipe" with scenarios {
   with_relay(() => {
