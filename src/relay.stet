@@ -5,7 +5,7 @@ import ./machine { Status }
 import ./ordered_stop
 import ./plant { Plant, Refusal }
 import ./protocol { Command, Message }
-import ./site { Client, Desk, MachineId, Site }
+import ./site { Client, Desk, Level, MachineId, Site }
 
 pub data Panel {
   // so that a draft of the relay needn't copy it
@@ -64,6 +64,22 @@ spec fn is_out_of_reach(plant: Plant, desk: Desk, id: MachineId) -> Bool {
   id < plant.machines.size
     and (desk is :barge or plant.operators[id] == desk)
     and plant.machines[id].order is none
+}
+
+// Each setting that has changed had its lever within tolerance of it, before the command or after.
+spec fn Relay.has_moved_in_step(self, desk: Desk, id: MachineId, before: Relay) -> Bool {
+  if id >= @plant.machines.size or id >= before.plant.machines.size { return false }
+  settings = before.plant.site.machines[id].settings
+  values = before.plant.machines[id].values
+  every at in 0..min(settings.size, values.size) {
+    @plant.machines[id].values.get(at) == values[at]
+      or is_near(before.controls_of(desk).lever(id, at), values[at], settings[at].tolerance)
+      or is_near(@controls_of(desk).lever(id, at), values[at], settings[at].tolerance)
+  }
+}
+
+spec fn is_near(lever: Level?, value: Level, tolerance: Level) -> Bool {
+  lever is some(position) and value - tolerance <= position <= value + tolerance
 }
 
 pub fn Relay.handle(edit self, message: Message, now: MonotonicTime) -> Reply {
@@ -148,6 +164,11 @@ pub fn Relay.handle(edit self, message: Message, now: MonotonicTime) -> Reply {
     every id in 0..@plant.machines.size {
       @plant.machines[id].values == (old @plant).machines[id].values
     }
+  }
+
+  // A lever that has come adrift from its machine moves nothing until it's back within tolerance.
+  claim if message is :command(desk, _) {
+    every id in 0..@plant.machines.size { @has_moved_in_step(desk, id, old self) }
   }
 
   // A desk's levers are where it last said they were, even if that was refused. One whose last
