@@ -8,7 +8,6 @@
 - **Should a pipe be usable while one of its machines is offline?** Here nothing on it can start, and while it runs it can't change hands, since the relay can't match or stop that machine. That can idle other pipes too: a blower that's lost while running keeps its pipe running until it's back, so if the selector's holder is then lost, nobody can take the selector. To feed without a broken machine, take it out of the site file.
 - **Should a trip stop as much as a lost machine does?** Here, if the last machine moving on a pipe trips, that pipe ties nothing any more, and other pipes through its selector go on feeding. If the same machine is lost, they stop too.
 - **Should shutting the relay down wait for an ordered stop?** Here it hangs up at once, so the machines all stop by themselves, and feed can be left in a pipe. Waiting would take up to the purge time plus 10 s.
-- **May a machine change its own settings?** Here it may, and the relay believes it. But the holder isn't guided back into agreement, so its next move of that lever is forwarded however far away the machine is.
 
 ## Rules that must always hold
 1. A machine has at most one operator, and nobody else can start it or change its settings.
@@ -16,12 +15,15 @@
 3. I only get a machine when my controls match it. A handover changes no setting of any machine, whatever statuses are still on their way.
 4. A stop from the barge always gets through, whoever holds control, and the shore can't undo it.
 5. When a desk is lost, everything that it was running stops, in order and within a fixed time.
+6. A lever that has come adrift from its machine moves nothing until it's back within tolerance.
 
 ## Other rules
 - A pipe runs from when any machine on it is told to start until they've all said that they have stopped. A machine on several pipes makes them all run.
 - To start a machine, a desk has to hold every machine on its pipes.
 - A machine that has just tripped or dialed in can't be started until it has confirmed its stop order. Until then `start` gets `no stopping`.
 - Levers have to match even for a machine that's stopped, or that nobody holds. After a handover, the machines stay where they are until a lever is next reported.
+- A machine may change its own settings, and the relay believes it.
+- A lever that skips from one side of its window to the other, with no report inside it, still doesn't match.
 - A desk has one request at a time. A request never transfers anything by itself, and `take` works without one.
 - A lost desk's levers and request are forgotten, and its machines are held by nobody.
 - A client that dials in again replaces its old connection, which counts as lost.

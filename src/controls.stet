@@ -49,13 +49,16 @@ pub fn Controls.forget_lever(edit self, id: MachineId, at: Size) {
   @levers.swap_remove((id, at))
 }
 
-// Every lever has been reported, is in its range, and is within tolerance of its value.
+// The lever has been reported, is in its range, and is within tolerance of the value.
+pub spec fn agrees(lever: Level?, setting: Setting, value: Level) -> Bool {
+  lever is some(position)
+    and setting.min <= position <= setting.max
+    and (position - value).abs() <= setting.tolerance
+}
+
 pub spec fn Controls.agree_with(self, id: MachineId, settings: [Setting], values: [Level]) -> Bool {
-  values.size == settings.size and every at in 0..settings.size {
-    @lever(id, at) is some(lever)
-      and settings[at].min <= lever <= settings[at].max
-      and (lever - values[at]).abs() <= settings[at].tolerance
-  }
+  values.size == settings.size
+    and every at in 0..settings.size { agrees(@lever(id, at), settings[at], values[at]) }
 }
 
 // The lever positions that match a setting, including both ends.
@@ -75,11 +78,11 @@ pub fn Window.advice(self, lever: Level?) -> Advice {
   if position < @low { :raise } else if position > @high { :lower } else { :matched }
 }
 
+pub fn Window.matches(self, lever: Level?) -> Bool { @advice(lever) is :matched }
+
 pub fn Controls.all_match(self, id: MachineId, settings: [Setting], values: [Level]) -> Bool {
   require values.size == settings.size
   claim result == @agree_with(id, settings, values)
 
-  every at in 0..settings.size {
-    window(settings[at], values[at]).advice(@lever(id, at)) is :matched
-  }
+  every at in 0..settings.size { window(settings[at], values[at]).matches(@lever(id, at)) }
 }

@@ -141,6 +141,7 @@ test "the holder's commands are forwarded, while the others watch" with scenario
     _ = dial("shore-2")
     expect send("shore-2", "set blower-1 speed 90\nstop blower-1") == ["ok noted", "no not-yours"]
     expect ask("shore-1", "set blower-1 speed 101") == "no out-of-range"
+    expect ask("shore-1", "set blower-1 speed 60") == "ok"
     expect receive("blower-1") == []
 
     expect ask("shore-1", "set blower-1 speed 70") == "ok"

@@ -2,7 +2,7 @@
 // clock.
 must only panic explicitly
 
-import ./controls { Controls }
+import ./controls { Controls, agrees, window }
 import ./groups { group_is_kept, group_of, is_chain }
 import ./machine { Machine, Motion, Status }
 import ./ordered_stop
@@ -190,12 +190,21 @@ spec fn Plant.differs_only_at(self, id: MachineId, before: Plant) -> Bool {
   }
 }
 
-pub spec fn Plant.accepts_set(self, desk: Desk, id: MachineId, at: Size, value: Level) -> Bool {
+pub spec fn Plant.accepts_set(
+  self,
+  desk: Desk,
+  id: MachineId,
+  at: Size,
+  value: Level,
+  moved_from: Level?,
+) -> Bool {
   @site.machines.get(id) is some(equipment)
     and equipment.settings.get(at) is some(setting)
     and setting.min <= value <= setting.max
     and @operators[id] == desk
     and @machines[id].order is not none
+    and @machines[id].values.get(at) is some(current)
+    and (agrees(moved_from, setting, current) or agrees(value, setting, current))
 }
 
 // That one setting has the value, and nothing else has changed.
@@ -207,14 +216,19 @@ pub spec fn Plant.has_set(self, id: MachineId, at: Size, value: Level, before: P
     and @machines[id].was_set_to(machine.values.with_item_at(at, value), machine)
 }
 
-pub fn Plant.set(edit self, desk: Desk, id: MachineId, at: Size, value: Level) {
+// `moved_from` is where the desk's lever stood just before, if that's known.
+pub fn Plant.set(edit self, desk: Desk, id: MachineId, at: Size, value: Level, moved_from: Level?) {
   require id < @machines.size and at < @site.machines[id].settings.size
-  claim succeeds == (old self).accepts_set(desk, id, at, value)
+  claim succeeds == (old self).accepts_set(desk, id, at, value, moved_from)
   claim if fails { identical(self, old self) } else { @has_set(id, at, value, old self) }
 
-  if not @site.machines[id].settings[at].allows(value) { fail Refusal.out_of_range }
+  setting = @site.machines[id].settings[at]
+  if not setting.allows(value) { fail Refusal.out_of_range }
   if @operators[id] != desk { fail Refusal.not_yours }
   if not @machines[id].is_online() { fail Refusal.offline }
+  range = window(setting, @machines[id].values[at])
+  if not (range.matches(moved_from) or range.matches(value)) { fail Refusal.unmatched }
+
   var values = copy @machines[id].values
   values[at] = value
 

@@ -21,11 +21,25 @@ test "a status is refused if it's out of range, or confirms an order that wasn't
 
 test "only the holder commands a machine" {
   var plant = plant_run_by(:shore_1, [blower_1])
-  expect plant.set(:barge, blower_1, 0, 60) fails :not_yours
+  expect plant.set(:barge, blower_1, 0, 60, moved_from: 5) fails :not_yours
   expect plant.start(:barge, doser_1) fails :not_yours
   expect plant.stop(:shore_2, blower_1) fails :not_yours
-  plant.set(:shore_1, blower_1, 0, 60)
+  plant.set(:shore_1, blower_1, 0, 60, moved_from: 5)
   expect plant.machines[blower_1].order == Order { number: 3, is_run: true, values: [60] }
+}
+
+test "a lever is obeyed if it matched before its move, or matches after it" {
+  var plant = plant_run_by(:shore_1, [blower_1])
+  adrift: Level? = each(none, 2, 8)
+  expect plant.set(:shore_1, blower_1, 0, each(2, 8), moved_from: adrift) fails :unmatched
+  expect plant == plant_run_by(:shore_1, [blower_1])
+
+  plant.set(:shore_1, blower_1, 0, 7, moved_from: adrift)
+  plant.set(:shore_1, blower_1, 0, 100, moved_from: each(5, 9))
+  expect plant.machines[blower_1].order == Order { number: 4, is_run: true, values: [100] }
+
+  // It's within tolerance, but out of range.
+  expect plant.set(:shore_1, blower_1, 0, 50, moved_from: 101) fails :unmatched
 }
 
 test "a running pipe changes hands whole, or not at all" {
@@ -44,7 +58,7 @@ test "a running pipe changes hands whole, or not at all" {
 
 test "nothing changes hands while an order is on its way, or a machine can't be heard" {
   var plant = plant_run_by(:shore_1, [blower_1])
-  plant.set(:shore_1, doser_1, 0, 300)
+  plant.set(:shore_1, doser_1, 0, 300, moved_from: 5)
   expect plant.take_matched(:barge, blower_1) fails :busy
   plant.lose_machine(doser_1, at_second(0))
   expect plant.take_matched(:barge, blower_1) fails :offline
@@ -52,7 +66,7 @@ test "nothing changes hands while an order is on its way, or a machine can't be 
 
 test "a holder that repeats itself doesn't hold up a handover" {
   var plant = plant_run_by(:shore_1, [blower_1])
-  plant.set(:shore_1, blower_1, 0, 5)
+  plant.set(:shore_1, blower_1, 0, 5, moved_from: 5)
   plant.start(:shore_1, blower_1)
   plant.take_matched(:barge, blower_1)
   expect plant.operators[blower_1] == :barge

@@ -134,7 +134,7 @@ pub fn Relay.handle(edit self, message: Message, now: MonotonicTime) -> Reply {
   }
 
   claim if message is :command(desk, :set(id, at, value)) {
-    if (old @plant).accepts_set(desk, id, at, value) {
+    if (old @plant).accepts_set(desk, id, at, value, (old self).controls_of(desk).lever(id, at)) {
       result is :done and @plant.has_set(id, at, value, old @plant)
     } else {
       result is not :done and identical(@plant, old @plant)
@@ -284,9 +284,11 @@ inline fn Relay.run_command(edit self, desk: Desk, command: Command) -> Reply {
   match command {
     :ping => {}
     :set(id, at, value) => {
+      moved_from = panel.controls.lever(id, at)
+
       // The lever has moved even if this is refused, and its old position mustn't go on matching.
       panel.controls.edit_value(controls => controls.move_lever(id, at, value))
-      @plant.set(desk, id, at, value) catch :not_yours { return :noted }
+      @plant.set(desk, id, at, value, moved_from) catch :not_yours { return :noted }
     }
     :bad_set(id, at) => {
       panel.controls.edit_value(controls => controls.forget_lever(id, at))
