@@ -74,7 +74,9 @@ A line that can't be read gets `no bad-line`, `unknown-machine` or `unknown-sett
 | `guide MACHINE SETTING ADVICE LOW HIGH` | Where a lever has to be. ADVICE is `report`, `raise`, `lower` or `matched` |
 | `handover MACHINE STATE` | `ready`, or why a `take` would be refused |
 
-A desk gets these when it signs in, and then each one as it changes. A slow reader skips to the latest. The last two go only to the desk that asked. A `guide` stands while its machine is in that desk's latest `request` line, and a `handover` while its machine is the first there. So go by that line, since a new request doesn't repeat what still stands.
+A desk gets these when it signs in, and then each one as it changes. A slow reader skips to the latest. A desk that has made a request gets a `guide` for each lever of those machines, and a `handover`. Such a `guide` stands while its machine is in that desk's latest `request` line, and a `handover` while its machine is the first there. So go by that line, since a new request doesn't repeat what still stands.
+
+A holder gets a `guide` without asking for each lever that doesn't match, and again as it changes. It's told `matched` once, when the lever matches again, and a lever that goes on matching gets no more. These guides stand while the desk holds the machine, and leave its request alone.
 
 ### Machines
 

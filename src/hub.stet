@@ -4,7 +4,7 @@ import tasks
 import ./protocol { Message }
 import ./relay { Relay, Reply }
 import ./site { Client, Site }
-import ./view
+import ./view { View }
 
 const max_unsent_size = 64 << 10
 const news = tasks.Notify.new()
@@ -106,11 +106,11 @@ pub fn queue_reply(session: Session, line: Str) {
   })
 }
 
-pub data Update { version: Int, view: List<Text>?, replies: Text }
+pub data Update { version: Int, view: View?, replies: Text }
 
 // Waits until there's a reply to send, or the relay has changed since `seen_version`. Returns none
 // once the session has ended, or the task is canceled.
-pub fn next_update(session: Session, seen_version: Int) -> Update? {
+pub fn next_update(session: Session, seen_version: Int, shown: View) -> Update? {
   has_news = news.derive(session.id).wait_until(forever, () => {
     shared_state.read(Shared, hub => {
       not hub.is_seated(session)
@@ -125,7 +125,7 @@ pub fn next_update(session: Session, seen_version: Int) -> Update? {
     if not hub.is_seated(session) { return none }
     Update {
       version: hub.version,
-      view: if hub.version == seen_version { none } else { view.lines(hub.relay, session.client) },
+      view: if hub.version == seen_version { none } else { shown.next(hub.relay, session.client) },
       replies: replace(edit hub.seats.at_to_edit(session.client).unsent_replies, ""),
     }
   })

@@ -4,7 +4,7 @@ import ./machine { Order, Status }
 import ./protocol
 import ./sample { Layout, at_second, sample_site }
 import ./site { Kind, Level }
-import ./view
+import ./view { View }
 
 type Id = Int where 0 <= it <= 5
 type At = Int where 0 <= it <= 2  // It wraps around, on a machine that has fewer settings.
@@ -382,8 +382,14 @@ fn Farm.type_line(edit self, desk: Desk, line: Str) {
 
 // Returns the words of each line that the desk is shown and that begins with this word.
 fn Farm.shown(self, desk: Desk, first_word: Str) -> List<List<Text>> {
-  lines = view.lines(@relay, :desk(desk)).map(line => line.words().map(word => "{word}"))
-  lines.filter(words => words[0] == first_word)
+  lines = View().next(@relay, :desk(desk)).news_since(View())
+  lines.map(line => line.words().map(word => "{word}")).filter(words => words[0] == first_word)
+}
+
+// Leaves out the guides for machines that the desk holds.
+fn Farm.newcomer_guides(self, desk: Desk) -> List<List<Text>> {
+  held = @shown(desk, "machine").filter(words => words[2] == desk.label).map(words => words[1])
+  @shown(desk, "guide").filter(words => not held.has(words[1]))
 }
 
 test "whatever has happened, a newcomer that does as it's guided gets just what it was shown" (
@@ -400,7 +406,7 @@ test "whatever has happened, a newcomer that does as it's guided gets just what 
   farm.type_line(desk, "request {name}")
 
   // Each lever goes to the edge of its window, after one step past it.
-  for guide in farm.shown(desk, "guide") {
+  for guide in farm.newcomer_guides(desk) {
     [_, machine, setting, _, low, high] = guide else panic("a guide has six words")
     edge = (if is_high { high } else { low }).to_int() else panic("an edge is a number")
     farm.type_line(desk, "set {machine} {setting} {if is_high { edge + 1 } else { edge - 1 }}")
@@ -410,7 +416,7 @@ test "whatever has happened, a newcomer that does as it's guided gets just what 
     farm.type_line(desk, "set {machine} {setting} {edge}")
   }
 
-  expect farm.shown(desk, "guide").all(guide => guide[3] == "matched")
+  expect farm.newcomer_guides(desk).all(guide => guide[3] == "matched")
   expect farm.shown(desk, "handover") == [["handover", name, "ready"]]
   offered = farm.shown(desk, "request")[Int(desk)][2..]
   before = copy farm.relay.plant.operators

@@ -7,6 +7,7 @@ import server/listener { Connection }
 import ./hub { Session, SessionError }
 import ./protocol { ParseError }
 import ./site { Client, Site }
+import ./view { View }
 
 const max_line_size = 1024  // The longest status that a site can call for is under 800 bytes.
 
@@ -111,17 +112,14 @@ fn refuse(session: Session, reason: Str) {
 
 // The view goes ahead of the replies, so a desk that has its `ok` has also seen the result.
 fn write_updates(output: Output, session: Session) {
-  var seen_version = 0, shown = Set<Text>()
+  var seen_version = 0, shown = View()
   loop {
-    update = hub.next_update(session, seen_version) else return
+    update = hub.next_update(session, seen_version, shown) else return
     seen_version = update.version
     var text = ""
-    if update.view is some(lines) {
-      for line in lines {
-        if not shown.has(line) { text.add("{line}\n") }
-      }
-
-      shown = Set.of(lines)
+    if update.view is some(latest) {
+      for line in latest.news_since(shown) { text.add("{line}\n") }
+      shown = latest
     }
 
     if not output.write(text + update.replies) { break }

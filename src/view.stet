@@ -1,20 +1,44 @@
 // Writes the lines that the relay sends unasked. A client's view is all that it should know now,
 // and its connection sends the lines that weren't in the view before.
-import ./controls { Controls, window }
+import ./controls { Advice, Controls, Window, window }
 import ./plant { Plant }
 import ./relay { Panel, Relay }
 import ./site { Client, Desk, Equipment, Level, MachineId }
 
-pub fn lines(relay: Relay, client: Client) -> List<Text> {
+pub type View {
+  lines: List<Text> = [],
+  // For the machines that the desk holds. These lapse when it loses one, so they're kept apart from
+  // a request's guides, which then have to be sent even if they read the same.
+  holder_guides: List<Text> = [],
+  unmatched: Set<(MachineId, Size)> = Set(),  // the levers that either kind of guide says to move
+}
+
+// What a connection has been shown when it begins.
+pub fn View.new() -> View { View {} }
+
+// Returns the view that follows this one.
+pub fn View.next(self, relay: Relay, client: Client) -> View {
   plant = relay.plant
   match client {
-    :machine(id) => order_lines(plant, id)
+    :machine(id) => View { lines: order_lines(plant, id) }
     :desk(desk) => {
       board = List.filled_by(plant.machines.size, id => machine_line(plant, id))
       requests = Desk.all.map(asker => request_line(relay, asker))
-      board + requests + guidance(plant, relay.panel(desk))
+      var view = View { lines: board + requests }
+      view.guide_newcomer(plant, relay.panel(desk))
+      view.guide_holder(plant, desk, relay.panel(desk).controls, self)
+      view
     }
   }
+}
+
+pub fn View.news_since(self, before: View) -> List<Text> {
+  new_lines(@lines, before.lines) + new_lines(@holder_guides, before.holder_guides)
+}
+
+fn new_lines(lines: [Text], before: [Text]) -> List<Text> {
+  shown = Set.of(before)
+  lines.filter(line => not shown.has(line))
 }
 
 fn order_lines(plant: Plant, id: MachineId) -> List<Text> {
@@ -54,29 +78,52 @@ fn request_line(relay: Relay, desk: Desk) -> Text {
 }
 
 // Says which way to move each lever, and then how a `take` would be answered now.
-fn guidance(plant: Plant, panel: Panel) -> List<Text> {
-  id = panel.request else return []
-  members = plant.group(id)
-  guides = members.flat_map(member => guide_lines(plant, member, panel.controls))
-  guides + ["handover {plant.site.machines[id].name} {readiness(plant, members, panel.controls)}"]
-}
-
-fn guide_lines(plant: Plant, id: MachineId, controls: Controls) -> List<Text> {
-  equipment = plant.site.machines[id]
-  var guides = List<Text>()
-  for at, value in plant.machines[id].values {
-    setting = equipment.settings[at]
-    range = window(setting, value)
-    advice = range.advice(controls.lever(id, at))
-    guides.push("guide {equipment.name} {setting.name} {advice.name} {range.low} {range.high}")
+fn View.guide_newcomer(edit self, plant: Plant, panel: Panel) {
+  wanted = panel.request else return
+  members = plant.group(wanted)
+  for id in members {
+    for at, guide in guides(plant, id, panel.controls) {
+      if guide.advice is not :matched { @unmatched.add((id, at)) }
+      @lines.push(guide.line(plant.site.machines[id], at))
+    }
   }
 
-  guides
+  state = readiness(plant, members, panel.controls)
+  @lines.push("handover {plant.site.machines[wanted].name} {state}")
+}
+
+// A lever that matches gets a guide only if the last one that the desk was shown said otherwise.
+fn View.guide_holder(edit self, plant: Plant, desk: Desk, controls: Controls, before: View) {
+  for id, operator in plant.operators {
+    if operator != desk { continue }
+    for at, guide in guides(plant, id, controls) {
+      if guide.advice is not :matched { @unmatched.add((id, at)) }
+      if guide.advice is not :matched or before.unmatched.has((id, at)) {
+        @holder_guides.push(guide.line(plant.site.machines[id], at))
+      }
+    }
+  }
+}
+
+data Guide { advice: Advice, range: Window }
+
+// There's one for each of the machine's settings, or none until it has first reported them.
+fn guides(plant: Plant, id: MachineId, controls: Controls) -> List<Guide> {
+  values = plant.machines[id].values
+  List.filled_by(values.size, at => {
+    range = window(plant.site.machines[id].settings[at], values[at])
+    Guide { advice: range.advice(controls.lever(id, at)), range }
+  })
+}
+
+fn Guide.line(self, equipment: Equipment, at: Size) -> Text {
+  setting = equipment.settings[at]
+  "guide {equipment.name} {setting.name} {@advice.name} {@range.low} {@range.high}"
 }
 
 fn readiness(plant: Plant, members: [MachineId], controls: Controls) -> Text {
   for id in members {
-    _ = plant.match_controls(id, controls) catch refusal { return refusal.label }
+    plant.match_controls(id, controls) catch refusal { return refusal.label }
   }
 
   "ready"

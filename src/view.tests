@@ -7,6 +7,11 @@ fn Relay.hear(edit self, sender: Client, line: Str) {
   _ = @handle(protocol.parse(@plant.site, sender, line), at_second(0))
 }
 
+// What the client would be sent if it signed in now.
+fn lines(relay: Relay, client: Client) -> List<Text> {
+  View().next(relay, client).news_since(View())
+}
+
 test "a machine sees its order, and a desk sees how far it has got" {
   var relay = Relay(sample_site())
   expect lines(relay, :machine(blower_1)) == []
@@ -55,6 +60,8 @@ test "each of a machine's settings keeps its name, from a status or a lever to t
   expect lines(relay, :machine(selector)) == ["order 3 stop pen=3 gate=7"]
   expect lines(relay, :desk(:barge))[selector]
     == "machine selector shore-1 stopped busy free pen=3 gate=7"
+  expect lines(relay, :desk(:shore_1)).filter(line => line.starts_with("guide "))
+    == ["guide selector gate raise 6 8"]
 }
 
 test "a desk's board shows a lock, until it's lifted" {
