@@ -3,7 +3,7 @@
 import ./machine { Order, Status }
 import ./protocol
 import ./sample { Layout, at_second, sample_site }
-import ./site { Kind, Level }
+import ./site { Kind, Level, Setting }
 import ./view { View }
 
 type Id = Int where 0 <= it <= 5
@@ -13,6 +13,7 @@ type Value = Int where 1 <= it <= 8
 type Step =
   | set(Desk, Id, At, Value)
   | bad_set(Desk, Id, At)
+  | request(Desk, Id)
   | take_over(Desk, Id)
   | match_and_take(Desk, Id)
   | start(Desk, Id)
@@ -228,6 +229,7 @@ fn Farm.step(edit self, step: Step) {
     :bad_set(desk, id, at) => if @position(id, at) is some(position) {
       @command(desk, :bad_set(id, position))
     }
+    :request(desk, id) => @command(desk, :request(id))
     :take_over(desk, id) => @command(desk, :take_over(id))
     :match_and_take(desk, id) => @match_and_take(desk, id)
     :start(desk, id) => @command(desk, :start(id))
@@ -426,4 +428,95 @@ test "whatever has happened, a newcomer that does as it's guided gets just what 
     expect farm.relay.plant.operators[other]
       == if offered.has(equipment.name) { desk } else { before[other] }
   }
+}
+
+// A desk's program, which keeps each guide for as long as README.md says that it stands.
+type Screen {
+  desk: Desk,
+  view: View = View(),
+  held: Set<Text> = Set(),
+  requested: List<Text> = [],
+  guides: Map<(Text, Text), Text> = Map(),  // by machine and setting
+}
+
+fn Screen.hear(edit self, words: [Str]) {
+  match words {
+    ["machine", name, holder, ..] if holder == @desk.label => _ = @held.add(name)
+    ["machine", name, ..] => _ = @held.swap_remove(name)
+    ["request", asker, ..] if asker == @desk.label => @requested = words[2..].map(name => "{name}")
+    ["guide", name, setting, advice, ..] => {
+      lever = ("{name}", "{setting}")
+      expect @held.has(name) or @requested.has(name)
+      if @held.has(name) and advice == "matched" {
+        expect @guides.get(lever) is some(earlier) and not earlier.starts_with("matched")
+      }
+
+      @guides[lever] = words[3..].join(" ")
+    }
+    else => {}
+  }
+
+  @guides.retain((lever, _) => @held.has(lever.0) or @requested.has(lever.0))
+}
+
+fn Screen.catch_up(edit self, farm: Farm) {
+  latest = @view.next(farm.relay, :desk(@desk))
+  for line in latest.news_since(@view) { @hear(line.words().list()) }
+  @view = latest
+
+  for id, equipment in farm.site.machines {
+    for at, value in farm.relay.plant.machines[id].values {
+      setting = equipment.settings[at]
+      due = right_guide(setting, value, farm.levers.get((@desk, id, at)))
+      standing = @guides.get(("{equipment.name}", "{setting.name}"))
+      if @held.has(equipment.name) and due.starts_with("matched") {
+        expect standing?.starts_with("matched") != false
+      } else if @held.has(equipment.name) or @requested.has(equipment.name) {
+        expect standing == due
+      }
+    }
+  }
+}
+
+fn right_guide(setting: Setting, value: Level, lever: Level?) -> Text {
+  low = max(setting.min, value - setting.tolerance)
+  high = min(setting.max, value + setting.tolerance)
+  advice = match lever {
+    none => "report"
+    some(position) if low <= position <= high => "matched"
+    some(position) => if position < value { "raise" } else { "lower" }
+  }
+
+  "{advice} {low} {high}"
+}
+
+test "whatever happens, and however seldom a desk reads, the guides that stand are right" (
+  layout: Layout,
+  steps: [(Step, Value); 40],
+  eagerness: Value,
+) {
+  var farm = farm_after(layout, [])
+  var screens = Desk.all.map(desk => Screen { desk })
+  for (step, reluctance) in steps {
+    farm.step(step)
+    if reluctance > eagerness { continue }
+    for edit screen in screens { screen.catch_up(farm) }
+  }
+}
+
+test "a guide is right for a desk that has gained or lost the machine since it last read" {
+  var farm = Farm(sample_site()), screen = Screen { desk: :shore_1 }
+  farm.deliver_everything()
+  farm.type_line(:shore_1, "request selector")
+  screen.catch_up(farm)
+  for line in ["set selector pen 5", "take selector"] { farm.type_line(:shore_1, line) }
+  screen.catch_up(farm)
+  expect screen.guides.values() == ["matched 5 5"]
+
+  farm.type_line(:shore_1, "set selector pen 9")
+  screen.catch_up(farm)
+  for line in ["set selector pen 5", "take selector"] { farm.type_line(:barge, line) }
+  farm.type_line(:shore_1, "request selector")
+  screen.catch_up(farm)
+  expect screen.guides.values() == ["lower 5 5"]
 }

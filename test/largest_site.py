@@ -66,6 +66,7 @@ class Desk:
     async def dial(self, name):
         self.reader, self.writer = await asyncio.open_connection("127.0.0.1", PORT)
         self.links = {}
+        self.advice = {}
         self.writer.write(hello(name))
         assert await self.reply() == "ok"
         return self
@@ -75,6 +76,8 @@ class Desk:
             words = (await self.reader.readline()).decode().split()
             if words[0] == "machine":
                 self.links[words[1]] = words[4]
+            elif words[0] == "guide":
+                self.advice[words[1], words[2]] = words[3]
             elif words[0] in ("ok", "no", "bye"):
                 return " ".join(words)
 
@@ -84,9 +87,9 @@ class Desk:
             actual = await self.reply()
             assert actual == reply, (line, actual)
 
-    async def move_every_lever(self, value):
+    async def move_every_lever(self, value, reply="ok noted"):
         lines = [f"set {name} {setting} {value}" for name in MACHINES for setting in SETTINGS]
-        await self.expect("ok noted", lines)
+        await self.expect(reply, lines)
 
     async def until_steady(self):
         await self.expect("ok", ["ping"])
@@ -129,6 +132,17 @@ async def hand_over(first, second):
     assert len(running) == len(MACHINES)
 
 
+async def guide_the_holder_back(holder):
+    for value, reply, advice in [
+        (0.5, "no bad-line", "report"),
+        (LOWEST + 3, "no unmatched", "lower"),
+        (LOWEST, "ok", "matched"),
+    ]:
+        await timed(f"4096 held levers, {advice}", holder.move_every_lever(value, reply))
+        assert list(holder.advice.values()) == [advice] * 4096
+    assert all(text.count(f"={LOWEST}") == len(SETTINGS) for text in values.values())
+
+
 async def stop_from_a_barge_that_reads_nothing(holder):
     with socket.socket() as barge:
         # With small segments, the system buffers much less than the board that the relay sends.
@@ -169,6 +183,7 @@ async def play(relay):
     machines = [asyncio.create_task(play_machine(name)) for name in MACHINES]
     first, second = await Desk().dial("shore-1"), await Desk().dial("shore-2")
     await hand_over(first, second)
+    await guide_the_holder_back(second)
     await stop_from_a_barge_that_reads_nothing(second)
     await stop_from_a_barge_that_hangs_up(second)
     await lose_the_holder(second)
