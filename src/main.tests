@@ -599,6 +599,38 @@ test "a lock outlasts the barge's connection, and whatever the shore tries" with
   })
 }
 
+test "the shore can't turn a selector that the barge has stopped" with scenarios {
+  with_relay(() => {
+    run_blower_3()
+    expect ask("shore-1", "set selector pen 3\ntake selector") == "ok"
+    expect ask("barge", "stop selector") == "ok"
+    expect send("selector", "status 2 stopped pen=3") == ["order 2 stop pen=3", "ok"]
+    _ = receive("shore-1")
+    answer = send("shore-1", "set selector pen 5")
+    expect receive("selector") == []
+    expect answer == ["guide selector pen lower 3 3", "no locked"]
+
+    expect ask("barge", "unlock selector") == "ok"
+    expect ask("shore-1", "set selector pen 6") == "no unmatched"
+    expect ask("shore-1", "set selector pen 3") == "ok"
+    expect receive("selector") == []
+    expect ask("shore-1", "set selector pen 6") == "ok"
+    expect receive("selector") == ["order 3 stop pen=6"]
+  })
+}
+
+test "the barge can set a locked machine that it holds" with scenarios {
+  with_relay(() => {
+    run_blower_3()
+    expect ask("barge", "set selector pen 3\ntake selector\nstop selector") == "ok"
+    expect send("selector", "status 2 stopped pen=3") == ["order 2 stop pen=3", "ok"]
+    expect ask("shore-1", "set selector pen 5") == "ok noted"
+    expect ask("barge", "set selector pen 4") == "ok"
+    expect receive("selector") == ["order 3 stop pen=4"]
+    expect receive("shore-1") == ["machine selector barge stopped busy locked pen=4"]
+  })
+}
+
 test "after a restart nobody holds anything, and what's running is told to stop" with scenarios {
   with_relay(() => {
     feed_north_pipe("shore-1")
