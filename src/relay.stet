@@ -108,6 +108,22 @@ pub fn Relay.handle(edit self, message: Message, now: MonotonicTime) -> Reply {
 
   claim if message is :command(:barge, :unlock(_) | :unlock_all) { result is :done }
 
+  // The shore changes no setting of a machine that the barge has locked. All that it can do to one
+  // is tell it to stop again.
+  claim if message is :command(desk, command) and desk is not :barge {
+    every id in 0..@plant.machines.size {
+      if (old @plant).locked.has(id) {
+        @plant.machines[id].values == (old @plant).machines[id].values
+          and (asks_to_stop(command, id) or @plant.machines[id] == (old @plant).machines[id])
+      }
+    }
+  }
+
+  // Nothing is saved up to be sent when a lock is lifted.
+  claim if message is :command(_, :unlock(_) | :unlock_all) {
+    @plant.machines == (old @plant).machines
+  }
+
   // A holder's stop gets through too.
   claim if message is :command(desk, command) {
     every id in 0..@plant.machines.size {
