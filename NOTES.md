@@ -16,6 +16,7 @@
 4. A stop from the barge always gets through, whoever holds control, and the shore can't undo it.
 5. When a desk is lost, everything that it was running stops, in order and within a fixed time.
 6. A lever that has come adrift from its machine moves nothing until it's back within tolerance.
+7. The shore changes no setting of a machine that the barge has locked.
 
 ## Other rules
 - A pipe runs from when any machine on it is told to start until they've all said that they have stopped. A machine on several pipes makes them all run.
@@ -24,6 +25,7 @@
 - Levers have to match even for a machine that's stopped, or that nobody holds. After a handover, the machines stay where they are until a lever is next reported.
 - A machine may change its own settings, and the relay believes it.
 - A lever that skips from one side of its window to the other, with no report inside it, still doesn't match.
+- The barge may set a locked machine that it holds, and a locked machine may change hands.
 - A desk has one request at a time. A request never transfers anything by itself, and `take` works without one.
 - A lost desk's levers and request are forgotten, and its machines are held by nobody.
 - A client that dials in again replaces its old connection, which counts as lost.

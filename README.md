@@ -56,12 +56,12 @@ The desks are `barge`, `shore-1` and `shore-2`.
 | A desk sends | To | Replies besides `ok` |
 |-|-|-|
 | `ping` | Show that it's still there | |
-| `set MACHINE SETTING VALUE` | Report a lever, whenever it moves. The holder's is forwarded | The first that fits of `no out-of-range`, `ok noted` for a watcher, `no offline`, `no unmatched` |
+| `set MACHINE SETTING VALUE` | Report a lever, whenever it moves. The holder's is forwarded | The first that fits of `no out-of-range`, `ok noted` for a watcher, `no offline`, `no locked` for the shore, `no unmatched` |
 | `request MACHINE`, `cancel` | Begin or end guidance | |
 | `take MACHINE` | Take it, and all that's tied to it. No machine is sent an order | `no unmatched`, `busy`, `offline` |
 | `start MACHINE` | Start it | `no not-yours`, `shared-pipe`, `locked`, `stopping`, `offline` |
 | `stop MACHINE`, `stop all` | Stop at once what it holds, or from the barge anything | `ok offline` if a machine can't be told until it's back; `no not-yours` |
-| `unlock MACHINE`, `unlock all` | Let the shore start what the barge has stopped | `no barge-only` |
+| `unlock MACHINE`, `unlock all` | Let the shore start and set what the barge has stopped | `no barge-only` |
 
 A lever *matches* if it has been reported, is in range, and is within tolerance of the setting on the board. A holder's `set` is forwarded only if that lever matched just before the move, or its new value matches. So a matched lever can move any distance at once, but one that has come adrift moves nothing until it's back. It doesn't hinder another lever, a `start` or a `stop`. A lever's position is remembered even if its `set` is refused.
 
@@ -93,10 +93,10 @@ A machine is sent `order NUMBER run|stop SETTING=VALUE…`. Each order replaces 
 These are proved of the relay's record of the machines and the orders that it issues, for any site and any sequence of messages, lost clients and checks of the time:
 
 - **Who commands.** A machine has at most one operator, and a `take` is the only way to become it. Machines that share a running pipe have the same one. No other desk's command affects a machine, except a stop from the barge. A line speaks only for the client that sent it.
-- **Setting.** A `set` is carried out exactly when it's the holder's, it's in range, the machine is online, and that lever matches before or after the move. It changes that one setting and nothing else. No command changes a setting whose lever is out of tolerance both before and after it.
+- **Setting.** A `set` is carried out exactly when it's the holder's, it's in range, the machine is online and isn't locked against that desk, and that lever matches before or after the move. It changes that one setting and nothing else. No command changes a setting whose lever is out of tolerance both before and after it.
 - **Starting.** A `start` is carried out exactly when the desk holds the machine and all that's on its pipes, those are online and not winding down, and the machine isn't locked against that desk, stopping, or yet to confirm the stop that follows a trip or dialing in. It changes no setting and no other machine.
 - **Handover.** A newcomer's `take` succeeds exactly when each machine that's tied to it is steady, and each of the sender's own levers for them is in range and within tolerance. It hands over all of those machines and no others. It starts, stops and sets nothing, and issues no order, so it can't undo a change whose status is still on its way. A desk's levers move only by its own `set`, and one whose last value couldn't be read matches nothing.
-- **Stopping.** A stop from the barge or the holder always takes effect, and gives the machine a new stop order if it's online. The reply is `ok offline` exactly when one isn't. After the barge's, it gets no order to run until the barge unlocks or starts it. No other message lifts that lock, and nor does a lost connection.
+- **Stopping.** A stop from the barge or the holder always takes effect, and gives the machine a new stop order if it's online. The reply is `ok offline` exactly when one isn't. After the barge's, it gets no order to run until the barge unlocks or starts it. No other message lifts that lock, and nor does a lost connection. While it's locked, no command from the shore changes its settings or gives it any order but another stop. An `unlock` issues no order.
 - **A lost desk.** Its levers and request are forgotten, nobody holds its machines, and each that was running begins an ordered stop. What other desks are running goes on.
 - **A machine's fault.** If it trips, starts by itself or is lost while it may be moving, all that's tied to it begins an ordered stop. One that trips or starts by itself is told to stop at once. A pipe that a trip has brought to rest ties nothing. Whatever else is running goes on. The holder keeps them, unless it started by itself.
 - **An ordered stop.** A doser is stopped at once. A blower's deadline is the purge time plus 5 s, and a selector's is 5 s later. Nothing puts that off, and the first check at or after it orders the stop. A check ends a blower sooner only once its dosers have stopped and the purge time has passed, and a selector only once its blowers have stopped too.

@@ -631,6 +631,33 @@ test "the barge can set a locked machine that it holds" with scenarios {
   })
 }
 
+test "a set gets the first reply that fits" with scenarios {
+  with_relay(() => {
+    run_blower_3()
+    _ = send("blower-3", "status 2 running speed=20")
+    expect ask("shore-1", "set blower-3 speed 61") == "no unmatched"
+    expect ask("barge", "stop blower-3") == "ok"
+    expect ask("shore-1", "set blower-3 speed 61") == "no locked"
+    close("blower-3")
+    expect ask("shore-1", "set blower-3 speed 61") == "no offline"
+    expect ask("shore-2", "set blower-3 speed 61") == "ok noted"
+    for desk in ["shore-1", "shore-2"] {
+      expect ask(desk, "set blower-3 speed 101") == "no out-of-range"
+    }
+  })
+}
+
+test "a set that races the barge's stop is carried out before it, or not at all" with scenarios {
+  with_relay(() => {
+    run_blower_3()
+    commands = [("barge", "stop blower-3"), ("shore-1", "set blower-3 speed 90")]
+    replies = simulate(only: [], () => tasks.map(commands, command => ask(command.0, command.1)))
+    expect replies[0] == "ok" and replies[1] is ("ok" | "no locked")
+    expect receive("blower-3").first_where(order => order.contains(" stop "))
+      == if replies[1] == "ok" { "order 4 stop speed=90" } else { "order 3 stop speed=60" }
+  })
+}
+
 test "after a restart nobody holds anything, and what's running is told to stop" with scenarios {
   with_relay(() => {
     feed_north_pipe("shore-1")

@@ -26,7 +26,7 @@ pub type Plant {
   pub readonly site: Frozen<Site>,
   pub readonly machines: List<Machine>,
   pub readonly operators: List<Desk?>,  // who holds each machine
-  // stopped by the barge, so the shore can't start them
+  // stopped by the barge, so the shore can't start or set them
   pub readonly locked: Set<MachineId> = Set(),
 } where machines.size == site.machines.size and operators.size == machines.size
   // Machines that share a running pipe have the same operator.
@@ -182,6 +182,10 @@ pub fn Plant.take_over(edit self, desk: Desk, id: MachineId, controls: Controls)
   assign(edit @operators, members, desk)
 }
 
+fn Plant.is_locked_against(self, desk: Desk, id: MachineId) -> Bool {
+  @locked.has(id) and desk is not :barge
+}
+
 spec fn Plant.differs_only_at(self, id: MachineId, before: Plant) -> Bool {
   @operators == before.operators and every other in 0..@machines.size {
     other == id
@@ -203,6 +207,7 @@ pub spec fn Plant.accepts_set(
     and setting.min <= value <= setting.max
     and @operators[id] == desk
     and @machines[id].order is not none
+    and (desk is :barge or not @locked.has(id))
     and @machines[id].values.get(at) is some(current)
     and (agrees(moved_from, setting, current) or agrees(value, setting, current))
 }
@@ -226,6 +231,7 @@ pub fn Plant.set(edit self, desk: Desk, id: MachineId, at: Size, value: Level, m
   if not setting.allows(value) { fail Refusal.out_of_range }
   if @operators[id] != desk { fail Refusal.not_yours }
   if not @machines[id].is_online() { fail Refusal.offline }
+  if @is_locked_against(desk, id) { fail Refusal.locked }
   range = window(setting, @machines[id].values[at])
   if not (range.matches(moved_from) or range.matches(value)) { fail Refusal.unmatched }
 
@@ -264,7 +270,7 @@ pub fn Plant.start(edit self, desk: Desk, id: MachineId) {
   claim if fails { identical(self, old self) } else { @has_started(id, old self) }
 
   if @operators[id] != desk { fail Refusal.not_yours }
-  if @locked.has(id) and desk is not :barge { fail Refusal.locked }
+  if @is_locked_against(desk, id) { fail Refusal.locked }
   for other, machine in @machines {
     if other != id and not @site.shares_pipe(id, other) { continue }
     if @operators[other] != desk { fail Refusal.shared_pipe }

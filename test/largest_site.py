@@ -156,12 +156,19 @@ async def stop_from_a_barge_that_reads_nothing(holder):
         await timed("stop from a backed-up barge", until_stopped())
 
 
+async def flood_until_locked(holder):
+    flood = [f"set {MACHINES[0]} {SETTINGS[0]} {value}\n" for value in range(2000)]
+    holder.writer.write("".join(flood).encode())
+    replies = [await holder.reply() for _ in flood]
+    obeyed = replies.count("ok")
+    assert replies == ["ok"] * obeyed + ["no locked"] * (len(flood) - obeyed)
+
+
 async def stop_from_a_barge_that_hangs_up(holder):
     barge = await Desk().dial("barge")
     await barge.expect("ok", ["unlock all"])
     await holder.start_everything()
-    flood = [f"set {MACHINES[0]} {SETTINGS[0]} {value}" for value in range(2000)]
-    flooding = asyncio.create_task(holder.expect("ok", flood))
+    flooding = asyncio.create_task(flood_until_locked(holder))
     await asyncio.sleep(0.01)
     with socket.create_connection(("127.0.0.1", PORT)) as hasty:
         hasty.sendall(hello("barge") + b"ping\n" * 50 + b"stop all\n")
