@@ -1,13 +1,7 @@
 # Notes
 
 ## Open questions
-- **Should the holder have to agree to a handover?** The spec's only condition is that the settings match, so any desk that matches may take over.
-- **Should a stop from the barge stay in force?** Here it does, until the barge lifts it, since otherwise the shore could undo it a moment later. So the crew has to unlock the machines before they leave. A restart of the relay forgets the lock, so it doesn't make a machine safe to work on. Nor does a lock freeze settings: the holder can still turn a locked selector to another pen.
-- **What is the order of an ordered stop?** Here it's dosers, then blowers once the pipe is blown clear, then selectors.
-- **Should the relay keep an operator from dosing into a pipe that has no air?** The spec has no such interlock, so `start` and `stop` act on just the machine that's named. Stopping a blower, even from the barge, leaves its doser running.
-- **Should a pipe be usable while one of its machines is offline?** Here nothing on it can start, and while it runs it can't change hands, since the relay can't match or stop that machine. That can idle other pipes too: a blower that's lost while running keeps its pipe running until it's back, so if the selector's holder is then lost, nobody can take the selector. To feed without a broken machine, take it out of the site file.
-- **Should a trip stop as much as a lost machine does?** Here, if the last machine moving on a pipe trips, that pipe ties nothing any more, and other pipes through its selector go on feeding. If the same machine is lost, they stop too.
-- **Should shutting the relay down wait for an ordered stop?** Here it hangs up at once, so the machines all stop by themselves, and feed can be left in a pipe. Waiting would take up to the purge time plus 10 s.
+- **Should the shore's `stop` of a locked machine still send an order?** Here it does, as every stop does. It carries the settings on the board, so if it crosses the status of a change that the crew has just made at the machine, it undoes that change. That's README.md's limit on crossed orders, and the only way left for the shore to move a locked machine.
 
 ## Rules that must always hold
 1. A machine has at most one operator, and nobody else can start it or change its settings.
@@ -21,18 +15,25 @@
 ## Other rules
 - A pipe runs from when any machine on it is told to start until they've all said that they have stopped. A machine on several pipes makes them all run.
 - To start a machine, a desk has to hold every machine on its pipes.
+- An offline machine blocks its pipes, since nobody knows that it has stopped. Nothing on them can start, and while they run they can't change hands. That can idle other pipes through a selector.
+- `start` and `stop` act on just the machine that's named, so stopping a blower, even from the barge, leaves its doser running. Dosing without air is left for a ticket of its own.
 - A machine that has just tripped or dialed in can't be started until it has confirmed its stop order. Until then `start` gets `no stopping`.
 - Levers have to match even for a machine that's stopped, or that nobody holds. After a handover, the machines stay where they are until a lever is next reported.
 - A machine may change its own settings, and the relay believes it.
 - A lever that skips from one side of its window to the other, with no report inside it, still doesn't match.
+- The barge's lock stays until the barge lifts it, so the crew has to unlock the machines before they leave.
 - The barge may set a locked machine that it holds, and a locked machine may change hands.
+- A `set` that was accepted just before the barge's stop stands, and the stop order carries it.
+- A handover needs no consent from the holder.
 - A desk has one request at a time. A request never transfers anything by itself, and `take` works without one.
 - A lost desk's levers and request are forgotten, and its machines are held by nobody.
 - A client that dials in again replaces its old connection, which counts as lost.
 - A stop that comes late, on a connection that the barge has lost, is obeyed even if the barge has unlocked or started that machine since, on its new one.
+- An ordered stop is dosers, then blowers once the pipe is blown clear, then selectors.
 - An ordered stop runs to its end even if another desk takes over, and nothing can start beside a machine that's winding down.
 - If earlier machines don't confirm, an ordered stop ends a blower after the purge time plus 5 s, and a selector 5 s later. The purge time can be up to an hour.
 - A machine that trips, or is lost while it may be moving, triggers an ordered stop of all that's tied to it. Its holder keeps them. A trip is when a machine that's `running` says that it has stopped.
+- A trip may stop less than a lost machine does. If the last machine moving on a pipe trips, that pipe ties nothing any more, and other pipes through its selector go on feeding. If the same machine is lost, they stop too.
 - A machine that starts by itself is told to stop at once. All that's tied to it stops in order, and is then held by nobody.
 - A desk is dropped if it accepts no output for the silence limit, or has 64 KB of replies waiting.
 - The relay saves nothing. After a restart nobody holds anything, and a machine that dials in running is told to stop at once.

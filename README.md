@@ -43,6 +43,13 @@ kill $!
 - `TOKENS` needs a token for every desk and machine. Make real ones from 16 random bytes each. The relay doesn't encrypt, so keep it on a private network or a VPN.
 - `--silence-limit` is how long a client may go without sending a whole line before it's lost. The default is 5s.
 
+## Limits
+
+- A restart forgets locks, so **a lock doesn't make a machine safe to work on.**
+- Shutting down makes no ordered stop, so do it between meals.
+- To feed without a broken machine, take it out of the site file.
+- Every order carries all of a machine's settings, so one that crosses the machine's report of its own change can undo that change. That includes a stop, even from the shore to a locked machine.
+
 ## The protocol
 
 Each message is a line of up to 1024 bytes. A client begins with `hello NAME TOKEN`. Each line gets one reply, in order, which begins with `ok` or `no`. The relay's other lines can come at any time, and those that show a command's result come before its reply. When the relay hangs up, it says `bye` and one of `denied`, `silent`, `replaced`, `bad-line`, `bad-status`, `too-far-behind`, `full` or `shutdown`.
@@ -108,7 +115,8 @@ The proofs stop at the record. They believe a machine's statuses, and don't know
 ## What's only tested
 
 - All that touches the wire: signing in, keeping tokens out of replies and the log, ignoring a replaced connection, reading a line's words and passing them to the rules, noticing a lost client, checking the deadlines every 100 ms, and writing replies, orders and the board. So that a stop *arrives* is tested, including from a barge that reads nothing, hangs up at once, dials in again or has just been dropped, and during a flood from the shore or behind its own lines (test/barge_backlog.py).
-- Guidance: that a newcomer who follows it gets just the machines that it was shown.
+- Guidance: that a newcomer who follows it gets just the machines that it was shown, and that a newcomer's or a holder's guides are right, however seldom it reads.
+- Which reply a `set` gets when it isn't carried out.
 - That the relay's record follows the real machines, through late statuses, skipped orders, trips, lost links and settings that they change themselves, and that feeding can always start again afterward. These days are drawn at random, on the sample site and on drawn ones with six machines and up to three settings each.
 - That a restarted relay stops what's running.
 - That a frozen desk or machine is lost in time, even while it's being sent news (test/frozen_client.py).
