@@ -1,7 +1,8 @@
 # Notes
 
 ## Open questions
-- **Should the shore's `stop` of a locked machine still send an order?** Here it does, as every stop does. It carries the settings on the board, so if it crosses the status of a change that the crew has just made at the machine, it undoes that change. That's README.md's limit on crossed orders, and the only way left for the shore to move a locked machine.
+- **Does a blower give air while an order below its floor may still be on its way?** Here it does, if a later `set` has put the board back and its latest status is at or above the floor, since the ticket names just those two. So a doser can start just ahead of the dip, and is stopped when the blower reports it.
+- **With `purge_seconds` at 0, does a pipe need air to clear?** Here it does, if only for an instant, so an emergency stop still leaves it loaded.
 
 ## Rules that must always hold
 1. A machine has at most one operator, and nobody else can start it or change its settings.
@@ -11,12 +12,21 @@
 5. When a desk is lost, everything that it was running stops, in order and within a fixed time.
 6. A lever that has come adrift from its machine moves nothing until it's back within tolerance.
 7. The shore changes no setting of a machine that the barge has locked.
+8. No doser is left with an order to run while one of its pipes has no air.
+9. No desk changes a selector's setting while one of its pipes is loaded.
+10. Only a full purge, or the barge's word, clears a loaded pipe.
 
 ## Other rules
 - A pipe runs from when any machine on it is told to start until they've all said that they have stopped. A machine on several pipes makes them all run.
 - To start a machine, a desk has to hold every machine on its pipes.
 - An offline machine blocks its pipes, since nobody knows that it has stopped. Nothing on them can start, and while they run they can't change hands. That can idle other pipes through a selector.
-- `start` and `stop` act on just the machine that's named, so stopping a blower, even from the barge, leaves its doser running. Dosing without air is left for a ticket of its own.
+- `start` and `stop` act on just the machine that's named, except that a pipe that loses its air has its running dosers told to stop at once. That locks nothing and stops nothing else, and they don't restart when the air returns.
+- A blower with no floor gives air at any setting. A doser that's on no pipe needs no air.
+- A winding-down blower that dials in again gives air only once it has confirmed its order to run on the new connection.
+- A `start` of a doser that's already running gets `ok`, even while a selector is busy.
+- A break in the air, or a doser that moves, starts a purge over. A purge that's complete counts, even if the air ends before the next check of the time.
+- A `set` that leaves a selector where it is gets `ok`, even while a pipe is loaded. One that got `no loaded` is never carried out later.
+- The shore's `stop` sends no order to a locked machine, and gets the same reply as if it had. The barge's always sends one.
 - A machine that has just tripped or dialed in can't be started until it has confirmed its stop order. Until then `start` gets `no stopping`.
 - Levers have to match even for a machine that's stopped, or that nobody holds. After a handover, the machines stay where they are until a lever is next reported.
 - A machine may change its own settings, and the relay believes it.
@@ -29,9 +39,10 @@
 - A lost desk's levers and request are forgotten, and its machines are held by nobody.
 - A client that dials in again replaces its old connection, which counts as lost.
 - A stop that comes late, on a connection that the barge has lost, is obeyed even if the barge has unlocked or started that machine since, on its new one.
-- An ordered stop is dosers, then blowers once the pipe is blown clear, then selectors.
+- An ordered stop is dosers, then blowers, then selectors. A blower waits until the purge time has passed since its dosers stopped, and also until its pipes are clear, so `cleared` doesn't cut the first wait short.
+- `finish` begins an ordered stop. The holder keeps the machines, nothing is locked, and repeating it puts off no deadline. It gets a plain `ok` even if a machine is offline.
 - An ordered stop runs to its end even if another desk takes over, and nothing can start beside a machine that's winding down.
-- If earlier machines don't confirm, an ordered stop ends a blower after the purge time plus 5 s, and a selector 5 s later. The purge time can be up to an hour.
+- If earlier machines don't confirm, or a pipe doesn't clear, an ordered stop ends a blower after the purge time plus 5 s, and a selector 5 s later. That may leave a pipe loaded. The purge time can be up to an hour.
 - A machine that trips, or is lost while it may be moving, triggers an ordered stop of all that's tied to it. Its holder keeps them. A trip is when a machine that's `running` says that it has stopped.
 - A trip may stop less than a lost machine does. If the last machine moving on a pipe trips, that pipe ties nothing any more, and other pipes through its selector go on feeding. If the same machine is lost, they stop too.
 - A machine that starts by itself is told to stop at once. All that's tied to it stops in order, and is then held by nobody.
