@@ -5,8 +5,8 @@ import server/scenarios {
 }
 import ./sample { site_json }
 import ./scene {
-  ask, dial, feed_north_pipe, hello, match_north_pipe, receive, run_blower_3, send, token,
-  tokens_setting,
+  ask, confirm, dial, hold_everything, feed_north_pipe, hello, match_north_pipe, receive,
+  run_blower_3, send, token, tokens_setting,
 }
 
 // The long default for `silence_limit` spares most tests from sending heartbeats.
@@ -595,7 +595,26 @@ test "a lock outlasts the barge's connection, and whatever the shore tries" with
     expect ask("shore-1", "start doser-1") == "no locked"
     expect ask("barge", "unlock doser-1") == "ok"
     expect ask("shore-1", "start doser-1") == "ok"
-    expect receive("doser-1") == ["order 4 stop rate=200", "order 5 run rate=200"]
+    expect receive("doser-1") == ["order 4 run rate=200"]
+  })
+}
+
+test "the shore's stop sends no order to a locked machine, but the barge's does" with scenarios {
+  with_relay(() => {
+    hold_everything()
+    expect ask("barge", "stop selector") == "ok"
+    confirm("selector", "order 2 stop pen=3")
+    expect ask("shore-1", "stop selector") == "ok"
+    expect ask("shore-1", "stop all") == "ok"
+    expect receive("selector") == []
+    expect receive("blower-1") == ["order 2 stop speed=60"]
+    expect dial("shore-2").has("machine selector shore-1 stopped steady locked pen=3")
+
+    expect ask("barge", "stop selector") == "ok"
+    expect receive("selector") == ["order 3 stop pen=3"]
+    close("selector")
+    expect ask("shore-2", "stop selector") == "no not-yours"
+    for line in ["stop selector", "stop all"] { expect ask("shore-1", line) == "ok offline" }
   })
 }
 

@@ -293,7 +293,7 @@ pub fn Plant.may_stop(self, desk: Desk, id: MachineId) -> Bool {
 pub fn Plant.stop(edit self, desk: Desk, id: MachineId) {
   require id < @machines.size
   claim succeeds == (desk is :barge or (old @operators)[id] == desk)
-  claim if fails {
+  claim if fails or (desk is not :barge and (old @locked).has(id)) {
     identical(self, old self)
   } else {
     @machines[id].was_told_to_stop((old @machines)[id])
@@ -303,6 +303,9 @@ pub fn Plant.stop(edit self, desk: Desk, id: MachineId) {
   claim @differs_only_at(id, old self)
 
   if not @may_stop(desk, id) { fail Refusal.not_yours }
+
+  // It has been told already, and another order could undo the crew's change by hand.
+  if @is_locked_against(desk, id) { return }
   @machines[id].stop()
   if desk is :barge { @locked.add(id) }
 }

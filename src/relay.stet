@@ -108,14 +108,10 @@ pub fn Relay.handle(edit self, message: Message, now: MonotonicTime) -> Reply {
 
   claim if message is :command(:barge, :unlock(_) | :unlock_all) { result is :done }
 
-  // The shore changes no setting of a machine that the barge has locked. All that it can do to one
-  // is tell it to stop again.
-  claim if message is :command(desk, command) and desk is not :barge {
+  // The shore changes no setting of a machine that the barge has locked, and sends it no order.
+  claim if message is :command(desk, _) and desk is not :barge {
     every id in 0..@plant.machines.size {
-      if (old @plant).locked.has(id) {
-        @plant.machines[id].values == (old @plant).machines[id].values
-          and (asks_to_stop(command, id) or @plant.machines[id] == (old @plant).machines[id])
-      }
+      if (old @plant).locked.has(id) { @plant.machines[id] == (old @plant).machines[id] }
     }
   }
 
@@ -124,10 +120,12 @@ pub fn Relay.handle(edit self, message: Message, now: MonotonicTime) -> Reply {
     @plant.machines == (old @plant).machines
   }
 
-  // A holder's stop gets through too.
+  // A holder's stop gets through too, unless the barge's already has.
   claim if message is :command(desk, command) {
     every id in 0..@plant.machines.size {
-      if (old @plant).operators[id] == desk and asks_to_stop(command, id) {
+      if (old @plant).operators[id] == desk
+          and asks_to_stop(command, id)
+          and not (old @plant).locked.has(id) {
         @plant.machines[id].was_told_to_stop((old @plant).machines[id])
       }
     }
@@ -341,7 +339,7 @@ spec fn has_stopped_if_allowed(plant: Plant, before: Plant, desk: Desk, id: Mach
     and id < before.machines.size
     and plant.machines[id].values == before.machines[id].values
     and plant.locked.has(id) == (desk is :barge or before.locked.has(id))
-    and if desk is :barge or before.operators[id] == desk {
+    and if desk is :barge or (before.operators[id] == desk and not before.locked.has(id)) {
       plant.machines[id].was_told_to_stop(before.machines[id])
     } else {
       plant.machines[id] == before.machines[id]

@@ -1,6 +1,7 @@
 // Helpers for the tests that run the real main on a simulated network and clock.
 import server/scenarios { write_bytes }
 import ./sample { sample_site }
+import ./site { Kind }
 
 pub fn token(name: Str) -> Text { "secret-token-of-{name}" }
 
@@ -53,23 +54,50 @@ pub fn match_north_pipe(desk: Str, speed: Int) {
   expect ask(desk, lines) == "ok noted"
 }
 
-// Every machine dials in, and so does every desk. shore-1 runs blower-3 at 60, and its next order
-// is number 3. The rest are stopped, and nobody holds them.
-pub fn run_blower_3() {
+// Every machine dials in stopped, and confirms order 1.
+fn dial_machines() {
   for equipment in sample_site().machines {
-    value = match equipment.kind {
-      :doser => "rate=200"
-      :blower => "speed=60"
-      :selector => "pen=3"
-    }
-
+    value = usual_setting(equipment.kind).join("=")
     _ = dial(equipment.name)
     for number in 0..=1 { _ = send(equipment.name, "status {number} stopped {value}") }
   }
+}
 
+fn usual_setting(kind: Kind) -> List<Text> {
+  match kind {
+    :doser => ["rate", "200"]
+    :blower => ["speed", "60"]
+    :selector => ["pen", "3"]
+  }
+}
+
+// Every machine dials in, and so does every desk. shore-1 runs blower-3 at 60, and its next order
+// is number 3. The rest are stopped, and nobody holds them.
+pub fn run_blower_3() {
+  dial_machines()
   _ = dial("shore-1")
   expect ask("shore-1", "set blower-3 speed 60\ntake blower-3\nstart blower-3") == "ok"
   expect send("blower-3", "status 2 running speed=60") == ["order 2 run speed=60", "ok"]
   _ = receive("shore-1")
   for desk in ["barge", "shore-2"] { _ = dial(desk) }
+}
+
+// Every machine dials in, and so do shore-1 and the barge. shore-1 holds all six, which are
+// stopped.
+pub fn hold_everything() {
+  dial_machines()
+  _ = dial("shore-1")
+  for equipment in sample_site().machines {
+    lever = usual_setting(equipment.kind).join(" ")
+    expect ask("shore-1", "set {equipment.name} {lever}\ntake {equipment.name}") == "ok"
+  }
+
+  _ = dial("barge")
+}
+
+// The machine has been sent just this order, and confirms it.
+pub fn confirm(machine: Str, order: Str) {
+  ["order", number, action, value] = order.words().list() else panic("it isn't an order")
+  motion = if action == "run" { "running" } else { "stopped" }
+  expect send(machine, "status {number} {motion} {value}") == ["{order}", "ok"]
 }
