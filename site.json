@@ -7,7 +7,7 @@
     },
     {
       "name": "blower-1", "kind": "blower", "pipes": ["north"],
-      "settings": [{ "name": "speed", "min": 0, "max": 100, "tolerance": 2 }]
+      "settings": [{ "name": "speed", "min": 0, "max": 100, "tolerance": 2, "floor": 40 }]
     },
     {
       "name": "doser-2", "kind": "doser", "pipes": ["south"],
@@ -15,7 +15,7 @@
     },
     {
       "name": "blower-2", "kind": "blower", "pipes": ["south"],
-      "settings": [{ "name": "speed", "min": 0, "max": 100, "tolerance": 2 }]
+      "settings": [{ "name": "speed", "min": 0, "max": 100, "tolerance": 2, "floor": 40 }]
     },
     {
       "name": "selector", "kind": "selector", "pipes": ["north", "south"],
@@ -23,7 +23,7 @@
     },
     {
       "name": "blower-3", "kind": "blower", "pipes": ["nursery"],
-      "settings": [{ "name": "speed", "min": 0, "max": 100, "tolerance": 2 }]
+      "settings": [{ "name": "speed", "min": 0, "max": 100, "tolerance": 2, "floor": 40 }]
     }
   ]
 }

@@ -73,6 +73,24 @@ test "nor if a shore desk has the barge's token, or the silence limit is 0" with
   )
 }
 
+test "nor if a floor is out of range, or on a doser" with scenarios {
+  (part, replacement, complaint) = each(
+    (`"floor": 40`, `"floor": 101`, "a floor has to be between min and max"),
+    (`"max": 500`, `"max": 500, "floor": 40`, "only a blower can have a floor"),
+  )
+  scenarios.run(
+    main,
+    autostart: false,
+    settings: [tokens_setting()],
+    files: [("site.json", site_json.replace(part, replacement))],
+    () => {
+      result = run_command("--listen 127.0.0.1:8090 --site site.json")
+      expect result.exit_code == 2
+      expect result.stderr.contains(complaint)
+    },
+  )
+}
+
 test "a client that goes silent is dropped" with scenarios {
   with_relay("5s", () => {
     _ = dial("shore-1")

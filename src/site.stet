@@ -40,8 +40,16 @@ fn is_reserved(name: Str) -> Bool {
   name == "all" or name == "none" or Desk.all.any(desk => desk.label == name)
 }
 
-pub data Setting { name: Name, min: Level, max: Level, tolerance: Level }
-  where min <= max, "min can't be above max", tolerance >= 0, "tolerance can't be negative"
+pub data Setting {
+  name: Name,
+  min: Level,
+  max: Level,
+  tolerance: Level,
+  floor: Level? = none,  // the least value at which a blower carries feed
+}
+  where min <= max, "min can't be above max",
+    tolerance >= 0, "tolerance can't be negative",
+    min <= (floor else min) <= max, "a floor has to be between min and max"
 
 pub fn Setting.allows(self, value: Int) -> Bool { @min <= value <= @max }
 
@@ -49,7 +57,9 @@ pub data Equipment { name: Name, kind: Kind, pipes: List<Name>, settings: List<S
   where not is_reserved(name), "a machine can't be named all or none, or after a desk",
     pipes.size <= max_pipes, "a machine can be on at most 16 pipes",
     settings.size <= max_settings, "a machine can have at most 16 settings",
-    settings.all(a => settings.count(b => a.name == b.name) == 1), "two settings have one name"
+    settings.all(a => settings.count(b => a.name == b.name) == 1), "two settings have one name",
+    kind is :blower or settings.all(setting => setting.floor is none),
+    "only a blower can have a floor"
 
 // Whether there's a value for each setting, and each is in its range.
 pub fn Equipment.allows(self, values: [Level]) -> Bool {

@@ -21,6 +21,14 @@ test "a site file that makes no sense is refused, with the reason" {
   expect complaint(`"tolerance": 0`, second_pen).contains("two settings have one name")
 }
 
+test "a floor has to be in its setting's range, and on a blower" {
+  expect complaint(`"floor": 40`, each(`"floor": 0`, `"floor": 100`)) == "nothing"
+  expect complaint(`"floor": 40`, each(`"floor": -1`, `"floor": 101`))
+    .contains("between min and max")
+  other_kind = each(`"max": 500`, `"max": 8`)
+  expect complaint(other_kind, other_kind + `, "floor": 1`).contains("only a blower")
+}
+
 // Returns `count` copies of the JSON, each with its own number in place of `#`.
 fn numbered(count: Size, item: Str) -> Text {
   List.filled_by(count, number => item.replace("#", "{number}")).join(",")
