@@ -20,7 +20,8 @@ pub type Motion =
 pub type Machine {
   pub readonly motion: Motion = :stopped,
   pub readonly values: List<Level> = [],  // as last ordered or confirmed, whichever came later
-  pub readonly order: Order? = none,      // none while it's offline
+  pub readonly reported_values: List<Level> = [],  // in its latest status
+  pub readonly order: Order? = none,  // none while it's offline
   pub readonly confirmed_number: Int = 0,
   pub readonly stopped_at: MonotonicTime? = none,  // when it last came to rest
   pub readonly switch_number: Int = 0,  // the order that last switched between run and stop
@@ -47,6 +48,7 @@ pub type Machine {
     (@order is none or @confirmed_number == old @confirmed_number)
       and ((old @motion) is :stopped or @motion is not :stopped)
       and @stopped_at == old @stopped_at
+      and @reported_values == old @reported_values
   }
 
 pub fn Machine.new() -> Machine { Machine {} }
@@ -74,6 +76,11 @@ pub fn Machine.is_active(self) -> Bool { @motion is not :stopped }
 // already, but ignores `run` until it has had a stop.
 pub fn Machine.owes_a_stop(self) -> Bool {
   @motion is :stopping or (@motion is :stopped and @confirmed_number < @switch_number)
+}
+
+// Whether it's meant to be moving, and has said on this connection that it is.
+pub fn Machine.has_confirmed_its_start(self) -> Bool {
+  @is_online() and @is_driven() and @confirmed_number >= @switch_number
 }
 
 // Whether the relay wants it to be moving.
@@ -174,6 +181,7 @@ pub spec fn Machine.has_heard(self, status: Status, before: Machine, now: Monoto
 
   @motion == motion
     and @values == values
+    and @reported_values == status.values
     and @confirmed_number == status.number
     and @stopped_at == (if has_come_to_rest { now } else { before.stopped_at })
     and @order is not none
@@ -191,6 +199,7 @@ pub fn Machine.report(edit self, status: Status, now: MonotonicTime) {
   motion = motion_after(@motion, status.is_running, status.number >= @switch_number)
   if @is_active() and motion is :stopped { @stopped_at = now }
   @confirmed_number = status.number
+  @reported_values = status.values
   if status.number == @order_number() { @values = status.values }
 
   // A machine that started by itself is told to stop, and so is one that stopped by itself, or its

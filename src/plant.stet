@@ -6,6 +6,7 @@ import ./controls { Controls, agrees, window }
 import ./groups { group_is_kept, group_of, is_chain }
 import ./machine { Machine, Motion, Status }
 import ./ordered_stop
+import ./pipes { air_by_pipe }
 import ./site { Desk, Level, MachineId, Setting, Site, sharing_is_mutual }
 
 pub table Refusal | label: Str {
@@ -16,6 +17,7 @@ pub table Refusal | label: Str {
   unmatched       | "unmatched"
   stopping        | "stopping"
   locked          | "locked"
+  air             | "air"
   barge_only      | "barge-only"
   out_of_range    | "out-of-range"
   bad_line        | "bad-line"
@@ -280,8 +282,24 @@ pub fn Plant.start(edit self, desk: Desk, id: MachineId) {
 
   // A stop can't be overtaken before the machine has carried it out.
   if @machines[id].owes_a_stop() { fail Refusal.stopping }
-  if @machines[id].motion is :stopped { @machines[id].start() }
+  if @machines[id].motion is :stopped {
+    if @site.machines[id].kind is :doser { @check_ready_for_feed(id) }
+    @machines[id].start()
+  }
+
   @locked.swap_remove(id)
+}
+
+// Fails unless the doser's feed would be carried, and to a pen that's known.
+fn Plant.check_ready_for_feed(self, id: MachineId) {
+  require id < @machines.size
+
+  has_air = air_by_pipe(@site, @machines)
+  if @site.pipes_of(id).any(pipe => not has_air[pipe]) { fail Refusal.air }
+  for other, machine in @machines {
+    is_its_selector = @site.machines[other].kind is :selector and @site.shares_pipe(id, other)
+    if is_its_selector and not machine.is_steady() { fail Refusal.busy }
+  }
 }
 
 pub fn Plant.may_stop(self, desk: Desk, id: MachineId) -> Bool {

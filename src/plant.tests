@@ -131,3 +131,36 @@ test "a machine that has tripped can't be started until it has had its stop" {
   plant.start(:shore_1, blower_1)
   expect plant.machines[blower_1].order == Order { number: 4, is_run: true, values: [5] }
 }
+
+test "a doser starts only once its blower has confirmed a speed that carries feed" {
+  var plant = plant_run_by(:shore_1, [blower_2])
+  expect plant.start(:shore_1, doser_1) fails :air
+  plant.start(:shore_1, blower_1)
+  expect plant.start(:shore_1, doser_1) fails :air
+  obey(edit plant, blower_1)
+
+  // It's below its floor of 3 on the board, then there and in its status, and then only in that.
+  plant.set(:shore_1, blower_1, 0, 2, moved_from: 5)
+  expect plant.start(:shore_1, doser_1) fails :air
+  obey(edit plant, blower_1)
+  expect plant.start(:shore_1, doser_1) fails :air
+  plant.set(:shore_1, blower_1, 0, 3, moved_from: 2)
+  expect plant.start(:shore_1, doser_1) fails :air
+
+  obey(edit plant, blower_1)
+  plant.set(:shore_1, blower_1, 0, 90, moved_from: 3)
+  plant.start(:shore_1, doser_1)
+  expect plant.machines[doser_1].is_driven()
+}
+
+test "a busy selector holds up a stopped doser, after any other refusal" {
+  var plant = plant_run_by(:shore_1, [doser_1, blower_1])
+  plant.start(:shore_1, selector)
+  plant.start(:shore_1, doser_1)
+  expect plant.start(:shore_1, doser_2) fails :air
+  plant.start(:shore_1, blower_2)
+  obey(edit plant, blower_2)
+  expect plant.start(:shore_1, doser_2) fails :busy
+  plant.stop(:barge, doser_2)
+  expect plant.start(:shore_1, doser_2) fails :locked
+}

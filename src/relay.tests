@@ -2,7 +2,7 @@
 // really do, which can differ from what the relay believes.
 import ./machine { Order, Status }
 import ./protocol
-import ./sample { Layout, at_second, sample_site }
+import ./sample { Layout, at_second, low_floor_site, sample_site }
 import ./site { Kind, Level, Setting }
 import ./view { View }
 
@@ -20,6 +20,7 @@ type Step =
   | stop(Desk, Id)
   | stop_all(Desk)
   | unlock(Desk, Id)
+  | start_everything(Desk)
   | run_everything(Desk)
   | drift(Id, At, Value)  // The machine changes its own setting.
   | skip_order(Id)
@@ -68,6 +69,12 @@ fn Farm.new(site: Site) -> Farm {
 fn Farm.neighbors(self, id: MachineId) -> List<MachineId> {
   List.filled_by(@metal.size, other => Size(other)).filter(other => {
     @site.machines[other].pipes.any(pipe => @site.machines[id].pipes.has(pipe))
+  })
+}
+
+fn Farm.on_pipe(self, pipe: Str, kind: Kind) -> List<MachineId> {
+  List.filled_by(@metal.size, id => Size(id)).filter(id => {
+    @site.machines[id].kind == kind and @site.machines[id].pipes.any(name => name == pipe)
   })
 }
 
@@ -236,11 +243,13 @@ fn Farm.step(edit self, step: Step) {
     :stop(desk, id) => @command(desk, :stop(id))
     :stop_all(desk) => @command(desk, :stop_all)
     :unlock(desk, id) => @command(desk, :unlock(id))
-    :run_everything(desk) => {
+    :start_everything(desk) => {
       @deliver_everything()
       for id in 0..@metal.size { @match_and_take(desk, id) }
       for id in 0..@metal.size { @command(desk, :start(id)) }
     }
+    // The dosers can start only once their blowers have confirmed.
+    :run_everything(desk) => for _ in 0..2 { @step(:start_everything(desk)) }
     :drift(id, at, value) => if @position(id, at) is some(position) { @drift(id, position, value) }
     :skip_order(id) => if @metal[id].orders.size > 1 { _ = @metal[id].orders.pop_front() }
     :deliver_order(id) => @deliver_order(id)
@@ -254,7 +263,7 @@ fn Farm.step(edit self, step: Step) {
 // Plays a day's events, on the sample farm and on a drawn one, and checks every handover and every
 // running pipe on the way.
 fn farm_after(layout: Layout, steps: [Step]) -> Farm {
-  var farm = Farm(if each(true, false) { sample_site() } else { layout.site() })
+  var farm = Farm(if each(true, false) { low_floor_site() } else { layout.site() })
   farm.step(:run_everything(:shore_1))
   for step in steps {
     farm.step(step)
@@ -371,8 +380,20 @@ test "whatever has happened, feeding can start again" (
   farm.settle()
   farm.command(:barge, :unlock_all)
   farm.step(:run_everything(desk))
+
+  // The blowers may have been left below their floors.
+  for id, equipment in copy farm.site.machines {
+    if equipment.kind is not :blower { continue }
+    for at in 0..equipment.settings.size { farm.command(desk, :set(id, at, 5)) }
+  }
+
+  farm.step(:run_everything(desk))
   farm.deliver_everything()
-  expect farm.metal.all(metal => metal.is_running)
+  for id, equipment in farm.site.machines {
+    has_blowers = equipment.pipes.all(pipe => farm.on_pipe(pipe, :blower).size > 0)
+    expect farm.metal[id].is_running == (equipment.kind is not :doser or has_blowers)
+  }
+
   expect farm.relay.plant.operators.all(operator => operator == desk)
 }
 

@@ -19,16 +19,23 @@ pub fn sample_site() -> Site {
   Site(json.decode<SiteFile>(site_json) catch e { panic("{e}") })
 }
 
+// For tests that keep every setting near 5.
+pub fn low_floor_site() -> Site {
+  text = site_json.replace(`"floor": 40`, `"floor": 3`)
+  Site(json.decode<SiteFile>(text) catch e { panic("{e}") })
+}
+
 type Pipe = east | west | north | south
 type Low = Int where 1 <= it <= 5
 type High = Int where 5 <= it <= 8
 type Few = Int where 0 <= it <= 3
 type PurgeSeconds = Int where 0 <= it <= 10
 
-data Dial { min: Low, max: High, tolerance: Few }
+data Dial { min: Low, max: High, tolerance: Few, floor: Low? }
 data Plan { kind: Kind, pipes: [Pipe?; 2], dials: [Dial?; 3] }
 
-// A farm for tests to draw. It has six machines, as the sample does, and 5 is in every range.
+// A farm for tests to draw. It has six machines, as the sample does, and 5 is in every range and
+// reaches every floor.
 pub data Layout { plans: [Plan; 6], purge_seconds: PurgeSeconds }
 
 pub fn Layout.site(self) -> Site {
@@ -43,6 +50,11 @@ pub fn Layout.site(self) -> Site {
         min: dials[at].min,
         max: dials[at].max,
         tolerance: dials[at].tolerance,
+        floor: if @plans[id].kind is :blower {
+          dials[at].floor.map(floor => max(floor, dials[at].min))
+        } else {
+          none
+        },
       }),
     }
   })
@@ -70,7 +82,7 @@ pub fn obey_all(edit plant: Plant) {
 
 // Every machine is online and stopped, with its setting at 5, and nobody holds any.
 pub fn idle_plant() -> Plant {
-  var plant = Plant(sample_site())
+  var plant = Plant(low_floor_site())
   for id in 0..plant.machines.size {
     plant.report(id, Status { number: 0, is_running: false, values: [5] }, at_second(0))
   }
@@ -92,7 +104,13 @@ pub fn matching_controls(plant: Plant) -> Controls {
 pub fn plant_run_by(desk: Desk, running: [MachineId]) -> Plant {
   var plant = idle_plant()
   for id in 0..plant.machines.size { plant.take_over(desk, id, matching_controls(plant)) }
-  for id in running { plant.start(desk, id) }
-  obey_all(edit plant)
+  for kind in [Kind.selector, Kind.blower, Kind.doser] {
+    for id in running {
+      if plant.site.machines[id].kind == kind { plant.start(desk, id) }
+    }
+
+    obey_all(edit plant)
+  }
+
   plant
 }

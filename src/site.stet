@@ -15,6 +15,9 @@ pub table Desk | label: Str {
 // A machine's position in the site file.
 pub type MachineId = Size
 
+// A pipe's position, in the order that the site file first names them.
+pub type PipeId = Size
+
 // Whoever dials in.
 pub type Client = desk(Desk) | machine(MachineId)
 
@@ -66,6 +69,12 @@ pub fn Equipment.allows(self, values: [Level]) -> Bool {
   values.size == @settings.size and every at in 0..values.size { @settings[at].allows(values[at]) }
 }
 
+pub fn Equipment.reaches_floors(self, values: [Level]) -> Bool {
+  values.size == @settings.size and every at in 0..values.size {
+    if @settings[at].floor is some(floor) { values[at] >= floor } else { true }
+  }
+}
+
 pub type PurgeSeconds = Int where 0 <= it <= 3600
 
 pub data SiteFile is Json { purge_seconds: PurgeSeconds, machines: List<Equipment> }
@@ -77,9 +86,13 @@ pub type Site {
   pub readonly purge_time: Duration,  // how long a blower needs to clear a pipe of feed
   // `shares_pipe` for each pair, since finding a group asks about them all
   sharing: List<List<Bool>>,
+  pub readonly pipe_names: List<Name>,
+  pipe_ids: List<List<PipeId>>,  // `pipes_of` for each machine
 }
   where purge_time >= 0s,
-    sharing.size == machines.size and every row in sharing { row.size == machines.size }
+    sharing.size == machines.size and every row in sharing { row.size == machines.size },
+    pipe_ids.size == machines.size
+      and every row in pipe_ids { row.all(pipe => pipe < pipe_names.size) }
   claim every a in 0..@machines.size {
     every b in 0..@machines.size {
       @sharing[a][b] == @machines[a].pipes.any(pipe => @machines[b].pipes.has(pipe))
@@ -89,7 +102,27 @@ pub type Site {
 pub fn Site.new(file: SiteFile) -> Site {
   machines = file.machines
   sharing = machines.map(a => machines.map(b => a.pipes.any(pipe => b.pipes.has(pipe))))
-  Site { machines, purge_time: Duration.from_seconds(file.purge_seconds), sharing }
+  var pipe_names = List<Name>()
+  for machine in machines {
+    for name in machine.pipes { pipe_names.push_unique(name) }
+  }
+
+  every_pipe = List.filled_by(pipe_names.size, pipe => PipeId(pipe))
+  pipe_ids = machines.map(machine => every_pipe.filter(pipe => machine.pipes.has(pipe_names[pipe])))
+  Site {
+    machines,
+    purge_time: Duration.from_seconds(file.purge_seconds),
+    sharing,
+    pipe_names,
+    pipe_ids,
+  }
+}
+
+pub fn Site.pipes_of(self, id: MachineId) -> [PipeId] {
+  require id < @machines.size
+  claim every pipe in result { pipe < @pipe_names.size }
+
+  @pipe_ids[id]
 }
 
 pub fn Site.shares_pipe(self, a: MachineId, b: MachineId) -> Bool {

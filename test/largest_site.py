@@ -24,14 +24,25 @@ def hello(name):
     return f"hello {name} secret-token-of-{name}\n".encode()
 
 
+def kind_of(name):
+    return KINDS[MACHINES.index(name) % 3]
+
+
+# A doser needs a blower on each of its pipes, so it has those of the next blower, or the last.
+def pipes_of(n):
+    owner = min(n + 1, 253) if KINDS[n % 3] == "doser" else n
+    return [f"p{owner:015}-{pipe:015}" for pipe in range(15)] + ["manifold"]
+
+
 def start_relay():
     settings = [{"name": name, "min": LOWEST, "max": -LOWEST, "tolerance": 2} for name in SETTINGS]
+    with_floors = [{**setting, "floor": LOWEST} for setting in settings]
     machines = [
         {
             "name": name,
             "kind": KINDS[n % 3],
-            "pipes": [f"p{n:015}-{pipe:015}" for pipe in range(15)] + ["manifold"],
-            "settings": settings,
+            "pipes": pipes_of(n),
+            "settings": with_floors if kind_of(name) == "blower" else settings,
         }
         for n, name in enumerate(MACHINES)
     ]
@@ -99,8 +110,9 @@ class Desk:
 
     async def start_everything(self):
         await self.until_steady()
-        await self.expect("ok", [f"start {name}" for name in MACHINES])
-        await self.until_steady()
+        for kind in reversed(KINDS):
+            await self.expect("ok", [f"start {name}" for name in MACHINES if kind_of(name) == kind])
+            await self.until_steady()
         assert len(running) == len(MACHINES)
 
 
