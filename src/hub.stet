@@ -19,8 +19,8 @@ pub type SessionError = replaced | too_far_behind
 data Seat { session_id: Int, unsent_replies: Text = "" }
 
 pub type Hub {
-  relay: Relay,
-  version: Int = 1,  // goes up whenever the relay changes
+  relay: Frozen<Relay>,  // so that a change that only queues or sends lines needn't copy it
+  version: Int = 1,      // goes up whenever the relay changes
   seats: Table<Client, Seat> = Table(),
   last_session_id: Int = 0,
 }
@@ -28,7 +28,7 @@ pub type Hub {
 fn Hub.visit_tables(edit self, edit visitor: Visitor) { @seats.visit(edit visitor) }
 
 pub fn new(take site: Site) -> SharedState<Hub> {
-  shared_state.new(Hub { relay: Relay(site) }, Hub.visit_tables)
+  shared_state.new(Hub { relay: Frozen.of(Relay(site)) }, Hub.visit_tables)
 }
 
 fn Hub.is_seated(self, session: Session) -> Bool {
@@ -36,9 +36,13 @@ fn Hub.is_seated(self, session: Session) -> Bool {
 }
 
 // Most messages are heartbeats, which change nothing and so wake nobody.
-fn Hub.change_relay<R: Owned, E>(edit self, edit tx: Tx, change: fn(edit Relay) -> R fails E) -> R {
+fn Hub.change_relay<R: Owned, E>(
+  edit self,
+  edit tx: Tx,
+  change: nonblocking fn(edit Relay) -> R fails E,
+) -> R {
   before = copy @relay
-  result = change(edit @relay)
+  result = @relay.edit_value(change)
   if @relay != before {
     @version += 1
     @seats.each((_, seat) => tx.wake_all(news.derive(seat.session_id)))
