@@ -5,12 +5,12 @@ import server/scenarios {
 }
 import ./sample { site_json }
 import ./scene {
-  ask, confirm, dial, hold_everything, feed_north_pipe, hello, match_north_pipe, receive,
-  run_blower_3, send, token, tokens_setting,
+  ask, start_feeding, start_in_turn, confirm, dial, hold_everything, feed_north_pipe, hello,
+  match_north_pipe, receive, run_blower_3, send, token, tokens_setting,
 }
 
 // The long default for `silence_limit` spares most tests from sending heartbeats.
-fn with_relay(silence_limit: Str = "10m", scenario: fn()) {
+fn with_relay(silence_limit: Str = "10m", site_file: [u8] = site_json, scenario: fn()) {
   scenarios.run(
     main,
     settings: [
@@ -22,7 +22,7 @@ fn with_relay(silence_limit: Str = "10m", scenario: fn()) {
       "--silence-limit",
       silence_limit,
     ],
-    files: [("site.json", site_json)],
+    files: [("site.json", site_file)],
     scenario,
   )
 }
@@ -727,5 +727,89 @@ test "a token is never sent back or logged, and a near miss looks like any other
     expect send("barge", "{hello("barge")}\nstop {secret}") == ["no bad-line", "no unknown-machine"]
     close("barge")
     expect since.was_logged("lost") and not since.was_logged(secret)
+  })
+}
+
+test "a doser starts only with air, and a steady selector" with scenarios {
+  with_relay(() => {
+    hold_everything()
+    expect ask("shore-1", "start doser-1") == "no air"
+    expect ask("shore-1", "start blower-1") == "ok"
+    expect ask("shore-1", "start doser-1") == "no air"
+    confirm("blower-1", "order 2 run speed=60")
+
+    expect ask("shore-1", "set selector pen 4") == "ok"
+    expect ask("shore-1", "start doser-1") == "no busy"
+    confirm("selector", "order 2 stop pen=4")
+    expect ask("shore-1", "start doser-1") == "ok"
+    expect receive("doser-1") == ["order 2 run rate=200"]
+    expect ask("shore-1", "start doser-2") == "no air"
+  })
+}
+
+test "a blower that's set below its floor stops its doser, which doesn't restart" with scenarios {
+  with_relay(() => {
+    start_feeding()
+    expect ask("shore-1", "set blower-1 speed 40") == "ok"
+    confirm("blower-1", "order 3 run speed=40")
+    expect receive("doser-1") == []
+
+    expect ask("shore-1", "set blower-1 speed 39") == "ok"
+    confirm("doser-1", "order 3 stop rate=200")
+    confirm("blower-1", "order 4 run speed=39")
+
+    expect ask("shore-1", "set blower-1 speed 60") == "ok"
+    expect ask("shore-1", "start doser-1") == "no air"
+    confirm("blower-1", "order 5 run speed=60")
+    expect receive("doser-1") == []
+  })
+}
+
+test "the barge's stop of a blower stops its doser, and leaves the pipe to be blown out"
+    with scenarios {
+  with_relay(() => {
+    start_feeding()
+    expect ask("barge", "stop blower-1") == "ok"
+    confirm("doser-1", "order 3 stop rate=200")
+    confirm("blower-1", "order 3 stop speed=60")
+    expect receive("shore-1").has("machine doser-1 shore-1 stopped steady free rate=200")
+    wait(1m)
+    expect receive("selector") == []
+  })
+}
+
+test "a pipe has air until its last blower stops" with scenarios {
+  with_relay(site_file: site_json.replace("nursery", "north"), () => {
+    start_feeding()
+    start_in_turn(["blower-3"])
+    expect ask("shore-1", "stop blower-1") == "ok"
+    confirm("blower-1", "order 3 stop speed=60")
+    expect receive("doser-1") == []
+    expect ask("shore-1", "stop blower-3") == "ok"
+    expect receive("doser-1") == ["order 3 stop rate=200"]
+  })
+}
+
+test "a blower that slows by itself stops its doser, and nothing else" with scenarios {
+  with_relay(() => {
+    start_feeding()
+    start_in_turn(["blower-2", "doser-2"])
+    expect send("blower-1", "status 2 running speed=30") == ["ok"]
+    expect receive("doser-1") == ["order 3 stop rate=200"]
+    wait(1m)
+    for name in ["blower-1", "selector", "doser-2"] { expect receive(name) == [] }
+  })
+}
+
+test "a doser whose start races the end of its air is refused, or stopped again" with scenarios {
+  rival = each(("barge", "stop blower-1"), ("blower-1", "status 2 running speed=30"))
+  with_relay(() => {
+    hold_everything()
+    start_in_turn(["blower-1"])
+    commands = [("shore-1", "start doser-1"), rival]
+    replies = simulate(only: [], () => tasks.map(commands, command => ask(command.0, command.1)))
+    expect replies[0] is ("ok" | "no air") and replies[1] == "ok"
+    expect receive("doser-1").last()
+      == if replies[0] == "ok" { "order 3 stop rate=200" } else { none }
   })
 }

@@ -501,6 +501,18 @@ pub fn Plant.advance(edit self, now: MonotonicTime) {
 
     if ordered_stop.is_due(@site, @machines, id, now) { @machines[id].stop() }
   }
+
+  @tend_pipes()
+}
+
+// Stops each doser that has lost its air. This follows a whole message, and not each machine's
+// part in it, so that a doser that the message itself stops gets just the one order.
+pub fn Plant.tend_pipes(edit self) {
+  has_air = air_by_pipe(@site, @machines)
+  for id in 0..@machines.size {
+    is_feeding = @site.machines[id].kind is :doser and @machines[id].is_driven()
+    if is_feeding and @site.pipes_of(id).any(pipe => not has_air[pipe]) { @machines[id].stop() }
+  }
 }
 
 fn wind_down(site: Site, edit machines: [Machine], members: [MachineId], now: MonotonicTime) {

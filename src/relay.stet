@@ -303,6 +303,7 @@ inline fn Relay.run_command(edit self, desk: Desk, command: Command) -> Reply {
       // The lever has moved even if this is refused, and its old position mustn't go on matching.
       panel.controls.edit_value(controls => controls.move_lever(id, at, value))
       @plant.set(desk, id, at, value, moved_from) catch :not_yours { return :noted }
+      @plant.tend_pipes()
     }
     :bad_set(id, at) => {
       panel.controls.edit_value(controls => controls.forget_lever(id, at))
@@ -317,6 +318,7 @@ inline fn Relay.run_command(edit self, desk: Desk, command: Command) -> Reply {
     :start(id) => @plant.start(desk, id)
     :stop(id) => {
       @plant.stop(desk, id)
+      @plant.tend_pipes()
       if not @plant.machines[id].is_online() { return :undelivered }
     }
     :stop_all => return @stop_all(desk)
@@ -369,6 +371,7 @@ fn Relay.stop_all(edit self, desk: Desk) -> Reply {
     if not @plant.machines[id].is_online() { reply = :undelivered }
   }
 
+  @plant.tend_pipes()
   reply
 }
 

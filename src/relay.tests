@@ -3,7 +3,7 @@
 import ./machine { Order, Status }
 import ./protocol
 import ./sample { Layout, at_second, low_floor_site, sample_site }
-import ./site { Kind, Level, Setting }
+import ./site { Kind, Level, Setting, SiteFile }
 import ./view { View }
 
 type Id = Int where 0 <= it <= 5
@@ -540,4 +540,14 @@ test "a guide is right for a desk that has gained or lost the machine since it l
   farm.type_line(:shore_1, "request selector")
   screen.catch_up(farm)
   expect screen.guides.values() == ["lower 5 5"]
+}
+
+test "stop all gives a doser one order, wherever its blower is in the site file" {
+  file = SiteFile { purge_seconds: 10, machines: low_floor_site().machines.reversed() }
+  var farm = Farm(Site(file))
+  farm.step(:run_everything(:shore_1))
+  farm.command(each(:barge, :shore_1), :stop_all)
+  expect farm.relay.plant.machines.all(
+    machine => machine.order == Order { number: 3, is_run: false, values: [5] }
+  )
 }

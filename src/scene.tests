@@ -95,6 +95,23 @@ pub fn hold_everything() {
   _ = dial("barge")
 }
 
+// After `hold_everything`, shore-1 starts these in turn, and each confirms order 2.
+pub fn start_in_turn(machines: [Str]) {
+  for name in machines {
+    equipment =
+      sample_site().machines.first_where(each => each.name == name) else panic("no such machine")
+    expect ask("shore-1", "start {name}") == "ok"
+    confirm(name, "order 2 run {usual_setting(equipment.kind).join("=")}")
+  }
+
+  for desk in ["shore-1", "barge"] { _ = receive(desk) }
+}
+
+pub fn start_feeding() {
+  hold_everything()
+  start_in_turn(["selector", "blower-1", "doser-1"])
+}
+
 // The machine has been sent just this order, and confirms it.
 pub fn confirm(machine: Str, order: Str) {
   ["order", number, action, value] = order.words().list() else panic("it isn't an order")
