@@ -89,11 +89,11 @@ pub fn handle(session: Session, message: Message) -> Reply {
   })
 }
 
-// Keeps ordered stops moving when nobody sends anything.
+// Keeps ordered stops and purges moving when nobody sends anything.
 pub fn keep_time() {
   while tasks.sleep(100ms) is :woke {
     shared_state.change(Shared, (hub, tx) => {
-      if hub.relay.plant.machines.any(machine => machine.motion is :winding_down(_)) {
+      if hub.relay.plant.is_waiting_on_time() {
         hub.change_relay(edit tx, (edit relay) => relay.advance(Clock.monotonic()))
       }
     })

@@ -5,8 +5,8 @@ import server/scenarios {
 }
 import ./sample { site_json }
 import ./scene {
-  ask, start_feeding, start_in_turn, confirm, dial, hold_everything, feed_north_pipe, hello,
-  match_north_pipe, receive, run_blower_3, send, token, tokens_setting,
+  ask, confirm, dial, feed_north_pipe, hello, hold_everything, match_north_pipe, pipe_news, receive,
+  run_blower_3, send, start_feeding, start_in_turn, token, tokens_setting,
 }
 
 // The long default for `silence_limit` spares most tests from sending heartbeats.
@@ -227,7 +227,8 @@ test "a handover that crosses a machine's own change doesn't undo it" with scena
     expect taken == ["machine blower-3 shore-2 running steady free speed=60", "ok"]
 
     expect send("blower-3", "status 2 running speed=20") == ["ok"]
-    expect receive("barge").last() == "machine blower-3 shore-2 running steady free speed=20"
+    expect receive("barge").last_items(2)
+      == ["machine blower-3 shore-2 running steady free speed=20", "pipe nursery still clear"]
   })
 }
 
@@ -258,9 +259,12 @@ test "a holder whose lever has come adrift is guided back, and nobody else is" w
     expect ask("shore-2", "set blower-3 speed 61\ntake blower-3") == "ok"
     for desk in ["barge", "shore-1"] { _ = receive(desk) }
     _ = send("blower-3", "status 2 running speed=20")
-    board = "machine blower-3 shore-2 running steady free speed=20"
-    expect receive("shore-2") == [board, "guide blower-3 speed lower 18 22"]
-    for desk in ["barge", "shore-1"] { expect receive(desk) == [board] }
+    board: List<Text> = [
+      "machine blower-3 shore-2 running steady free speed=20",
+      "pipe nursery still clear",
+    ]
+    expect receive("shore-2") == board + ["guide blower-3 speed lower 18 22"]
+    for desk in ["barge", "shore-1"] { expect receive(desk) == board }
 
     expect send("shore-2", "set blower-3 speed 62") == ["no unmatched"]
     expect send("shore-2", "set blower-3 speed 17")
@@ -314,14 +318,16 @@ test "a holder's guides and its request leave each other alone" with scenarios {
     run_blower_3()
     _ = send("shore-1", "request selector")
     _ = send("blower-3", "status 2 running speed=20")
-    expect receive("shore-1")[1..] == ["guide blower-3 speed lower 18 22"]
+    expect receive("shore-1")[1..]
+      == ["pipe nursery still clear", "guide blower-3 speed lower 18 22"]
     expect send("shore-1", "set selector pen 3")
       == ["guide selector pen matched 3 3", "handover selector ready", "ok noted"]
     expect send("shore-1", "cancel") == ["request shore-1 none", "ok"]
 
     // It's the machine that comes back to the lever.
     _ = send("blower-3", "status 2 running speed=59")
-    expect receive("shore-1")[1..] == ["guide blower-3 speed matched 57 61"]
+    expect receive("shore-1")[1..]
+      == ["pipe nursery air clear", "guide blower-3 speed matched 57 61"]
   })
 }
 
@@ -736,12 +742,14 @@ test "a doser starts only with air, and a steady selector" with scenarios {
     expect ask("shore-1", "start doser-1") == "no air"
     expect ask("shore-1", "start blower-1") == "ok"
     expect ask("shore-1", "start doser-1") == "no air"
+    expect pipe_news("barge") == []
     confirm("blower-1", "order 2 run speed=60")
+    for desk in ["barge", "shore-1"] { expect pipe_news(desk) == ["pipe north air clear"] }
 
     expect ask("shore-1", "set selector pen 4") == "ok"
     expect ask("shore-1", "start doser-1") == "no busy"
     confirm("selector", "order 2 stop pen=4")
-    expect ask("shore-1", "start doser-1") == "ok"
+    expect send("shore-1", "start doser-1").last_items(2) == ["pipe north air loaded", "ok"]
     expect receive("doser-1") == ["order 2 run rate=200"]
     expect ask("shore-1", "start doser-2") == "no air"
   })
@@ -754,13 +762,16 @@ test "a blower that's set below its floor stops its doser, which doesn't restart
     confirm("blower-1", "order 3 run speed=40")
     expect receive("doser-1") == []
 
-    expect ask("shore-1", "set blower-1 speed 39") == "ok"
+    expect send("shore-1", "set blower-1 speed 39").last_items(2)
+      == ["pipe north still loaded", "ok"]
     confirm("doser-1", "order 3 stop rate=200")
     confirm("blower-1", "order 4 run speed=39")
 
     expect ask("shore-1", "set blower-1 speed 60") == "ok"
     expect ask("shore-1", "start doser-1") == "no air"
+    expect pipe_news("barge") == ["pipe north still loaded"]
     confirm("blower-1", "order 5 run speed=60")
+    for desk in ["barge", "shore-1"] { expect pipe_news(desk) == ["pipe north air loaded"] }
     expect receive("doser-1") == []
   })
 }
@@ -775,6 +786,24 @@ test "the barge's stop of a blower stops its doser, and leaves the pipe to be bl
     expect receive("shore-1").has("machine doser-1 shore-1 stopped steady free rate=200")
     wait(1m)
     expect receive("selector") == []
+    expect pipe_news("barge") == []
+    expect dial("shore-2").filter(line => line.starts_with("pipe "))
+      == ["pipe north still loaded", "pipe south still clear", "pipe nursery still clear"]
+
+    expect ask("barge", "unlock blower-1") == "ok"
+    expect ask("shore-1", "start blower-1") == "ok"
+    confirm("blower-1", "order 4 run speed=60")
+    wait(6s)
+    expect ask("shore-1", "stop blower-1") == "ok"
+    confirm("blower-1", "order 5 stop speed=60")
+    expect ask("shore-1", "start blower-1") == "ok"
+    wait(2s)
+    confirm("blower-1", "order 6 run speed=60")
+    wait(9.7s)
+    expect pipe_news("barge")
+      == ["pipe north air loaded", "pipe north still loaded", "pipe north air loaded"]
+    wait(100ms)
+    expect pipe_news("barge") == ["pipe north air clear"]
   })
 }
 

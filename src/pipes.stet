@@ -4,6 +4,30 @@ must only panic explicitly
 import ./machine { Machine }
 import ./site { Equipment, PipeId, Site }
 
+pub type Feed =
+  | clear
+  | loaded
+  | purging(since: MonotonicTime)  // It's loaded, but has had air and no dosing since then.
+
+// This has to be called whenever the air or the dosing changes, so a purge that's under way has
+// had no break before `now`.
+pub fn Feed.next(
+  self,
+  is_dosing: Bool,
+  has_air: Bool,
+  purge_time: Duration,
+  now: MonotonicTime,
+) -> Feed {
+  if is_dosing { return :loaded }
+  since = match self {
+    :clear => return :clear
+    :loaded => if has_air { now } else { return :loaded }
+    :purging(since) => since
+  }
+
+  if now >= since + purge_time { :clear } else if has_air { :purging(since) } else { :loaded }
+}
+
 fn gives_air(equipment: Equipment, machine: Machine) -> Bool {
   equipment.kind is :blower
     and machine.has_confirmed_its_start()
@@ -21,6 +45,20 @@ pub fn air_by_pipe(site: Site, machines: [Machine]) -> List<Bool> {
   }
 
   has_air
+}
+
+// Returns, for each pipe, whether a doser on it may be moving.
+pub fn dosing_by_pipe(site: Site, machines: [Machine]) -> List<Bool> {
+  require machines.size == site.machines.size
+
+  var is_dosing = List.filled(site.pipe_names.size, false)
+  for id, machine in machines {
+    if site.machines[id].kind is :doser and machine.is_active() {
+      mark(edit is_dosing, site.pipes_of(id))
+    }
+  }
+
+  is_dosing
 }
 
 fn mark(edit marks: [Bool], pipes: [PipeId]) {

@@ -6,7 +6,7 @@ import ./controls { Controls, agrees, window }
 import ./groups { group_is_kept, group_of, is_chain }
 import ./machine { Machine, Motion, Status }
 import ./ordered_stop
-import ./pipes { air_by_pipe }
+import ./pipes { Feed, air_by_pipe, dosing_by_pipe }
 import ./site { Desk, Level, MachineId, Setting, Site, sharing_is_mutual }
 
 pub table Refusal | label: Str {
@@ -30,7 +30,10 @@ pub type Plant {
   pub readonly operators: List<Desk?>,  // who holds each machine
   // stopped by the barge, so the shore can't start or set them
   pub readonly locked: Set<MachineId> = Set(),
-} where machines.size == site.machines.size and operators.size == machines.size
+  pub readonly feed: List<Feed>,  // in each pipe
+}
+  where machines.size == site.machines.size and operators.size == machines.size,
+    feed.size == site.pipe_names.size
   // Machines that share a running pipe have the same operator.
   claim every a in 0..@machines.size {
     every b in 0..@machines.size {
@@ -92,6 +95,7 @@ spec fn only_slows(before: Motion, after: Motion) -> Bool {
 pub fn Plant.new(take site: Site) -> Plant {
   count = site.machines.size
   Plant {
+    feed: List.filled(site.pipe_names.size, :clear),
     site: Frozen.of(site),
     machines: List.filled(count, Machine()),
     operators: List.filled(count, none),
@@ -480,6 +484,12 @@ pub spec fn Plant.has_begun_to_stop(
   }
 }
 
+// Whether `advance` may have something to do, though no message comes.
+pub fn Plant.is_waiting_on_time(self) -> Bool {
+  @machines.any(machine => machine.motion is :winding_down(_))
+    or @feed.any(feed => feed is :purging(_))
+}
+
 // Stops each machine whose turn has come in an ordered stop.
 pub fn Plant.advance(edit self, now: MonotonicTime) {
   claim every id in 0..@machines.size { @has_advanced(id, old self, now) }
@@ -502,13 +512,19 @@ pub fn Plant.advance(edit self, now: MonotonicTime) {
     if ordered_stop.is_due(@site, @machines, id, now) { @machines[id].stop() }
   }
 
-  @tend_pipes()
+  @tend_pipes(now)
 }
 
-// Stops each doser that has lost its air. This follows a whole message, and not each machine's
-// part in it, so that a doser that the message itself stops gets just the one order.
-pub fn Plant.tend_pipes(edit self) {
+// Brings each pipe's feed up to date, and stops each doser that has lost its air. This follows a
+// whole message, and not each machine's part in it, so that a doser that the message itself stops
+// gets just the one order.
+pub fn Plant.tend_pipes(edit self, now: MonotonicTime) {
   has_air = air_by_pipe(@site, @machines)
+  is_dosing = dosing_by_pipe(@site, @machines)
+  for pipe in 0..@feed.size {
+    @feed[pipe] = @feed[pipe].next(is_dosing[pipe], has_air[pipe], @site.purge_time, now)
+  }
+
   for id in 0..@machines.size {
     is_feeding = @site.machines[id].kind is :doser and @machines[id].is_driven()
     if is_feeding and @site.pipes_of(id).any(pipe => not has_air[pipe]) { @machines[id].stop() }

@@ -232,7 +232,7 @@ pub fn Relay.handle(edit self, message: Message, now: MonotonicTime) -> Reply {
   }
 
   match message {
-    :command(desk, command) => @run_command(desk, command) catch refusal { :refused(refusal) }
+    :command(desk, command) => @run_command(desk, command, now) catch refusal { :refused(refusal) }
     :status(id, status) => @hear_status(id, status, now) catch refusal { :refused(refusal) }
   }
 }
@@ -293,7 +293,7 @@ fn Relay.hear_status(edit self, id: MachineId, status: Status, now: MonotonicTim
   :done
 }
 
-inline fn Relay.run_command(edit self, desk: Desk, command: Command) -> Reply {
+inline fn Relay.run_command(edit self, desk: Desk, command: Command, now: MonotonicTime) -> Reply {
   edit panel = @panels[Int(desk)]
   match command {
     :ping => {}
@@ -303,7 +303,7 @@ inline fn Relay.run_command(edit self, desk: Desk, command: Command) -> Reply {
       // The lever has moved even if this is refused, and its old position mustn't go on matching.
       panel.controls.edit_value(controls => controls.move_lever(id, at, value))
       @plant.set(desk, id, at, value, moved_from) catch :not_yours { return :noted }
-      @plant.tend_pipes()
+      @plant.tend_pipes(now)
     }
     :bad_set(id, at) => {
       panel.controls.edit_value(controls => controls.forget_lever(id, at))
@@ -315,13 +315,16 @@ inline fn Relay.run_command(edit self, desk: Desk, command: Command) -> Reply {
       @plant.take_over(desk, id, panel.controls)
       if panel.request is some(wanted) and @plant.operators[wanted] == desk { panel.request = none }
     }
-    :start(id) => @plant.start(desk, id)
+    :start(id) => {
+      @plant.start(desk, id)
+      @plant.tend_pipes(now)
+    }
     :stop(id) => {
       @plant.stop(desk, id)
-      @plant.tend_pipes()
+      @plant.tend_pipes(now)
       if not @plant.machines[id].is_online() { return :undelivered }
     }
-    :stop_all => return @stop_all(desk)
+    :stop_all => return @stop_all(desk, now)
     :unlock(id) => @plant.unlock(desk, id)
     :unlock_all => for id in 0..@plant.machines.size {
       invariant every each in 0..@plant.machines.size {
@@ -348,7 +351,7 @@ spec fn has_stopped_if_allowed(plant: Plant, before: Plant, desk: Desk, id: Mach
     }
 }
 
-fn Relay.stop_all(edit self, desk: Desk) -> Reply {
+fn Relay.stop_all(edit self, desk: Desk, now: MonotonicTime) -> Reply {
   claim succeeds and result is not :refused(_)
   claim @plant.operators == (old @plant).operators
   claim every id in 0..@plant.machines.size { has_stopped_if_allowed(@plant, old @plant, desk, id) }
@@ -371,7 +374,7 @@ fn Relay.stop_all(edit self, desk: Desk) -> Reply {
     if not @plant.machines[id].is_online() { reply = :undelivered }
   }
 
-  @plant.tend_pipes()
+  @plant.tend_pipes(now)
   reply
 }
 

@@ -112,6 +112,11 @@ pub fn start_feeding() {
   start_in_turn(["selector", "blower-1", "doser-1"])
 }
 
+// Returns the `pipe` lines that have arrived for the desk.
+pub fn pipe_news(desk: Str) -> List<Text> {
+  receive(desk).filter(line => line.starts_with("pipe "))
+}
+
 // The machine has been sent just this order, and confirms it.
 pub fn confirm(machine: Str, order: Str) {
   ["order", number, action, value] = order.words().list() else panic("it isn't an order")

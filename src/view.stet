@@ -1,6 +1,7 @@
 // Writes the lines that the relay sends unasked. A client's view is all that it should know now,
 // and its connection sends the lines that weren't in the view before.
 import ./controls { Advice, Controls, Window, window }
+import ./pipes { air_by_pipe }
 import ./plant { Plant }
 import ./relay { Panel, Relay }
 import ./site { Client, Desk, Equipment, Level, MachineId }
@@ -11,6 +12,8 @@ pub type View {
   // a request's guides, which then have to be sent even if they read the same.
   holder_guides: List<Text> = [],
   unmatched: Set<(MachineId, Size)> = Set(),  // the levers that either kind of guide says to move
+  // A site can have thousands of pipes, so only those that differ from the last view get a line.
+  pipes: List<PipeState> = [],
 }
 
 // What a connection has been shown when it begins.
@@ -24,7 +27,8 @@ pub fn View.next(self, relay: Relay, client: Client) -> View {
     :desk(desk) => {
       board = List.filled_by(plant.machines.size, id => machine_line(plant, id))
       requests = Desk.all.map(asker => request_line(relay, asker))
-      var view = View { lines: board + requests }
+      pipes = pipe_states(plant)
+      var view = View { lines: board + changed_pipe_lines(plant, pipes, @pipes) + requests, pipes }
       view.guide_newcomer(plant, relay.panel(desk))
       view.guide_holder(plant, desk, relay.panel(desk).controls, self)
       view
@@ -68,6 +72,28 @@ fn machine_line(plant: Plant, id: MachineId) -> Text {
   operator = plant.operators[id]?.label else "nobody"
   lock = if plant.locked.has(id) { "locked" } else { "free" }
   "machine {equipment.name} {operator} {motion} {link} {lock}{named_values(equipment, machine.values)}"
+}
+
+data PipeState { has_air: Bool, is_clear: Bool }
+
+fn pipe_states(plant: Plant) -> List<PipeState> {
+  has_air = air_by_pipe(plant.site, plant.machines)
+  List.filled_by(has_air.size, pipe => PipeState {
+    has_air: has_air[pipe],
+    is_clear: plant.feed[pipe] is :clear,
+  })
+}
+
+fn changed_pipe_lines(plant: Plant, states: [PipeState], before: [PipeState]) -> List<Text> {
+  var lines = List<Text>()
+  for pipe, state in states {
+    if before.get(pipe) == state { continue }
+    air = if state.has_air { "air" } else { "still" }
+    feed = if state.is_clear { "clear" } else { "loaded" }
+    lines.push("pipe {plant.site.pipe_names[pipe]} {air} {feed}")
+  }
+
+  lines
 }
 
 // The group is worked out afresh, since the holder may start or stop a pipe during the request.
