@@ -842,3 +842,50 @@ test "a doser whose start races the end of its air is refused, or stopped again"
       == if replies[0] == "ok" { "order 3 stop rate=200" } else { none }
   })
 }
+
+test "the pen can't change until the pipe is clear, and a refused set isn't saved up"
+    with scenarios {
+  with_relay(() => {
+    start_feeding()
+    expect send("shore-1", "set selector pen 5") == ["guide selector pen lower 3 3", "no loaded"]
+    expect ask("shore-1", "set selector pen 6") == "no unmatched"
+    expect ask("shore-1", "set selector pen 3") == "ok"
+    expect ask("shore-1", "stop doser-1") == "ok"
+    confirm("doser-1", "order 3 stop rate=200")
+    wait(9s)
+    expect ask("shore-1", "set selector pen 5") == "no loaded"
+    wait(600ms)
+    expect pipe_news("barge") == []
+    wait(100ms)
+    for desk in ["barge", "shore-1"] { expect pipe_news(desk) == ["pipe north air clear"] }
+    expect receive("selector") == []
+
+    for pen in [3, 5] { expect ask("shore-1", "set selector pen {pen}") == "ok" }
+    expect receive("selector") == ["order 3 run pen=5"]
+  })
+}
+
+test "nor can the barge change it, whichever of the selector's pipes is loaded" with scenarios {
+  with_relay(() => {
+    hold_everything()
+    start_in_turn(["blower-2", "doser-2"])
+    levers = "set doser-2 rate 200\nset blower-2 speed 60\nset selector pen 3"
+    expect ask("barge", "{levers}\ntake selector") == "ok"
+    expect ask("barge", "set selector pen 4") == "no loaded"
+    expect receive("selector") == []
+  })
+}
+
+test "of a new pen and a doser's start that are sent together, just one is carried out"
+    with scenarios {
+  with_relay(() => {
+    hold_everything()
+    start_in_turn(["blower-1"])
+    (lines, refusal) = each(
+      ("set selector pen 4\nstart doser-1", "no busy"),
+      ("start doser-1\nset selector pen 4", "no loaded"),
+    )
+    expect ask("shore-1", lines) == refusal
+    expect (receive("selector") + receive("doser-1")).size == 1
+  })
+}

@@ -2,7 +2,7 @@
 must only panic explicitly
 
 import ./machine { Machine }
-import ./site { Equipment, PipeId, Site }
+import ./site { Equipment, MachineId, PipeId, Site }
 
 pub type Feed =
   | clear
@@ -26,6 +26,13 @@ pub fn Feed.next(
   }
 
   if now >= since + purge_time { :clear } else if has_air { :purging(since) } else { :loaded }
+}
+
+// Whether each of this machine's pipes is clear.
+pub fn are_clear(site: Site, feed: [Feed], id: MachineId) -> Bool {
+  require feed.size == site.pipe_names.size and id < site.machines.size
+
+  site.pipes_of(id).all(pipe => feed[pipe] is :clear)
 }
 
 fn gives_air(equipment: Equipment, machine: Machine) -> Bool {

@@ -18,6 +18,7 @@ pub table Refusal | label: Str {
   stopping        | "stopping"
   locked          | "locked"
   air             | "air"
+  loaded          | "loaded"
   barge_only      | "barge-only"
   out_of_range    | "out-of-range"
   bad_line        | "bad-line"
@@ -245,7 +246,10 @@ pub fn Plant.set(edit self, desk: Desk, id: MachineId, at: Size, value: Level, m
   values[at] = value
 
   // A desk that repeats its levers' positions mustn't keep the machine too busy to hand over.
-  if values != @machines[id].values { @machines[id].adjust(values) }
+  if values == @machines[id].values { return }
+  is_selector = @site.machines[id].kind is :selector
+  if is_selector and not pipes.are_clear(@site, @feed, id) { fail Refusal.loaded }
+  @machines[id].adjust(values)
 }
 
 // Starting a machine makes its pipes run, so the desk has to hold everything on them already.

@@ -162,8 +162,10 @@ async def stop_from_a_barge_that_reads_nothing(holder):
         barge.setsockopt(socket.IPPROTO_TCP, socket.TCP_MAXSEG, 256)
         barge.connect(("127.0.0.1", PORT))
         barge.sendall(hello("barge"))
-        for value in range(5):
-            await holder.expect("ok", [f"set {name} {SETTINGS[0]} {value}" for name in MACHINES])
+        selectors = [name for name in MACHINES if kind_of(name) == "selector"]
+        await holder.expect("no loaded", [f"set {name} {SETTINGS[0]} 0" for name in selectors])
+        for value in range(8):
+            await holder.expect("ok", [f"set {name} {SETTINGS[0]} {value}" for name in MACHINES if name not in selectors])
         barge.sendall(b"stop all\n")
         await timed("stop from a backed-up barge", until_stopped())
 
