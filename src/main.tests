@@ -889,3 +889,63 @@ test "of a new pen and a doser's start that are sent together, just one is carri
     expect (receive("selector") + receive("doser-1")).size == 1
   })
 }
+
+test "the holder finishes a meal in order, and keeps the machines" with scenarios {
+  with_relay(() => {
+    start_feeding()
+    expect send("barge", "finish doser-1") == ["no not-yours"]
+    expect send("barge", "finish all") == ["ok"]
+    expect ask("shore-1", "finish doser-1") == "ok"
+    confirm("doser-1", "order 3 stop rate=200")
+    expect ask("shore-1", "start doser-1") == "no stopping"
+    wait(9.6s)
+    expect receive("blower-1") == []
+    wait(100ms)
+    expect receive("selector") == []
+    confirm("blower-1", "order 3 stop speed=60")
+    confirm("selector", "order 3 stop pen=3")
+    expect pipe_news("barge").last() == "pipe north still clear"
+    expect dial("shore-2").count(line => line.contains(" shore-1 stopped steady free ")) == 6
+
+    expect ask("shore-1", "finish doser-1") == "ok"
+    for (name, setting) in [
+      ("selector", "pen=3"),
+      ("blower-1", "speed=60"),
+      ("doser-1", "rate=200"),
+    ] {
+      expect ask("shore-1", "start {name}") == "ok"
+      confirm(name, "order 4 run {setting}")
+    }
+  })
+}
+
+test "finish reaches just what's tied to the machine, and finish all the rest" with scenarios {
+  with_relay(() => {
+    start_feeding()
+    start_in_turn(["blower-3"])
+    expect ask("shore-1", "finish blower-2") == "ok"
+    expect receive("doser-1") == ["order 3 stop rate=200"]
+    expect receive("blower-3") == []
+    expect ask("shore-1", "finish all") == "ok"
+    expect receive("blower-3") == ["order 3 stop speed=60"]
+  })
+}
+
+test "repeating a finish puts off no deadline, and a stop doesn't wait for one" with scenarios {
+  line = each("finish doser-1", "finish all")
+  with_relay(() => {
+    start_feeding()
+    expect ask("shore-1", line) == "ok"
+    wait(10s)
+    expect ask("shore-1", line) == "ok"
+    wait(4.6s)
+    expect receive("blower-1") == []
+    wait(100ms)
+    expect receive("blower-1") == ["order 3 stop speed=60"]
+    expect receive("doser-1") == ["order 3 stop rate=200"]
+
+    expect receive("selector") == []
+    expect ask("shore-1", "stop selector") == "ok"
+    expect receive("selector") == ["order 3 stop pen=3"]
+  })
+}

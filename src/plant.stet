@@ -421,6 +421,18 @@ pub fn Plant.report(edit self, id: MachineId, status: Status, now: MonotonicTime
   if has_started_alone { assign(edit @operators, members, none) }
 }
 
+// Begins an ordered stop of the machine and all that's tied to it.
+pub fn Plant.finish(edit self, desk: Desk, id: MachineId, now: MonotonicTime) {
+  require id < @machines.size
+
+  if @operators[id] != desk { fail Refusal.not_yours }
+  wind_down(@site, edit @machines, @group(id), now)
+}
+
+pub fn Plant.finish_all(edit self, desk: Desk, now: MonotonicTime) {
+  wind_down(@site, edit @machines, @held_by(desk), now)
+}
+
 // The rest of its group stops too, or a doser could go on feeding a pipe that has no air.
 pub fn Plant.lose_machine(edit self, id: MachineId, now: MonotonicTime) {
   require id < @machines.size

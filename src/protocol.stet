@@ -12,6 +12,8 @@ pub type Command =
   | start(MachineId)
   | stop(MachineId)
   | stop_all
+  | finish(MachineId)
+  | finish_all
   | unlock(MachineId)
   | unlock_all
 
@@ -29,8 +31,9 @@ fn Command.fits(self, site: Site) -> Bool {
   match self {
     :set(id, at, _) | :bad_set(id, at) =>
       id < site.machines.size and at < site.machines[id].settings.size
-    :request(id) | :take_over(id) | :start(id) | :stop(id) | :unlock(id) => id < site.machines.size
-    :ping | :cancel | :stop_all | :unlock_all => true
+    :request(id) | :take_over(id) | :start(id) | :stop(id) | :finish(id) | :unlock(id) =>
+      id < site.machines.size
+    :ping | :cancel | :stop_all | :finish_all | :unlock_all => true
   }
 }
 
@@ -70,6 +73,8 @@ fn parse_command(site: Site, words: [Str]) -> Command {
     ["start", name] => :start(machine_named(site, name))
     ["stop", "all"] => :stop_all
     ["stop", name] => :stop(machine_named(site, name))
+    ["finish", "all"] => :finish_all
+    ["finish", name] => :finish(machine_named(site, name))
     ["unlock", "all"] => :unlock_all
     ["unlock", name] => :unlock(machine_named(site, name))
     else => fail ParseError.bad_line

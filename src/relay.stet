@@ -325,6 +325,14 @@ inline fn Relay.run_command(edit self, desk: Desk, command: Command, now: Monoto
       if not @plant.machines[id].is_online() { return :undelivered }
     }
     :stop_all => return @stop_all(desk, now)
+    :finish(id) => {
+      @plant.finish(desk, id, now)
+      @plant.advance(now)
+    }
+    :finish_all => {
+      @plant.finish_all(desk, now)
+      @plant.advance(now)
+    }
     :unlock(id) => @plant.unlock(desk, id)
     :unlock_all => for id in 0..@plant.machines.size {
       invariant every each in 0..@plant.machines.size {

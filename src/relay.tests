@@ -19,6 +19,8 @@ type Step =
   | start(Desk, Id)
   | stop(Desk, Id)
   | stop_all(Desk)
+  | finish(Desk, Id)
+  | finish_all(Desk)
   | unlock(Desk, Id)
   | start_everything(Desk)
   | run_everything(Desk)
@@ -242,6 +244,8 @@ fn Farm.step(edit self, step: Step) {
     :start(desk, id) => @command(desk, :start(id))
     :stop(desk, id) => @command(desk, :stop(id))
     :stop_all(desk) => @command(desk, :stop_all)
+    :finish(desk, id) => @command(desk, :finish(id))
+    :finish_all(desk) => @command(desk, :finish_all)
     :unlock(desk, id) => @command(desk, :unlock(id))
     :start_everything(desk) => {
       @deliver_everything()
