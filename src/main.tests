@@ -949,3 +949,20 @@ test "repeating a finish puts off no deadline, and a stop doesn't wait for one" 
     expect receive("selector") == ["order 3 stop pen=3"]
   })
 }
+
+test "the barge clears a pipe by its word, once no doser on it may be moving" with scenarios {
+  with_relay(() => {
+    start_feeding()
+    start_in_turn(["blower-2", "doser-2"])
+    expect ask("shore-1", "cleared west") == "no unknown-pipe"
+    expect ask("shore-1", "cleared north") == "no barge-only"
+    expect ask("barge", "cleared north") == "no dosing"
+    expect ask("barge", "stop all\ncleared north") == "no dosing"
+    for doser in ["doser-1", "doser-2"] { confirm(doser, "order 3 stop rate=200") }
+
+    _ = receive("barge")
+    expect send("barge", "cleared north") == ["pipe north still clear", "ok"]
+    expect send("barge", "cleared north") == ["ok"]
+    expect dial("shore-2").has("pipe south still loaded")
+  })
+}

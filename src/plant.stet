@@ -7,7 +7,7 @@ import ./groups { group_is_kept, group_of, is_chain }
 import ./machine { Machine, Motion, Status }
 import ./ordered_stop
 import ./pipes { Feed, air_by_pipe, dosing_by_pipe }
-import ./site { Desk, Level, MachineId, Setting, Site, sharing_is_mutual }
+import ./site { Desk, Level, MachineId, PipeId, Setting, Site, sharing_is_mutual }
 
 pub table Refusal | label: Str {
   not_yours       | "not-yours"
@@ -19,6 +19,7 @@ pub table Refusal | label: Str {
   locked          | "locked"
   air             | "air"
   loaded          | "loaded"
+  dosing          | "dosing"
   barge_only      | "barge-only"
   out_of_range    | "out-of-range"
   bad_line        | "bad-line"
@@ -342,6 +343,15 @@ pub fn Plant.unlock(edit self, desk: Desk, id: MachineId) {
 
   if desk is not :barge { fail Refusal.barge_only }
   @locked.swap_remove(id)
+}
+
+// The crew has emptied the pipe by hand.
+pub fn Plant.mark_cleared(edit self, desk: Desk, pipe: PipeId) {
+  require pipe < @feed.size
+
+  if desk is not :barge { fail Refusal.barge_only }
+  if dosing_by_pipe(@site, @machines)[pipe] { fail Refusal.dosing }
+  @feed[pipe] = :clear
 }
 
 // It answers an order that was sent, in turn, and has a value in range for each setting.

@@ -1,6 +1,6 @@
 // Reads the lines that desks and machines send once they've signed in. README.md lists them.
 import ./machine { Status }
-import ./site { Client, Desk, Equipment, Level, MachineId, Site }
+import ./site { Client, Desk, Equipment, Level, MachineId, PipeId, Site }
 
 pub type Command =
   | ping
@@ -16,6 +16,7 @@ pub type Command =
   | finish_all
   | unlock(MachineId)
   | unlock_all
+  | cleared(PipeId)
 
 pub type Message = command(Desk, Command) | status(MachineId, Status)
 
@@ -33,6 +34,7 @@ fn Command.fits(self, site: Site) -> Bool {
       id < site.machines.size and at < site.machines[id].settings.size
     :request(id) | :take_over(id) | :start(id) | :stop(id) | :finish(id) | :unlock(id) =>
       id < site.machines.size
+    :cleared(pipe) => pipe < site.pipe_names.size
     :ping | :cancel | :stop_all | :finish_all | :unlock_all => true
   }
 }
@@ -41,6 +43,7 @@ pub table ParseError | label: Str {
   bad_line           | "bad-line"
   unknown_machine    | "unknown-machine"
   unknown_setting    | "unknown-setting"
+  unknown_pipe       | "unknown-pipe"
 }
 
 pub fn parse(site: Site, sender: Client, line: [u8]) -> Message {
@@ -77,6 +80,7 @@ fn parse_command(site: Site, words: [Str]) -> Command {
     ["finish", name] => :finish(machine_named(site, name))
     ["unlock", "all"] => :unlock_all
     ["unlock", name] => :unlock(machine_named(site, name))
+    ["cleared", name] => :cleared(site.find_pipe(name) else fail ParseError.unknown_pipe)
     else => fail ParseError.bad_line
   }
 }

@@ -11,6 +11,8 @@ expect from_barge("set blower-1 speed 60") == :command(:barge, :set(blower_1, 0,
 expect from_barge("unlock blower-1") == :command(:barge, :unlock(blower_1))
 expect from_barge("finish blower-1") == :command(:barge, :finish(blower_1))
 expect from_barge("finish all") == :command(:barge, :finish_all)
+expect from_barge("cleared south") == :command(:barge, :cleared(1))
+expect from_barge("cleared all") fails :unknown_pipe
 expect parse(sample_site(), :desk(:barge), [0xff]) fails :bad_line
 expect from_barge("set blower-9 speed 60") fails :unknown_machine
 expect from_barge("set blower-1 rate 60") fails :unknown_setting

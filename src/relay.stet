@@ -342,6 +342,7 @@ inline fn Relay.run_command(edit self, desk: Desk, command: Command, now: Monoto
 
       @plant.unlock(desk, id)
     }
+    :cleared(pipe) => @plant.mark_cleared(desk, pipe)
   }
 
   :done

@@ -22,6 +22,7 @@ type Step =
   | finish(Desk, Id)
   | finish_all(Desk)
   | unlock(Desk, Id)
+  | cleared(Desk, Id)  // the machine's first pipe
   | start_everything(Desk)
   | run_everything(Desk)
   | drift(Id, At, Value)  // The machine changes its own setting.
@@ -247,6 +248,9 @@ fn Farm.step(edit self, step: Step) {
     :finish(desk, id) => @command(desk, :finish(id))
     :finish_all(desk) => @command(desk, :finish_all)
     :unlock(desk, id) => @command(desk, :unlock(id))
+    :cleared(desk, id) => if @site.machines[id].pipes.first() is some(name) {
+      @type_line(desk, "cleared {name}")
+    }
     :start_everything(desk) => {
       @deliver_everything()
       for id in 0..@metal.size { @match_and_take(desk, id) }

@@ -136,6 +136,8 @@ pub fn Site.find_machine(self, name: Str) -> MachineId? {
   @machines.find_where(machine => machine.name == name)
 }
 
+pub fn Site.find_pipe(self, name: Str) -> PipeId? { @pipe_names.find_where(pipe => pipe == name) }
+
 pub fn Site.find_client(self, name: Str) -> Client? {
   if Desk.all.first_where(desk => desk.label == name) is some(desk) { return :desk(desk) }
   :machine(try @find_machine(name))
