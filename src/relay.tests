@@ -45,6 +45,8 @@ type Metal {
   is_locked: Bool = false,         // The barge has stopped it, and hasn't taken that back.
   done_number: Int = 0,
   sent_number: Int = 0,
+  start_number: Int? = none,  // of the order that started it, unless it's been told to stop since
+  heard_number: Int = 0,      // in the last status that reached the relay
   orders: Deque<Order> = Deque(),
   statuses: Deque<Status> = Deque(),
 }
@@ -53,10 +55,20 @@ fn Metal.speak(edit self) {
   @statuses.push_back(Status { number: @done_number, is_running: @is_running, values: @values })
 }
 
+// A plain model of a pipe, which counts the seconds of a purge.
+type Pipe { name: Text, is_loaded: Bool = false, seconds_blown: Int? = none }
+
+fn Pipe.blow(edit self, seconds: Int, purge_seconds: Int) {
+  total = (@seconds_blown else 0) + seconds
+  @seconds_blown = total
+  if total >= purge_seconds { @is_loaded = false }
+}
+
 type Farm {
   site: Site,
   relay: Relay,
   metal: List<Metal>,
+  pipes: List<Pipe>,
   levers: Map<(Desk, MachineId, Size), Level> = Map(),  // what each desk has reported
   second: Int = 0,
 }
@@ -65,7 +77,8 @@ fn Farm.new(site: Site) -> Farm {
   var metal =
     site.machines.map(equipment => Metal { values: List.filled(equipment.settings.size, 5) })
   for edit each in metal { each.speak() }
-  Farm { site, relay: Relay(site), metal }
+  names = Set.of(site.machines.flat_map(equipment => equipment.pipes)).keys()
+  Farm { site, relay: Relay(site), metal, pipes: names.map(name => Pipe { name }) }
 }
 
 // Returns the machines that have a pipe in common with this one.
@@ -85,14 +98,69 @@ fn Farm.is_running_beside(self, id: MachineId, kind: Kind) -> Bool {
   @neighbors(id).any(other => @site.machines[other].kind == kind and @metal[other].is_running)
 }
 
+fn Farm.has_air(self, pipe: Str) -> Bool {
+  @on_pipe(pipe, :blower).any(id => {
+    metal = @metal[id]
+    start_number = metal.start_number else return false
+    if metal.heard_number < start_number { return false }
+    for at, setting in @site.machines[id].settings {
+      lowest = min(@relay.plant.machines[id].values[at], metal.heard_values[at])
+      if setting.floor is some(floor) and lowest < floor { return false }
+    }
+
+    true
+  })
+}
+
+fn Farm.is_dosing(self, pipe: Str) -> Bool {
+  @on_pipe(pipe, :doser).any(id => @relay.plant.machines[id].motion is not :stopped)
+}
+
+fn Farm.has_loaded_pipe(self, id: MachineId) -> Bool {
+  @pipes.any(pipe => pipe.is_loaded and @site.machines[id].pipes.any(name => name == pipe.name))
+}
+
+fn Farm.follow_pipes(edit self) {
+  for at in 0..@pipes.size {
+    name = copy @pipes[at].name
+    has_air = @has_air(name)
+    if not has_air {
+      expect @on_pipe(name, :doser).all(id => @metal[id].start_number is none)
+    }
+
+    if @is_dosing(name) {
+      @pipes[at] = Pipe { name, is_loaded: true }
+    } else if has_air {
+      @pipes[at].blow(0, @site.purge_time.seconds())
+    } else {
+      @pipes[at].seconds_blown = none
+    }
+  }
+}
+
+fn Farm.pipe_lines(self) -> List<Text> {
+  @pipes.map(pipe => {
+    air = if @has_air(pipe.name) { "air" } else { "still" }
+    "pipe {pipe.name} {air} {if pipe.is_loaded { "loaded" } else { "clear" }}"
+  })
+}
+
 fn Farm.post_orders(edit self) {
   for id, machine in @relay.plant.machines {
     if machine.order is some(order) and order.number != @metal[id].sent_number {
       expect not (order.is_run and @metal[id].is_locked)
       @metal[id].sent_number = order.number
+      @metal[id].start_number = if order.is_run {
+        @metal[id].start_number else order.number
+      } else {
+        none
+      }
+
       @metal[id].orders.push_back(order)
     }
   }
+
+  @follow_pipes()
 }
 
 fn Farm.command(edit self, desk: Desk, command: Command) {
@@ -106,10 +174,20 @@ fn Farm.command(edit self, desk: Desk, command: Command) {
     (:barge, :stop_all | :unlock_all) => for edit metal in @metal {
       metal.is_locked = command is :stop_all
     }
+    (:barge, :cleared(pipe)) => {
+      expect reply
+        == if @is_dosing(@pipes[pipe].name) { Reply.refused(:dosing) } else { Reply.done }
+      if reply is :done { @pipes[pipe].is_loaded = false }
+    }
     else => {}
   }
 
   @post_orders()
+  for id, equipment in @site.machines {
+    if equipment.kind is :selector and before.has_loaded_pipe(id) {
+      expect @relay.plant.machines[id].values == before.relay.plant.machines[id].values
+    }
+  }
 
   // If the relay has heard all that a machine has said, it doesn't start one that would ignore it.
   // Any earlier order may be skipped.
@@ -152,6 +230,7 @@ fn Farm.deliver_order(edit self, id: MachineId) {
 fn Farm.deliver_status(edit self, id: MachineId) {
   status = @metal[id].statuses.pop_front() else return
   @metal[id].heard_values = status.values
+  @metal[id].heard_number = status.number
   if @metal[id].statuses.is_empty() { @metal[id].has_drifted = false }
   expect @relay.handle(:status(id, status), at_second(@second)) == :done
   @post_orders()
@@ -172,10 +251,23 @@ fn Farm.deliver_everything(edit self) {
     expect machine.is_steady() and machine.values == @metal[id].values
     expect machine.is_active() == @metal[id].is_running
   }
+
+  // And no doser is really feeding a pipe that's really still.
+  for pipe in @pipes {
+    if @on_pipe(pipe.name, :doser).any(id => @metal[id].is_running) {
+      expect @on_pipe(pipe.name, :blower).any(id => {
+        @metal[id].is_running and @site.machines[id].reaches_floors(@metal[id].values)
+      })
+    }
+  }
 }
 
 fn Farm.pass(edit self, seconds: Int) {
   @second += seconds
+  for edit pipe in @pipes {
+    if pipe.seconds_blown is not none { pipe.blow(seconds, @site.purge_time.seconds()) }
+  }
+
   @relay.advance(at_second(@second))
   @post_orders()
 }
@@ -212,6 +304,8 @@ fn Farm.suffer(edit self, fault: Fault) {
         ..@metal[id],
         done_number: 0,
         sent_number: 0,
+        start_number: none,
+        heard_number: 0,
         orders: Deque(),
         statuses: Deque(),
       }
@@ -269,12 +363,14 @@ fn Farm.step(edit self, step: Step) {
 }
 
 // Plays a day's events, on the sample farm and on a drawn one, and checks every handover and every
-// running pipe on the way.
+// pipe on the way.
 fn farm_after(layout: Layout, steps: [Step]) -> Farm {
   var farm = Farm(if each(true, false) { low_floor_site() } else { layout.site() })
   farm.step(:run_everything(:shore_1))
   for step in steps {
     farm.step(step)
+    expect farm.relay.plant.feed.map(feed => feed is not :clear)
+      == farm.pipes.map(pipe => pipe.is_loaded)
     operators = farm.relay.plant.operators
     for id, metal in farm.metal {
       if metal.is_running and not metal.has_started_alone {
@@ -466,6 +562,7 @@ type Screen {
   held: Set<Text> = Set(),
   requested: List<Text> = [],
   guides: Map<(Text, Text), Text> = Map(),  // by machine and setting
+  pipe_lines: Map<Text, Text> = Map(),
 }
 
 fn Screen.hear(edit self, words: [Str]) {
@@ -473,6 +570,10 @@ fn Screen.hear(edit self, words: [Str]) {
     ["machine", name, holder, ..] if holder == @desk.label => _ = @held.add(name)
     ["machine", name, ..] => _ = @held.swap_remove(name)
     ["request", asker, ..] if asker == @desk.label => @requested = words[2..].map(name => "{name}")
+    ["pipe", name, ..] => {
+      expect @pipe_lines.get(name) != words.join(" ")
+      @pipe_lines["{name}"] = words.join(" ")
+    }
     ["guide", name, setting, advice, ..] => {
       lever = ("{name}", "{setting}")
       expect @held.has(name) or @requested.has(name)
@@ -492,6 +593,7 @@ fn Screen.catch_up(edit self, farm: Farm) {
   latest = @view.next(farm.relay, :desk(@desk))
   for line in latest.news_since(@view) { @hear(line.words().list()) }
   @view = latest
+  expect @pipe_lines.values() == farm.pipe_lines()
 
   for id, equipment in farm.site.machines {
     for at, value in farm.relay.plant.machines[id].values {
