@@ -966,3 +966,25 @@ test "the barge clears a pipe by its word, once no doser on it may be moving" wi
     expect dial("shore-2").has("pipe south still loaded")
   })
 }
+
+test "a blower that's too slow to clear its pipe runs to its deadline, and leaves it loaded"
+    with scenarios {
+  with_relay(() => {
+    start_feeding()
+    expect ask("barge", "cleared north") == "no dosing"
+    expect send("blower-1", "status 2 running speed=30") == ["ok"]
+    confirm("doser-1", "order 3 stop rate=200")
+    expect ask("shore-1", "finish all") == "ok"
+    wait(14.7s)
+    expect receive("blower-1") == []
+    wait(100ms)
+    expect receive("selector") == []
+    confirm("blower-1", "order 3 stop speed=30")
+    confirm("selector", "order 3 stop pen=3")
+
+    expect ask("shore-1", "set selector pen 5") == "no loaded"
+    expect ask("shore-1", "cleared north") == "no barge-only"
+    expect ask("barge", "cleared west") == "no unknown-pipe"
+    expect send("barge", "cleared north") == ["pipe north still clear", "ok"]
+  })
+}

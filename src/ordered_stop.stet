@@ -2,6 +2,7 @@
 must only panic explicitly
 
 import ./machine { Machine }
+import ./pipes { Feed }
 import ./site { MachineId, Site }
 
 // How long a stage gets to confirm its stop. A machine that's dead or stuck mustn't keep the later
@@ -29,10 +30,16 @@ pub fn longest_wait(site: Site, id: MachineId) -> Duration {
 pub spec fn is_safe_to_stop(
   site: Site,
   machines: [Machine],
+  feed: [Feed],
   id: MachineId,
   now: MonotonicTime,
 ) -> Bool {
-  machines.size == site.machines.size and id < machines.size and every other in 0..machines.size {
+  if machines.size != site.machines.size or id >= machines.size { return false }
+  if site.machines[id].kind is :blower and pipes.is_on_a_loaded_pipe(site, feed, id) {
+    return false
+  }
+
+  every other in 0..machines.size {
     if site.shares_pipe(id, other) {
       match (site.machines[id].kind, site.machines[other].kind) {
         (:blower | :selector, :doser) => machines[other].motion is :stopped
@@ -44,14 +51,24 @@ pub spec fn is_safe_to_stop(
   }
 }
 
-pub fn is_due(site: Site, machines: [Machine], id: MachineId, now: MonotonicTime) -> Bool {
-  require machines.size == site.machines.size and id < machines.size
+pub fn is_due(
+  site: Site,
+  machines: [Machine],
+  feed: [Feed],
+  id: MachineId,
+  now: MonotonicTime,
+) -> Bool {
+  require machines.size == site.machines.size
+    and feed.size == site.pipe_names.size
+    and id < machines.size
   claim result
     == (machines[id].motion is :winding_down(limit)
-      and (now >= limit or is_safe_to_stop(site, machines, id, now)))
+      and (now >= limit or is_safe_to_stop(site, machines, feed, id, now)))
 
   :winding_down(deadline) = machines[id].motion else return false
-  now >= deadline or every other in 0..machines.size {
+  if now >= deadline { return true }
+  if site.machines[id].kind is :blower and not pipes.are_clear(site, feed, id) { return false }
+  every other in 0..machines.size {
     not waits_for(site, id, other) or is_out_of_the_way(site, other, machines[other], now)
   }
 }

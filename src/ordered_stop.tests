@@ -89,3 +89,52 @@ test "a machine that starts by itself between two desks takes the pipes from bot
   expect plant.operators[..blower_3].all(operator => operator is none)
   expect driven_at(edit plant, 0) == [blower_3]
 }
+
+// Its doser stopped long ago, with the blower, which has been running again since second 100.
+fn plant_being_blown_out() -> Plant {
+  var plant = plant_run_by(:shore_1, [doser_1, blower_1])
+  plant.advance(at_second(0))
+  for id in [doser_1, blower_1] {
+    plant.stop(:shore_1, id)
+    obey(edit plant, id)
+  }
+
+  plant.start(:shore_1, blower_1)
+  obey(edit plant, blower_1, second: 100)
+  plant.advance(at_second(100))
+  plant
+}
+
+test "a blower waits for its pipe to clear, however long ago its doser stopped" {
+  var plant = plant_being_blown_out()
+  plant.lose_desk(:shore_1, at_second(103))
+  expect driven_at(edit plant, 109) == [blower_1]
+  expect driven_at(edit plant, 110) == []
+  expect plant.feed.all(feed => feed is :clear)
+}
+
+test "a deadline that cuts a purge short leaves the pipe loaded" {
+  var plant = abandoned_plant()
+  plant.advance(at_second(0))
+  obey(edit plant, doser_1, second: 6)
+  expect driven_at(edit plant, 6) == [blower_1, selector]
+  expect driven_at(edit plant, 15) == [selector]
+  expect driven_at(edit plant, 99) == []
+  expect plant.feed[0] == :loaded
+}
+
+test "the barge's word ends a blower's wait for its pipe" {
+  var plant = plant_being_blown_out()
+  plant.finish_all(:shore_1, at_second(103))
+  plant.mark_cleared(:barge, 0)
+  expect driven_at(edit plant, 103) == []
+}
+
+test "but not its wait for the purge time after its doser" {
+  var plant = abandoned_plant()
+  plant.advance(at_second(0))
+  obey(edit plant, doser_1)
+  plant.mark_cleared(:barge, 0)
+  expect driven_at(edit plant, 9) == [blower_1, selector]
+  expect driven_at(edit plant, 10) == [selector]
+}

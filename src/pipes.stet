@@ -28,9 +28,14 @@ pub fn Feed.next(
   if now >= since + purge_time { :clear } else if has_air { :purging(since) } else { :loaded }
 }
 
+pub spec fn is_on_a_loaded_pipe(site: Site, feed: [Feed], id: MachineId) -> Bool {
+  any pipe in 0..feed.size { site.is_on(id, pipe) and feed[pipe] is not :clear }
+}
+
 // Whether each of this machine's pipes is clear.
 pub fn are_clear(site: Site, feed: [Feed], id: MachineId) -> Bool {
   require feed.size == site.pipe_names.size and id < site.machines.size
+  claim result == not is_on_a_loaded_pipe(site, feed, id)
 
   site.pipes_of(id).all(pipe => feed[pipe] is :clear)
 }

@@ -484,7 +484,8 @@ fn Plant.held_by(self, desk: Desk) -> List<MachineId> {
 pub spec fn Plant.has_advanced(self, id: MachineId, before: Plant, now: MonotonicTime) -> Bool {
   if id >= @machines.size or id >= before.machines.size { return false }
   is_due = before.machines[id].motion is :winding_down(deadline)
-    and (now >= deadline or ordered_stop.is_safe_to_stop(before.site, before.machines, id, now))
+    and (now >= deadline
+      or ordered_stop.is_safe_to_stop(before.site, before.machines, @feed, id, now))
   if is_due {
     @machines[id].was_told_to_stop(before.machines[id])
   } else {
@@ -503,7 +504,7 @@ pub spec fn Plant.has_begun_to_stop(
   if id >= @machines.size or id >= before.machines.size { return false }
   if before.machines[id].motion is not :running { return @machines[id].motion is not :running }
   deadline = now + ordered_stop.longest_wait(@site, id)
-  if now >= deadline or ordered_stop.is_safe_to_stop(@site, @machines, id, now) {
+  if now >= deadline or ordered_stop.is_safe_to_stop(@site, @machines, @feed, id, now) {
     @machines[id].was_told_to_stop(before.machines[id])
   } else {
     @machines[id].motion == :winding_down(deadline)
@@ -526,6 +527,7 @@ pub fn Plant.advance(edit self, now: MonotonicTime) {
       and (@machines[id].order is none) == ((old @machines)[id].order is none)
   }
 
+  @tend_pipes(now)
   for id in 0..@machines.size {
     invariant every done in 0..id { @has_advanced(done, old self, now) }
     invariant every rest in id..@machines.size { @machines[rest] == (old @machines)[rest] }
@@ -535,9 +537,10 @@ pub fn Plant.advance(edit self, now: MonotonicTime) {
         and (@machines[each].order is none) == ((old @machines)[each].order is none)
     }
 
-    if ordered_stop.is_due(@site, @machines, id, now) { @machines[id].stop() }
+    if ordered_stop.is_due(@site, @machines, @feed, id, now) { @machines[id].stop() }
   }
 
+  // A blower that has reached its deadline may have cut a purge short.
   @tend_pipes(now)
 }
 

@@ -45,8 +45,8 @@ type Metal {
   is_locked: Bool = false,         // The barge has stopped it, and hasn't taken that back.
   done_number: Int = 0,
   sent_number: Int = 0,
-  start_number: Int? = none,  // of the order that started it, unless it's been told to stop since
-  heard_number: Int = 0,      // in the last status that reached the relay
+  start_number: Int? = none,    // of the order that started it, unless it's been told to stop since
+  running_number: Int? = none,  // in the last status that reached the relay, if that said running
   orders: Deque<Order> = Deque(),
   statuses: Deque<Status> = Deque(),
 }
@@ -102,7 +102,8 @@ fn Farm.has_air(self, pipe: Str) -> Bool {
   @on_pipe(pipe, :blower).any(id => {
     metal = @metal[id]
     start_number = metal.start_number else return false
-    if metal.heard_number < start_number { return false }
+    running_number = metal.running_number else return false
+    if running_number < start_number { return false }
     for at, setting in @site.machines[id].settings {
       lowest = min(@relay.plant.machines[id].values[at], metal.heard_values[at])
       if setting.floor is some(floor) and lowest < floor { return false }
@@ -123,14 +124,9 @@ fn Farm.has_loaded_pipe(self, id: MachineId) -> Bool {
 fn Farm.follow_pipes(edit self) {
   for at in 0..@pipes.size {
     name = copy @pipes[at].name
-    has_air = @has_air(name)
-    if not has_air {
-      expect @on_pipe(name, :doser).all(id => @metal[id].start_number is none)
-    }
-
     if @is_dosing(name) {
       @pipes[at] = Pipe { name, is_loaded: true }
-    } else if has_air {
+    } else if @has_air(name) {
       @pipes[at].blow(0, @site.purge_time.seconds())
     } else {
       @pipes[at].seconds_blown = none
@@ -161,6 +157,10 @@ fn Farm.post_orders(edit self) {
   }
 
   @follow_pipes()
+  for pipe in @pipes {
+    is_told_to_feed = @on_pipe(pipe.name, :doser).any(id => @metal[id].start_number is not none)
+    expect @has_air(pipe.name) or not is_told_to_feed
+  }
 }
 
 fn Farm.command(edit self, desk: Desk, command: Command) {
@@ -230,9 +230,12 @@ fn Farm.deliver_order(edit self, id: MachineId) {
 fn Farm.deliver_status(edit self, id: MachineId) {
   status = @metal[id].statuses.pop_front() else return
   @metal[id].heard_values = status.values
-  @metal[id].heard_number = status.number
+  @metal[id].running_number = if status.is_running { status.number } else { none }
   if @metal[id].statuses.is_empty() { @metal[id].has_drifted = false }
   expect @relay.handle(:status(id, status), at_second(@second)) == :done
+
+  // If a purge takes no time, this status can clear a pipe before the orders that it leads to.
+  @follow_pipes()
   @post_orders()
 }
 
@@ -305,7 +308,7 @@ fn Farm.suffer(edit self, fault: Fault) {
         done_number: 0,
         sent_number: 0,
         start_number: none,
-        heard_number: 0,
+        running_number: none,
         orders: Deque(),
         statuses: Deque(),
       }
@@ -407,12 +410,13 @@ test "whatever has happened, losing the desks stops everything in order" (
   for desk in Desk.all { farm.suffer(:lose_desk(desk)) }
 
   purge_seconds = farm.site.purge_time.seconds()
-  for second in 0..=purge_seconds {
+  for second in 0..=purge_seconds + 5 {
     farm.deliver_everything()
     for id, equipment in farm.site.machines {
       is_needed = match equipment.kind {
         :doser => false
-        :blower => before.is_running_beside(id, :doser) and second < purge_seconds
+        :blower => (before.is_running_beside(id, :doser) and second < purge_seconds)
+          or (farm.has_loaded_pipe(id) and second < purge_seconds + 5)
         :selector => farm.is_running_beside(id, :blower)
           or (before.is_running_beside(id, :doser) and second < purge_seconds)
       }
@@ -660,4 +664,13 @@ test "stop all gives a doser one order, wherever its blower is in the site file"
   expect farm.relay.plant.machines.all(
     machine => machine.order == Order { number: 3, is_run: false, values: [5] }
   )
+}
+
+test "if a purge takes no time, a blower's turn comes as soon as its doser has stopped" {
+  var farm = Farm(Site(SiteFile { purge_seconds: 0, machines: low_floor_site().machines }))
+  farm.step(:run_everything(:shore_1))
+  farm.command(:shore_1, :finish_all)
+  farm.deliver_everything()
+  expect not farm.metal.any(metal => metal.is_running)
+  expect farm.relay.plant.feed.all(feed => feed is :clear)
 }

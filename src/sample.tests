@@ -74,6 +74,7 @@ pub fn obey(edit plant: Plant, id: MachineId, second: Int = 0) {
     Status { number: order.number, is_running: order.is_run, values: order.values },
     at_second(second),
   )
+  plant.tend_pipes(at_second(second))
 }
 
 pub fn obey_all(edit plant: Plant) {

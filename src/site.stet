@@ -118,6 +118,11 @@ pub fn Site.new(file: SiteFile) -> Site {
   }
 }
 
+// The site file puts the machine on the pipe.
+pub spec fn Site.is_on(self, id: MachineId, pipe: PipeId) -> Bool {
+  id < @machines.size and pipe < @pipe_names.size and @machines[id].pipes.has(@pipe_names[pipe])
+}
+
 pub fn Site.pipes_of(self, id: MachineId) -> [PipeId] {
   require id < @machines.size
   claim every pipe in result { pipe < @pipe_names.size }
