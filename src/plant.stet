@@ -6,7 +6,9 @@ import ./controls { Controls, agrees, window }
 import ./groups { group_is_kept, group_of, is_chain }
 import ./machine { Machine, Motion, Status }
 import ./ordered_stop
-import ./pipes { Feed, air_by_pipe, dosing_by_pipe }
+import ./pipes {
+  Feed, air_by_pipe, dosing_by_pipe, has_air, is_dosing, is_on_a_loaded_pipe, is_on_a_still_pipe,
+}
 import ./site { Desk, Level, MachineId, PipeId, Setting, Site, sharing_is_mutual }
 
 pub table Refusal | label: Str {
@@ -83,6 +85,25 @@ pub type Plant {
   claim every pub method except [set, report] {
     every each in 0..@machines.size { @machines[each].values == (old @machines)[each].values }
   }
+  claim every pub method except [advance, mark_cleared, tend_pipes] { @feed == old @feed }
+  // An ordered stop never takes the air from under a machine that's to run on.
+  claim every pub method except [set, stop, report] {
+    every each in 0..@machines.size {
+      if @machines[each].motion is :running { @has_kept_its_air(each, old self) }
+    }
+  }
+
+spec fn Plant.has_kept_its_air(self, id: MachineId, before: Plant) -> Bool {
+  is_on_a_still_pipe(@site, before.machines, id) or not is_on_a_still_pipe(@site, @machines, id)
+}
+
+// Only a blower takes air away, and only from its own pipes.
+spec fn Plant.has_taken_air_only_beside(self, id: MachineId, before: Plant) -> Bool {
+  id < @machines.size and every other in 0..@machines.size {
+    (@site.machines[id].kind is :blower and @site.shares_pipe(other, id))
+      or @has_kept_its_air(other, before)
+  }
+}
 
 pub spec fn Plant.has_only_slowed(self, before: Plant) -> Bool {
   @machines.size == before.machines.size and every id in 0..@machines.size {
@@ -218,11 +239,14 @@ pub spec fn Plant.accepts_set(
     and (desk is :barge or not @locked.has(id))
     and @machines[id].values.get(at) is some(current)
     and (agrees(moved_from, setting, current) or agrees(value, setting, current))
+    and (value == current
+      or equipment.kind is not :selector
+      or not is_on_a_loaded_pipe(@site, @feed, id))
 }
 
-// That one setting has the value, and nothing else has changed.
+// That one setting has the value, and nothing else about the machine has changed.
 pub spec fn Plant.has_set(self, id: MachineId, at: Size, value: Level, before: Plant) -> Bool {
-  @differs_only_at(id, before)
+  id < @machines.size
     and @locked.has(id) == before.locked.has(id)
     and before.machines.get(id) is some(machine)
     and at < machine.values.size
@@ -233,7 +257,13 @@ pub spec fn Plant.has_set(self, id: MachineId, at: Size, value: Level, before: P
 pub fn Plant.set(edit self, desk: Desk, id: MachineId, at: Size, value: Level, moved_from: Level?) {
   require id < @machines.size and at < @site.machines[id].settings.size
   claim succeeds == (old self).accepts_set(desk, id, at, value, moved_from)
-  claim if fails { identical(self, old self) } else { @has_set(id, at, value, old self) }
+  claim if fails {
+    identical(self, old self)
+  } else {
+    @has_set(id, at, value, old self) and @differs_only_at(id, old self)
+  }
+
+  claim @has_taken_air_only_beside(id, old self)
 
   setting = @site.machines[id].settings[at]
   if not setting.allows(value) { fail Refusal.out_of_range }
@@ -265,6 +295,19 @@ pub spec fn Plant.accepts_start(self, desk: Desk, id: MachineId) -> Bool {
         @operators[other] == desk
           and @machines[other].order is not none
           and @machines[other].motion is not :winding_down(_)
+      }
+    }
+    and if @site.machines[id].kind is :doser and @machines[id].motion is :stopped {
+      @is_ready_for_feed(id)
+    }
+}
+
+spec fn Plant.is_ready_for_feed(self, id: MachineId) -> Bool {
+  id < @machines.size
+    and not is_on_a_still_pipe(@site, @machines, id)
+    and every other in 0..@machines.size {
+      if @site.machines[other].kind is :selector and @site.shares_pipe(id, other) {
+        @machines[other].has_confirmed_its_order()
       }
     }
 }
@@ -302,9 +345,10 @@ pub fn Plant.start(edit self, desk: Desk, id: MachineId) {
 // Fails unless the doser's feed would be carried, and to a pen that's known.
 fn Plant.check_ready_for_feed(self, id: MachineId) {
   require id < @machines.size
+  claim succeeds == @is_ready_for_feed(id)
 
-  has_air = air_by_pipe(@site, @machines)
-  if @site.pipes_of(id).any(pipe => not has_air[pipe]) { fail Refusal.air }
+  is_blown = air_by_pipe(@site, @machines)
+  if @site.pipes_of(id).any(pipe => not is_blown[pipe]) { fail Refusal.air }
   for other, machine in @machines {
     is_its_selector = @site.machines[other].kind is :selector and @site.shares_pipe(id, other)
     if is_its_selector and not machine.is_steady() { fail Refusal.busy }
@@ -327,7 +371,7 @@ pub fn Plant.stop(edit self, desk: Desk, id: MachineId) {
   }
 
   claim @locked.has(id) == (desk is :barge or (old @locked).has(id))
-  claim @differs_only_at(id, old self)
+  claim @differs_only_at(id, old self) and @has_taken_air_only_beside(id, old self)
 
   if not @may_stop(desk, id) { fail Refusal.not_yours }
 
@@ -348,6 +392,14 @@ pub fn Plant.unlock(edit self, desk: Desk, id: MachineId) {
 // The crew has emptied the pipe by hand.
 pub fn Plant.mark_cleared(edit self, desk: Desk, pipe: PipeId) {
   require pipe < @feed.size
+  claim succeeds == (desk is :barge and not is_dosing(@site, @machines, pipe))
+  claim if fails {
+    identical(self, old self)
+  } else {
+    @feed == (old @feed).with_item_at(pipe, :clear)
+  }
+
+  claim @machines == old @machines and @operators == old @operators
 
   if desk is not :barge { fail Refusal.barge_only }
   if dosing_by_pipe(@site, @machines)[pipe] { fail Refusal.dosing }
@@ -434,12 +486,28 @@ pub fn Plant.report(edit self, id: MachineId, status: Status, now: MonotonicTime
 // Begins an ordered stop of the machine and all that's tied to it.
 pub fn Plant.finish(edit self, desk: Desk, id: MachineId, now: MonotonicTime) {
   require id < @machines.size
+  claim succeeds == (@operators[id] == desk)
+  claim if fails {
+    identical(self, old self)
+  } else {
+    every other in 0..@machines.size {
+      @has_wound_down(other, (old self).group(id).has(other), old self, now)
+    }
+  }
+
+  claim every other in 0..@machines.size {
+    @operators[other] == desk or @machines[other] == (old @machines)[other]
+  }
 
   if @operators[id] != desk { fail Refusal.not_yours }
-  wind_down(@site, edit @machines, @group(id), now)
+  members = @group(id)
+  proof has_one_operator(self, members, members.size)
+  wind_down(@site, edit @machines, members, now)
 }
 
 pub fn Plant.finish_all(edit self, desk: Desk, now: MonotonicTime) {
+  claim every id in 0..@machines.size { @has_wound_down(id, @operators[id] == desk, old self, now) }
+
   wind_down(@site, edit @machines, @held_by(desk), now)
 }
 
@@ -453,6 +521,10 @@ pub fn Plant.lose_machine(edit self, id: MachineId, now: MonotonicTime) {
   claim every other in 0..@machines.size {
     (other == id and (old @machines)[id].motion is not :running)
       or @has_wound_down(other, was_moving and (old self).group(id).has(other), old self, now)
+  }
+
+  claim every other in 0..@machines.size {
+    other == id or @machines[other].order == (old @machines)[other].order
   }
 
   if @machines[id].is_active() { wind_down(@site, edit @machines, @group(id), now) }
@@ -489,7 +561,54 @@ pub spec fn Plant.has_advanced(self, id: MachineId, before: Plant, now: Monotoni
   if is_due {
     @machines[id].was_told_to_stop(before.machines[id])
   } else {
+    @has_followed_its_air(id, before)
+  }
+}
+
+// If it was a running doser, and a pipe of its has no air now, it has been told to stop. Otherwise
+// it's untouched.
+pub spec fn Plant.has_followed_its_air(self, id: MachineId, before: Plant) -> Bool {
+  if id >= @machines.size or id >= before.machines.size { return false }
+  if @site.machines[id].kind is :doser
+      and before.machines[id].motion is (:running | :winding_down(_))
+      and is_on_a_still_pipe(@site, @machines, id) {
+    @machines[id].was_told_to_stop(before.machines[id])
+  } else {
     @machines[id] == before.machines[id]
+  }
+}
+
+// No doser is to run without air, and each pipe's feed fits what its machines are doing.
+pub spec fn Plant.is_tended(self) -> Bool {
+  (every id in 0..@machines.size {
+    if @site.machines[id].kind is :doser and @machines[id].motion is (:running | :winding_down(_)) {
+      not is_on_a_still_pipe(@site, @machines, id)
+    }
+  })
+    and every pipe in 0..@feed.size {
+      @feed[pipe].fits(is_dosing(@site, @machines, pipe), has_air(@site, @machines, pipe))
+    }
+}
+
+pub spec fn Plant.has_timed_purge(self, pipe: PipeId, before: Plant, now: MonotonicTime) -> Bool {
+  pipe < @feed.size
+    and pipe < before.feed.size
+    and @feed[pipe].follows(
+      before.feed[pipe],
+      is_dosing(@site, @machines, pipe),
+      @site.purge_time,
+      now,
+    )
+}
+
+// Nothing has been heard from a machine, and none has come to rest or left it.
+spec fn has_heard_nothing(machines: [Machine], before: [Machine]) -> Bool {
+  machines.size == before.size and every id in 0..machines.size {
+    (machines[id].motion is :stopped) == (before[id].motion is :stopped)
+      and machines[id].stopped_at == before[id].stopped_at
+      and machines[id].confirmed_number == before[id].confirmed_number
+      and machines[id].reported_values == before[id].reported_values
+      and (machines[id].order is none) == (before[id].order is none)
   }
 }
 
@@ -521,42 +640,120 @@ pub fn Plant.is_waiting_on_time(self) -> Bool {
 pub fn Plant.advance(edit self, now: MonotonicTime) {
   claim every id in 0..@machines.size { @has_advanced(id, old self, now) }
   claim @operators == old @operators
+  claim has_heard_nothing(@machines, old @machines)
+  claim @is_tended()
+  claim every pipe in 0..@feed.size { @has_timed_purge(pipe, old self, now) }
   claim every id in 0..@machines.size {
-    (@machines[id].motion is :stopped) == ((old @machines)[id].motion is :stopped)
-      and @machines[id].stopped_at == (old @machines)[id].stopped_at
-      and (@machines[id].order is none) == ((old @machines)[id].order is none)
+    if (old @machines)[id].motion is :running
+        and not (@site.machines[id].kind is :doser
+          and is_on_a_still_pipe(@site, old @machines, id)) {
+      @machines[id] == (old @machines)[id]
+    }
   }
 
   @tend_pipes(now)
-  for id in 0..@machines.size {
-    invariant every done in 0..id { @has_advanced(done, old self, now) }
-    invariant every rest in id..@machines.size { @machines[rest] == (old @machines)[rest] }
-    invariant every each in 0..@machines.size {
-      @machines[each].is_active() == (old @machines)[each].is_active()
-        and @machines[each].stopped_at == (old @machines)[each].stopped_at
-        and (@machines[each].order is none) == ((old @machines)[each].order is none)
-    }
-
-    if ordered_stop.is_due(@site, @machines, @feed, id, now) { @machines[id].stop() }
+  spec tended = self
+  @stop_those_due(now)
+  spec stopped = self
+  prove every pipe in 0..@feed.size {
+    is_dosing(@site, @machines, pipe) == is_dosing(@site, tended.machines, pipe)
+      and if has_air(@site, @machines, pipe) { has_air(@site, tended.machines, pipe) }
   }
 
   // A blower that has reached its deadline may have cut a purge short.
   @tend_pipes(now)
+  prove every pipe in 0..@feed.size { (@feed[pipe] is :clear) == (tended.feed[pipe] is :clear) }
+  prove every id in 0..@machines.size {
+    ordered_stop.is_safe_to_stop(@site, old @machines, @feed, id, now)
+      == ordered_stop.is_safe_to_stop(@site, tended.machines, tended.feed, id, now)
+  }
+
+  prove every id in 0..@machines.size {
+    is_on_a_still_pipe(@site, @machines, id) == is_on_a_still_pipe(@site, stopped.machines, id)
+      and if is_on_a_still_pipe(@site, tended.machines, id) {
+        is_on_a_still_pipe(@site, @machines, id)
+      }
+  }
+}
+
+spec fn Plant.has_stopped_if_due(self, id: MachineId, before: Plant, now: MonotonicTime) -> Bool {
+  if id >= @machines.size or id >= before.machines.size { return false }
+  is_due = before.machines[id].motion is :winding_down(deadline)
+    and (now >= deadline
+      or ordered_stop.is_safe_to_stop(before.site, before.machines, before.feed, id, now))
+  if is_due {
+    @machines[id].was_told_to_stop(before.machines[id])
+      and @machines[id].values == before.machines[id].values
+  } else {
+    @machines[id] == before.machines[id]
+  }
+}
+
+fn Plant.stop_those_due(edit self, now: MonotonicTime) {
+  claim every id in 0..@machines.size { @has_stopped_if_due(id, old self, now) }
+  claim has_heard_nothing(@machines, old @machines)
+
+  for id in 0..@machines.size {
+    invariant every done in 0..id { @has_stopped_if_due(done, old self, now) }
+    invariant every rest in id..@machines.size { @machines[rest] == (old @machines)[rest] }
+    invariant has_heard_nothing(@machines, old @machines)
+
+    if ordered_stop.is_due(@site, @machines, @feed, id, now) { @machines[id].stop() }
+  }
 }
 
 // Brings each pipe's feed up to date, and stops each doser that has lost its air. This follows a
 // whole message, and not each machine's part in it, so that a doser that the message itself stops
 // gets just the one order.
 pub fn Plant.tend_pipes(edit self, now: MonotonicTime) {
-  has_air = air_by_pipe(@site, @machines)
-  is_dosing = dosing_by_pipe(@site, @machines)
+  claim @is_tended()
+  claim every id in 0..@machines.size { @has_followed_its_air(id, old self) }
+  claim every pipe in 0..@feed.size { @has_timed_purge(pipe, old self, now) }
+  claim every pipe in 0..@feed.size {
+    is_dosing(@site, @machines, pipe) == is_dosing(@site, old @machines, pipe)
+      and has_air(@site, @machines, pipe) == has_air(@site, old @machines, pipe)
+      and @feed[pipe] == (old @feed)[pipe].next(
+        is_dosing(@site, @machines, pipe),
+        has_air(@site, @machines, pipe),
+        @site.purge_time,
+        now,
+      )
+  }
+
+  claim every id in 0..@machines.size {
+    is_on_a_still_pipe(@site, @machines, id) == is_on_a_still_pipe(@site, old @machines, id)
+  }
+
+  claim @operators == old @operators
+  claim has_heard_nothing(@machines, old @machines)
+
+  is_blown = air_by_pipe(@site, @machines)
+  is_dosed = dosing_by_pipe(@site, @machines)
   for pipe in 0..@feed.size {
-    @feed[pipe] = @feed[pipe].next(is_dosing[pipe], has_air[pipe], @site.purge_time, now)
+    @feed[pipe] = @feed[pipe].next(is_dosed[pipe], is_blown[pipe], @site.purge_time, now)
   }
 
   for id in 0..@machines.size {
+    invariant every done in 0..id {
+      if @site.machines[done].kind is :doser
+          and (old @machines)[done].motion is (:running | :winding_down(_))
+          and is_on_a_still_pipe(@site, old @machines, done) {
+        @machines[done].was_told_to_stop((old @machines)[done])
+      } else {
+        @machines[done] == (old @machines)[done]
+      }
+    }
+
+    invariant every rest in id..@machines.size { @machines[rest] == (old @machines)[rest] }
+    invariant has_heard_nothing(@machines, old @machines)
+
     is_feeding = @site.machines[id].kind is :doser and @machines[id].is_driven()
-    if is_feeding and @site.pipes_of(id).any(pipe => not has_air[pipe]) { @machines[id].stop() }
+    if is_feeding and @site.pipes_of(id).any(pipe => not is_blown[pipe]) { @machines[id].stop() }
+  }
+
+  prove every pipe in 0..@feed.size {
+    is_dosing(@site, @machines, pipe) == is_dosed[pipe]
+      and has_air(@site, @machines, pipe) == is_blown[pipe]
   }
 }
 
@@ -564,6 +761,7 @@ fn wind_down(site: Site, edit machines: [Machine], members: [MachineId], now: Mo
   require machines.size == site.machines.size
   claim every id in 0..machines.size {
     machines[id].values == (old machines)[id].values
+      and machines[id].order == (old machines)[id].order
       and if members.has(id) and (old machines)[id].motion is :running {
         machines[id].motion is :winding_down(deadline)
           and deadline == now + ordered_stop.longest_wait(site, id)

@@ -3,6 +3,7 @@ import ./controls { Controls }
 import ./groups { group_is_kept }
 import ./machine { Status }
 import ./ordered_stop
+import ./pipes { has_air, is_dosing, is_on_a_loaded_pipe, is_on_a_still_pipe }
 import ./plant { Plant, Refusal }
 import ./protocol { Command, Message }
 import ./site { Client, Desk, Level, MachineId, Site }
@@ -17,6 +18,17 @@ pub type Relay { pub readonly plant: Plant, panels: [Panel; 3] }
   claim every panel in @panels {
     if panel.request is some(id) { id < @plant.machines.size }
   }
+  claim @plant.is_tended()
+  // No doser is left with an order to run while one of its pipes has no air, and none may be moving
+  // while one is thought to be clear.
+  claim every id in 0..@plant.machines.size {
+    every pipe in 0..@plant.feed.size {
+      if @plant.site.machines[id].kind is :doser and @plant.site.is_on(id, pipe) {
+        (@plant.machines[id].order?.is_run != true or has_air(@plant.site, @plant.machines, pipe))
+          and (@plant.machines[id].motion is :stopped or @plant.feed[pipe] is :loaded)
+      }
+    }
+  }
   // Neither a lost client nor the passing of time starts, sets, locks or unlocks a machine, or
   // gives it to a desk.
   claim every pub method except [handle] {
@@ -29,6 +41,7 @@ pub type Relay { pub readonly plant: Plant, panels: [Panel; 3] }
 
 pub fn Relay.new(take site: Site) -> Relay {
   claim every desk: Desk { result.controls_of(desk).is_blank() }
+  claim every feed in result.plant.feed { feed is :clear }
 
   Relay { plant: Plant(site), panels: [Panel {}, Panel {}, Panel {}] }
 }
@@ -138,12 +151,65 @@ pub fn Relay.handle(edit self, message: Message, now: MonotonicTime) -> Reply {
     }
   }
 
-  // A desk can't affect a machine that it doesn't hold, except by a stop from the barge.
+  // A desk can't affect a machine that it doesn't hold, except by a stop from the barge, which may
+  // take a doser's air. A `finish` also checks the time, so another ordered stop may move on.
   claim if message is :command(desk, command) {
     every id in 0..@plant.machines.size {
       @plant.operators[id] == desk
         or (desk is :barge and asks_to_stop(command, id))
+        or (desk is :barge and command is :stop(_) and @plant.has_followed_its_air(id, old @plant))
+        or (command is (:finish(_) | :finish_all)
+          and has_only_moved_on(@plant, old @plant, id, now))
         or @plant.machines[id] == (old @plant).machines[id]
+    }
+  }
+
+  // A `stop` or a `set` that takes a pipe's air away stops its dosers, and nothing else.
+  claim if message is :command(_, :stop(named) | :set(named, _, _)) {
+    every id in 0..@plant.machines.size {
+      id == named or @plant.has_followed_its_air(id, old @plant)
+    }
+  }
+
+  // No desk changes a selector's setting while one of its pipes is loaded.
+  claim if message is :command(_, _) {
+    every id in 0..@plant.machines.size {
+      if @plant.site.machines[id].kind is :selector
+          and is_on_a_loaded_pipe(@plant.site, (old @plant).feed, id) {
+        @plant.machines[id].values == (old @plant).machines[id].values
+      }
+    }
+  }
+
+  // Only a full purge, or the barge's word, clears a loaded pipe.
+  claim every pipe in 0..@plant.feed.size {
+    if message is :command(:barge, :cleared(named)) and named == pipe and result is :done {
+      @plant.feed[pipe] is :clear
+    } else {
+      @plant.feed[pipe] == (old @plant).feed[pipe] or @plant.has_timed_purge(pipe, old @plant, now)
+    }
+  }
+
+  claim if message is :command(desk, :cleared(pipe)) {
+    @plant.machines == (old @plant).machines
+      and (result is :done)
+        == (desk is :barge and not is_dosing(@plant.site, @plant.machines, pipe))
+  }
+
+  // The holder's `finish` begins an ordered stop of just what it names.
+  claim if message is :command(desk, :finish(named)) {
+    if (old @plant).operators[named] == desk {
+      result is :done and every id in 0..@plant.machines.size {
+        has_finished(@plant, old @plant, id, (old @plant).group(named).has(id), now)
+      }
+    } else {
+      result is :refused(_) and identical(@plant, old @plant)
+    }
+  }
+
+  claim if message is :command(desk, :finish_all) {
+    result is :done and every id in 0..@plant.machines.size {
+      has_finished(@plant, old @plant, id, (old @plant).operators[id] == desk, now)
     }
   }
 
@@ -246,10 +312,12 @@ spec fn has_recorded(plant: Plant, before: Plant, sender: MachineId, status: Sta
     if id == sender {
       is_latest = status.number == (earlier.order?.number else 0)
       machine.confirmed_number == status.number
+        and machine.reported_values == status.values
         and machine.values == (if is_latest { status.values } else { earlier.values })
         and (machine.motion is :stopped) == earlier.is_shown_at_rest_by(status)
     } else {
       machine.confirmed_number == earlier.confirmed_number
+        and machine.reported_values == earlier.reported_values
         and machine.values == earlier.values
         and (machine.motion is :stopped) == (earlier.motion is :stopped)
     }
@@ -257,7 +325,7 @@ spec fn has_recorded(plant: Plant, before: Plant, sender: MachineId, status: Sta
 }
 
 // If a machine trips or starts by itself, it's told to stop, and all that's tied to it begins an
-// ordered stop. Whatever else is running goes on.
+// ordered stop. Whatever else is running goes on, except a doser that has lost its air.
 spec fn follows_from_status(
   plant: Plant,
   before: Plant,
@@ -277,18 +345,22 @@ spec fn follows_from_status(
       } else if is_tied {
         plant.has_begun_to_stop(id, before, now)
       } else {
-        runs_on(plant, before, id)
+        if before.machines[id].motion is :running { plant.has_followed_its_air(id, before) }
       }
   }
 }
 
 fn Relay.hear_status(edit self, id: MachineId, status: Status, now: MonotonicTime) -> Reply {
+  claim if succeeds {
+    every pipe in 0..@plant.feed.size { @plant.has_timed_purge(pipe, old @plant, now) }
+  }
+
   claim if succeeds { has_recorded(@plant, old @plant, id, status) }
   claim if succeeds { follows_from_status(@plant, old @plant, id, status, now) }
 
   @plant.report(id, status, now)
   spec reported = @plant
-  @advance(now)
+  @plant.advance(now)
   proof group_is_kept(@plant.site, reported.machines, @plant.machines, id)
   :done
 }
@@ -302,8 +374,7 @@ inline fn Relay.run_command(edit self, desk: Desk, command: Command, now: Monoto
 
       // The lever has moved even if this is refused, and its old position mustn't go on matching.
       panel.controls.edit_value(controls => controls.move_lever(id, at, value))
-      @plant.set(desk, id, at, value, moved_from) catch :not_yours { return :noted }
-      @plant.tend_pipes(now)
+      @set(desk, id, at, value, moved_from, now) catch :not_yours { return :noted }
     }
     :bad_set(id, at) => {
       panel.controls.edit_value(controls => controls.forget_lever(id, at))
@@ -315,24 +386,14 @@ inline fn Relay.run_command(edit self, desk: Desk, command: Command, now: Monoto
       @plant.take_over(desk, id, panel.controls)
       if panel.request is some(wanted) and @plant.operators[wanted] == desk { panel.request = none }
     }
-    :start(id) => {
-      @plant.start(desk, id)
-      @plant.tend_pipes(now)
-    }
+    :start(id) => @start(desk, id, now)
     :stop(id) => {
-      @plant.stop(desk, id)
-      @plant.tend_pipes(now)
+      @stop(desk, id, now)
       if not @plant.machines[id].is_online() { return :undelivered }
     }
     :stop_all => return @stop_all(desk, now)
-    :finish(id) => {
-      @plant.finish(desk, id, now)
-      @plant.advance(now)
-    }
-    :finish_all => {
-      @plant.finish_all(desk, now)
-      @plant.advance(now)
-    }
+    :finish(id) => @finish(desk, id, now)
+    :finish_all => @finish_all(desk, now)
     :unlock(id) => @plant.unlock(desk, id)
     :unlock_all => for id in 0..@plant.machines.size {
       invariant every each in 0..@plant.machines.size {
@@ -346,6 +407,144 @@ inline fn Relay.run_command(edit self, desk: Desk, command: Command, now: Monoto
   }
 
   :done
+}
+
+// No desk's levers or machines are different, and no purge has been cut short or put off.
+spec fn Relay.has_kept_desks_and_purges(self, before: Relay, now: MonotonicTime) -> Bool {
+  identical(@panels, before.panels)
+    and @plant.operators == before.plant.operators
+    and every pipe in 0..@plant.feed.size { @plant.has_timed_purge(pipe, before.plant, now) }
+}
+
+// The other machines are as they were, but for dosers that have lost their air. Those are the
+// desk's own, unless it's the barge.
+spec fn has_spared_the_rest(plant: Plant, before: Plant, desk: Desk, named: MachineId) -> Bool {
+  plant.machines.size == before.machines.size and every id in 0..plant.machines.size {
+    id == named
+      or (plant.has_followed_its_air(id, before)
+        and plant.machines[id].values == before.machines[id].values
+        and plant.locked.has(id) == before.locked.has(id)
+        and (desk is :barge
+          or plant.operators[id] == desk
+          or plant.machines[id] == before.machines[id]))
+  }
+}
+
+fn Relay.set(
+  edit self,
+  desk: Desk,
+  id: MachineId,
+  at: Size,
+  value: Level,
+  moved_from: Level?,
+  now: MonotonicTime,
+) {
+  require id < @plant.machines.size and at < @plant.site.machines[id].settings.size
+  claim succeeds == (old @plant).accepts_set(desk, id, at, value, moved_from)
+  claim if fails {
+    identical(self, old self)
+  } else {
+    @plant.has_set(id, at, value, old @plant)
+      and has_spared_the_rest(@plant, old @plant, desk, id)
+      and @has_kept_desks_and_purges(old self, now)
+  }
+
+  claim every other in 0..@plant.machines.size {
+    @plant.operators[other] == desk or @plant.machines[other] == (old @plant).machines[other]
+  }
+
+  @plant.set(desk, id, at, value, moved_from)
+  @plant.tend_pipes(now)
+}
+
+fn Relay.start(edit self, desk: Desk, id: MachineId, now: MonotonicTime) {
+  require id < @plant.machines.size
+  claim succeeds == (old @plant).accepts_start(desk, id)
+  claim if fails {
+    identical(self, old self)
+  } else {
+    @plant.has_started(id, old @plant)
+      and not @plant.locked.has(id)
+      and @has_kept_desks_and_purges(old self, now)
+  }
+
+  @plant.start(desk, id)
+  spec started = @plant
+  prove every each in 0..@plant.machines.size {
+    if @plant.site.machines[each].kind is :doser
+        and @plant.machines[each].motion is (:running | :winding_down(_)) {
+      not is_on_a_still_pipe(@plant.site, @plant.machines, each)
+    }
+  }
+
+  @plant.tend_pipes(now)
+  prove every each in 0..@plant.machines.size { @plant.machines[each] == started.machines[each] }
+}
+
+fn Relay.stop(edit self, desk: Desk, id: MachineId, now: MonotonicTime) {
+  require id < @plant.machines.size
+  claim succeeds == (desk is :barge or (old @plant).operators[id] == desk)
+  claim if fails {
+    identical(self, old self)
+  } else {
+    has_stopped_if_allowed(@plant, old @plant, desk, id)
+      and has_spared_the_rest(@plant, old @plant, desk, id)
+      and @has_kept_desks_and_purges(old self, now)
+  }
+
+  claim (@plant.machines[id].order is none) == ((old @plant).machines[id].order is none)
+
+  @plant.stop(desk, id)
+  @plant.tend_pipes(now)
+}
+
+fn Relay.finish(edit self, desk: Desk, id: MachineId, now: MonotonicTime) {
+  require id < @plant.machines.size
+  claim succeeds == ((old @plant).operators[id] == desk)
+  claim if fails {
+    identical(self, old self)
+  } else {
+    @has_kept_desks_and_purges(old self, now) and every other in 0..@plant.machines.size {
+      has_finished(@plant, old @plant, other, (old @plant).group(id).has(other), now)
+    }
+  }
+
+  claim if succeeds { has_only_wound_down(@plant, old @plant, desk, now) }
+
+  @plant.finish(desk, id, now)
+  @plant.advance(now)
+}
+
+fn Relay.finish_all(edit self, desk: Desk, now: MonotonicTime) {
+  claim every id in 0..@plant.machines.size {
+    has_finished(@plant, old @plant, id, (old @plant).operators[id] == desk, now)
+  }
+
+  claim @has_kept_desks_and_purges(old self, now)
+  claim has_only_wound_down(@plant, old @plant, desk, now)
+
+  @plant.finish_all(desk, now)
+  @plant.advance(now)
+}
+
+spec fn has_only_wound_down(plant: Plant, before: Plant, desk: Desk, now: MonotonicTime) -> Bool {
+  plant.has_only_slowed(before) and every id in 0..plant.machines.size {
+    plant.machines[id].values == before.machines[id].values
+      and plant.locked.has(id) == before.locked.has(id)
+      and ((plant.operators[id] == desk and not before.locked.has(id))
+        or has_only_moved_on(plant, before, id, now))
+  }
+}
+
+// It's untouched, unless it was in an ordered stop already and its turn has come.
+spec fn has_only_moved_on(plant: Plant, before: Plant, id: MachineId, now: MonotonicTime) -> Bool {
+  id < plant.machines.size
+    and id < before.machines.size
+    and if before.machines[id].motion is :winding_down(_) {
+      plant.has_advanced(id, before, now)
+    } else {
+      plant.machines[id] == before.machines[id]
+    }
 }
 
 spec fn has_stopped_if_allowed(plant: Plant, before: Plant, desk: Desk, id: MachineId) -> Bool {
@@ -362,7 +561,7 @@ spec fn has_stopped_if_allowed(plant: Plant, before: Plant, desk: Desk, id: Mach
 
 fn Relay.stop_all(edit self, desk: Desk, now: MonotonicTime) -> Reply {
   claim succeeds and result is not :refused(_)
-  claim @plant.operators == (old @plant).operators
+  claim @has_kept_desks_and_purges(old self, now)
   claim every id in 0..@plant.machines.size { has_stopped_if_allowed(@plant, old @plant, desk, id) }
   claim succeeds
     and (result is :undelivered)
@@ -383,7 +582,17 @@ fn Relay.stop_all(edit self, desk: Desk, now: MonotonicTime) -> Reply {
     if not @plant.machines[id].is_online() { reply = :undelivered }
   }
 
+  // A doser that's still to run has the same operator as its blowers, so they weren't stopped.
+  prove every id in 0..@plant.machines.size {
+    if @plant.site.machines[id].kind is :doser
+        and @plant.machines[id].motion is (:running | :winding_down(_)) {
+      not is_on_a_still_pipe(@plant.site, @plant.machines, id)
+    }
+  }
+
+  spec stopped = @plant
   @plant.tend_pipes(now)
+  prove every id in 0..@plant.machines.size { @plant.machines[id] == stopped.machines[id] }
   reply
 }
 
@@ -394,10 +603,23 @@ spec fn runs_on(plant: Plant, before: Plant, id: MachineId) -> Bool {
     and if before.machines[id].motion is :running { plant.machines[id] == before.machines[id] }
 }
 
+spec fn has_finished(
+  plant: Plant,
+  before: Plant,
+  id: MachineId,
+  is_part: Bool,
+  now: MonotonicTime,
+) -> Bool {
+  if is_part { plant.has_begun_to_stop(id, before, now) } else { runs_on(plant, before, id) }
+}
+
 pub fn Relay.lose(edit self, client: Client, now: MonotonicTime) {
   require if client is :machine(id) { id < @plant.machines.size }
   claim never panics except [machine.Machine.send_order]
   claim terminates
+
+  // A loss neither clears a pipe before its purge is over, nor holds up a purge that has air.
+  claim every pipe in 0..@plant.feed.size { @plant.has_timed_purge(pipe, old @plant, now) }
 
   // All that a lost desk was running begins its ordered stop, and is held by nobody. What the
   // others are running goes on.
@@ -448,13 +670,15 @@ pub fn Relay.lose(edit self, client: Client, now: MonotonicTime) {
     }
   }
 
-  @advance(now)
+  @plant.advance(now)
 }
 
 pub fn Relay.advance(edit self, now: MonotonicTime) {
   claim never panics except [machine.Machine.send_order]
   claim terminates
   claim every id in 0..@plant.machines.size { @plant.has_advanced(id, old @plant, now) }
+  claim every id in 0..@plant.machines.size { runs_on(@plant, old @plant, id) }
+  claim every pipe in 0..@plant.feed.size { @plant.has_timed_purge(pipe, old @plant, now) }
   claim @plant.operators == (old @plant).operators and identical(@panels, old @panels)
 
   @plant.advance(now)

@@ -98,6 +98,14 @@ pub type Site {
       @sharing[a][b] == @machines[a].pipes.any(pipe => @machines[b].pipes.has(pipe))
     }
   }
+  claim every machine in @machines {
+    every name in machine.pipes { @pipe_names.has(name) }
+  }
+  claim every id in 0..@machines.size {
+    every pipe in 0..@pipe_names.size {
+      @pipe_ids[id].has(pipe) == @machines[id].pipes.has(@pipe_names[pipe])
+    }
+  }
 
 pub fn Site.new(file: SiteFile) -> Site {
   machines = file.machines
@@ -126,6 +134,7 @@ pub spec fn Site.is_on(self, id: MachineId, pipe: PipeId) -> Bool {
 pub fn Site.pipes_of(self, id: MachineId) -> [PipeId] {
   require id < @machines.size
   claim every pipe in result { pipe < @pipe_names.size }
+  claim every pipe in 0..@pipe_names.size { result.has(pipe) == @is_on(id, pipe) }
 
   @pipe_ids[id]
 }
