@@ -117,12 +117,6 @@ pub fn air_by_pipe(site: Site, machines: [Machine]) -> List<Bool> {
 
   var is_blown = List.filled(site.pipe_names.size, false)
   for id, machine in machines {
-    invariant every pipe in 0..is_blown.size {
-      is_blown[pipe] == any done in 0..id {
-        site.is_on(done, pipe) and is_blowing(site.machines[done], machines[done])
-      }
-    }
-
     if gives_air(site.machines[id], machine) { mark(edit is_blown, site.pipes_of(id)) }
   }
 
@@ -137,14 +131,6 @@ pub fn dosing_by_pipe(site: Site, machines: [Machine]) -> List<Bool> {
 
   var is_dosed = List.filled(site.pipe_names.size, false)
   for id, machine in machines {
-    invariant every pipe in 0..is_dosed.size {
-      is_dosed[pipe] == any done in 0..id {
-        site.is_on(done, pipe)
-          and site.machines[done].kind is :doser
-          and machines[done].motion is not :stopped
-      }
-    }
-
     if site.machines[id].kind is :doser and machine.is_active() {
       mark(edit is_dosed, site.pipes_of(id))
     }

@@ -206,6 +206,8 @@ pub fn Plant.take_over(edit self, desk: Desk, id: MachineId, controls: Controls)
   if @operators[id] == desk { return }
   members = @group(id)
   proof sharing_is_mutual(@site)
+
+  // The whole group has one operator, so the newcomer holds none of it yet.
   proof has_one_operator(self, members, members.size)
   for member in members { @match_controls(member, controls) }
   assign(edit @operators, members, desk)
