@@ -78,6 +78,7 @@ class Desk:
         self.reader, self.writer = await asyncio.open_connection("127.0.0.1", PORT)
         self.links = {}
         self.advice = {}
+        self.pipes = {}
         self.writer.write(hello(name))
         assert await self.reply() == "ok"
         return self
@@ -89,6 +90,8 @@ class Desk:
                 self.links[words[1]] = words[4]
             elif words[0] == "guide":
                 self.advice[words[1], words[2]] = words[3]
+            elif words[0] == "pipe":
+                self.pipes[words[1]] = " ".join(words[2:])
             elif words[0] in ("ok", "no", "bye"):
                 return " ".join(words)
 
@@ -190,6 +193,28 @@ async def stop_from_a_barge_that_hangs_up(holder):
     await flooding
 
 
+async def clear_the_pipes_by_hand(holder):
+    await holder.until_steady()
+    barge = await Desk().dial("barge")
+    assert list(barge.pipes) == list(dict.fromkeys(pipe for n in range(256) for pipe in pipes_of(n)))
+    dosed = {pipe for n in range(0, 256, 3) for pipe in pipes_of(n)}
+    assert {pipe for pipe, state in barge.pipes.items() if state == "still loaded"} == dosed
+    await timed(f"{len(barge.pipes)} pipes cleared", barge.expect("ok", [f"cleared {pipe}" for pipe in barge.pipes]))
+    assert set(barge.pipes.values()) == {"still clear"}
+    await barge.expect("ok", ["unlock all"])
+
+
+async def finish_a_meal(holder, line):
+    await holder.start_everything()
+    assert holder.pipes["manifold"] == "air loaded"
+    stopped_stages.clear()
+    await holder.expect("ok", [line])
+    await timed(line, until_stopped())
+    assert stopped_stages == sorted(stopped_stages)
+    await holder.until_steady()
+    assert set(holder.pipes.values()) == {"still clear"}
+
+
 async def lose_the_holder(holder):
     barge = await Desk().dial("barge")
     await barge.expect("ok", ["unlock all"])
@@ -207,6 +232,9 @@ async def play(relay):
     await guide_the_holder_back(second)
     await stop_from_a_barge_that_reads_nothing(second)
     await stop_from_a_barge_that_hangs_up(second)
+    await clear_the_pipes_by_hand(second)
+    for line in [f"finish {MACHINES[0]}", "finish all"]:
+        await finish_a_meal(second, line)
     await lose_the_holder(second)
     relay.terminate()
     await asyncio.gather(*machines)
