@@ -513,7 +513,7 @@ pub fn Plant.finish_all(edit self, desk: Desk, now: MonotonicTime) {
   wind_down(@site, edit @machines, @held_by(desk), now)
 }
 
-// The rest of its group stops too, or a doser could go on feeding a pipe that has no air.
+// The rest of its group stops too, since nobody knows what it's doing to their pipes.
 pub fn Plant.lose_machine(edit self, id: MachineId, now: MonotonicTime) {
   require id < @machines.size
   spec was_moving = (old @machines)[id].motion is not :stopped
@@ -575,6 +575,7 @@ pub spec fn Plant.has_followed_its_air(self, id: MachineId, before: Plant) -> Bo
       and before.machines[id].motion is (:running | :winding_down(_))
       and is_on_a_still_pipe(@site, @machines, id) {
     @machines[id].was_told_to_stop(before.machines[id])
+      and @machines[id].values == before.machines[id].values
   } else {
     @machines[id] == before.machines[id]
   }
@@ -657,6 +658,8 @@ pub fn Plant.advance(edit self, now: MonotonicTime) {
   spec tended = self
   @stop_those_due(now)
   spec stopped = self
+
+  // A stop can only take air away, so tending the pipes again clears no more of them.
   prove every pipe in 0..@feed.size {
     is_dosing(@site, @machines, pipe) == is_dosing(@site, tended.machines, pipe)
       and if has_air(@site, @machines, pipe) { has_air(@site, tended.machines, pipe) }

@@ -422,7 +422,6 @@ spec fn has_spared_the_rest(plant: Plant, before: Plant, desk: Desk, named: Mach
   plant.machines.size == before.machines.size and every id in 0..plant.machines.size {
     id == named
       or (plant.has_followed_its_air(id, before)
-        and plant.machines[id].values == before.machines[id].values
         and plant.locked.has(id) == before.locked.has(id)
         and (desk is :barge
           or plant.operators[id] == desk
