@@ -1,6 +1,6 @@
 # Who Has the Feed Controls
 
-A TCP relay that passes a fish farm's dosers, blowers and selectors between the barge and two shore desks. It forwards the commands of whoever holds a machine, while the others watch. Machines that running pipes tie together change hands together, once the newcomer's levers match them. A lost desk triggers an ordered stop, and the barge can stop anything.
+A TCP relay that passes a fish farm's dosers, blowers and selectors between the barge and two shore desks. It forwards the commands of whoever holds a machine, while the others watch. Machines that running pipes tie together change hands together, once the newcomer's levers match them. A doser runs only with air under it, and the pen can't change while there's feed in the pipe. A lost desk or a `finish` triggers an ordered stop, and the barge can stop anything.
 
 ## Running it
 
@@ -39,16 +39,23 @@ say $blower 'status 3 stopped speed=60'    # order 3 stop speed=60
 kill $!
 ```
 
-- `--site` names a file like [site.json](site.json). It gives each machine's kind (`doser`, `blower` or `selector`), its pipes and its settings, and how long a blower needs to clear a pipe. There can be 256 machines, each with 16 pipes and 16 settings. Values are whole numbers, within a billion of zero.
+- `--site` names a file like [site.json](site.json). It gives each machine's kind (`doser`, `blower` or `selector`), its pipes and its settings, and how long a blower needs to clear a pipe. There can be 256 machines, each with 16 pipes and 16 settings. Values are whole numbers, within a billion of zero. A blower's setting may have a `floor`, the least value that carries feed, which has to be in its range.
 - `TOKENS` needs a token for every desk and machine. Make real ones from 16 random bytes each. The relay doesn't encrypt, so keep it on a private network or a VPN.
 - `--silence-limit` is how long a client may go without sending a whole line before it's lost. The default is 5s.
 
 ## Limits
 
 - A restart forgets locks, so **a lock doesn't make a machine safe to work on.**
+- Pipes are clear when the relay starts, so after a restart **a pipe that's shown as clear may still have feed in it.**
 - Shutting down makes no ordered stop, so do it between meals.
 - To feed without a broken machine, take it out of the site file.
-- Every order carries all of a machine's settings, so one that crosses the machine's report of its own change can undo that change. That includes a stop, even from the shore to a locked machine.
+- Every order carries all of a machine's settings, so one that crosses the machine's report of its own change can undo that change. That includes a `stop`, and it can happen to a selector whose pipe is loaded. The shore sends no order to a locked machine.
+
+## Air and feed
+
+A blower gives air while it's online, is `running` or `winding-down`, has confirmed its start, and is at or above each floor, both on the board and in its latest status. A pipe has air while any blower on it gives air, so one with no blower never has. When a pipe loses its air, its running dosers are told to stop at once.
+
+A pipe is loaded from when any doser on it may be moving. It's clear again once its dosers are all `stopped` and it has then had air for `purge_seconds` without a break, or when the barge says `cleared`. So after an emergency stop it stays loaded until it's blown out, and so may one whose ordered stop ran to its deadline.
 
 ## The protocol
 
@@ -63,12 +70,14 @@ The desks are `barge`, `shore-1` and `shore-2`.
 | A desk sends | To | Replies besides `ok` |
 |-|-|-|
 | `ping` | Show that it's still there | |
-| `set MACHINE SETTING VALUE` | Report a lever, whenever it moves. The holder's is forwarded | The first that fits of `no out-of-range`, `ok noted` for a watcher, `no offline`, `no locked` for the shore, `no unmatched` |
+| `set MACHINE SETTING VALUE` | Report a lever, whenever it moves. The holder's is forwarded | The first that fits of `no out-of-range`, `ok noted` for a watcher, `no offline`, `no locked` for the shore, `no unmatched`, `no loaded` if it would change a selector that's on a loaded pipe |
 | `request MACHINE`, `cancel` | Begin or end guidance | |
 | `take MACHINE` | Take it, and all that's tied to it. No machine is sent an order | `no unmatched`, `busy`, `offline` |
-| `start MACHINE` | Start it | `no not-yours`, `shared-pipe`, `locked`, `stopping`, `offline` |
-| `stop MACHINE`, `stop all` | Stop at once what it holds, or from the barge anything | `ok offline` if a machine can't be told until it's back; `no not-yours` |
+| `start MACHINE` | Start it | `no not-yours`, `shared-pipe`, `locked`, `stopping`, `offline`. After those, a stopped doser gets `no air` unless all its pipes have air, and then `no busy` unless their selectors are steady |
+| `stop MACHINE`, `stop all` | Stop at once what it holds, or from the barge anything. The shore's sends no order to a locked machine | `ok offline` if a machine can't be told until it's back; `no not-yours` |
+| `finish MACHINE`, `finish all` | Begin an ordered stop of it and all that's tied to it, or of all that the desk holds. The desk keeps them | `no not-yours`, even for the barge |
 | `unlock MACHINE`, `unlock all` | Let the shore start and set what the barge has stopped | `no barge-only` |
+| `cleared PIPE` | Say that the crew has emptied it by hand | The first that fits of `no unknown-pipe`, `no barge-only`, `no dosing` while a doser on it isn't `stopped` |
 
 A lever *matches* if it has been reported, is in range, and is within tolerance of the setting on the board. A holder's `set` is forwarded only if that lever matched just before the move, or its new value matches. So a matched lever can move any distance at once, but one that has come adrift moves nothing until it's back. It doesn't hinder another lever, a `start` or a `stop`. A lever's position is remembered even if its `set` is refused.
 
@@ -77,6 +86,7 @@ A line that can't be read gets `no bad-line`, `unknown-machine` or `unknown-sett
 | A desk is sent | Which says |
 |-|-|
 | `machine NAME HOLDER MOTION LINK LOCK SETTING=VALUE…` | HOLDER is a desk or `nobody`. MOTION is `stopped`, `running`, `winding-down` (awaiting its turn in an ordered stop) or `stopping`. LINK is `steady`, `busy` (an order is unconfirmed) or `offline`. LOCK is `free` or `locked` |
+| `pipe NAME AIR FEED` | AIR is `air` or `still`. FEED is `loaded` or `clear` |
 | `request DESK MACHINE…` | What that desk would take, or `none` |
 | `guide MACHINE SETTING ADVICE LOW HIGH` | Where a lever has to be. ADVICE is `report`, `raise`, `lower` or `matched` |
 | `handover MACHINE STATE` | `ready`, or why a `take` would be refused |
@@ -99,24 +109,28 @@ A machine is sent `order NUMBER run|stop SETTING=VALUE…`. Each order replaces 
 
 These are proved of the relay's record of the machines and the orders that it issues, for any site and any sequence of messages, lost clients and checks of the time:
 
-- **Who commands.** A machine has at most one operator, and a `take` is the only way to become it. Machines that share a running pipe have the same one. No other desk's command affects a machine, except a stop from the barge. A line speaks only for the client that sent it.
-- **Setting.** A `set` is carried out exactly when it's the holder's, it's in range, the machine is online and isn't locked against that desk, and that lever matches before or after the move. It changes that one setting and nothing else. No command changes a setting whose lever is out of tolerance both before and after it.
-- **Starting.** A `start` is carried out exactly when the desk holds the machine and all that's on its pipes, those are online and not winding down, and the machine isn't locked against that desk, stopping, or yet to confirm the stop that follows a trip or dialing in. It changes no setting and no other machine.
+- **Who commands.** A machine has at most one operator, and a `take` is the only way to become it. Machines that share a running pipe have the same one. No other desk's command affects a machine, except a stop from the barge, which may also take a doser's air. A `finish` checks the time too, so it may find that a turn has come in another ordered stop. A line speaks only for the client that sent it.
+- **Setting.** A `set` is carried out exactly when it's the holder's, it's in range, the machine is online and isn't locked against that desk, that lever matches before or after the move, and it wouldn't change a selector that's on a loaded pipe. It changes that one setting and no other, and stops only the dosers whose air it takes. No command changes a setting whose lever is out of tolerance both before and after it.
+- **Starting.** A `start` is carried out exactly when the desk holds the machine and all that's on its pipes, those are online and not winding down, and the machine isn't locked against that desk, stopping, or yet to confirm the stop that follows a trip or dialing in. A stopped doser also needs air in all its pipes, and their selectors steady. It changes no setting and no other machine.
+- **Air.** No doser is left with an order to run while one of its pipes has no air. A `stop`, a `set` or a status that only takes air away stops no other running machine, and locks no doser. Only a `start` runs one again.
+- **Feed.** A pipe is loaded while a doser on it may be moving, and nothing else loads it. No desk changes a selector's setting on the board while one of its pipes is loaded. A loaded pipe becomes clear only after the purge time with unbroken air and its dosers stopped, or by the barge's `cleared`, which is accepted exactly when they're stopped. The first check after a full purge clears it. If the purge time is 0, that it still needs air is only tested.
 - **Handover.** A newcomer's `take` succeeds exactly when each machine that's tied to it is steady, and each of the sender's own levers for them is in range and within tolerance. It hands over all of those machines and no others. It starts, stops and sets nothing, and issues no order, so it can't undo a change whose status is still on its way. A desk's levers move only by its own `set`, and one whose last value couldn't be read matches nothing.
-- **Stopping.** A stop from the barge or the holder always takes effect, and gives the machine a new stop order if it's online. The reply is `ok offline` exactly when one isn't. After the barge's, it gets no order to run until the barge unlocks or starts it. No other message lifts that lock, and nor does a lost connection. While it's locked, no command from the shore changes its settings or gives it any order but another stop. An `unlock` issues no order.
+- **Stopping.** A stop from the barge always takes effect, and gives the machine a new stop order if it's online. So does the holder's, unless it's the shore's and the machine is locked. The reply is `ok offline` exactly when one isn't. After the barge's, it gets no order to run until the barge unlocks or starts it. No other message lifts that lock, and nor does a lost connection. While it's locked, no command from the shore changes its settings or gives it any order. An `unlock` issues no order.
+- **Finishing.** The holder's `finish` begins an ordered stop of the machine and all that's tied to it, or of all that the desk holds, and whatever else is running goes on. Any other desk's `finish MACHINE` is refused. It changes no holder, lock or setting.
 - **A lost desk.** Its levers and request are forgotten, nobody holds its machines, and each that was running begins an ordered stop. What other desks are running goes on.
-- **A machine's fault.** If it trips, starts by itself or is lost while it may be moving, all that's tied to it begins an ordered stop. One that trips or starts by itself is told to stop at once. A pipe that a trip has brought to rest ties nothing. Whatever else is running goes on. The holder keeps them, unless it started by itself.
-- **An ordered stop.** A doser is stopped at once. A blower's deadline is the purge time plus 5 s, and a selector's is 5 s later. Nothing puts that off, and the first check at or after it orders the stop. A check ends a blower sooner only once its dosers have stopped and the purge time has passed, and a selector only once its blowers have stopped too.
+- **A machine's fault.** If it trips, starts by itself or is lost while it may be moving, all that's tied to it begins an ordered stop. One that trips or starts by itself is told to stop at once. A pipe that a trip has brought to rest ties nothing. Whatever else is running goes on, except a doser that has lost its air. The holder keeps them, unless it started by itself.
+- **An ordered stop.** A doser is stopped at once. A blower's deadline is the purge time plus 5 s, and a selector's is 5 s later. Nothing puts that off, and the first check at or after it orders the stop. A check ends a blower sooner only once its dosers have stopped, the purge time has passed and its pipes are clear. It ends a selector sooner only once its dosers and blowers have stopped, and the purge time has passed since the dosers did.
 - **The record.** A machine is steady only once its own status has confirmed the latest order, and its recorded settings are then those in its latest status. It may be moving from when it's told to start or says that it's running, until it says that it has stopped, in a status that didn't cross an order to start or stop on the wire.
 - **No crash.** Carrying out a message, a loss or a check always ends, and doesn't panic in the first 2^63 orders on a connection.
 
-The proofs stop at the record. They believe a machine's statuses, and don't know of one that's still on its way. So if a machine has just changed its own setting, levers are matched against the value that's still on the board.
+The proofs stop at the record. They believe a machine's statuses, and don't know of one that's still on its way. So if a machine has just changed its own setting, levers are matched against the value that's still on the board. Likewise, a blower that has slowed or gone silent gives air until the relay hears of it or loses it.
 
 ## What's only tested
 
-- All that touches the wire: signing in, keeping tokens out of replies and the log, ignoring a replaced connection, reading a line's words and passing them to the rules, noticing a lost client, checking the deadlines every 100 ms, and writing replies, orders and the board. So that a stop *arrives* is tested, including from a barge that reads nothing, hangs up at once, dials in again or has just been dropped, and during a flood from the shore or behind its own lines (test/barge_backlog.py).
+- All that touches the wire: signing in, keeping tokens out of replies and the log, ignoring a replaced connection, reading a line's words and passing them to the rules, noticing a lost client, checking the deadlines and purges every 100 ms, and writing replies, orders and the board. So that a stop *arrives* is tested, including from a barge that reads nothing, hangs up at once, dials in again or has just been dropped, and during a flood from the shore or behind its own lines (test/barge_backlog.py).
 - Guidance: that a newcomer who follows it gets just the machines that it was shown, and that a newcomer's or a holder's guides are right, however seldom it reads.
-- Which reply a `set` gets when it isn't carried out.
+- Which reply a `set`, `start`, `finish` or `cleared` gets when it isn't carried out.
+- That a desk's `pipe` lines are right, however seldom it reads. They're compared with a plain model on the drawn days below, where no doser may really be running without air once the wires are empty.
 - That the relay's record follows the real machines, through late statuses, skipped orders, trips, lost links and settings that they change themselves, and that feeding can always start again afterward. These days are drawn at random, on the sample site and on drawn ones with six machines and up to three settings each.
 - That a restarted relay stops what's running.
 - That a frozen desk or machine is lost in time, even while it's being sent news (test/frozen_client.py).
