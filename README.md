@@ -112,7 +112,7 @@ These are proved of the relay's record of the machines and the orders that it is
 - **Who commands.** A machine has at most one operator, and a `take` is the only way to become it. Machines that share a running pipe have the same one. No other desk's command affects a machine, except a stop from the barge, which may also take a doser's air. A `finish` checks the time too, so it may find that a turn has come in another ordered stop. A line speaks only for the client that sent it.
 - **Setting.** A `set` is carried out exactly when it's the holder's, it's in range, the machine is online and isn't locked against that desk, that lever matches before or after the move, and it wouldn't change a selector that's on a loaded pipe. It changes that one setting and no other, and stops only the dosers whose air it takes. No command changes a setting whose lever is out of tolerance both before and after it.
 - **Starting.** A `start` is carried out exactly when the desk holds the machine and all that's on its pipes, those are online and not winding down, and the machine isn't locked against that desk, stopping, or yet to confirm the stop that follows a trip or dialing in. A stopped doser also needs air in all its pipes, and their selectors steady. It changes no setting and no other machine.
-- **Air.** No doser is left with an order to run while one of its pipes has no air. A `stop`, a `set` or a status that only takes air away stops no other running machine, and locks no doser. Only a `start` runs one again.
+- **Air.** No doser is left with an order to run while one of its pipes has no air. A `stop`, a `set` or a status that only takes air away stops no running machine but the dosers that lose it and the one that the `stop` names, and locks none of those dosers. Only a `start` runs one again.
 - **Feed.** A pipe is loaded while a doser on it may be moving, and nothing else loads it. No desk changes a selector's setting on the board while one of its pipes is loaded. A loaded pipe becomes clear only after the purge time with unbroken air and its dosers stopped, or by the barge's `cleared`, which is accepted exactly when they're stopped. The first check after a full purge clears it. If the purge time is 0, that it still needs air is only tested.
 - **Handover.** A newcomer's `take` succeeds exactly when each machine that's tied to it is steady, and each of the sender's own levers for them is in range and within tolerance. It hands over all of those machines and no others. It starts, stops and sets nothing, and issues no order, so it can't undo a change whose status is still on its way. A desk's levers move only by its own `set`, and one whose last value couldn't be read matches nothing.
 - **Stopping.** A stop from the barge always takes effect, and gives the machine a new stop order if it's online. So does the holder's, unless it's the shore's and the machine is locked. The reply is `ok offline` exactly when one isn't. After the barge's, it gets no order to run until the barge unlocks or starts it. No other message lifts that lock, and nor does a lost connection. While it's locked, no command from the shore changes its settings or gives it any order. An `unlock` issues no order.
