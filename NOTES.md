@@ -1,8 +1,7 @@
 # Notes
 
 ## Open questions
-- **Does a blower give air while an order below its floor may still be on its way?** Here it does, if a later `set` has put the board back and its latest status is at or above the floor, since the ticket names just those two. So a doser can start just ahead of the dip, and is stopped when the blower reports it.
-- **With `purge_seconds` at 0, does a pipe need air to clear?** Here it does, if only for an instant, so an emergency stop still leaves it loaded.
+- **May a desk release a stopped machine whose pipe is running?** The ticket gives no reason to refuse, but that would leave a running pipe partly held by nobody, against rule 2. So here it gets `no shared-pipe`, after the ticket's own reasons, and `release all` keeps it.
 
 ## Rules that must always hold
 1. A machine has at most one operator, and nobody else can start it or change its settings.
@@ -15,6 +14,8 @@
 8. No doser is left with an order to run while one of its pipes has no air.
 9. No desk changes a selector's setting while one of its pipes is loaded.
 10. Only a full purge, or the barge's word, clears a loaded pipe.
+11. Only a machine's holder can release it, and a `release` gives no desk a machine.
+12. A `release` sends no order, and changes no setting or lock.
 
 ## Other rules
 - A pipe runs from when any machine on it is told to start until they've all said that they have stopped. A machine on several pipes makes them all run.
@@ -22,9 +23,11 @@
 - An offline machine blocks its pipes, since nobody knows that it has stopped. Nothing on them can start, and while they run they can't change hands. That can idle other pipes through a selector.
 - `start` and `stop` act on just the machine that's named, except that a pipe that loses its air has its running dosers told to stop at once. That locks nothing and stops nothing else, and they don't restart when the air returns.
 - A blower with no floor gives air at any setting. A doser that's on no pipe needs no air.
+- A blower's air goes by the board and its latest status alone, even while an earlier order below its floor may still be on its way.
 - A winding-down blower that dials in again gives air only once it has confirmed its order to run on the new connection.
 - A `start` of a doser that's already running gets `ok`, even while a selector is busy.
 - A break in the air, or a doser that moves, starts a purge over. A purge that's complete counts, even if the air ends before the next check of the time.
+- With `purge_seconds` at 0, a loaded pipe still needs an instant of air to clear, so an emergency stop leaves it loaded.
 - A `set` that leaves a selector where it is gets `ok`, even while a pipe is loaded. One that got `no loaded` is never carried out later.
 - The shore's `stop` sends no order to a locked machine, and gets the same reply as if it had. The barge's always sends one.
 - A machine that has just tripped or dialed in can't be started until it has confirmed its stop order. Until then `start` gets `no stopping`.
@@ -36,6 +39,7 @@
 - A `set` that was accepted just before the barge's stop stands, and the stop order carries it.
 - A handover needs no consent from the holder.
 - A desk has one request at a time. A request never transfers anything by itself, and `take` works without one.
+- `release` gives up just the machine that's named, and only while it's `stopped` and none of its pipes is running. Nothing on its pipes can then start until one desk holds them all again.
 - A lost desk's levers and request are forgotten, and its machines are held by nobody.
 - A client that dials in again replaces its old connection, which counts as lost.
 - A stop that comes late, on a connection that the barge has lost, is obeyed even if the barge has unlocked or started that machine since, on its new one.

@@ -49,6 +49,7 @@ kill $!
 - Pipes are clear when the relay starts, so after a restart **a pipe that's shown as clear may still have feed in it.**
 - Shutting down makes no ordered stop, so do it between meals.
 - To feed without a broken machine, take it out of the site file.
+- A blower's air goes by the board and its latest status alone. So if it's set below its floor and back before it confirms either, a doser may start just ahead of the dip in the air, and is stopped when the dip is reported.
 - Every order carries all of a machine's settings, so one that crosses the machine's report of its own change can undo that change. That includes a `stop`, and it can happen to a selector whose pipe is loaded. The shore sends no order to a locked machine.
 
 ## Air and feed
