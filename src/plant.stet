@@ -17,6 +17,7 @@ pub table Refusal | label: Str {
   offline         | "offline"
   busy            | "busy"
   unmatched       | "unmatched"
+  moving          | "moving"
   stopping        | "stopping"
   locked          | "locked"
   air             | "air"
@@ -211,6 +212,20 @@ pub fn Plant.take_over(edit self, desk: Desk, id: MachineId, controls: Controls)
   proof has_one_operator(self, members, members.size)
   for member in members { @match_controls(member, controls) }
   assign(edit @operators, members, desk)
+}
+
+pub fn Plant.release(edit self, desk: Desk, id: MachineId) {
+  require id < @machines.size
+
+  if @operators[id] != desk { fail Refusal.not_yours }
+  if @machines[id].is_active() { fail Refusal.moving }
+
+  // A running pipe has one operator, even for the machines on it that stand still.
+  for other, machine in @machines {
+    if machine.is_active() and @site.shares_pipe(id, other) { fail Refusal.shared_pipe }
+  }
+
+  @operators[id] = none
 }
 
 fn Plant.is_locked_against(self, desk: Desk, id: MachineId) -> Bool {

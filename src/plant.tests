@@ -93,6 +93,26 @@ test "a pipe runs until its machines say that they've stopped" {
   expect plant.group(doser_1) == [doser_1]
 }
 
+test "a stopped machine can't be released until its pipes have come to rest" {
+  var plant = plant_run_by(:shore_1, [blower_1])
+  match each(0..4) {
+    0 => plant.stop(:shore_1, blower_1)
+    1 => plant.finish(:shore_1, blower_1, at_second(0))
+    2 => plant.lose_machine(blower_1, at_second(0))
+    else => {}
+  }
+
+  before = copy plant
+  expect plant.release(:barge, each(doser_1, blower_1)) fails :not_yours
+  expect plant.release(:shore_1, blower_1) fails :moving
+  for id in [doser_1, selector] { expect plant.release(:shore_1, id) fails :shared_pipe }
+  expect plant == before
+
+  // The selector stands still, so the south pipe isn't running.
+  plant.release(:shore_1, doser_2)
+  expect plant.operators[doser_2] is none
+}
+
 test "a stop from the barge stays in force until the barge lifts it" {
   var plant = plant_run_by(:shore_1, [blower_1])
   plant.stop(:barge, blower_1)

@@ -9,6 +9,7 @@ pub type Command =
   | request(MachineId)
   | cancel
   | take_over(MachineId)
+  | release(MachineId)
   | start(MachineId)
   | stop(MachineId)
   | stop_all
@@ -32,8 +33,13 @@ fn Command.fits(self, site: Site) -> Bool {
   match self {
     :set(id, at, _) | :bad_set(id, at) =>
       id < site.machines.size and at < site.machines[id].settings.size
-    :request(id) | :take_over(id) | :start(id) | :stop(id) | :finish(id) | :unlock(id) =>
-      id < site.machines.size
+    :request(id)
+      | :take_over(id)
+      | :release(id)
+      | :start(id)
+      | :stop(id)
+      | :finish(id)
+      | :unlock(id) => id < site.machines.size
     :cleared(pipe) => pipe < site.pipe_names.size
     :ping | :cancel | :stop_all | :finish_all | :unlock_all => true
   }
@@ -73,6 +79,7 @@ fn parse_command(site: Site, words: [Str]) -> Command {
     ["request", name] => :request(machine_named(site, name))
     ["cancel"] => :cancel
     ["take", name] => :take_over(machine_named(site, name))
+    ["release", name] => :release(machine_named(site, name))
     ["start", name] => :start(machine_named(site, name))
     ["stop", "all"] => :stop_all
     ["stop", name] => :stop(machine_named(site, name))

@@ -386,6 +386,7 @@ inline fn Relay.run_command(edit self, desk: Desk, command: Command, now: Monoto
       @plant.take_over(desk, id, panel.controls)
       if panel.request is some(wanted) and @plant.operators[wanted] == desk { panel.request = none }
     }
+    :release(id) => @plant.release(desk, id)
     :start(id) => @start(desk, id, now)
     :stop(id) => {
       @stop(desk, id, now)
