@@ -1020,6 +1020,7 @@ test "only the holder releases a machine" with scenarios {
     hold_everything()
     _ = dial("shore-2")
     for desk in ["barge", "shore-2"] { expect send(desk, "release blower-3") == ["no not-yours"] }
+    expect send("barge", "release all") == ["ok"]
     expect send("shore-1", "release blower-9") == ["no unknown-machine"]
     expect send("shore-1", "release") == ["no bad-line"]
     expect holders() == List<Text>.filled(6, "shore-1")
@@ -1105,5 +1106,49 @@ test "a release that races another desk's take leaves that desk with the machine
     expect replies[0] is ("ok" | "no not-yours") and replies[1] == "ok"
     expect holders() == List<Text>.filled(5, "shore-1") + ["barge"]
     expect receive("blower-3") == []
+  })
+}
+
+test "release all keeps a machine that's running" with scenarios {
+  with_relay(() => {
+    hold_everything()
+    start_in_turn(["blower-3"])
+    expect ask("shore-1", "release all") == "ok"
+    expect holders() == List<Text>.filled(5, "nobody") + ["shore-1"]
+    expect dial("shore-2").has("machine blower-3 shore-1 running steady free speed=60")
+  })
+}
+
+test "release all keeps the whole of a running pipe, so losing the desk still stops it in order"
+    with scenarios {
+  with_relay(() => {
+    hold_everything()
+    start_in_turn(["blower-1", "doser-1"])
+    expect ask("shore-1", "release all") == "ok"
+    expect holders() == ["shore-1", "shore-1", "nobody", "nobody", "shore-1", "nobody"]
+
+    close("shore-1")
+    confirm("doser-1", "order 3 stop rate=200")
+    expect receive("blower-1") == []
+    wait(10s)
+    expect receive("blower-1") == ["order 3 stop speed=60"]
+  })
+}
+
+test "a loaded pipe stays loaded when its machines are released" with scenarios {
+  with_relay(() => {
+    start_feeding()
+    expect ask("shore-1", "stop all") == "ok"
+    confirm("doser-1", "order 3 stop rate=200")
+    confirm("blower-1", "order 3 stop speed=60")
+    confirm("selector", "order 3 stop pen=3")
+    expect ask("shore-1", "release all") == "ok"
+    expect holders() == List<Text>.filled(6, "nobody")
+    expect pipe_news("barge").last() == "pipe north still loaded"
+
+    _ = dial("shore-2")
+    expect ask("shore-2", "set selector pen 3") == "ok noted"
+    expect ask("shore-2", "take selector") == "ok"
+    expect ask("shore-2", "set selector pen 5") == "no loaded"
   })
 }

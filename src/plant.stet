@@ -228,6 +228,12 @@ pub fn Plant.release(edit self, desk: Desk, id: MachineId) {
   @operators[id] = none
 }
 
+pub fn Plant.release_all(edit self, desk: Desk) {
+  for id in 0..@machines.size {
+    @release(desk, id) catch _ {}  // One that's refused stays as it is.
+  }
+}
+
 fn Plant.is_locked_against(self, desk: Desk, id: MachineId) -> Bool {
   @locked.has(id) and desk is not :barge
 }

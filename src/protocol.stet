@@ -10,6 +10,7 @@ pub type Command =
   | cancel
   | take_over(MachineId)
   | release(MachineId)
+  | release_all
   | start(MachineId)
   | stop(MachineId)
   | stop_all
@@ -41,7 +42,7 @@ fn Command.fits(self, site: Site) -> Bool {
       | :finish(id)
       | :unlock(id) => id < site.machines.size
     :cleared(pipe) => pipe < site.pipe_names.size
-    :ping | :cancel | :stop_all | :finish_all | :unlock_all => true
+    :ping | :cancel | :release_all | :stop_all | :finish_all | :unlock_all => true
   }
 }
 
@@ -79,6 +80,7 @@ fn parse_command(site: Site, words: [Str]) -> Command {
     ["request", name] => :request(machine_named(site, name))
     ["cancel"] => :cancel
     ["take", name] => :take_over(machine_named(site, name))
+    ["release", "all"] => :release_all
     ["release", name] => :release(machine_named(site, name))
     ["start", name] => :start(machine_named(site, name))
     ["stop", "all"] => :stop_all

@@ -10,6 +10,7 @@ expect from_blower("status 7 running speed=60")
 expect from_barge("set blower-1 speed 60") == :command(:barge, :set(blower_1, 0, 60))
 expect from_barge("unlock blower-1") == :command(:barge, :unlock(blower_1))
 expect from_barge("release blower-1") == :command(:barge, :release(blower_1))
+expect from_barge("release all") == :command(:barge, :release_all)
 expect from_barge("finish blower-1") == :command(:barge, :finish(blower_1))
 expect from_barge("finish all") == :command(:barge, :finish_all)
 expect from_barge("cleared south") == :command(:barge, :cleared(1))

@@ -387,6 +387,7 @@ inline fn Relay.run_command(edit self, desk: Desk, command: Command, now: Monoto
       if panel.request is some(wanted) and @plant.operators[wanted] == desk { panel.request = none }
     }
     :release(id) => @plant.release(desk, id)
+    :release_all => @plant.release_all(desk)
     :start(id) => @start(desk, id, now)
     :stop(id) => {
       @stop(desk, id, now)
