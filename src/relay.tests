@@ -16,6 +16,8 @@ type Step =
   | request(Desk, Id)
   | take_over(Desk, Id)
   | match_and_take(Desk, Id)
+  | release(Desk, Id)
+  | release_all(Desk)
   | start(Desk, Id)
   | stop(Desk, Id)
   | stop_all(Desk)
@@ -197,11 +199,31 @@ fn Farm.command(edit self, desk: Desk, command: Command) {
     }
   }
 
+  if command is :release(_) | :release_all { return @check_release(desk, command, reply, before) }
   for id, operator in @relay.plant.operators {
     if operator == before.relay.plant.operators[id] { continue }
     expect operator == desk and before.metal[id].orders.is_empty()
     @check_handover(desk, id)
   }
+}
+
+fn Farm.release_reply(self, desk: Desk, id: MachineId) -> Reply {
+  plant = @relay.plant
+  if plant.operators[id] != desk { return :refused(:not_yours) }
+  if plant.machines[id].motion is not :stopped { return :refused(:moving) }
+  is_pipe_running = @neighbors(id).any(other => plant.machines[other].motion is not :stopped)
+  if is_pipe_running { :refused(:shared_pipe) } else { :done }
+}
+
+fn Farm.check_release(self, desk: Desk, command: Command, reply: Reply, before: Farm) {
+  expect reply == if command is :release(id) { before.release_reply(desk, id) } else { Reply.done }
+  for id, operator in before.relay.plant.operators {
+    is_named = command is :release_all or command == :release(id)
+    is_released = is_named and before.release_reply(desk, id) is :done
+    expect @relay.plant.operators[id] == if is_released { none } else { operator }
+  }
+
+  expect @metal == before.metal and @relay.panels == before.relay.panels
 }
 
 fn Farm.check_handover(self, desk: Desk, id: MachineId) {
@@ -339,6 +361,8 @@ fn Farm.step(edit self, step: Step) {
     :request(desk, id) => @command(desk, :request(id))
     :take_over(desk, id) => @command(desk, :take_over(id))
     :match_and_take(desk, id) => @match_and_take(desk, id)
+    :release(desk, id) => @command(desk, :release(id))
+    :release_all(desk) => @command(desk, :release_all)
     :start(desk, id) => @command(desk, :start(id))
     :stop(desk, id) => @command(desk, :stop(id))
     :stop_all(desk) => @command(desk, :stop_all)
@@ -477,6 +501,25 @@ test "whatever statuses are on their way, the settings end up as if there had be
   farm.deliver_everything()
   untaken.deliver_everything()
   expect farm.metal.map(metal => metal.values) == untaken.metal.map(metal => metal.values)
+}
+
+test "whatever has happened, a desk that has released all it can still commands what's moving" (
+  layout: Layout,
+  steps: [Step; 40],
+  id: Id,
+) {
+  var farm = farm_after(layout, steps)
+  farm.deliver_everything()
+  desk = farm.relay.plant.operators[id] else return
+  before = copy farm.relay.plant.operators
+  farm.command(desk, :release(id))
+  farm.command(desk, :release_all)
+  farm.command(desk, :stop_all)
+  farm.deliver_everything()
+  for other, metal in farm.metal { expect not (before[other] == desk and metal.is_running) }
+
+  farm.command(desk, :release_all)
+  expect not farm.relay.plant.operators.has(desk)
 }
 
 test "whatever has happened, feeding can start again" (
@@ -651,6 +694,26 @@ test "a guide is right for a desk that has gained or lost the machine since it l
   farm.type_line(:shore_1, "set selector pen 9")
   screen.catch_up(farm)
   for line in ["set selector pen 5", "take selector"] { farm.type_line(:barge, line) }
+  farm.type_line(:shore_1, "request selector")
+  screen.catch_up(farm)
+  expect screen.guides.values() == ["lower 5 5"]
+}
+
+test "a released machine's guide lapses, and is sent again if the desk requests it" {
+  var farm = Farm(sample_site()), screen = Screen { desk: :shore_1 }
+  farm.deliver_everything()
+  for line in ["set selector pen 5", "take selector", "set selector pen 9"] {
+    farm.type_line(:shore_1, line)
+  }
+
+  screen.catch_up(farm)
+  expect screen.guides.values() == ["lower 5 5"]
+  farm.type_line(:shore_1, "release selector")
+  if each(true, false) {
+    screen.catch_up(farm)
+    expect screen.guides.is_empty()
+  }
+
   farm.type_line(:shore_1, "request selector")
   screen.catch_up(farm)
   expect screen.guides.values() == ["lower 5 5"]
