@@ -214,8 +214,27 @@ pub fn Plant.take_over(edit self, desk: Desk, id: MachineId, controls: Controls)
   assign(edit @operators, members, desk)
 }
 
+// The desk holds it, and neither it nor anything on its pipes may be moving.
+pub spec fn Plant.accepts_release(self, desk: Desk, id: MachineId) -> Bool {
+  id < @machines.size and @operators[id] == desk and every other in 0..@machines.size {
+    if other == id or @site.shares_pipe(id, other) { @machines[other].motion is :stopped }
+  }
+}
+
+pub spec fn Plant.differs_only_in_operators(self, before: Plant) -> Bool {
+  identical(@machines, before.machines)
+    and identical(@locked, before.locked)
+    and identical(@feed, before.feed)
+}
+
 pub fn Plant.release(edit self, desk: Desk, id: MachineId) {
   require id < @machines.size
+  claim succeeds == (old self).accepts_release(desk, id)
+  claim if fails {
+    identical(self, old self)
+  } else {
+    @operators == (old @operators).with_item_at(id, none) and @differs_only_in_operators(old self)
+  }
 
   if @operators[id] != desk { fail Refusal.not_yours }
   if @machines[id].is_active() { fail Refusal.moving }
@@ -225,11 +244,23 @@ pub fn Plant.release(edit self, desk: Desk, id: MachineId) {
     if machine.is_active() and @site.shares_pipe(id, other) { fail Refusal.shared_pipe }
   }
 
+  proof sharing_is_mutual(@site)
   @operators[id] = none
 }
 
 pub fn Plant.release_all(edit self, desk: Desk) {
+  claim @differs_only_in_operators(old self)
+  claim every id in 0..@machines.size {
+    @operators[id] == if (old self).accepts_release(desk, id) { none } else { (old @operators)[id] }
+  }
+
   for id in 0..@machines.size {
+    invariant @differs_only_in_operators(old self)
+    invariant every each in 0..@machines.size {
+      is_released = each < id and (old self).accepts_release(desk, each)
+      @operators[each] == if is_released { none } else { (old @operators)[each] }
+    }
+
     @release(desk, id) catch _ {}  // One that's refused stays as it is.
   }
 }

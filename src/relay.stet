@@ -72,6 +72,10 @@ spec fn asks_to_stop(command: Command, id: MachineId) -> Bool {
   command is :stop_all or (command is :stop(named) and named == id)
 }
 
+spec fn asks_to_release(command: Command, id: MachineId) -> Bool {
+  command is :release_all or (command is :release(named) and named == id)
+}
+
 // The desk may stop it, but it's offline.
 spec fn is_out_of_reach(plant: Plant, desk: Desk, id: MachineId) -> Bool {
   id < plant.machines.size
@@ -277,10 +281,33 @@ pub fn Relay.handle(edit self, message: Message, now: MonotonicTime) -> Reply {
     @plant.has_handed_group_to(desk, id, old @plant)
   }
 
+  // A `release` gives up just what it names, and only what's at rest on pipes that are too.
+  claim if message is :command(desk, command) and command is (:release(_) | :release_all) {
+    every id in 0..@plant.machines.size {
+      is_released = asks_to_release(command, id) and (old @plant).accepts_release(desk, id)
+      @plant.operators[id] == if is_released { none } else { (old @plant).operators[id] }
+    }
+  }
+
+  claim if message is :command(desk, :release(id)) {
+    if (old @plant).accepts_release(desk, id) { result is :done } else { result is :refused(_) }
+  }
+
+  claim if message is :command(_, :release_all) { result is :done }
+
+  // It sends no order, and changes no setting, lock, pipe, lever or request.
+  claim if message is :command(_, :release(_) | :release_all) {
+    @plant.differs_only_in_operators(old @plant) and identical(@panels, old @panels)
+  }
+
+  // Only a machine's holder can release it, and that gives it to nobody.
   claim every id in 0..@plant.machines.size {
     match message {
       :command(desk, :take_over(_)) =>
         @plant.is_fair_handover(id, desk, (old self).controls_of(desk), old @plant)
+      :command(desk, :release(_) | :release_all) => @plant.operators[id]
+          == (old @plant).operators[id]
+        or ((old @plant).operators[id] == desk and @plant.operators[id] is none)
       :command(_, _) => @plant.operators[id] == (old @plant).operators[id]
       :status(_, _) =>
         @plant.operators[id] is none or @plant.operators[id] == (old @plant).operators[id]
