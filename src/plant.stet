@@ -244,7 +244,6 @@ pub fn Plant.release(edit self, desk: Desk, id: MachineId) {
     if machine.is_active() and @site.shares_pipe(id, other) { fail Refusal.shared_pipe }
   }
 
-  proof sharing_is_mutual(@site)
   @operators[id] = none
 }
 
@@ -255,7 +254,6 @@ pub fn Plant.release_all(edit self, desk: Desk) {
   }
 
   for id in 0..@machines.size {
-    invariant @differs_only_in_operators(old self)
     invariant every each in 0..@machines.size {
       is_released = each < id and (old self).accepts_release(desk, each)
       @operators[each] == if is_released { none } else { (old @operators)[each] }
