@@ -76,6 +76,7 @@ async def play_machine(name):
 class Desk:
     async def dial(self, name):
         self.reader, self.writer = await asyncio.open_connection("127.0.0.1", PORT)
+        self.holders = {}
         self.links = {}
         self.advice = {}
         self.pipes = {}
@@ -87,6 +88,7 @@ class Desk:
         while True:
             words = (await self.reader.readline()).decode().split()
             if words[0] == "machine":
+                self.holders[words[1]] = words[2]
                 self.links[words[1]] = words[4]
             elif words[0] == "guide":
                 self.advice[words[1], words[2]] = words[3]
@@ -132,10 +134,26 @@ async def until_stopped():
         await asyncio.sleep(0.001)
 
 
+async def release_and_take_back(holder):
+    releases = [f"release {name}" for name in MACHINES]
+    for label, lines in [("256 releases", releases), ("release all", ["release all"])]:
+        await timed(label, holder.expect("ok", lines))
+        assert set(holder.holders.values()) == {"nobody"}
+        await holder.expect("ok", [f"take {name}" for name in MACHINES])
+
+    # The last selector makes the manifold run, so none of them can be released.
+    await holder.expect("ok", [f"start {MACHINES[254]}"])
+    await holder.expect("no moving", [releases.pop(254)])
+    await holder.expect("no shared-pipe", releases)
+    await timed("release all, on a running pipe", holder.expect("ok", ["release all"]))
+    assert set(holder.holders.values()) == {"shore-1"}
+
+
 async def hand_over(first, second):
     await first.until_steady()
     await timed("4096 levers", first.move_every_lever(LOWEST))
     await first.expect("ok", [f"take {name}" for name in MACHINES])
+    await release_and_take_back(first)
     await timed("start", first.start_everything())
 
     await second.expect("ok", [f"request {MACHINES[0]}"])
