@@ -74,6 +74,8 @@ The desks are `barge`, `shore-1` and `shore-2`.
 | `set MACHINE SETTING VALUE` | Report a lever, whenever it moves. The holder's is forwarded | The first that fits of `no out-of-range`, `ok noted` for a watcher, `no offline`, `no locked` for the shore, `no unmatched`, `no loaded` if it would change a selector that's on a loaded pipe |
 | `request MACHINE`, `cancel` | Begin or end guidance | |
 | `take MACHINE` | Take it, and all that's tied to it. No machine is sent an order | `no unmatched`, `busy`, `offline` |
+| `release MACHINE` | Give it up, so that `nobody` holds it. No machine is sent an order | The first that fits of `no unknown-machine`, `no not-yours` even for the barge, `no moving` unless it's `stopped`, `no shared-pipe` while another machine on one of its pipes isn't `stopped` |
+| `release all` | Give up each of its machines that can be released, and keep the rest. It gets `ok` even if there's none | |
 | `start MACHINE` | Start it | `no not-yours`, `shared-pipe`, `locked`, `stopping`, `offline`. After those, a stopped doser gets `no air` unless all its pipes have air, and then `no busy` unless their selectors are steady |
 | `stop MACHINE`, `stop all` | Stop at once what it holds, or from the barge anything. The shore's sends no order to a locked machine | `ok offline` if a machine can't be told until it's back; `no not-yours` |
 | `finish MACHINE`, `finish all` | Begin an ordered stop of it and all that's tied to it, or of all that the desk holds. The desk keeps them | `no not-yours`, even for the barge |
@@ -81,6 +83,8 @@ The desks are `barge`, `shore-1` and `shore-2`.
 | `cleared PIPE` | Say that the crew has emptied it by hand | The first that fits of `no unknown-pipe`, `no barge-only`, `no dosing` while a doser on it isn't `stopped` |
 
 A lever *matches* if it has been reported, is in range, and is within tolerance of the setting on the board. A holder's `set` is forwarded only if that lever matched just before the move, or its new value matches. So a matched lever can move any distance at once, but one that has come adrift moves nothing until it's back. It doesn't hinder another lever, a `start` or a `stop`. A lever's position is remembered even if its `set` is refused.
+
+A machine can be released even if it's locked, busy or offline, but not from a running pipe, which always has one operator. The desk then watches it: its `set` gets `ok noted`, and it isn't guided without asking. Its levers are remembered, so it can `take` the machine back while they match. Requests stay as they are, and a loaded pipe stays loaded.
 
 A line that can't be read gets `no bad-line`, `unknown-machine` or `unknown-setting`. If it names a lever, that lever matches nothing until it's reported again.
 
@@ -116,6 +120,7 @@ These are proved of the relay's record of the machines and the orders that it is
 - **Air.** No doser is left with an order to run while one of its pipes has no air. A `stop`, a `set` or a status that only takes air away stops no running machine but the dosers that lose it and the one that the `stop` names, and locks none of those dosers. Only a `start` runs one again.
 - **Feed.** A pipe is loaded while a doser on it may be moving, and nothing else loads it. No desk changes a selector's setting on the board while one of its pipes is loaded. A loaded pipe becomes clear only after the purge time with unbroken air and its dosers stopped, or by the barge's `cleared`, which is accepted exactly when they're stopped. The first check after a full purge clears it. If the purge time is 0, that it still needs air is only tested.
 - **Handover.** A newcomer's `take` succeeds exactly when each machine that's tied to it is steady, and each of the sender's own levers for them is in range and within tolerance. It hands over all of those machines and no others. It starts, stops and sets nothing, and issues no order, so it can't undo a change whose status is still on its way. A desk's levers move only by its own `set`, and one whose last value couldn't be read matches nothing.
+- **Releasing.** A `release` is carried out exactly when the desk holds the machine, and it and all that's on its pipes are stopped. Nobody then holds it, and no other machine changes hands. `release all` gives up just the machines that could each be released, and is never refused. Neither gives a desk a machine, issues an order, or changes a setting, a lock, a pipe's feed, a lever or a request.
 - **Stopping.** A stop from the barge always takes effect, and gives the machine a new stop order if it's online. So does the holder's, unless it's the shore's and the machine is locked. The reply is `ok offline` exactly when one isn't. After the barge's, it gets no order to run until the barge unlocks or starts it. No other message lifts that lock, and nor does a lost connection. While it's locked, no command from the shore changes its settings or gives it any order. An `unlock` issues no order.
 - **Finishing.** The holder's `finish` begins an ordered stop of the machine and all that's tied to it, or of all that the desk holds, and whatever else is running goes on. Any other desk's `finish MACHINE` is refused. It changes no holder, lock or setting.
 - **A lost desk.** Its levers and request are forgotten, nobody holds its machines, and each that was running begins an ordered stop. What other desks are running goes on.
@@ -130,7 +135,7 @@ The proofs stop at the record. They believe a machine's statuses, and don't know
 
 - All that touches the wire: signing in, keeping tokens out of replies and the log, ignoring a replaced connection, reading a line's words and passing them to the rules, noticing a lost client, checking the deadlines and purges every 100 ms, and writing replies, orders and the board. So that a stop *arrives* is tested, including from a barge that reads nothing, hangs up at once, dials in again or has just been dropped, and during a flood from the shore or behind its own lines (test/barge_backlog.py).
 - Guidance: that a newcomer who follows it gets just the machines that it was shown, and that a newcomer's or a holder's guides are right, however seldom it reads.
-- Which reply a `set`, `start`, `finish` or `cleared` gets when it isn't carried out.
+- Which reply a `set`, `start`, `release`, `finish` or `cleared` gets when it isn't carried out.
 - That a desk's `pipe` lines are right, however seldom it reads. They're compared with a plain model on the drawn days below, where no doser may really be running without air once the wires are empty.
 - That the relay's record follows the real machines, through late statuses, skipped orders, trips, lost links and settings that they change themselves, and that feeding can always start again afterward. These days are drawn at random, on the sample site and on drawn ones with six machines and up to three settings each.
 - That a restarted relay stops what's running.
