@@ -112,24 +112,27 @@ A machine is sent `order NUMBER run|stop SETTING=VALUE…`. Each order replaces 
 
 ## What's proved
 
-These are proved of the relay's record of the machines and the orders that it issues, for any site and any sequence of messages, lost clients and checks of the time:
+These are proved of the relay's record of the machines and the orders that it issues, for any site and any sequence of messages, lost clients and checks. A *check* is the relay's regular look at its deadlines and purges. Machines are *tied* when a chain of running pipes joins them.
 
-- **Who commands.** A machine has at most one operator, and a `take` is the only way to become it. Machines that share a running pipe have the same one. No other desk's command affects a machine, except a stop from the barge, which may also take a doser's air. A `finish` checks the time too, so it may find that a turn has come in another ordered stop. A line speaks only for the client that sent it.
+- **Who commands.** A machine has at most one operator, and a `take` is the only way to become it. Machines that share a running pipe have the same one. Only its operator can start, set or stop a machine, except that the barge can stop anything, and so take a doser's air. A `finish` also makes a check, which may move on another desk's ordered stop. A line speaks only for the client that sent it.
 - **Setting.** A `set` is carried out exactly when it's the holder's, it's in range, the machine is online and isn't locked against that desk, that lever matches before or after the move, and it wouldn't change a selector that's on a loaded pipe. It changes that one setting and no other, and stops only the dosers whose air it takes. No command changes a setting whose lever is out of tolerance both before and after it.
-- **Starting.** A `start` is carried out exactly when the desk holds the machine and all that's on its pipes, those are online and not winding down, and the machine isn't locked against that desk, stopping, or yet to confirm the stop that follows a trip or dialing in. A stopped doser also needs air in all its pipes, and their selectors steady. It changes no setting and no other machine.
-- **Air.** No doser is left with an order to run while one of its pipes has no air. A `stop`, a `set` or a status that only takes air away stops no running machine but the dosers that lose it and the one that the `stop` names, and locks none of those dosers. Only a `start` runs one again.
+- **Starting.** A `start` is carried out exactly when the desk holds the machine and all that's on its pipes, none of those is offline or winding down, and the machine is ready. It isn't ready while it's locked against that desk, is stopping, or has yet to confirm the stop that follows a trip or dialing in. A stopped doser also needs air in all its pipes, and their selectors steady. It changes no setting and no other machine.
+- **Air.** No doser is left with an order to run while one of its pipes has no air. When a pipe loses its air because a blower is told to stop, is set too low or slows by itself, that stops the pipe's dosers without locking them, and whatever else is `running` goes on. Only a `start` runs those dosers again.
 - **Feed.** A pipe is loaded while a doser on it may be moving, and nothing else loads it. No desk changes a selector's setting on the board while one of its pipes is loaded. A loaded pipe becomes clear only after the purge time with unbroken air and its dosers stopped, or by the barge's `cleared`, which is accepted exactly when they're stopped. The first check after a full purge clears it. If the purge time is 0, that it still needs air is only tested.
 - **Handover.** A newcomer's `take` succeeds exactly when each machine that's tied to it is steady, and each of the sender's own levers for them is in range and within tolerance. It hands over all of those machines and no others. It starts, stops and sets nothing, and issues no order, so it can't undo a change whose status is still on its way. A desk's levers move only by its own `set`, and one whose last value couldn't be read matches nothing.
 - **Releasing.** A `release` is carried out exactly when the desk holds the machine, and it and all that's on its pipes are stopped. Nobody then holds it, and no other machine changes hands. `release all` gives up just the machines that could each be released, and is never refused. Neither gives a desk a machine, issues an order, or changes a setting, a lock, a pipe's feed, a lever or a request.
-- **Stopping.** A stop from the barge always takes effect, and gives the machine a new stop order if it's online. So does the holder's, unless it's the shore's and the machine is locked. The reply is `ok offline` exactly when one isn't. After the barge's, it gets no order to run until the barge unlocks or starts it. No other message lifts that lock, and nor does a lost connection. While it's locked, no command from the shore changes its settings or gives it any order. An `unlock` issues no order.
+- **Stopping.** A stop from the barge always takes effect, and gives the machine a new stop order if it's online. So does the holder's, unless it's the shore's and the machine is locked. The reply is `ok offline` exactly when a machine that the stop covers is offline. After the barge's stop, the machine is locked: it gets no order to run until the barge unlocks or starts it. No other message lifts that lock, and nor does a lost connection. While it's locked, no command from the shore changes its settings or gives it any order. An `unlock` issues no order.
 - **Finishing.** The holder's `finish` begins an ordered stop of the machine and all that's tied to it, or of all that the desk holds, and whatever else is running goes on. Any other desk's `finish MACHINE` is refused. It changes no holder, lock or setting.
 - **A lost desk.** Its levers and request are forgotten, nobody holds its machines, and each that was running begins an ordered stop. What other desks are running goes on.
-- **A machine's fault.** If it trips, starts by itself or is lost while it may be moving, all that's tied to it begins an ordered stop. One that trips or starts by itself is told to stop at once. A pipe that a trip has brought to rest ties nothing. Whatever else is running goes on, except a doser that has lost its air. The holder keeps them, unless it started by itself.
-- **An ordered stop.** A doser is stopped at once. A blower's deadline is the purge time plus 5 s, and a selector's is 5 s later. Nothing puts that off, and the first check at or after it orders the stop. A check ends a blower sooner only once its dosers have stopped, the purge time has passed and its pipes are clear. It ends a selector sooner only once its dosers and blowers have stopped, and the purge time has passed since the dosers did.
-- **The record.** A machine is steady only once its own status has confirmed the latest order, and its recorded settings are then those in its latest status. It may be moving from when it's told to start or says that it's running, until it says that it has stopped, in a status that didn't cross an order to start or stop on the wire.
+- **A machine's fault.** If a machine trips (stops by itself while `running`), starts by itself or is lost while it may be moving, all that's tied to it begins an ordered stop. One that trips or starts by itself is told to stop at once. A pipe that a trip has brought to rest ties nothing. Whatever else is running goes on, except a doser that has lost its air. The holder keeps its machines, except that nobody holds those tied to one that started by itself.
+- **An ordered stop.** A doser is stopped at once. A blower's deadline is the purge time plus 5 s, and a selector's is 5 s later. Nothing puts that off, and the first check at or after it orders the stop. A check stops either one sooner only once its dosers have been stopped for the purge time. A blower's pipes also have to be clear, and a selector's blowers stopped. That a status, a lost client or a `finish` doesn't cut those waits short is only tested.
+- **The record.** A machine is steady only once its own status has confirmed the latest order, and its recorded settings are then those in its latest status. It counts as moving from when it's told to start or says that it's running, until it says that it has stopped. A status doesn't count for that if it was sent before the machine heard of the latest switch between `run` and `stop`.
 - **No crash.** Carrying out a message, a loss or a check always ends, and doesn't panic in the first 2^63 orders on a connection.
 
-The proofs stop at the record. They believe a machine's statuses, and don't know of one that's still on its way. So if a machine has just changed its own setting, levers are matched against the value that's still on the board. Likewise, a blower that has slowed or gone silent gives air until the relay hears of it or loses it.
+The proofs stop at the record, which a restart wipes, locks and loaded pipes included. They believe a machine's statuses, and don't know of one that's still on its way:
+
+- If a machine has just changed its own setting, levers are matched against the value that's still on the board, and the next order can undo the change, even a selector's on a loaded pipe.
+- A blower that has slowed or gone silent gives air until the relay hears of it or loses it. That time counts toward a purge, so a pipe can be shown as clear too soon.
 
 ## What's only tested
 
