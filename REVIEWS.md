@@ -1,5 +1,49 @@
 # Reviews
 
+## 2027-01-09, second review, at 8c7e37a
+
+Two bugs, both with clients that read slowly, which the first review didn't report trying. The first is serious. The code hasn't changed since that review, so its bug and its list still stand.
+
+Both begin on site.json with the default limits. shore-1 takes all six machines, and starts the selector, blower-1 and doser-1. It then keeps moving one lever, with `set doser-1 rate 201`, `202` and so on, going round from 299 to 200. A *slow link* is a client that reads 960 bytes a second, as at 9600 baud, with a 2 KB receive buffer and 536-byte segments.
+
+### Bug 1: the barge's stop waits behind the shore's old orders, for minutes
+
+- **Input.** doser-1 falls behind the lever, in one of the ways below, and the barge then sends `stop all`. doser-1 does all that README.md asks of a machine: it confirms each order and sends heartbeats, and those go on being answered, so it has no reason to stop by itself.
+- **Right answer.** doser-1 gets its stop promptly, however much the shore sent before. SPEC.md says that the barge's stop always gets through, README.md says that each order replaces all before it and that a stop arrives "during a flood from the shore", and NOTES.md's rule 4 says that the shore can't undo it.
+- **What it did.** The barge got a plain `ok`, and blower-1 stopped in about 10 ms. doser-1 went on receiving the shore's old `run` orders, and **fed into a pipe with no air** until the stop came. The board showed it as `stopping busy locked`. The longer the lever has moved, the longer the wait.
+
+| doser-1 | The shore's `set`s | It ran on for |
+|-|-|-|
+| Is on a slow link, and obeys at once | 50 a second for 20 s | 6.5 s |
+| The same | 9160 in 10 s, each after the last one's `ok` | **221 s** |
+| Is on a fast link, and takes 100 ms over each order | 20 a second for 10 s | 10 s |
+| The same | 50 a second for 10 s | 40 s |
+| The same | 5 a second, so it keeps up | 0.1 s |
+
+In the second row, 209 KB had yet to leave the relay's socket and only 1 KB had reached doser-1, so no machine could have skipped ahead. On a fast link one could, but README.md doesn't say that it has to.
+
+A lost desk's stop is held up too, against rule 5. In the fourth row, with shore-1 hanging up in place of the barge's stop, blower-1 stopped at its deadline of 15 s, and doser-1 only at 40 s.
+
+### Bug 2: a slow desk doesn't skip to the latest, and is shown an old board
+
+- **Input.** The barge is on a slow link, and pings every second. shore-1 sends 50 `set`s a second for 10 s, and then `start blower-3`.
+- **Right answer.** The barge soon sees blower-3 running. README.md says "A slow reader skips to the latest."
+- **What it did.** The barge was sent all 1000 of doser-1's lines, as many as a fast desk. Its board showed blower-3 as `stopped` for **44 s** after it had started, with no warning. In another run, its `stop all` stopped doser-1, but the `ok` took 45 s.
+
+### For the owner to decide
+
+1. **A status that's out of range is thrown away, even if it says `running`.** A stopped doser-1 reported `running rate=501`, and got `bye bad-status` and no stop order. The board showed `stopped offline`, north stayed `clear`, and `set selector pen 5` got `ok`. Likewise blower-1, set to 100, was dropped for reporting 101, which ended the meal with north loaded.
+2. **A misspelled pipe in the site file turns off the pen's guard.** With the selector on `nroth`, a pipe that nothing else is on, the relay started with no warning. `set selector pen 5` then got `ok` while north was feeding.
+
+### What else was tried
+
+All of it was on the built program, over real sockets, and showed nothing wrong.
+
+- A site with a doser and a blower that are each on two pipes, and two selectors: `finish`, a blower's stop, and losing a blower, a selector or the desk.
+- Freezing the relay for 3 s and 12 s during a meal, with a stop from the barge waiting. A barge that sends its stop with its `hello`, and closes its sending side.
+- Site files that are cut short, empty or doubled, or have a misspelled or repeated key, a fraction or a byte order mark. Odd and huge silence limits.
+- 256 running machines on the same 16 pipes, with the longest names, each reporting new values for 16 settings up to 20 times a second, while two desks were guided. Nobody was dropped, `stop all` reached every machine in about 10 ms, and memory stayed under 30 MB.
+
 ## 2027-01-09, at 398edee
 
 One small bug, in the check of the tokens at start-up. None was found in holding, handing over, releasing, air, feed or stopping.
