@@ -5,8 +5,9 @@ import server/scenarios {
 }
 import ./sample { site_json }
 import ./scene {
-  ask, confirm, dial, feed_north_pipe, hello, hold_everything, match_north_pipe, pipe_news, receive,
-  run_blower_3, send, start_feeding, start_in_turn, token, tokens_setting,
+  ask, confirm, dial, exchange, feed_north_pipe, hello, hold_everything, match_north_pipe,
+  pipe_news, receive, run_blower_3, send, start_feeding, start_in_turn, status_after, token,
+  tokens_setting,
 }
 
 // The long default for `silence_limit` spares most tests from sending heartbeats.
@@ -1150,5 +1151,75 @@ test "a loaded pipe stays loaded when its machines are released" with scenarios 
     expect ask("shore-2", "set selector pen 3") == "ok noted"
     expect ask("shore-2", "take selector") == "ok"
     expect ask("shore-2", "set selector pen 5") == "no loaded"
+  })
+}
+
+// Plays doser-1 from its first order to run. It carries out its orders one after another, and only
+// when the test says so.
+type SlowDoser { waiting: Deque<Text> = Deque(), status: Text = "status 2 running rate=200" }
+
+fn SlowDoser.exchange(edit self, text: Str) {
+  for line in exchange("doser-1", text, 0s) {
+    if line != "ok" { @waiting.push_back(line) }
+  }
+}
+
+fn SlowDoser.finish_an_order(edit self) {
+  @exchange("")
+  order = @waiting.pop_front() else return
+  @status = status_after(order)
+  @exchange("{@status}\n")
+}
+
+// It takes 100 ms over each order, while shore-1 sends one of these lines every 20 ms.
+fn SlowDoser.work_through(edit self, lines: [Text]) {
+  var answers = List<Text>()
+  for at, line in lines {
+    answers += exchange("shore-1", "{line}\n", 0s)
+    wait(20ms)
+    if at % 5 == 4 { @finish_an_order() }
+  }
+
+  answers += exchange("shore-1", "", 0s)
+  expect answers.count(line => line == "ok") == lines.size
+}
+
+fn SlowDoser.work_for(edit self, time: Duration) {
+  for _ in 0..time.ms() / 100 {
+    wait(100ms)
+    @finish_an_order()
+  }
+}
+
+fn lever_moves(count: Size) -> List<Text> {
+  List.filled_by(count, at => "set doser-1 rate {200 + (at + 1) % 100}")
+}
+
+test "a doser that's slower than the lever soon has the latest rate, and its stop" with scenarios {
+  hangs_up = each(false, true)
+  with_relay(() => {
+    start_feeding()
+    var doser = SlowDoser {}
+    doser.work_through(lever_moves(500) + ["set doser-1 rate 350"])
+    doser.work_for(900ms)
+    expect doser.status.ends_with(" running rate=350")
+    expect receive("shore-1").last() == "machine doser-1 shore-1 running steady free rate=350"
+
+    doser.work_through(lever_moves(500))
+    if hangs_up { close("shore-1") } else { expect ask("barge", "stop all") == "ok" }
+    doser.work_for(900ms)
+    expect doser.status.ends_with(" stopped rate=200")
+  })
+}
+
+test "a doser that confirms nothing still gets its stop" with scenarios {
+  with_relay(() => {
+    start_feeding()
+    for rate in 201..=300 { expect ask("shore-1", "set doser-1 rate {rate}") == "ok" }
+    _ = send("doser-1", "status 2 running rate=200")
+    expect ask("barge", "stop doser-1") == "ok"
+    expect receive("doser-1") == ["order 103 stop rate=300"]
+    wait(1m)
+    expect send("doser-1", "status 2 running rate=200") == ["ok"]
   })
 }

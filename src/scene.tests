@@ -16,8 +16,8 @@ pub fn send(connection: Str, line: Str) -> List<Text> { exchange(connection, "{l
 
 pub fn receive(connection: Str) -> List<Text> { exchange(connection, "") }
 
-fn exchange(connection: Str, text: Str) -> List<Text> {
-  write_bytes(connection, text, 100ms).bytes().utf8_lossy().lines().map(line => "{line}")
+pub fn exchange(connection: Str, text: Str, timeout: Duration = 100ms) -> List<Text> {
+  write_bytes(connection, text, timeout).bytes().utf8_lossy().lines().map(line => "{line}")
 }
 
 // Signs in, on a connection that has the client's own name.
@@ -117,9 +117,13 @@ pub fn pipe_news(desk: Str) -> List<Text> {
   receive(desk).filter(line => line.starts_with("pipe "))
 }
 
+// What a machine says once it has carried out this order.
+pub fn status_after(order: Str) -> Text {
+  ["order", number, action, value] = order.words().list() else panic("it isn't an order")
+  "status {number} {if action == "run" { "running" } else { "stopped" }} {value}"
+}
+
 // The machine has been sent just this order, and confirms it.
 pub fn confirm(machine: Str, order: Str) {
-  ["order", number, action, value] = order.words().list() else panic("it isn't an order")
-  motion = if action == "run" { "running" } else { "stopped" }
-  expect send(machine, "status {number} {motion} {value}") == ["{order}", "ok"]
+  expect send(machine, status_after(order)) == ["{order}", "ok"]
 }

@@ -1,0 +1,155 @@
+#!/usr/bin/env python3
+"""One client is on a slow link, which reads 960 bytes a second, with a 2 KB receive buffer and
+536-byte segments. This needs real sockets, since what matters is how much the system has queued.
+The cases run side by side, each with its own relay and the default silence limit."""
+import asyncio
+import contextlib
+import itertools
+import json
+import os
+import socket
+import time
+
+DESKS = ["barge", "shore-1", "shore-2"]
+MACHINES = {
+    "doser-1": ("doser", "north", "rate", 200),
+    "blower-1": ("blower", "north", "speed", 60),
+    "selector": ("selector", "north", "pen", 3),
+    "blower-3": ("blower", "nursery", "speed", 60),
+}
+
+
+def write_site():
+    machines = [
+        {"name": name, "kind": kind, "pipes": [pipe], "settings": [{"name": setting, "min": 0, "max": 500, "tolerance": 0}]}
+        for name, (kind, pipe, setting, _) in MACHINES.items()
+    ]
+    with open("site.json", "w") as file:
+        json.dump({"purge_seconds": 10, "machines": machines}, file)
+
+
+class Client:
+    """It sends a heartbeat each second, and if it's a machine, confirms each order as it reads it."""
+
+    def __init__(self, name, port, is_slow):
+        self.name, self.is_slow = name, is_slow
+        self.socket = socket.socket()
+        if is_slow:
+            self.socket.setsockopt(socket.SOL_SOCKET, socket.SO_RCVBUF, 2048)
+            self.socket.setsockopt(socket.IPPROTO_TCP, socket.TCP_MAXSEG, 536)
+        self.socket.setsockopt(socket.IPPROTO_TCP, socket.TCP_NODELAY, 1)
+        self.socket.connect(("127.0.0.1", port))
+        self.socket.setblocking(False)
+        self.lines = []
+        self.sent = self.answered = 0
+        self.has_read = asyncio.Event()
+        self.heartbeat = "ping" if name in DESKS else "status 0 stopped {2}={3}".format(*MACHINES[name])
+        self.send(f"hello {name} secret-token-of-{name}")
+
+    def send(self, line):
+        self.socket.sendall(f"{line}\n".encode())
+        self.sent += 1
+
+    async def beat(self):
+        while True:
+            self.send(self.heartbeat)
+            await asyncio.sleep(1)
+
+    async def read(self):
+        unfinished = b""
+        while True:
+            data = await asyncio.get_running_loop().sock_recv(self.socket, 96 if self.is_slow else 1 << 16)
+            assert data, f"{self.name} was dropped"
+            *lines, unfinished = (unfinished + data).split(b"\n")
+            for line in lines:
+                self.hear(line.decode())
+            self.has_read.set()
+            await asyncio.sleep(len(data) / 960 if self.is_slow else 0)
+
+    def hear(self, line):
+        assert not line.startswith(("no", "bye")), (self.name, line)
+        self.lines.append(line)
+        if line.startswith("ok"):
+            self.answered += 1
+        elif line.startswith("order"):
+            _, number, action, value = line.split()
+            self.heartbeat = f"status {number} {'running' if action == 'run' else 'stopped'} {value}"
+            self.send(self.heartbeat)
+
+    async def until(self, condition):
+        while not condition():
+            self.has_read.clear()
+            await self.has_read.wait()
+
+    async def ask(self, line):
+        self.send(line)
+        count = self.sent
+        await self.until(lambda: self.answered >= count)
+
+    async def until_shown(self, name, word):
+        def latest():
+            return next((line for line in reversed(self.lines) if line.startswith(f"machine {name} ")), "")
+
+        await self.until(lambda: word in latest().split())
+
+
+async def within(seconds, what, work):
+    began = time.monotonic()
+    try:
+        await asyncio.wait_for(work, seconds)
+    except asyncio.TimeoutError:
+        raise AssertionError(f"{what} took over {seconds}s") from None
+    print(f"{what}: {time.monotonic() - began:.2f}s", flush=True)
+
+
+@contextlib.asynccontextmanager
+async def feeding_north(slow_name):
+    tokens = ",".join(f"{name}:secret-token-of-{name}" for name in [*DESKS, *MACHINES])
+    options = ["--listen", "127.0.0.1:0", "--site", "site.json"]
+    relay = await asyncio.create_subprocess_exec(
+        os.environ["PROGRAM"], *options, env={**os.environ, "TOKENS": tokens}, stdout=asyncio.subprocess.PIPE
+    )
+    try:
+        port = int((await relay.stdout.readline()).split(b":")[-1])
+        async with asyncio.TaskGroup() as group:
+            clients = {name: Client(name, port, name == slow_name) for name in [*DESKS, *MACHINES]}
+            tasks = [group.create_task(work) for client in clients.values() for work in [client.read(), client.beat()]]
+            shore = clients["shore-1"]
+            for name, (_, _, setting, value) in MACHINES.items():
+                await shore.until_shown(name, "steady")
+                await shore.ask(f"set {name} {setting} {value}")
+                await shore.ask(f"take {name}")
+            for name in ["selector", "blower-1", "doser-1"]:
+                await shore.ask(f"start {name}")
+                await shore.until_shown(name, "steady")
+            yield clients
+            for task in tasks:
+                task.cancel()
+    finally:
+        relay.kill()
+        await relay.wait()
+
+
+async def move_the_lever(shore, seconds, pause):
+    began = time.monotonic()
+    for turn in itertools.count(1):
+        await shore.ask(f"set doser-1 rate {200 + turn % 100}")
+        await asyncio.sleep(began + turn * pause - time.monotonic())
+        if time.monotonic() > began + seconds:
+            return
+
+
+async def stop_a_slow_doser():
+    async with feeding_north("doser-1") as clients:
+        doser = clients["doser-1"]
+        await move_the_lever(clients["shore-1"], 10, pause=0)
+        await clients["barge"].ask("stop all")
+        await within(1, "a slow doser's stop", doser.until(lambda: " stopped " in doser.heartbeat))
+
+
+async def main():
+    write_site()
+    await asyncio.wait_for(asyncio.gather(stop_a_slow_doser()), 120)
+
+
+asyncio.run(main())
