@@ -112,10 +112,11 @@ pub fn queue_reply(session: Session, line: Str) {
 
 pub data Update { version: Int, view: View?, replies: Text }
 
-// Waits until there's a reply to send, or the relay has changed since `seen_version`. Returns none
-// once the session has ended, or the task is canceled.
+// Waits until there's a reply to send, the relay has changed since `seen_version`, or the view
+// expires. Returns none once the session has ended, or the task is canceled.
 pub fn next_update(session: Session, seen_version: Int, shown: View) -> Update? {
-  has_news = news.derive(session.id).wait_until(forever, () => {
+  timeout = shown.expires_at().map(time => time - Clock.monotonic()) else forever
+  _ = news.derive(session.id).wait_until(timeout, () => {
     shared_state.read(Shared, hub => {
       not hub.is_seated(session)
         or hub.version != seen_version
@@ -123,13 +124,18 @@ pub fn next_update(session: Session, seen_version: Int, shown: View) -> Update? 
     })
   })
 
-  if not has_news or tasks.is_canceled() { return none }
+  if tasks.is_canceled() { return none }
 
   shared_state.change(Shared, (hub, _) => {
     if not hub.is_seated(session) { return none }
+    is_current = hub.version == seen_version and shown.expires_at() is none
     Update {
       version: hub.version,
-      view: if hub.version == seen_version { none } else { shown.next(hub.relay, session.client) },
+      view: if is_current {
+        none
+      } else {
+        shown.next(hub.relay, session.client, Clock.monotonic())
+      },
       replies: replace(edit hub.seats.at_to_edit(session.client).unsent_replies, ""),
     }
   })

@@ -4,7 +4,7 @@ must only panic explicitly
 import ./site { Level }
 
 // All that a machine should be doing. Each order replaces the one before, so only the latest has to
-// be delivered, and a stop never waits in a queue.
+// be delivered.
 pub data Order { number: Int, is_run: Bool, values: List<Level> }
 
 // A machine's account of itself. `number` is the last order that it has carried out, which tells
@@ -25,6 +25,7 @@ pub type Machine {
   pub readonly confirmed_number: Int = 0,
   pub readonly stopped_at: MonotonicTime? = none,  // when it last came to rest
   pub readonly switch_number: Int = 0,  // the order that last switched between run and stop
+  pub readonly stop_number: Int = 0,  // the order that last told it to stop, and didn't just set it
 }
   // The order that goes out says what the relay wants.
   claim if @order is some(order) { order.is_run == (@motion is :running | :winding_down(_)) }
@@ -96,11 +97,16 @@ fn Machine.send_order(edit self, motion: Motion, values: [Level]) {
   @order = Order { number, is_run: motion.is_driven(), values }
 }
 
+fn Machine.send_stop(edit self, motion: Motion) {
+  @send_order(motion, @values)
+  @stop_number = @order_number()
+}
+
 // It isn't to run, and if it can be reached, it has a new order that says so.
 pub spec fn Machine.was_told_to_stop(self, before: Machine) -> Bool {
   @motion is (:stopped | :stopping)
     and if before.order is some(earlier) {
-      @order is some(order) and not order.is_run and order.number > earlier.number
+      @order is some(order) and not order.is_run and order.number >= @stop_number > earlier.number
     }
 }
 
@@ -125,7 +131,7 @@ spec fn Machine.has_new_order(self, before: Machine) -> Bool {
 
 pub fn Machine.stop(edit self) {
   motion: Motion = if @is_active() { :stopping } else { :stopped }
-  if @is_online() { @send_order(motion, @values) } else { @motion = motion }
+  if @is_online() { @send_stop(motion) } else { @motion = motion }
 }
 
 pub fn Machine.wind_down(edit self, deadline: MonotonicTime) {
@@ -141,6 +147,7 @@ pub fn Machine.go_offline(edit self) {
   @order = none
   @confirmed_number = 0
   @switch_number = 0
+  @stop_number = 0
 }
 
 pub fn Machine.could_confirm(self, number: Int) -> Bool {
@@ -205,7 +212,13 @@ pub fn Machine.report(edit self, status: Status, now: MonotonicTime) {
   // A machine that started by itself is told to stop, and so is one that stopped by itself, or its
   // standing order would start it again.
   has_acted_alone = motion != @motion and @motion is not :stopping
-  if has_acted_alone or not @is_online() { @send_order(motion, @values) } else { @motion = motion }
+  if has_acted_alone {
+    @send_stop(motion)
+  } else if @is_online() {
+    @motion = motion
+  } else {
+    @send_order(motion, @values)
+  }
 }
 
 table motion_after(motion: Motion, is_running: Bool, has_switched: Bool) -> Motion {

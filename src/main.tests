@@ -1286,3 +1286,25 @@ test "whatever commands came before, a stop is sent promptly, behind few orders 
     if stop is :by_barge | :by_holder { expect doser.last_order != earlier_order }
   })
 }
+
+test "a stop that repeats an unconfirmed one follows it after half a second" with scenarios {
+  with_relay(() => {
+    start_feeding()
+    for rate in 201..=205 { expect ask("shore-1", "set doser-1 rate {rate}") == "ok" }
+    expect receive("doser-1") == ["order 3 run rate=201", "order 4 run rate=202"]
+    for desk in ["shore-1", "barge", "barge"] { expect ask(desk, "stop doser-1") == "ok" }
+    expect receive("doser-1") == ["order 8 stop rate=205"]
+    wait(100ms)
+    expect receive("doser-1") == ["order 10 stop rate=205"]
+  })
+}
+
+test "a stopped machine's new settings wait for it, but its stop doesn't" with scenarios {
+  with_relay(() => {
+    hold_everything()
+    for pen in 4..=8 { expect ask("shore-1", "set selector pen {pen}") == "ok" }
+    wait(1m)
+    expect receive("selector") == ["order 2 stop pen=4", "order 3 stop pen=5"]
+    expect send("selector", "status 1 running pen=3") == ["order 7 stop pen=8", "ok"]
+  })
+}

@@ -556,7 +556,7 @@ fn Farm.type_line(edit self, desk: Desk, line: Str) {
 
 // Returns the words of each line that the desk is shown and that begins with this word.
 fn Farm.shown(self, desk: Desk, first_word: Str) -> List<List<Text>> {
-  lines = View().next(@relay, :desk(desk)).news_since(View())
+  lines = View().next(@relay, :desk(desk), at_second(@second)).news_since(View())
   lines.map(line => line.words().map(word => "{word}")).filter(words => words[0] == first_word)
 }
 
@@ -637,7 +637,7 @@ fn Screen.hear(edit self, words: [Str]) {
 }
 
 fn Screen.catch_up(edit self, farm: Farm) {
-  latest = @view.next(farm.relay, :desk(@desk))
+  latest = @view.next(farm.relay, :desk(@desk), at_second(farm.second))
   for line in latest.news_since(@view) { @hear(line.words().list()) }
   @view = latest
   expect @pipe_lines.values() == farm.pipe_lines()

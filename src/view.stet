@@ -1,6 +1,8 @@
 // Writes the lines that the relay sends unasked. A client's view is all that it should know now,
 // and its connection sends the lines that weren't in the view before.
 import ./controls { Advice, Controls, Window, window }
+import ./machine { Order }
+import ./pacer { Pacer }
 import ./pipes { air_by_pipe }
 import ./plant { Plant }
 import ./relay { Panel, Relay }
@@ -14,16 +16,21 @@ pub type View {
   unmatched: Set<(MachineId, Size)> = Set(),  // the levers that either kind of guide says to move
   // A site can have thousands of pipes, so only those that differ from the last view get a line.
   pipes: List<PipeState> = [],
+  pacer: Pacer = Pacer(),  // for a machine
 }
 
 // What a connection has been shown when it begins.
 pub fn View.new() -> View { View {} }
 
 // Returns the view that follows this one.
-pub fn View.next(self, relay: Relay, client: Client) -> View {
+pub fn View.next(self, relay: Relay, client: Client, now: MonotonicTime) -> View {
   plant = relay.plant
   match client {
-    :machine(id) => View { lines: order_lines(plant, id) }
+    :machine(id) => {
+      var pacer = copy @pacer
+      pacer.follow(plant.machines[id], now)
+      View { lines: order_lines(plant.site.machines[id], pacer.sent), pacer }
+    }
     :desk(desk) => {
       board = List.filled_by(plant.machines.size, id => machine_line(plant, id))
       requests = Desk.all.map(asker => request_line(relay, asker))
@@ -36,6 +43,9 @@ pub fn View.next(self, relay: Relay, client: Client) -> View {
   }
 }
 
+// When the next view is due even if the relay doesn't change.
+pub fn View.expires_at(self) -> MonotonicTime? { @pacer.next_stop_at }
+
 pub fn View.news_since(self, before: View) -> List<Text> {
   new_lines(@lines, before.lines) + new_lines(@holder_guides, before.holder_guides)
 }
@@ -45,10 +55,10 @@ fn new_lines(lines: [Text], before: [Text]) -> List<Text> {
   lines.filter(line => not shown.has(line))
 }
 
-fn order_lines(plant: Plant, id: MachineId) -> List<Text> {
-  order = plant.machines[id].order else return []
+fn order_lines(equipment: Equipment, sent: Order?) -> List<Text> {
+  order = sent else return []
   action = if order.is_run { "run" } else { "stop" }
-  ["order {order.number} {action}{named_values(plant.site.machines[id], order.values)}"]
+  ["order {order.number} {action}{named_values(equipment, order.values)}"]
 }
 
 fn machine_line(plant: Plant, id: MachineId) -> Text {

@@ -9,7 +9,7 @@ fn Relay.hear(edit self, sender: Client, line: Str) {
 
 // What the client would be sent if it signed in now.
 fn lines(relay: Relay, client: Client) -> List<Text> {
-  View().next(relay, client).news_since(View())
+  View().next(relay, client, at_second(0)).news_since(View())
 }
 
 test "a machine sees its order, and a desk sees how far it has got" {
