@@ -40,8 +40,8 @@ class Client:
         self.socket.setsockopt(socket.IPPROTO_TCP, socket.TCP_NODELAY, 1)
         self.socket.connect(("127.0.0.1", port))
         self.socket.setblocking(False)
-        self.lines = []
-        self.sent = self.answered = 0
+        self.shown = {}
+        self.sent = self.asked = self.answered = 0
         self.has_read = asyncio.Event()
         self.heartbeat = "ping" if name in DESKS else "status 0 stopped {2}={3}".format(*MACHINES[name])
         self.send(f"hello {name} secret-token-of-{name}")
@@ -68,9 +68,12 @@ class Client:
 
     def hear(self, line):
         assert not line.startswith(("no", "bye")), (self.name, line)
-        self.lines.append(line)
         if line.startswith("ok"):
             self.answered += 1
+            if self.answered == self.asked:
+                self.shown_at_last_reply = dict(self.shown)
+        elif line.startswith("machine"):
+            self.shown[line.split()[1]] = line.split()
         elif line.startswith("order"):
             _, number, action, value = line.split()
             self.heartbeat = f"status {number} {'running' if action == 'run' else 'stopped'} {value}"
@@ -83,14 +86,11 @@ class Client:
 
     async def ask(self, line):
         self.send(line)
-        count = self.sent
-        await self.until(lambda: self.answered >= count)
+        self.asked = self.sent
+        await self.until(lambda: self.answered >= self.asked)
 
     async def until_shown(self, name, word):
-        def latest():
-            return next((line for line in reversed(self.lines) if line.startswith(f"machine {name} ")), "")
-
-        await self.until(lambda: word in latest().split())
+        await self.until(lambda: word in self.shown.get(name, []))
 
 
 async def within(seconds, what, work):
@@ -147,9 +147,20 @@ async def stop_a_slow_doser():
         await within(1, "a slow doser's stop", doser.until(lambda: " stopped " in doser.heartbeat))
 
 
+async def watch_from_a_slow_barge(seconds):
+    async with feeding_north("barge") as clients:
+        barge = clients["barge"]
+        await move_the_lever(clients["shore-1"], seconds, pause=0.02)
+        await clients["shore-1"].ask("start blower-3")
+        await within(5, f"news after {seconds}s", barge.until_shown("blower-3", "running"))
+        await within(5, f"a stop's reply after {seconds}s", barge.ask("stop all"))
+        assert barge.shown_at_last_reply["doser-1"][5] == "locked"
+
+
 async def main():
     write_site()
-    await asyncio.wait_for(asyncio.gather(stop_a_slow_doser()), 120)
+    cases = [stop_a_slow_doser(), watch_from_a_slow_barge(10), watch_from_a_slow_barge(30)]
+    await asyncio.wait_for(asyncio.gather(*cases), 120)
 
 
 asyncio.run(main())
