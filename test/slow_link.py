@@ -40,26 +40,30 @@ class Client:
         self.socket.setsockopt(socket.IPPROTO_TCP, socket.TCP_NODELAY, 1)
         self.socket.connect(("127.0.0.1", port))
         self.socket.setblocking(False)
+        self.has_hung_up = False
         self.shown = {}
         self.sent = self.asked = self.answered = 0
-        self.has_read = asyncio.Event()
+        self.has_read, self.may_read = asyncio.Event(), asyncio.Event()
+        self.may_read.set()
         self.heartbeat = "ping" if name in DESKS else "status 0 stopped {2}={3}".format(*MACHINES[name])
         self.send(f"hello {name} secret-token-of-{name}")
 
-    def send(self, line):
-        self.socket.sendall(f"{line}\n".encode())
-        self.sent += 1
+    def send(self, *lines):
+        self.socket.sendall("".join(f"{line}\n" for line in lines).encode())
+        self.sent += len(lines)
 
     async def beat(self):
-        while True:
+        while not self.has_hung_up:
             self.send(self.heartbeat)
             await asyncio.sleep(1)
 
     async def read(self):
         unfinished = b""
-        while True:
+        while await self.may_read.wait():
             data = await asyncio.get_running_loop().sock_recv(self.socket, 96 if self.is_slow else 1 << 16)
-            assert data, f"{self.name} was dropped"
+            if not data:
+                assert self.has_hung_up, f"{self.name} was dropped"
+                return
             *lines, unfinished = (unfinished + data).split(b"\n")
             for line in lines:
                 self.hear(line.decode())
@@ -84,8 +88,11 @@ class Client:
             self.has_read.clear()
             await self.has_read.wait()
 
-    async def ask(self, line):
+    async def ask(self, line, then_hangs_up=False):
         self.send(line)
+        if then_hangs_up:
+            self.has_hung_up = True
+            self.socket.shutdown(socket.SHUT_WR)
         self.asked = self.sent
         await self.until(lambda: self.answered >= self.asked)
 
@@ -157,9 +164,63 @@ async def watch_from_a_slow_barge(seconds):
         assert barge.shown_at_last_reply["doser-1"][5] == "locked"
 
 
+# Whoever keeps changing what a slow desk is shown, and however fast, the desk is soon up to date.
+async def watch_a_flood(watcher, sender, line_for):
+    async with feeding_north(watcher) as clients:
+        began = time.monotonic()
+        for turn in itertools.count():
+            if sender == watcher:
+                clients[sender].send(line_for(turn))
+                await asyncio.sleep(0.01)
+            else:
+                await clients[sender].ask(line_for(turn))
+            if time.monotonic() > began + 4:
+                break
+        await clients["barge"].ask("stop blower-3")
+        await within(5, f"news after {sender}'s flood", clients[watcher].until_shown("blower-3", "locked"))
+
+
+FLOODS = [
+    ("shore-2", "shore-1", lambda turn: f"set doser-1 rate {200 + turn % 100}"),
+    ("shore-1", "shore-1", lambda turn: f"set doser-1 rate {200 + turn % 100}"),
+    ("shore-1", "shore-2", lambda turn: ["request doser-1", "cancel"][turn % 2]),
+    ("shore-1", "doser-1", lambda turn: f"status 2 running rate={200 + turn % 100}"),
+]
+
+
+# Neither a pause that's longer than the silence limit nor 75 KB of replies costs it its connection.
+async def fall_far_behind():
+    async with feeding_north("barge") as clients:
+        barge = clients["barge"]
+        barge.may_read.clear()
+        await move_the_lever(clients["shore-1"], 7, pause=0.02)
+        for _ in range(250):
+            barge.send(*["ping"] * 100)
+            await asyncio.sleep(0.01)
+        barge.is_slow = False
+        barge.may_read.set()
+        await barge.ask("stop all")
+        assert barge.shown_at_last_reply["doser-1"][5] == "locked"
+
+
+async def hang_up_while_behind():
+    async with feeding_north("barge") as clients:
+        barge = clients["barge"]
+        await move_the_lever(clients["shore-1"], 2, pause=0.02)
+        await barge.ask("stop all", then_hangs_up=True)
+        assert barge.shown_at_last_reply["doser-1"][5] == "locked"
+
+
 async def main():
     write_site()
-    cases = [stop_a_slow_doser(), watch_from_a_slow_barge(10), watch_from_a_slow_barge(30)]
+    cases = [
+        stop_a_slow_doser(),
+        watch_from_a_slow_barge(10),
+        watch_from_a_slow_barge(30),
+        *(watch_a_flood(*flood) for flood in FLOODS),
+        fall_far_behind(),
+        hang_up_while_behind(),
+    ]
     await asyncio.wait_for(asyncio.gather(*cases), 120)
 
 
