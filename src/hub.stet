@@ -7,6 +7,7 @@ import ./site { Client, Site }
 import ./view { View }
 
 const max_unsent_size = 64 << 10
+const max_held_size = 16 << 10
 const news = tasks.Notify.new()
 
 pub shared port Shared = SharedState<Hub>
@@ -108,6 +109,25 @@ pub fn queue_reply(session: Session, line: Str) {
     seat.unsent_replies.add("{line}\n")
     tx.wake_all(news.derive(session.id))
   })
+}
+
+// Waits until the session's link has room, which nothing announces. It gives up if replies are
+// piling up, since a desk mustn't be dropped for replies that the system would have taken.
+pub fn wait_for_room(session: Session, has_room: nonblocking fn() -> Bool) {
+  loop {
+    may_write = news.derive(session.id).wait_until(10ms, () => {
+      has_room() or shared_state.read(Shared, hub => {
+        not hub.is_seated(session)
+          or hub.seats.at(session.client).unsent_replies.size > max_held_size
+      })
+    })
+
+    if may_write or tasks.is_canceled() { return }
+  }
+}
+
+pub fn latest_view(session: Session, shown: View) -> View {
+  shared_state.read(Shared, hub => shown.next(hub.relay, session.client, Clock.monotonic()))
 }
 
 pub data Update { version: Int, view: View?, replies: Text }

@@ -11,6 +11,10 @@ import ./view { View }
 
 const max_line_size = 1024  // The longest status that a site can call for is under 800 bytes.
 
+// A line that the system has taken can't be skipped any more, so a desk's news waits while more
+// than this is on its way. At 9600 baud, it's half a second's worth.
+const max_unacked_size = 512
+
 pub fn options(silence_limit: Duration) -> listener.Options {
   listener.Options {
     idle_timeout: silence_limit,
@@ -31,14 +35,16 @@ pub fn handle_connection(edit connection: Connection, site: Site, tokens: config
   session = hub.sign_in(client)
   _signed_in = SignedIn { session }
   output = Output { socket: connection.socket, timeout: connection.idle_timeout }
+  var shown = View()
 
-  goodbye = tasks.cancel_when(
+  goodbye = tasks.cancel_when_with(
+    edit shown,
     () => read_messages(edit connection, site, session),
-    () => write_updates(output, session),
+    lent => write_updates(output, session, edit lent),
   ) catch reason {
     // A shutdown cancels this task, so the listener has to send that `bye`.
     if listener.is_draining() {
-      output.write_last(hub.sign_out(session) else "")
+      output.write_last(sign_out(session, shown) else "")
       fail reason
     }
 
@@ -46,11 +52,20 @@ pub fn handle_connection(edit connection: Connection, site: Site, tokens: config
     if reason is :draining { "" } else { goodbye_for(reason) }
   }
 
-  last_lines = hub.sign_out(session).map(replies => replies + goodbye) else "bye replaced\n"
+  last_lines = sign_out(session, shown).map(unsent => unsent + goodbye) else "bye replaced\n"
   _ = tasks.all(
     () => if client is :desk(:barge) { read_late_stops(edit connection, site, session) },
     () => output.write_last(last_lines),
   )
+}
+
+// Returns the replies that weren't sent, after a desk's news of their results, or none if the
+// session had already ended.
+fn sign_out(session: Session, shown: View) -> Text? {
+  latest = hub.latest_view(session, shown)
+  replies = try hub.sign_out(session)
+  if replies.is_empty() or session.client is :machine(_) { return replies }
+  news_text(latest, shown) + replies
 }
 
 // Returns the `bye`, if it's the relay that hangs up.
@@ -111,14 +126,16 @@ fn refuse(session: Session, reason: Str) {
 }
 
 // The view goes ahead of the replies, so a desk that has its `ok` has also seen the result.
-fn write_updates(output: Output, session: Session) {
-  var seen_version = 0, shown = View()
+fn write_updates(output: Output, session: Session, edit shown: View) {
+  var seen_version = 0
   loop {
+    // A machine's view holds its orders back by itself, and a stop mustn't wait here.
+    if session.client is :desk(_) { hub.wait_for_room(session, () => output.has_room()) }
     update = hub.next_update(session, seen_version, shown) else return
     seen_version = update.version
     var text = ""
     if update.view is some(latest) {
-      for line in latest.news_since(shown) { text.add("{line}\n") }
+      text = news_text(latest, shown)
       shown = latest
     }
 
@@ -130,7 +147,15 @@ fn write_updates(output: Output, session: Session) {
   _ = tasks.sleep(1s)
 }
 
+fn news_text(latest: View, shown: View) -> Text {
+  var text = ""
+  for line in latest.news_since(shown) { text.add("{line}\n") }
+  text
+}
+
 data Output { socket: net.ConnId, timeout: Duration }
+
+fn Output.has_room(self) -> Bool { Net.unacked_bytes(@socket) <= max_unacked_size }
 
 fn Output.write(self, text: Str) -> Bool {
   text.is_empty() or tasks.idle_write_timeout(@timeout, () => Net.write(@socket, text)) is :sent
