@@ -1308,3 +1308,54 @@ test "a stopped machine's new settings wait for it, but its stop doesn't" with s
     expect send("selector", "status 1 running pen=3") == ["order 7 stop pen=8", "ok"]
   })
 }
+
+test "a selector that turns during a meal stops its dosers, and nothing else" with scenarios {
+  with_relay(() => {
+    start_feeding()
+    start_in_turn(["blower-2", "doser-2"])
+    expect send("selector", "status 2 running pen=3") == ["ok"]
+    for name in ["doser-1", "doser-2", "barge"] { expect receive(name) == [] }
+
+    expect send("selector", "status 2 running pen=5") == ["ok"]
+    for doser in ["doser-1", "doser-2"] { confirm(doser, "order 3 stop rate=200") }
+    for name in ["blower-1", "blower-2", "blower-3", "selector"] { expect receive(name) == [] }
+    board = receive("barge")
+    expect board.has("machine selector shore-1 running steady free pen=5")
+    expect board.has("machine doser-1 shore-1 stopped steady free rate=200")
+
+    expect ask("shore-1", "start doser-1") == "ok"
+    confirm("doser-1", "order 4 run rate=200")
+    expect ask("barge", "stop selector") == "ok"
+    confirm("selector", "order 3 stop pen=5")
+    for doser in ["doser-1", "doser-2"] { expect receive(doser) == [] }
+  })
+}
+
+test "so does one that turns while it's busy" with scenarios {
+  with_relay(() => {
+    start_feeding()
+    expect ask("shore-1", "stop selector") == "ok"
+    expect send("selector", "status 2 running pen=5") == ["order 3 stop pen=3", "ok"]
+    confirm("doser-1", "order 3 stop rate=200")
+    expect ask("shore-1", "start doser-1") == "no busy"
+  })
+}
+
+test "so does a stopped selector that's lost, and its return starts nothing" with scenarios {
+  with_relay(() => {
+    hold_everything()
+    start_in_turn(["blower-1", "doser-1"])
+    close("selector")
+    confirm("doser-1", "order 3 stop rate=200")
+    expect dial("shore-2").has("machine blower-1 shore-1 running steady free speed=60")
+    expect ask("shore-1", "start doser-1") == "no offline"
+
+    _ = dial("selector")
+    expect send("selector", "status 0 stopped pen=7") == ["order 1 stop pen=7", "ok"]
+    expect send("selector", "status 1 stopped pen=7") == ["ok"]
+    wait(1m)
+    for name in ["doser-1", "blower-1"] { expect receive(name) == [] }
+    expect ask("shore-1", "start doser-1") == "ok"
+    expect receive("doser-1") == ["order 4 run rate=200"]
+  })
+}
