@@ -631,6 +631,15 @@ pub spec fn Plant.has_followed_its_air(self, id: MachineId, before: Plant) -> Bo
   }
 }
 
+// It's a selector, and a doser on one of its pipes is to run.
+pub spec fn Plant.is_fed_through(self, id: MachineId) -> Bool {
+  id < @machines.size and @site.machines[id].kind is :selector and any other in 0..@machines.size {
+    @site.machines[other].kind is :doser
+      and @site.shares_pipe(other, id)
+      and @machines[other].motion is (:running | :winding_down(_))
+  }
+}
+
 // No doser is to run without air, and each pipe's feed fits what its machines are doing.
 pub spec fn Plant.is_tended(self) -> Bool {
   (every id in 0..@machines.size {

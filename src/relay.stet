@@ -29,6 +29,22 @@ pub type Relay { pub readonly plant: Plant, panels: [Panel; 3] }
       }
     }
   }
+  // Nor is one left with an order to run while a selector on its pipes is offline, or isn't where
+  // the board says.
+  claim every id in 0..@plant.machines.size {
+    if @plant.is_fed_through(id) {
+      @plant.machines[id].order is not none
+        and @plant.machines[id].reported_values == @plant.machines[id].values
+    }
+  }
+  // However a selector's setting changes on the board, no doser goes on feeding through it.
+  claim every pub method {
+    every id in 0..@plant.machines.size {
+      if @plant.is_fed_through(id) {
+        @plant.machines[id].values == (old @plant).machines[id].values
+      }
+    }
+  }
   // Neither a lost client nor the passing of time starts, sets, locks or unlocks a machine, or
   // gives it to a desk.
   claim every pub method except [handle] {

@@ -47,8 +47,9 @@ type Metal {
   is_locked: Bool = false,         // The barge has stopped it, and hasn't taken that back.
   done_number: Int = 0,
   sent_number: Int = 0,
-  start_number: Int? = none,    // of the order that started it, unless it's been told to stop since
+  start_number: Int? = none,  // of the order that started it, unless it's been told to stop since
   running_number: Int? = none,  // in the last status that reached the relay, if that said running
+  pens: List<List<Level>> = [],  // what its selectors had last said when it was told to start
   orders: Deque<Order> = Deque(),
   statuses: Deque<Status> = Deque(),
 }
@@ -100,6 +101,14 @@ fn Farm.is_running_beside(self, id: MachineId, kind: Kind) -> Bool {
   @neighbors(id).any(other => @site.machines[other].kind == kind and @metal[other].is_running)
 }
 
+fn Farm.selectors_of(self, id: MachineId) -> List<MachineId> {
+  @neighbors(id).filter(other => @site.machines[other].kind is :selector)
+}
+
+fn Farm.heard_pens(self, id: MachineId) -> List<List<Level>> {
+  @selectors_of(id).map(other => @metal[other].heard_values)
+}
+
 fn Farm.has_air(self, pipe: Str) -> Bool {
   @on_pipe(pipe, :blower).any(id => {
     metal = @metal[id]
@@ -148,6 +157,7 @@ fn Farm.post_orders(edit self) {
     if machine.order is some(order) and order.number != @metal[id].sent_number {
       expect not (order.is_run and @metal[id].is_locked)
       @metal[id].sent_number = order.number
+      if @metal[id].start_number is none { @metal[id].pens = @heard_pens(id) }
       @metal[id].start_number = if order.is_run {
         @metal[id].start_number else order.number
       } else {
@@ -162,6 +172,14 @@ fn Farm.post_orders(edit self) {
   for pipe in @pipes {
     is_told_to_feed = @on_pipe(pipe.name, :doser).any(id => @metal[id].start_number is not none)
     expect @has_air(pipe.name) or not is_told_to_feed
+  }
+
+  // A doser is only ever told to feed the pens that it began with, through selectors that are
+  // online.
+  for id, metal in @metal {
+    if @site.machines[id].kind is not :doser or metal.start_number is none { continue }
+    expect @heard_pens(id) == metal.pens
+    expect @selectors_of(id).all(other => @metal[other].sent_number > 0)
   }
 }
 
