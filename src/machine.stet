@@ -30,6 +30,7 @@ pub type Machine {
   // The order that goes out says what the relay wants.
   claim if @order is some(order) { order.is_run == (@motion is :running | :winding_down(_)) }
   claim if @order is some(order) and order.number != @confirmed_number { order.values == @values }
+  claim if @order?.number == @confirmed_number { @reported_values == @values }
   claim 0 <= @confirmed_number <= (@order?.number else 0)
   claim 0 <= @switch_number <= (@order?.number else 0)
   // A new order has a new number, so no earlier status can pass for its answer.
@@ -205,9 +206,9 @@ pub fn Machine.report(edit self, status: Status, now: MonotonicTime) {
 
   motion = motion_after(@motion, status.is_running, status.number >= @switch_number)
   if @is_active() and motion is :stopped { @stopped_at = now }
+  if status.number == @order_number() { @values = status.values }
   @confirmed_number = status.number
   @reported_values = status.values
-  if status.number == @order_number() { @values = status.values }
 
   // A machine that started by itself is told to stop, and so is one that stopped by itself, or its
   // standing order would start it again.

@@ -371,9 +371,10 @@ test "so does a desk that goes silent, even partway through a line" with scenari
     expect ask("shore-1", "ping") == "ok"
     for _ in 0..4 {
       _ = write_bytes("shore-1", dribble, 100ms)
-      wait(800ms)
+      wait(700ms)
       expect send("blower-1", "status 2 running speed=60") == ["ok"]
       expect send("doser-1", "status 2 running rate=200") == ["ok"]
+      expect send("selector", "status 1 stopped pen=2") == ["ok"]
     }
 
     wait(1s)
@@ -583,7 +584,8 @@ test "so does a blower that goes silent" with scenarios {
     for _ in 0..4 {
       expect ask("shore-1", "ping") == "ok"
       expect send("doser-1", "status 2 running rate=200") == ["ok"]
-      wait(800ms)
+      expect send("selector", "status 1 stopped pen=2") == ["ok"]
+      wait(700ms)
     }
 
     wait(1s)

@@ -583,6 +583,52 @@ pub fn Plant.lose_machine(edit self, id: MachineId, now: MonotonicTime) {
   @machines[id].go_offline()
 }
 
+// The first is a doser that's to run, and the second a selector on one of its pipes.
+pub spec fn Plant.feeds_through(self, doser: MachineId, selector: MachineId) -> Bool {
+  max(doser, selector) < @machines.size
+    and @site.machines[doser].kind is :doser
+    and @site.machines[selector].kind is :selector
+    and @site.shares_pipe(doser, selector)
+    and @machines[doser].motion is (:running | :winding_down(_))
+}
+
+pub spec fn Plant.is_fed_through(self, id: MachineId) -> Bool {
+  any doser in 0..@machines.size { @feeds_through(doser, id) }
+}
+
+// If the machine is a selector, this stops the dosers on its pipes, since their feed may be going
+// to the wrong pen.
+pub fn Plant.stop_feed_through(edit self, id: MachineId) {
+  require id < @machines.size
+  claim every other in 0..@machines.size {
+    if (old self).feeds_through(other, id) {
+      @machines[other].was_told_to_stop((old @machines)[other])
+    } else {
+      @machines[other] == (old @machines)[other]
+    }
+  }
+
+  claim @operators == old @operators and @locked == old @locked
+  claim has_heard_nothing(@machines, old @machines)
+
+  if @site.machines[id].kind is not :selector { return }
+  for other in 0..@machines.size {
+    invariant every done in 0..other {
+      if (old self).feeds_through(done, id) {
+        @machines[done].was_told_to_stop((old @machines)[done])
+      } else {
+        @machines[done] == (old @machines)[done]
+      }
+    }
+
+    invariant every rest in other..@machines.size { @machines[rest] == (old @machines)[rest] }
+    invariant has_heard_nothing(@machines, old @machines)
+
+    is_feeding = @site.machines[other].kind is :doser and @machines[other].is_driven()
+    if is_feeding and @site.shares_pipe(other, id) { @machines[other].stop() }
+  }
+}
+
 pub fn Plant.lose_desk(edit self, desk: Desk, now: MonotonicTime) {
   claim every id in 0..@machines.size {
     @has_wound_down(id, (old @operators)[id] == desk, old self, now)
@@ -628,15 +674,6 @@ pub spec fn Plant.has_followed_its_air(self, id: MachineId, before: Plant) -> Bo
       and @machines[id].values == before.machines[id].values
   } else {
     @machines[id] == before.machines[id]
-  }
-}
-
-// It's a selector, and a doser on one of its pipes is to run.
-pub spec fn Plant.is_fed_through(self, id: MachineId) -> Bool {
-  id < @machines.size and @site.machines[id].kind is :selector and any other in 0..@machines.size {
-    @site.machines[other].kind is :doser
-      and @site.shares_pipe(other, id)
-      and @machines[other].motion is (:running | :winding_down(_))
   }
 }
 

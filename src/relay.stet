@@ -368,7 +368,8 @@ spec fn has_recorded(plant: Plant, before: Plant, sender: MachineId, status: Sta
 }
 
 // If a machine trips or starts by itself, it's told to stop, and all that's tied to it begins an
-// ordered stop. Whatever else is running goes on, except a doser that has lost its air.
+// ordered stop. Whatever else is running goes on, except a doser that has lost its air, or whose
+// selector says that it isn't where the board has it.
 spec fn follows_from_status(
   plant: Plant,
   before: Plant,
@@ -379,12 +380,15 @@ spec fn follows_from_status(
   if sender >= plant.machines.size or plant.machines.size != before.machines.size { return false }
   starts_alone = before.machines[sender].is_shown_starting_alone_by(status)
   is_fault = starts_alone or before.machines[sender].is_shown_tripped_by(status)
+  has_turned = status.values != before.machines[sender].values
   group = plant.group(sender)
   every id in 0..plant.machines.size {
     is_tied = is_fault and group.has(id)
     plant.operators[id] == (if is_tied and starts_alone { none } else { before.operators[id] })
       and if id == sender {
         if is_fault { plant.machines[id].was_told_to_stop(before.machines[id]) }
+      } else if has_turned and before.feeds_through(id, sender) {
+        plant.machines[id].was_told_to_stop(before.machines[id])
       } else if is_tied {
         plant.has_begun_to_stop(id, before, now)
       } else {
@@ -394,6 +398,7 @@ spec fn follows_from_status(
 }
 
 fn Relay.hear_status(edit self, id: MachineId, status: Status, now: MonotonicTime) -> Reply {
+  require id < @plant.machines.size
   claim if succeeds {
     every pipe in 0..@plant.feed.size { @plant.has_timed_purge(pipe, old @plant, now) }
   }
@@ -401,8 +406,10 @@ fn Relay.hear_status(edit self, id: MachineId, status: Status, now: MonotonicTim
   claim if succeeds { has_recorded(@plant, old @plant, id, status) }
   claim if succeeds { follows_from_status(@plant, old @plant, id, status, now) }
 
+  has_turned = status.values != @plant.machines[id].values
   @plant.report(id, status, now)
   spec reported = @plant
+  if has_turned { @plant.stop_feed_through(id) }
   @plant.advance(now)
   proof group_is_kept(@plant.site, reported.machines, @plant.machines, id)
   :done
@@ -686,7 +693,8 @@ pub fn Relay.lose(edit self, client: Client, now: MonotonicTime) {
     }
   }
 
-  // If a lost machine may be moving, all that's tied to it begins an ordered stop.
+  // If a lost machine may be moving, all that's tied to it begins an ordered stop. A selector's
+  // dosers are told to stop even if it was at rest.
   claim if client is :machine(lost) {
     @plant.machines[lost].order is none
       and @plant.operators == (old @plant).operators
@@ -697,6 +705,8 @@ pub fn Relay.lose(edit self, client: Client, now: MonotonicTime) {
               or @plant.machines[id].motion
                 == :winding_down(now + ordered_stop.longest_wait(@plant.site, id))
           }
+        } else if (old @plant).feeds_through(id, lost) {
+          @plant.machines[id].was_told_to_stop((old @plant).machines[id])
         } else if (old @plant).machines[lost].motion is not :stopped
             and (old @plant).group(lost).has(id) {
           @plant.has_begun_to_stop(id, old @plant, now)
@@ -707,7 +717,10 @@ pub fn Relay.lose(edit self, client: Client, now: MonotonicTime) {
   }
 
   match client {
-    :machine(id) => @plant.lose_machine(id, now)
+    :machine(id) => {
+      @plant.lose_machine(id, now)
+      @plant.stop_feed_through(id)
+    }
     :desk(desk) => {
       @plant.lose_desk(desk, now)
       @panels[Int(desk)] = Panel {}
