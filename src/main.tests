@@ -1361,3 +1361,30 @@ test "so does a stopped selector that's lost, and its return starts nothing" wit
     expect receive("doser-1") == ["order 4 run rate=200"]
   })
 }
+
+test "a machine whose refused status says that it's running counts as having started by itself"
+    with scenarios {
+  line = each("status 1 running rate=501", "status 9 running rate=200", "status 1 running rat=200")
+  with_relay(() => {
+    hold_everything()
+    expect send("doser-1", line) == ["bye bad-status"]
+    board = dial("shore-2")
+    expect board.has("machine doser-1 nobody stopping offline free rate=200")
+    expect board.has("pipe north still loaded")
+    expect holders() == ["nobody", "nobody", "shore-1", "shore-1", "nobody", "shore-1"]
+
+    close("doser-1")
+    _ = dial("doser-1")
+    for number in 0..=1 { _ = send("doser-1", "status {number} stopped rate=200") }
+    expect ask("shore-1", "take selector") == "ok"
+    expect ask("shore-1", "set selector pen 5") == "no loaded"
+  })
+}
+
+test "one whose refused status says that it's stopped is only lost" with scenarios {
+  with_relay(() => {
+    hold_everything()
+    expect send("doser-1", "status 1 stopped rate=501") == ["bye bad-status"]
+    expect receive("barge") == ["machine doser-1 shore-1 stopped offline free rate=200"]
+  })
+}
