@@ -1388,3 +1388,53 @@ test "one whose refused status says that it's stopped is only lost" with scenari
     expect receive("barge") == ["machine doser-1 shore-1 stopped offline free rate=200"]
   })
 }
+
+// The ways to write the parts of doser-1's status that come before and after its third word.
+const status_starts: List<Text> = [
+  "status 0", "status 1", "status 9", "status -1", "status x", "\tstatus  1", "staus 1",
+]
+
+fn status_ends() -> List<List<u8>> {
+  texts: List<Text> = [
+    "",
+    " rate=200",
+    " rate=501",
+    " rate=2.5",
+    " rat=200",
+    " rate=1 rate=1",
+    " {"x".repeat(1100)}",
+  ]
+  texts.map(text => copy text.bytes) + [[' ', 0xff]]
+}
+
+test "whatever else is wrong with a status, a machine that says it's running isn't shown as stopped"
+    with scenarios {
+  has_reported = each(true, false)
+  line = concat([each(status_starts), " running", each(status_ends()), "\n"])
+  with_relay(() => {
+    _ = dial("doser-1")
+    if has_reported {
+      _ = send("doser-1", "status 0 stopped rate=200\nstatus 1 stopped rate=200")
+    }
+
+    _ = write_bytes("doser-1", line, 100ms)
+    board = dial("barge")
+    expect board[0].starts_with("machine doser-1 nobody stopping ")
+    expect board.has("pipe north still loaded")
+  })
+}
+
+test "a refused status with any other third word moves nothing" with scenarios {
+  line = concat([
+    "status 9 ",
+    each("stopped", "runnin", "running=1", "x running"),
+    each(status_ends()),
+    "\n",
+  ])
+  with_relay(() => {
+    _ = dial("doser-1")
+    expect write_bytes("doser-1", line, 100ms).bytes()
+      == if line.size > 1024 { "bye bad-line\n" } else { "bye bad-status\n" }
+    expect dial("barge")[0] == "machine doser-1 nobody stopped offline free"
+  })
+}
