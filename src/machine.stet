@@ -135,6 +135,11 @@ pub fn Machine.stop(edit self) {
   if @is_online() { @send_stop(motion) } else { @motion = motion }
 }
 
+// It's moving though it wasn't told to.
+pub fn Machine.start_alone(edit self) {
+  if @is_online() { @send_stop(:stopping) } else { @motion = :stopping }
+}
+
 pub fn Machine.wind_down(edit self, deadline: MonotonicTime) {
   if @motion is :running { @motion = :winding_down(deadline) }
 }

@@ -535,6 +535,33 @@ pub fn Plant.report(edit self, id: MachineId, status: Status, now: MonotonicTime
   if has_started_alone { assign(edit @operators, members, none) }
 }
 
+// The machine has said that it's running, in a status that was refused.
+pub fn Plant.believe_running(edit self, id: MachineId, now: MonotonicTime) {
+  require id < @machines.size
+  spec starts_alone = (old @machines)[id].motion is :stopped
+  claim if starts_alone {
+    @machines[id].motion is :stopping and @machines[id].was_told_to_stop((old @machines)[id])
+  } else {
+    identical(self, old self)
+  }
+
+  claim every other in 0..@machines.size {
+    is_tied = starts_alone and @group(id).has(other)
+    @operators[other] == (if is_tied { none } else { (old @operators)[other] })
+      and @machines[other].reported_values == (old @machines)[other].reported_values
+      and (other == id or @has_wound_down(other, is_tied, old self, now))
+  }
+
+  if @machines[id].is_active() { return }
+  @machines[id].start_alone()
+  proof sharing_is_mutual(@site)
+  members = group_of(@site, @machines, id)
+  spec started = @machines
+  wind_down(@site, edit @machines, members, now)
+  proof group_is_kept(@site, started, @machines, id)
+  assign(edit @operators, members, none)
+}
+
 // Begins an ordered stop of the machine and all that's tied to it.
 pub fn Plant.finish(edit self, desk: Desk, id: MachineId, now: MonotonicTime) {
   require id < @machines.size

@@ -20,13 +20,16 @@ pub type Command =
   | unlock_all
   | cleared(PipeId)
 
-pub type Message = command(Desk, Command) | status(MachineId, Status)
+pub type Message =
+  | command(Desk, Command)
+  | status(MachineId, Status)
+  | running(MachineId)  // all that's believed of a refused status that says so
 
 // Whether the site has the machine and the setting that it names.
 pub fn Message.fits(self, site: Site) -> Bool {
   match self {
     :command(_, command) => command.fits(site)
-    :status(id, _) => id < site.machines.size
+    :status(id, _) | :running(id) => id < site.machines.size
   }
 }
 
@@ -58,7 +61,7 @@ pub fn parse(site: Site, sender: Client, line: [u8]) -> Message {
   claim if succeeds {
     match result {
       :command(desk, _) => sender == :desk(desk)
-      :status(id, _) => sender == :machine(id)
+      :status(id, _) | :running(id) => sender == :machine(id)
     }
   }
 
@@ -72,6 +75,9 @@ pub fn parse(site: Site, sender: Client, line: [u8]) -> Message {
       :status(id, parse_status(site.machines[id], words) else fail ParseError.bad_line)
   }
 }
+
+// Whether a machine's line says that it's running, whatever else is wrong with it.
+pub fn says_running(line: [u8]) -> Bool { line.words().get(2) == "running" }
 
 fn parse_command(site: Site, words: [Str]) -> Command {
   match words {

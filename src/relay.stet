@@ -325,7 +325,7 @@ pub fn Relay.handle(edit self, message: Message, now: MonotonicTime) -> Reply {
           == (old @plant).operators[id]
         or ((old @plant).operators[id] == desk and @plant.operators[id] is none)
       :command(_, _) => @plant.operators[id] == (old @plant).operators[id]
-      :status(_, _) =>
+      :status(_, _) | :running(_) =>
         @plant.operators[id] is none or @plant.operators[id] == (old @plant).operators[id]
     }
   }
@@ -340,9 +340,19 @@ pub fn Relay.handle(edit self, message: Message, now: MonotonicTime) -> Reply {
     }
   }
 
+  // A machine that says it's running is never left on the board as stopped.
+  claim if message is :status(id, status) and status.is_running and result is :done {
+    @plant.machines[id].motion is not :stopped
+  }
+
+  claim if message is :running(id) {
+    @plant.machines[id].motion is not :stopped and follows_from_running(@plant, old @plant, id, now)
+  }
+
   match message {
     :command(desk, command) => @run_command(desk, command, now) catch refusal { :refused(refusal) }
     :status(id, status) => @hear_status(id, status, now) catch refusal { :refused(refusal) }
+    :running(id) => @hear_running(id, now)
   }
 }
 
@@ -412,6 +422,36 @@ fn Relay.hear_status(edit self, id: MachineId, status: Status, now: MonotonicTim
   if has_turned { @plant.stop_feed_through(id) }
   @plant.advance(now)
   proof group_is_kept(@plant.site, reported.machines, @plant.machines, id)
+  :done
+}
+
+// If the sender was stopped, it has started by itself. No setting changes.
+spec fn follows_from_running(
+  plant: Plant,
+  before: Plant,
+  sender: MachineId,
+  now: MonotonicTime,
+) -> Bool {
+  if sender >= plant.machines.size or plant.machines.size != before.machines.size { return false }
+  group = plant.group(sender)
+  every id in 0..plant.machines.size {
+    is_tied = before.machines[sender].motion is :stopped and group.has(id)
+    plant.machines[id].values == before.machines[id].values
+      and plant.operators[id] == (if is_tied { none } else { before.operators[id] })
+      and has_finished(plant, before, id, is_tied, now)
+  }
+}
+
+fn Relay.hear_running(edit self, id: MachineId, now: MonotonicTime) -> Reply {
+  require id < @plant.machines.size
+  claim every pipe in 0..@plant.feed.size { @plant.has_timed_purge(pipe, old @plant, now) }
+  claim @plant.machines[id].motion is not :stopped
+  claim follows_from_running(@plant, old @plant, id, now)
+
+  @plant.believe_running(id, now)
+  spec believed = @plant
+  @plant.advance(now)
+  proof group_is_kept(@plant.site, believed.machines, @plant.machines, id)
   :done
 }
 

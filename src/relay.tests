@@ -35,7 +35,7 @@ type Step =
   | pass(seconds: Value)
   | fault(Fault)
 
-type Fault = lose_desk(Desk) | redial(Id) | trip(Id) | start_alone(Id)
+type Fault = lose_desk(Desk) | redial(Id) | trip(Id) | start_alone(Id) | start_garbled(Id)
 
 type Metal {
   is_running: Bool = false,
@@ -363,6 +363,15 @@ fn Farm.suffer(edit self, fault: Fault) {
       @metal[id] = Metal { ..@metal[id], is_running: true, has_started_alone: true }
       @metal[id].speak()
     }
+    // It says so in a status that's refused, and then dials in again.
+    :start_garbled(id) => {
+      while not @metal[id].statuses.is_empty() { @deliver_status(id) }
+      @metal[id] = Metal { ..@metal[id], is_running: true, has_started_alone: true }
+      _ = @relay.handle(:running(id), at_second(@second))
+      @post_orders()
+      @suffer(:redial(id))
+      expect @relay.plant.machines[id].motion is not :stopped
+    }
   }
 
   @post_orders()
@@ -480,7 +489,11 @@ test "whatever has happened, a machine's fault stops all that's on its pipes" (
   var farm = farm_after(layout, steps)
   farm.settle()
   farm.suffer(
-    if farm.metal[id].is_running { each(Fault.trip(id), :redial(id)) } else { :start_alone(id) }
+    if farm.metal[id].is_running {
+      each(Fault.trip(id), :redial(id))
+    } else {
+      each(Fault.start_alone(id), :start_garbled(id))
+    }
   )
   farm.deliver_everything()
   expect not farm.is_running_beside(id, :doser)

@@ -71,14 +71,29 @@ fn sign_out(session: Session, shown: View) -> Text? {
 // Returns the `bye`, if it's the relay that hangs up.
 fn read_messages(edit connection: Connection, site: Site, session: Session) -> Text {
   loop {
-    line = read_line_in_time(edit connection)
+    line = read_line_in_time(edit connection) catch :too_long {
+      believe_if_running(session, connection.buffered().cut('\n').0)
+      fail listener.EndReason.too_long
+    }
+
     answer(site, session, line) catch e {
       return match e {
         SessionError(:replaced) => "bye replaced\n"
         SessionError(:too_far_behind) => "bye too-far-behind\n"
-        BadStatus(_) => "bye bad-status\n"
+        BadStatus(_) => {
+          believe_if_running(session, line)
+          "bye bad-status\n"
+        }
       }
     }
+  }
+}
+
+// A machine whose line is refused is about to be lost, and mustn't be left on the board as stopped
+// if it has said otherwise.
+fn believe_if_running(session: Session, line: [u8]) {
+  if session.client is :machine(id) and protocol.says_running(line) {
+    _ = hub.handle(session, :running(id)) catch SessionError(_) { return }
   }
 }
 
