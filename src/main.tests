@@ -1438,3 +1438,39 @@ test "a refused status with any other third word moves nothing" with scenarios {
     expect dial("barge")[0] == "machine doser-1 nobody stopped offline free"
   })
 }
+
+fn with_tokens(setting: Str, scenario: fn()) {
+  scenarios.run(
+    main,
+    autostart: false,
+    settings: ["{setting}"],
+    files: [("site.json", site_json)],
+    scenario,
+  )
+}
+
+fn expect_refusal_of_token(name: Str) {
+  result = run_command("--listen 127.0.0.1:8090 --site site.json")
+  expect result.exit_code == 2 and result.stdout == ""
+  expect result.stderr.contains(name) and not result.stderr.contains("horse")
+}
+
+fn expect_sign_in(name: Str, secret: Str) {
+  start(["--listen", "127.0.0.1:8090", "--site", "site.json"])
+  expect send(name, "hello {name} {secret}").last() == "ok"
+}
+
+test "the relay doesn't start with a token that has a space, or is too long" with scenarios {
+  (name, secret) = each(
+    ("barge", "correct horse battery staple"),
+    ("barge", "horse".pad_end(1013, 'x')),
+    ("doser-1", "horse".pad_end(1011, 'x')),
+  )
+  with_tokens(tokens_setting().replace(token(name), secret), () => expect_refusal_of_token(name))
+}
+
+test "the longest token that fits in a hello signs in" with scenarios {
+  (name, size) = each(("barge", 1012), ("doser-1", 1010))
+  secret = "horse".pad_end(size, 'x')
+  with_tokens(tokens_setting().replace(token(name), secret), () => expect_sign_in(name, secret))
+}
