@@ -1,9 +1,10 @@
 // These tests run the real main on a simulated network and clock.
+import json
 import tasks
 import server/scenarios {
   checkpoint, close, kill, run_command, send_sigterm, start, wait, write_bytes,
 }
-import ./sample { site_json }
+import ./sample { sample_site, site_json }
 import ./scene {
   ask, confirm, dial, exchange, feed_north_pipe, hello, hold_everything, match_north_pipe,
   pipe_news, receive, run_blower_3, send, start_feeding, start_in_turn, status_after, token,
@@ -1473,4 +1474,38 @@ test "the longest token that fits in a hello signs in" with scenarios {
   (name, size) = each(("barge", 1012), ("doser-1", 1010))
   secret = "horse".pad_end(size, 'x')
   with_tokens(tokens_setting().replace(token(name), secret), () => expect_sign_in(name, secret))
+}
+
+// TOKENS is pairs, or a JSON object from each token to its name. This gives the client a second.
+fn tokens_with_spare(name: Str, secret: Str, is_json: Bool) -> Text {
+  if not is_json { return "{tokens_setting()},{name}:{secret}" }
+  var names = Map.of(sample_site().client_names(), client => (token(client), client))
+  names["{secret}"] = "{name}"
+  "TOKENS={json.encode(names)}"
+}
+
+test "whatever a token is, either it signs in or the relay names its client and doesn't start"
+    with scenarios {
+  name = each("shore-2", "selector")
+  room = 1024 - "hello {name} ".size
+  odd = each(
+    " ",
+    "\t",
+    "\r",
+    "\n",
+    "\u{c}",
+    ":",
+    "é",
+    "\u{a0}",
+    "x".repeat(room - 10),
+    "é".repeat(505),
+  )
+  secret = each("{odd}horsehorse", "horse{odd}horse", "horsehorse{odd}")
+  with_tokens(tokens_with_spare(name, secret, is_json: each(false, true)), () => {
+    if secret.size <= room and secret.bytes.all(byte => byte > ' ') {
+      expect_sign_in(name, secret)
+    } else {
+      expect_refusal_of_token(name)
+    }
+  })
 }
