@@ -4,6 +4,7 @@
 // pair for each desk and machine.
 
 import cli
+import json
 import net
 import settings
 import tasks
@@ -43,12 +44,33 @@ fn main() {
   }
 }
 
-// A missing token is better found now than when the barge needs to send a stop.
+// A missing or useless token is better found now than when the barge needs to send a stop.
 fn read_tokens(site: Site) -> config.Tokens {
+  for (name, token) in listed_tokens() {
+    if site.find_client(name) is not none and not talk.fits_in_hello(name, token) {
+      fail config.invalid("TOKENS", "the token for {name} has to be one word that fits in a hello")
+    }
+  }
+
   tokens = config.tokens_from_env("TOKENS")
   for name in site.client_names() {
     if not tokens.has(name) { fail config.invalid("TOKENS", "it has no token for {name}") }
   }
 
   tokens
+}
+
+// Returns each name and its token, since `config.Tokens` keeps only their hashes. It leaves out
+// what can't be read, which `config.tokens_from_env` refuses.
+fn listed_tokens() -> List<(Text, Text)> {
+  secret = settings.secret("TOKENS") else return []
+  text = "{secret.expose()}"
+  if json.try_decode<Map<Text, Text>>(text) is some(names) {
+    return names.map((token, name) => (name, token))
+  }
+
+  text.split(',').filter_map(pair => {
+    (name, token) = pair.cut(':')
+    ("{name}", "{try token}")
+  })
 }

@@ -187,6 +187,12 @@ fn read_hello(edit connection: Connection, site: Site, tokens: config.Tokens) ->
   if owner == name { site.find_client(name) } else { none }
 }
 
+// Whether `read_hello` could be sent this name and token.
+pub fn fits_in_hello(name: Str, token: Str) -> Bool {
+  line = "hello {name} {token}"
+  line.size <= max_line_size and line.words().list() == ["hello", name, token]
+}
+
 pub fn send_goodbye(socket: net.Conn, reason: listener.EndReason) {
   goodbye = goodbye_for(reason)
   if not goodbye.is_empty() { _ = Net.write(socket, goodbye) }
