@@ -18,6 +18,8 @@ LOWEST = -1_000_000_000
 running = set()
 values = {name: " ".join(f"{setting}={LOWEST}" for setting in SETTINGS) for name in MACHINES}
 stopped_stages = []
+writers = {}
+confirmed = {}
 
 
 def hello(name):
@@ -58,11 +60,13 @@ def start_relay():
 
 async def play_machine(name):
     reader, writer = await asyncio.open_connection("127.0.0.1", PORT)
+    writers[name] = writer
     writer.write(hello(name) + f"status 0 stopped {values[name]}\n".encode())
     async for line in reader:
         if not line.startswith(b"order "):
             continue
         _, number, action, values[name] = line.decode().strip().split(" ", 3)
+        confirmed[name] = number
         if action == "run":
             running.add(name)
         elif name in running:
@@ -127,9 +131,9 @@ async def timed(label, work):
     print(f"{label}: {time.monotonic() - began:.3f}s", flush=True)
 
 
-async def until_stopped():
+async def until_stopped(kinds=KINDS):
     deadline = time.monotonic() + 20
-    while running:
+    while any(kind_of(name) in kinds for name in running):
         assert time.monotonic() < deadline, f"{len(running)} machines are still running"
         await asyncio.sleep(0.001)
 
@@ -233,6 +237,24 @@ async def finish_a_meal(holder, line):
     assert set(holder.pipes.values()) == {"still clear"}
 
 
+async def turn_a_selector(holder):
+    await holder.start_everything()
+    name = MACHINES[254]
+    turned = " ".join(f"{setting}={-LOWEST}" for setting in SETTINGS)
+    writers[name].write(f"status {confirmed[name]} running {turned}\n".encode())
+    await timed("a selector turns", until_stopped(["doser"]))
+    await holder.until_steady()
+    assert running == {name for name in MACHINES if kind_of(name) != "doser"}
+
+
+async def start_alone_with_a_bad_status(watcher):
+    await watcher.until_steady()
+    writers[MACHINES[0]].write(f"status -1 running {values[MACHINES[0]]}\n".encode())
+    while watcher.links[MACHINES[0]] != "offline":
+        await watcher.expect("ok", ["ping"])
+    assert watcher.pipes["manifold"] == "still loaded"
+
+
 async def lose_the_holder(holder):
     barge = await Desk().dial("barge")
     await barge.expect("ok", ["unlock all"])
@@ -253,7 +275,9 @@ async def play(relay):
     await clear_the_pipes_by_hand(second)
     for line in [f"finish {MACHINES[0]}", "finish all"]:
         await finish_a_meal(second, line)
+    await turn_a_selector(second)
     await lose_the_holder(second)
+    await start_alone_with_a_bad_status(first)
     relay.terminate()
     await asyncio.gather(*machines)
 
