@@ -1,7 +1,8 @@
 # Notes
 
 ## Open questions
-- **May a desk release a stopped machine whose pipe is running?** The ticket gives no reason to refuse, but that would leave a running pipe partly held by nobody, against rule 2. So here it gets `no shared-pipe`, after the ticket's own reasons, and `release all` keeps it.
+- **Should a desk that sends heartbeats but reads nothing be dropped?** It can't be told from a slow one, and being slow is no new reason to drop a desk. Its news is now skipped and doesn't fill its connection, so it keeps its machines until its replies alone do.
+- **May a repeated stop wait half a second?** Every stop has to be prompt, but sending each of a flood at once would be a backlog too. So a stop waits that long if the machine is more than two orders behind, when the last of them is always a stop already.
 
 ## Rules that must always hold
 1. A machine has at most one operator, and nobody else can start it or change its settings.
@@ -16,12 +17,17 @@
 10. Only a full purge, or the barge's word, clears a loaded pipe.
 11. Only a machine's holder can release it, and a `release` gives no desk a machine.
 12. A `release` sends no order, and changes no setting or lock.
+13. A stop never waits for a confirmation, or behind a backlog that grows with the commands before it.
+14. No doser is left with an order to run once a selector on its pipes has turned or been lost.
+15. A machine that says it's running is never left on the board as stopped.
 
 ## Other rules
 - A pipe runs from when any machine on it is told to start until they've all said that they have stopped. A machine on several pipes makes them all run.
 - To start a machine, a desk has to hold every machine on its pipes.
 - An offline machine blocks its pipes, since nobody knows that it has stopped. Nothing on them can start, and while they run they can't change hands. That can idle other pipes through a selector.
 - `start` and `stop` act on just the machine that's named, except that a pipe that loses its air has its running dosers told to stop at once. That locks nothing and stops nothing else, and they don't restart when the air returns.
+- A selector's stop or start, where it is, leaves its dosers running. If it reports the board's setting again after a turn, they stay stopped.
+- Any line from a machine counts as a status, so a refused one is believed if its third word is `running`, even if its first isn't `status`. Of a line that's too long, only what has arrived is looked at. One that's never finished says nothing.
 - A blower with no floor gives air at any setting. A doser that's on no pipe needs no air.
 - A blower's air goes by the board and its latest status alone, even while an earlier order below its floor may still be on its way.
 - A winding-down blower that dials in again gives air only once it has confirmed its order to run on the new connection.
@@ -39,9 +45,9 @@
 - A `set` that was accepted just before the barge's stop stands, and the stop order carries it.
 - A handover needs no consent from the holder.
 - A desk has one request at a time. A request never transfers anything by itself, and `take` works without one.
-- `release` gives up just the machine that's named, and only while it's `stopped` and none of its pipes is running. Nothing on its pipes can then start until one desk holds them all again.
+- `release` gives up just the machine that's named, and only while it's `stopped` and none of its pipes is running. A stopped machine on a running pipe gets `no shared-pipe`, and `release all` keeps it. Nothing on its pipes can then start until one desk holds them all again.
 - A lost desk's levers and request are forgotten, and its machines are held by nobody.
-- A client that dials in again replaces its old connection, which counts as lost.
+- A client that dials in again replaces its old connection, which counts as lost. Replies that were still waiting for the old one's link aren't sent.
 - A stop that comes late, on a connection that the barge has lost, is obeyed even if the barge has unlocked or started that machine since, on its new one.
 - An ordered stop is dosers, then blowers, then selectors. A blower waits until the purge time has passed since its dosers stopped, and also until its pipes are clear, so `cleared` doesn't cut the first wait short.
 - `finish` begins an ordered stop. The holder keeps the machines, nothing is locked, and repeating it puts off no deadline. It gets a plain `ok` even if a machine is offline.
@@ -50,5 +56,6 @@
 - A machine that trips, or is lost while it may be moving, triggers an ordered stop of all that's tied to it. Its holder keeps them. A trip is when a machine that's `running` says that it has stopped.
 - A trip may stop less than a lost machine does. If the last machine moving on a pipe trips, that pipe ties nothing any more, and other pipes through its selector go on feeding. If the same machine is lost, they stop too.
 - A machine that starts by itself is told to stop at once. All that's tied to it stops in order, and is then held by nobody.
-- A desk is dropped if it accepts no output for the silence limit, or has 64 KB of replies waiting.
+- A desk is dropped if its connection's buffers are full and it accepts no output for the silence limit, or if it has 64 KB of replies waiting.
+- Each token of a desk or a machine has to fit in its `hello`, even a spare one. A token for a name that isn't on the site needn't.
 - The relay saves nothing. After a restart nobody holds anything, and a machine that dials in running is told to stop at once.

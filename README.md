@@ -40,7 +40,7 @@ kill $!
 ```
 
 - `--site` names a file like [site.json](site.json). It gives each machine's kind (`doser`, `blower` or `selector`), its pipes and its settings, and how long a blower needs to clear a pipe. There can be 256 machines, each with 16 pipes and 16 settings. Values are whole numbers, within a billion of zero. A blower's setting may have a `floor`, the least value that carries feed, which has to be in its range.
-- `TOKENS` needs a token for every desk and machine. Make real ones from 16 random bytes each. The relay doesn't encrypt, so keep it on a private network or a VPN.
+- `TOKENS` needs a token for every desk and machine. Make real ones from 16 random bytes each. If one has white space, or would make its `hello` longer than 1024 bytes, the relay names that client and exits with code 2. The relay doesn't encrypt, so keep it on a private network or a VPN.
 - `--silence-limit` is how long a client may go without sending a whole line before it's lost. The default is 5s.
 
 ## Limits
@@ -48,6 +48,9 @@ kill $!
 - A restart forgets locks, so **a lock doesn't make a machine safe to work on.**
 - Pipes are clear when the relay starts, so after a restart **a pipe that's shown as clear may still have feed in it.**
 - Shutting down makes no ordered stop, so do it between meals.
+- **A slow machine or link still delays a stop,** by the time that it takes over two orders. At 9600 baud that's about 50 ms on the sample site, and up to 2 s with 16 long settings. A stop that repeats one that's still unconfirmed can be sent half a second late. If a machine takes longer than that over an order, a stream of such stops holds up its next start or setting.
+- **A slow desk's board and replies are late** by the time that it takes to read its own receive buffer, 512 bytes and an update or two. At 9600 baud with a 2 KB buffer, that's 2 to 3 s on the sample site. The relay can't see into that buffer, so keep it small: 128 KB would be over two minutes. One update can be the whole board, which takes minutes on the largest site. Replies are never skipped, so a desk that sends commands faster than it reads them falls further behind.
+- On any link, a desk's news waits for its system's acknowledgment once 512 bytes are on their way, which can add a round trip and some 50 ms.
 - To feed without a broken machine, take it out of the site file.
 - A blower's air goes by the board and its latest status alone. So if it's set below its floor and back before it confirms either, a doser may start just ahead of the dip in the air, and is stopped when the dip is reported.
 - Every order carries all of a machine's settings, so one that crosses the machine's report of its own change can undo that change. That includes a `stop`, and it can happen to a selector whose pipe is loaded. The shore sends no order to a locked machine.
@@ -57,6 +60,8 @@ kill $!
 A blower gives air while it's online, is `running` or `winding-down`, has confirmed its start, and is at or above each floor, both on the board and in its latest status. A pipe has air while any blower on it gives air, so one with no blower never has. When a pipe loses its air, its running dosers are told to stop at once.
 
 A pipe is loaded from when any doser on it may be moving. It's clear again once its dosers are all `stopped` and it has then had air for `purge_seconds` without a break, or when the barge says `cleared`. So after an emergency stop it stays loaded until it's blown out, and so may one whose ordered stop ran to its deadline.
+
+When a selector is lost, or reports any setting other than the board's, the running dosers on all its pipes are told to stop at once, even if it's busy. As with a loss of air, that locks nothing, changes no holder and stops nothing else, and only a `start` runs them again. Losing a selector that may be moving brings an ordered stop as well.
 
 ## The protocol
 
@@ -96,17 +101,19 @@ A line that can't be read gets `no bad-line`, `unknown-machine` or `unknown-sett
 | `guide MACHINE SETTING ADVICE LOW HIGH` | Where a lever has to be. ADVICE is `report`, `raise`, `lower` or `matched` |
 | `handover MACHINE STATE` | `ready`, or why a `take` would be refused |
 
-A desk gets these when it signs in, and then each one as it changes. A slow reader skips to the latest. A desk that has made a request gets a `guide` for each lever of those machines, and a `handover`. Such a `guide` stands while its machine is in that desk's latest `request` line, and a `handover` while its machine is the first there. So go by that line, since a new request doesn't repeat what still stands.
+A desk gets these when it signs in, and then each one as it changes. A slow reader skips to the latest, so its lag doesn't grow while a lever keeps moving. A desk that has made a request gets a `guide` for each lever of those machines, and a `handover`. Such a `guide` stands while its machine is in that desk's latest `request` line, and a `handover` while its machine is the first there. So go by that line, since a new request doesn't repeat what still stands.
 
 A holder gets a `guide` without asking for each lever that doesn't match, and again as it changes. It's told `matched` once, when the lever matches again, and a lever that goes on matching gets no more. These guides stand while the desk holds the machine, and leave its request alone.
 
 ### Machines
 
-A machine is sent `order NUMBER run|stop SETTING=VALUE…`. Each order replaces all before it, so numbers may be skipped. A machine has to:
+A machine is sent `order NUMBER run|stop SETTING=VALUE…`. Each order replaces all before it, so numbers may be skipped. Once two are unconfirmed, a start or a new setting waits, and the machine gets the latest when it confirms one. A stop never waits for a confirmation. A machine has to:
 
 - Send `status NUMBER running|stopped SETTING=VALUE…` after `hello`, after each order or change, and as its heartbeat. NUMBER is the last order that it has finished carrying out on this connection, or 0. Settings go in the site file's order.
 - Stop by itself if the connection ends or its statuses go unanswered, since then the relay can't stop it. That includes when the relay shuts down.
 - After stopping by itself, ignore `run` until it has had a `stop`.
+
+A status that can't be read, is out of range or confirms an order out of turn gets `bye bad-status`, and its settings are ignored. But if its third word is `running`, that much is believed, even in a line that gets `bye bad-line` for its length. So a stopped machine counts as having started by itself, and then as lost.
 
 [NOTES.md](NOTES.md) has the finer rules.
 
@@ -119,14 +126,16 @@ These are proved of the relay's record of the machines and the orders that it is
 - **Starting.** A `start` is carried out exactly when the desk holds the machine and all that's on its pipes, none of those is offline or winding down, and the machine is ready. It isn't ready while it's locked against that desk, is stopping, or has yet to confirm the stop that follows a trip or dialing in. A stopped doser also needs air in all its pipes, and their selectors steady. It changes no setting and no other machine.
 - **Air.** No doser is left with an order to run while one of its pipes has no air. When a pipe loses its air because a blower is told to stop, is set too low or slows by itself, that stops the pipe's dosers without locking them, and whatever else is `running` goes on. Only a `start` runs those dosers again.
 - **Feed.** A pipe is loaded while a doser on it may be moving, and nothing else loads it. No desk changes a selector's setting on the board while one of its pipes is loaded. A loaded pipe becomes clear only after the purge time with unbroken air and its dosers stopped, or by the barge's `cleared`, which is accepted exactly when they're stopped. The first check after a full purge clears it. If the purge time is 0, that it still needs air is only tested.
+- **The pen.** While a doser is to run, each selector on its pipes is online, its latest status agrees with the board, and its setting there doesn't change. When a selector is lost or reports another setting, the running dosers on its pipes are told to stop. That locks nothing. Unless it also counts as a machine's fault, no holder changes and whatever else is `running` goes on.
 - **Handover.** A newcomer's `take` succeeds exactly when each machine that's tied to it is steady, and each of the sender's own levers for them is in range and within tolerance. It hands over all of those machines and no others. It starts, stops and sets nothing, and issues no order, so it can't undo a change whose status is still on its way. A desk's levers move only by its own `set`, and one whose last value couldn't be read matches nothing.
 - **Releasing.** A `release` is carried out exactly when the desk holds the machine, and it and all that's on its pipes are stopped. Nobody then holds it, and no other machine changes hands. `release all` gives up just the machines that could each be released, and is never refused. Neither gives a desk a machine, issues an order, or changes a setting, a lock, a pipe's feed, a lever or a request.
 - **Stopping.** A stop from the barge always takes effect, and gives the machine a new stop order if it's online. So does the holder's, unless it's the shore's and the machine is locked. The reply is `ok offline` exactly when a machine that the stop covers is offline. After the barge's stop, the machine is locked: it gets no order to run until the barge unlocks or starts it. No other message lifts that lock, and nor does a lost connection. While it's locked, no command from the shore changes its settings or gives it any order. An `unlock` issues no order.
 - **Finishing.** The holder's `finish` begins an ordered stop of the machine and all that's tied to it, or of all that the desk holds, and whatever else is running goes on. Any other desk's `finish MACHINE` is refused. It changes no holder, lock or setting.
 - **A lost desk.** Its levers and request are forgotten, nobody holds its machines, and each that was running begins an ordered stop. What other desks are running goes on.
-- **A machine's fault.** If a machine trips (stops by itself while `running`), starts by itself or is lost while it may be moving, all that's tied to it begins an ordered stop. One that trips or starts by itself is told to stop at once. A pipe that a trip has brought to rest ties nothing. Whatever else is running goes on, except a doser that has lost its air. The holder keeps its machines, except that nobody holds those tied to one that started by itself.
+- **A machine's fault.** If a machine trips (stops by itself while `running`), starts by itself or is lost while it may be moving, all that's tied to it begins an ordered stop. One that trips or starts by itself is told to stop at once. A pipe that a trip has brought to rest ties nothing. Whatever else is running goes on, except a doser that has lost its air, or whose selector has turned or been lost. The holder keeps its machines, except that nobody holds those tied to one that started by itself.
 - **An ordered stop.** A doser is stopped at once. A blower's deadline is the purge time plus 5 s, and a selector's is 5 s later. Nothing puts that off, and the first check at or after it orders the stop. A check stops either one sooner only once its dosers have been stopped for the purge time. A blower's pipes also have to be clear, and a selector's blowers stopped. That a status, a lost client or a `finish` doesn't cut those waits short is only tested.
-- **The record.** A machine is steady only once its own status has confirmed the latest order, and its recorded settings are then those in its latest status. It counts as moving from when it's told to start or says that it's running, until it says that it has stopped. A status doesn't count for that if it was sent before the machine heard of the latest switch between `run` and `stop`.
+- **The record.** A machine is steady only once its own status has confirmed the latest order, and its recorded settings are then those in its latest status. It counts as moving from when it's told to start or says that it's running, until it says that it has stopped. A status doesn't count for that if it was sent before the machine heard of the latest switch between `run` and `stop`. A stopped machine that's believed to be running from a refused status has started by itself, and no setting changes. Noticing that word in the line is only tested.
+- **Sending a stop.** When the relay picks a machine's next order, it picks a new stop at once, whatever is unconfirmed, unless the last order was a stop too. Then it's due within half a second of that one. That it's then written, and how few orders are ahead of it, is only tested.
 - **No crash.** Carrying out a message, a loss or a check always ends, and doesn't panic in the first 2^63 orders on a connection.
 
 The proofs stop at the record, which a restart wipes, locks and loaded pipes included. They believe a machine's statuses, and don't know of one that's still on its way:
@@ -137,6 +146,9 @@ The proofs stop at the record, which a restart wipes, locks and loaded pipes inc
 ## What's only tested
 
 - All that touches the wire: signing in, keeping tokens out of replies and the log, ignoring a replaced connection, reading a line's words and passing them to the rules, noticing a lost client, checking the deadlines and purges every 100 ms, and writing replies, orders and the board. So that a stop *arrives* is tested, including from a barge that reads nothing, hangs up at once, dials in again or has just been dropped, and during a flood from the shore or behind its own lines (test/barge_backlog.py).
+- That a slow or stuck machine has at most two orders to run ahead of its stop, and that one that goes on confirming soon has the latest, after drawn bursts of commands.
+- That on a slow link a doser reads its stop within 1 s, and a desk is up to date within 5 s and isn't dropped, whoever keeps changing the board (test/slow_link.py).
+- That a refused status that says `running` is believed, whatever else is wrong with it, and that a token either signs in or keeps the relay from starting.
 - Guidance: that a newcomer who follows it gets just the machines that it was shown, and that a newcomer's or a holder's guides are right, however seldom it reads.
 - Which reply a `set`, `start`, `release`, `finish` or `cleared` gets when it isn't carried out.
 - That a desk's `pipe` lines are right, however seldom it reads. They're compared with a plain model on the drawn days below, where no doser may really be running without air once the wires are empty.
