@@ -48,7 +48,7 @@ kill $!
 - A restart forgets locks, so **a lock doesn't make a machine safe to work on.**
 - Pipes are clear when the relay starts, so after a restart **a pipe that's shown as clear may still have feed in it.**
 - Shutting down makes no ordered stop, so do it between meals.
-- **A slow machine or link still delays a stop,** by the time that it takes over two orders. At 9600 baud that's about 50 ms on the sample site, and up to 2 s with 16 long settings. A stop that repeats one that's still unconfirmed can be sent half a second late. If a machine takes longer than that over an order, a stream of such stops holds up its next start or setting.
+- **A slow machine or link still delays a stop,** by the time that it takes over two orders. At 9600 baud that's about 50 ms on the sample site, and about 2 s with 16 long settings. A stop that repeats one that's still unconfirmed can be sent half a second late. If a machine takes longer than that over an order, a stream of such stops holds up its next start or setting.
 - **A slow desk's board and replies are late** by the time that it takes to read its own receive buffer, 512 bytes and an update or two. At 9600 baud with a 2 KB buffer, that's 2 to 3 s on the sample site. The relay can't see into that buffer, so keep it small: 128 KB would be over two minutes. One update can be the whole board, which takes minutes on the largest site. Replies are never skipped, so a desk that sends commands faster than it reads them falls further behind.
 - On any link, a desk's news waits for its system's acknowledgment once 512 bytes are on their way, which can add a round trip and some 50 ms.
 - To feed without a broken machine, take it out of the site file.
