@@ -1,9 +1,5 @@
 # Notes
 
-## Open questions
-- **Should a desk that sends heartbeats but reads nothing be dropped?** It can't be told from a slow one, and being slow is no new reason to drop a desk. Its news is now skipped and doesn't fill its connection, so it keeps its machines until its replies alone do.
-- **May a repeated stop wait half a second?** Every stop has to be prompt, but sending each of a flood at once would be a backlog too. So a stop waits that long if the machine is more than two orders behind, when the last of them is always a stop already.
-
 ## Rules that must always hold
 1. A machine has at most one operator, and nobody else can start it or change its settings.
 2. Machines that share a running pipe have the same operator.
@@ -56,6 +52,7 @@
 - A machine that trips, or is lost while it may be moving, triggers an ordered stop of all that's tied to it. Its holder keeps them. A trip is when a machine that's `running` says that it has stopped.
 - A trip may stop less than a lost machine does. If the last machine moving on a pipe trips, that pipe ties nothing any more, and other pipes through its selector go on feeding. If the same machine is lost, they stop too.
 - A machine that starts by itself is told to stop at once. All that's tied to it stops in order, and is then held by nobody.
-- A desk is dropped if its connection's buffers are full and it accepts no output for the silence limit, or if it has 64 KB of replies waiting.
+- A desk is dropped if its connection's buffers are full and it accepts no output for the silence limit, or if it has 64 KB of replies waiting. It isn't dropped sooner for reading nothing, since it can't be told from a slow one.
+- A repeated stop may wait half a second, if the machine is more than two orders behind. The last of those is then a stop already.
 - Each token of a desk or a machine has to fit in its `hello`, even a spare one. A token for a name that isn't on the site needn't.
 - The relay saves nothing. After a restart nobody holds anything, and a machine that dials in running is told to stop at once.
