@@ -6,9 +6,9 @@ import server/scenarios {
 }
 import ./sample { sample_site, site_json }
 import ./scene {
-  ask, confirm, dial, exchange, feed_north_pipe, hello, hold_everything, match_north_pipe,
-  pipe_news, receive, run_blower_3, send, start_feeding, start_in_turn, status_after, token,
-  tokens_setting,
+  ask, confirm, dial, exchange, feed_pen_2_with_selector_stopped, feed_pen_3_with_selector_running,
+  hello, hold_everything, match_north_pipe, pipe_news, receive, run_blower_3, send, start_in_turn,
+  status_after, token, tokens_setting,
 }
 
 // The long default for `silence_limit` spares most tests from sending heartbeats.
@@ -57,7 +57,8 @@ test "the relay doesn't start unless the barge has a token" with scenarios {
   )
 }
 
-test "nor if a shore desk has the barge's token, or the silence limit is 0" with scenarios {
+test "the relay doesn't start if a shore desk has the barge's token, or the silence limit is 0"
+    with scenarios {
   (tokens, limit, complaint) = each(
     (tokens_setting().replace(token("shore-1"), token("barge")), "5s", "TOKENS"),
     (tokens_setting(), "0s", "--silence-limit"),
@@ -75,7 +76,7 @@ test "nor if a shore desk has the barge's token, or the silence limit is 0" with
   )
 }
 
-test "nor if a floor is out of range, or on a doser" with scenarios {
+test "the relay doesn't start if a floor is out of range, or on a doser" with scenarios {
   (part, replacement, complaint) = each(
     (`"floor": 40`, `"floor": 101`, "a floor has to be between min and max"),
     (`"max": 500`, `"max": 500, "floor": 40`, "only a blower can have a floor"),
@@ -157,7 +158,7 @@ test "nonsense costs a machine its connection, but not a desk" with scenarios {
 
 test "the holder's commands are forwarded, while the others watch" with scenarios {
   with_relay(() => {
-    feed_north_pipe("shore-1")
+    feed_pen_2_with_selector_stopped("shore-1")
     _ = dial("shore-2")
     expect send("shore-2", "set blower-1 speed 90\nstop blower-1") == ["ok noted", "no not-yours"]
     expect ask("shore-1", "set blower-1 speed 101") == "no out-of-range"
@@ -172,7 +173,7 @@ test "the holder's commands are forwarded, while the others watch" with scenario
 
 test "a lever that's pushed out of range no longer matches" with scenarios {
   with_relay(() => {
-    feed_north_pipe("shore-1")
+    feed_pen_2_with_selector_stopped("shore-1")
     _ = dial("barge")
     match_north_pipe("barge", speed: 60)
     expect ask("barge", "set blower-1 speed 101") == "no out-of-range"
@@ -180,9 +181,9 @@ test "a lever that's pushed out of range no longer matches" with scenarios {
   })
 }
 
-test "nor does a lever whose value can't be read" with scenarios {
+test "a lever whose value can't be read no longer matches" with scenarios {
   with_relay(() => {
-    feed_north_pipe("shore-1")
+    feed_pen_2_with_selector_stopped("shore-1")
     _ = dial("barge")
     match_north_pipe("barge", speed: 60)
     expect ask("barge", "set blower-1 speed 95.5") == "no bad-line"
@@ -207,7 +208,7 @@ fn Reading.bytes(self) -> List<u8> {
 test "whatever a lever has read, only its last reading can match" (earlier: Reading, last: Reading)
     with scenarios {
   with_relay(() => {
-    feed_north_pipe("shore-1")
+    feed_pen_2_with_selector_stopped("shore-1")
     _ = dial("barge")
     match_north_pipe("barge", speed: 60)
     for reading in [earlier, last] {
@@ -336,7 +337,7 @@ test "a holder's guides and its request leave each other alone" with scenarios {
 // Each is within 2 of the blower, but if it followed both, its speed would jump by 4.
 test "of two desks that take over at once, one ends up with the whole pipe" with scenarios {
   with_relay(() => {
-    feed_north_pipe("barge")
+    feed_pen_2_with_selector_stopped("barge")
     rivals = [("shore-1", 58), ("shore-2", 62)]
     for (desk, speed) in rivals {
       _ = dial(desk)
@@ -354,7 +355,7 @@ test "of two desks that take over at once, one ends up with the whole pipe" with
 test "a desk that hangs up or dials in again triggers an ordered stop" with scenarios {
   hangs_up = each(true, false)
   with_relay(() => {
-    feed_north_pipe("shore-1")
+    feed_pen_2_with_selector_stopped("shore-1")
     if hangs_up { close("shore-1") } else { _ = send("again", hello("shore-1")) }
     expect receive("doser-1") == ["order 3 stop rate=200"]
     _ = send("doser-1", "status 3 stopped rate=200")
@@ -365,10 +366,11 @@ test "a desk that hangs up or dials in again triggers an ordered stop" with scen
   })
 }
 
-test "so does a desk that goes silent, even partway through a line" with scenarios {
+test "a desk that goes silent triggers an ordered stop, even partway through a line"
+    with scenarios {
   dribble = each("", "p")
   with_relay("5s", () => {
-    feed_north_pipe("shore-1")
+    feed_pen_2_with_selector_stopped("shore-1")
     expect ask("shore-1", "ping") == "ok"
     for _ in 0..4 {
       _ = write_bytes("shore-1", dribble, 100ms)
@@ -385,7 +387,7 @@ test "so does a desk that goes silent, even partway through a line" with scenari
 
 test "a desk that comes back has to report its levers again" with scenarios {
   with_relay(() => {
-    feed_north_pipe("shore-1")
+    feed_pen_2_with_selector_stopped("shore-1")
     _ = dial("barge")
     match_north_pipe("barge", speed: 60)
     close("barge")
@@ -397,7 +399,7 @@ test "a desk that comes back has to report its levers again" with scenarios {
 test "the barge stops everything, and a machine that was offline gets its stop later"
     with scenarios {
   with_relay(() => {
-    feed_north_pipe("shore-1")
+    feed_pen_2_with_selector_stopped("shore-1")
     _ = dial("barge")
     expect ask("barge", "stop doser-1") == "ok"
     expect receive("doser-1") == ["order 3 stop rate=200"]
@@ -416,7 +418,7 @@ test "the barge stops everything, and a machine that was offline gets its stop l
 
 test "a stop that the barge sent just as it dialed in again gets through" with scenarios {
   with_relay(() => {
-    feed_north_pipe("shore-1")
+    feed_pen_2_with_selector_stopped("shore-1")
     _ = dial("barge")
     _ = send("again", hello("barge"))
     _ = send("barge", "stop doser-1")
@@ -446,7 +448,7 @@ test "whatever has befallen the barge's connection, a stop that arrives on it is
   stops_all: Bool,
 ) with scenarios {
   with_relay(() => {
-    feed_north_pipe("shore-1")
+    feed_pen_2_with_selector_stopped("shore-1")
     _ = dial("barge")
     for at, mishap in mishaps.filter_map(mishap => mishap) { befall_barge(mishap, "other-{at}") }
     _ = write_bytes("barge", if stops_all { "stop all\n" } else { "stop doser-1\n" }, 0s)
@@ -471,7 +473,7 @@ test "after its bye the barge can stop for one silence limit, however much it sa
 
 test "stop all from the shore reaches only that desk's machines" with scenarios {
   with_relay(() => {
-    feed_north_pipe("shore-1")
+    feed_pen_2_with_selector_stopped("shore-1")
     _ = dial("shore-2")
     expect ask("shore-2", "stop all") == "ok"
     expect receive("blower-1") == []
@@ -482,7 +484,7 @@ test "stop all from the shore reaches only that desk's machines" with scenarios 
 
 test "a stop from the barge wins a race with the holder and a newcomer" with scenarios {
   with_relay(() => {
-    feed_north_pipe("shore-1")
+    feed_pen_2_with_selector_stopped("shore-1")
     for desk in ["barge", "shore-2"] { _ = dial(desk) }
     match_north_pipe("shore-2", speed: 61)
     commands = [
@@ -499,7 +501,7 @@ test "a stop from the barge wins a race with the holder and a newcomer" with sce
 
 test "a newcomer is guided into agreement, and takes over a running pipe" with scenarios {
   with_relay(() => {
-    feed_north_pipe("barge")
+    feed_pen_2_with_selector_stopped("barge")
     _ = dial("shore-1")
     expect send("shore-1", "request blower-1") == [
       "request shore-1 blower-1 doser-1 selector",
@@ -536,7 +538,7 @@ test "a newcomer is guided into agreement, and takes over a running pipe" with s
 test "a guide stands while its machine is in the desk's request, and is sent again if it returns"
     with scenarios {
   with_relay(() => {
-    feed_north_pipe("barge")
+    feed_pen_2_with_selector_stopped("barge")
     _ = dial("shore-1")
     _ = send("shore-1", "request blower-1")
     expect send("shore-1", "request doser-1")
@@ -548,7 +550,7 @@ test "a guide stands while its machine is in the desk's request, and is sent aga
 
 test "a desk that talks but never listens is lost" with scenarios {
   with_relay(() => {
-    feed_north_pipe("shore-1")
+    feed_pen_2_with_selector_stopped("shore-1")
     _ = write_bytes("shore-1", "?\n".repeat(15_000), 0s)
     expect receive("doser-1") == ["order 3 stop rate=200"]
   })
@@ -566,7 +568,7 @@ test "a blower that trips, hangs up, dials in again or talks nonsense stops its 
     with scenarios {
   line = each("status 2 stopped speed=60", "close", "redial", "status 9 running speed=60")
   with_relay(() => {
-    feed_north_pipe("shore-1")
+    feed_pen_2_with_selector_stopped("shore-1")
     match line {
       "close" => close("blower-1")
       "redial" => _ = send("again", hello("blower-1"))
@@ -578,9 +580,9 @@ test "a blower that trips, hangs up, dials in again or talks nonsense stops its 
   })
 }
 
-test "so does a blower that goes silent" with scenarios {
+test "a blower that goes silent stops its doser" with scenarios {
   with_relay("5s", () => {
-    feed_north_pipe("shore-1")
+    feed_pen_2_with_selector_stopped("shore-1")
     expect send("blower-1", "status 2 running speed=60") == ["ok"]
     for _ in 0..4 {
       expect ask("shore-1", "ping") == "ok"
@@ -597,7 +599,7 @@ test "so does a blower that goes silent" with scenarios {
 
 test "a selector that starts by itself is stopped, and so is its pipe" with scenarios {
   with_relay(() => {
-    feed_north_pipe("shore-1")
+    feed_pen_2_with_selector_stopped("shore-1")
     expect send("selector", "status 1 running pen=2") == ["order 2 stop pen=2", "ok"]
     expect receive("doser-1") == ["order 3 stop rate=200"]
     expect receive("shore-1").has("machine blower-1 nobody winding-down steady free speed=60")
@@ -610,7 +612,7 @@ test "a selector that starts by itself is stopped, and so is its pipe" with scen
 
 test "a lock outlasts the barge's connection, and whatever the shore tries" with scenarios {
   with_relay(() => {
-    feed_north_pipe("shore-1")
+    feed_pen_2_with_selector_stopped("shore-1")
     _ = dial("barge")
     expect ask("barge", "stop doser-1") == "ok"
     _ = send("doser-1", "status 3 stopped rate=200")
@@ -707,7 +709,7 @@ test "a set that races the barge's stop is carried out before it, or not at all"
 
 test "after a restart nobody holds anything, and what's running is told to stop" with scenarios {
   with_relay(() => {
-    feed_north_pipe("shore-1")
+    feed_pen_2_with_selector_stopped("shore-1")
     kill()
     start([])
     for name in ["doser-1", "shore-1"] { close(name) }
@@ -761,7 +763,7 @@ test "a doser starts only with air, and a steady selector" with scenarios {
 
 test "a blower that's set below its floor stops its doser, which doesn't restart" with scenarios {
   with_relay(() => {
-    start_feeding()
+    feed_pen_3_with_selector_running()
     expect ask("shore-1", "set blower-1 speed 40") == "ok"
     confirm("blower-1", "order 3 run speed=40")
     expect receive("doser-1") == []
@@ -783,7 +785,7 @@ test "a blower that's set below its floor stops its doser, which doesn't restart
 test "the barge's stop of a blower stops its doser, and leaves the pipe to be blown out"
     with scenarios {
   with_relay(() => {
-    start_feeding()
+    feed_pen_3_with_selector_running()
     expect ask("barge", "stop blower-1") == "ok"
     confirm("doser-1", "order 3 stop rate=200")
     confirm("blower-1", "order 3 stop speed=60")
@@ -813,7 +815,7 @@ test "the barge's stop of a blower stops its doser, and leaves the pipe to be bl
 
 test "a pipe has air until its last blower stops" with scenarios {
   with_relay(site_file: site_json.replace("nursery", "north"), () => {
-    start_feeding()
+    feed_pen_3_with_selector_running()
     start_in_turn(["blower-3"])
     expect ask("shore-1", "stop blower-1") == "ok"
     confirm("blower-1", "order 3 stop speed=60")
@@ -825,7 +827,7 @@ test "a pipe has air until its last blower stops" with scenarios {
 
 test "a blower that slows by itself stops its doser, and nothing else" with scenarios {
   with_relay(() => {
-    start_feeding()
+    feed_pen_3_with_selector_running()
     start_in_turn(["blower-2", "doser-2"])
     expect send("blower-1", "status 2 running speed=30") == ["ok"]
     expect receive("doser-1") == ["order 3 stop rate=200"]
@@ -850,7 +852,7 @@ test "a doser whose start races the end of its air is refused, or stopped again"
 test "the pen can't change until the pipe is clear, and a refused set isn't saved up"
     with scenarios {
   with_relay(() => {
-    start_feeding()
+    feed_pen_3_with_selector_running()
     expect send("shore-1", "set selector pen 5") == ["guide selector pen lower 3 3", "no loaded"]
     expect ask("shore-1", "set selector pen 6") == "no unmatched"
     expect ask("shore-1", "set selector pen 3") == "ok"
@@ -869,7 +871,7 @@ test "the pen can't change until the pipe is clear, and a refused set isn't save
   })
 }
 
-test "nor can the barge change it, whichever of the selector's pipes is loaded" with scenarios {
+test "the barge can't change the pen, whichever of the selector's pipes is loaded" with scenarios {
   with_relay(() => {
     hold_everything()
     start_in_turn(["blower-2", "doser-2"])
@@ -896,7 +898,7 @@ test "of a new pen and a doser's start that are sent together, just one is carri
 
 test "the holder finishes a meal in order, and keeps the machines" with scenarios {
   with_relay(() => {
-    start_feeding()
+    feed_pen_3_with_selector_running()
     expect send("barge", "finish doser-1") == ["no not-yours"]
     expect send("barge", "finish all") == ["ok"]
     expect ask("shore-1", "finish doser-1") == "ok"
@@ -925,7 +927,7 @@ test "the holder finishes a meal in order, and keeps the machines" with scenario
 
 test "finish reaches just what's tied to the machine, and finish all the rest" with scenarios {
   with_relay(() => {
-    start_feeding()
+    feed_pen_3_with_selector_running()
     start_in_turn(["blower-3"])
     expect ask("shore-1", "finish blower-2") == "ok"
     expect receive("doser-1") == ["order 3 stop rate=200"]
@@ -938,7 +940,7 @@ test "finish reaches just what's tied to the machine, and finish all the rest" w
 test "repeating a finish puts off no deadline, and a stop doesn't wait for one" with scenarios {
   line = each("finish doser-1", "finish all")
   with_relay(() => {
-    start_feeding()
+    feed_pen_3_with_selector_running()
     expect ask("shore-1", line) == "ok"
     wait(10s)
     expect ask("shore-1", line) == "ok"
@@ -956,7 +958,7 @@ test "repeating a finish puts off no deadline, and a stop doesn't wait for one" 
 
 test "the barge clears a pipe by its word, once no doser on it may be moving" with scenarios {
   with_relay(() => {
-    start_feeding()
+    feed_pen_3_with_selector_running()
     start_in_turn(["blower-2", "doser-2"])
     expect ask("shore-1", "cleared west") == "no unknown-pipe"
     expect ask("shore-1", "cleared north") == "no barge-only"
@@ -974,7 +976,7 @@ test "the barge clears a pipe by its word, once no doser on it may be moving" wi
 test "a blower that's too slow to clear its pipe runs to its deadline, and leaves it loaded"
     with scenarios {
   with_relay(() => {
-    start_feeding()
+    feed_pen_3_with_selector_running()
     expect ask("barge", "cleared north") == "no dosing"
     expect send("blower-1", "status 2 running speed=30") == ["ok"]
     confirm("doser-1", "order 3 stop rate=200")
@@ -1141,7 +1143,7 @@ test "release all keeps the whole of a running pipe, so losing the desk still st
 
 test "a loaded pipe stays loaded when its machines are released" with scenarios {
   with_relay(() => {
-    start_feeding()
+    feed_pen_3_with_selector_running()
     expect ask("shore-1", "stop all") == "ok"
     confirm("doser-1", "order 3 stop rate=200")
     confirm("blower-1", "order 3 stop speed=60")
@@ -1210,7 +1212,7 @@ fn lever_moves(count: Size) -> List<Text> {
 test "a doser that's slower than the lever soon has the latest rate, and its stop" with scenarios {
   hangs_up = each(false, true)
   with_relay(() => {
-    start_feeding()
+    feed_pen_3_with_selector_running()
     var doser = SlowDoser {}
     expect doser.work_through(lever_moves(500) + ["set doser-1 rate 350"]) == 501
     doser.work_for(900ms)
@@ -1226,7 +1228,7 @@ test "a doser that's slower than the lever soon has the latest rate, and its sto
 
 test "a doser that confirms nothing still gets its stop" with scenarios {
   with_relay(() => {
-    start_feeding()
+    feed_pen_3_with_selector_running()
     for rate in 201..=300 { expect ask("shore-1", "set doser-1 rate {rate}") == "ok" }
     _ = send("doser-1", "status 2 running rate=200")
     expect ask("barge", "stop doser-1") == "ok"
@@ -1252,7 +1254,7 @@ fn lines_of(bursts: [Burst]) -> List<Text> {
 test "whatever commands came before, a slow doser soon has the latest order" (bursts: [Burst; 3])
     with scenarios {
   with_relay(() => {
-    start_feeding()
+    feed_pen_3_with_selector_running()
     var doser = SlowDoser {}
     _ = doser.work_through(lines_of(bursts))
     doser.work_for(900ms)
@@ -1270,7 +1272,7 @@ test "whatever commands came before, a stop is sent promptly, behind few orders 
   stop = each(Stop.all)
   is_stuck = each(false, true)
   with_relay(() => {
-    start_feeding()
+    feed_pen_3_with_selector_running()
     var doser = SlowDoser { is_stuck }
     _ = doser.work_through(lever_moves(10) + lines_of(bursts))
     doser.is_stuck = true
@@ -1292,7 +1294,7 @@ test "whatever commands came before, a stop is sent promptly, behind few orders 
 
 test "a stop that repeats an unconfirmed one follows it after half a second" with scenarios {
   with_relay(() => {
-    start_feeding()
+    feed_pen_3_with_selector_running()
     for rate in 201..=205 { expect ask("shore-1", "set doser-1 rate {rate}") == "ok" }
     expect receive("doser-1") == ["order 3 run rate=201", "order 4 run rate=202"]
     for desk in ["shore-1", "barge", "barge"] { expect ask(desk, "stop doser-1") == "ok" }
@@ -1314,7 +1316,7 @@ test "a stopped machine's new settings wait for it, but its stop doesn't" with s
 
 test "a selector that turns during a meal stops its dosers, and nothing else" with scenarios {
   with_relay(() => {
-    start_feeding()
+    feed_pen_3_with_selector_running()
     start_in_turn(["blower-2", "doser-2"])
     expect send("selector", "status 2 running pen=3") == ["ok"]
     for name in ["doser-1", "doser-2", "barge"] { expect receive(name) == [] }
@@ -1334,9 +1336,9 @@ test "a selector that turns during a meal stops its dosers, and nothing else" wi
   })
 }
 
-test "so does one that turns while it's busy" with scenarios {
+test "a selector that turns while it's busy stops its dosers" with scenarios {
   with_relay(() => {
-    start_feeding()
+    feed_pen_3_with_selector_running()
     expect ask("shore-1", "stop selector") == "ok"
     expect send("selector", "status 2 running pen=5") == ["order 3 stop pen=3", "ok"]
     confirm("doser-1", "order 3 stop rate=200")
@@ -1344,7 +1346,8 @@ test "so does one that turns while it's busy" with scenarios {
   })
 }
 
-test "so does a stopped selector that's lost, and its return starts nothing" with scenarios {
+test "a stopped selector that's lost stops its dosers, and its return starts nothing"
+    with scenarios {
   with_relay(() => {
     hold_everything()
     start_in_turn(["blower-1", "doser-1"])
@@ -1382,7 +1385,7 @@ test "a machine whose refused status says that it's running counts as having sta
   })
 }
 
-test "one whose refused status says that it's stopped is only lost" with scenarios {
+test "a machine whose refused status says that it's stopped is only lost" with scenarios {
   with_relay(() => {
     hold_everything()
     expect send("doser-1", "status 1 stopped rate=501") == ["bye bad-status"]

@@ -130,7 +130,7 @@ test "the barge's word ends a blower's wait for its pipe" {
   expect driven_at(edit plant, 103) == []
 }
 
-test "but not its wait for the purge time after its doser" {
+test "the barge's word doesn't end a blower's wait for the purge time after its doser" {
   var plant = abandoned_plant()
   plant.advance(at_second(0))
   obey(edit plant, doser_1)

@@ -28,9 +28,9 @@ pub fn ask(desk: Str, line: Str) -> Text {
   send(desk, line).last_where(reply => reply.cut(' ').0 is "ok" | "no") else "no reply"
 }
 
-// The north pipe's machines dial in, and the desk takes them and starts the blower and the doser.
-// The next order for each of those is number 3.
-pub fn feed_north_pipe(desk: Str) {
+// Only the desk and the north pipe's machines dial in. The desk takes those three, and starts
+// blower-1 and doser-1, whose next orders are number 3.
+pub fn feed_pen_2_with_selector_stopped(desk: Str) {
   north = [("blower-1", "speed", 60), ("selector", "pen", 2), ("doser-1", "rate", 200)]
   _ = dial(desk)
   for (name, setting, value) in north {
@@ -49,6 +49,7 @@ pub fn feed_north_pipe(desk: Str) {
   _ = receive(desk)
 }
 
+// Reports the levers for `feed_pen_2_with_selector_stopped`, from a desk that's watching.
 pub fn match_north_pipe(desk: Str, speed: Int) {
   lines = "set blower-1 speed {speed}\nset selector pen 2\nset doser-1 rate 200"
   expect ask(desk, lines) == "ok noted"
@@ -107,7 +108,9 @@ pub fn start_in_turn(machines: [Str]) {
   for desk in ["shore-1", "barge"] { _ = receive(desk) }
 }
 
-pub fn start_feeding() {
+// After `hold_everything`, shore-1 starts the selector, blower-1 and doser-1, whose next orders are
+// number 3. The running selector ties the south pipe's machines to them.
+pub fn feed_pen_3_with_selector_running() {
   hold_everything()
   start_in_turn(["selector", "blower-1", "doser-1"])
 }
