@@ -1,10 +1,7 @@
 // These tests run the real main on a simulated network and clock.
-import json
 import tasks
-import server/scenarios {
-  checkpoint, close, kill, run_command, send_sigterm, start, wait, write_bytes,
-}
-import ./sample { sample_site, site_json }
+import server/scenarios { checkpoint, close, kill, send_sigterm, start, wait, write_bytes }
+import ./sample { site_json }
 import ./scene {
   ask, confirm, dial, exchange, feed_pen_2_with_selector_stopped, feed_pen_3_with_selector_running,
   hello, hold_everything, match_north_pipe, pipe_news, receive, run_blower_3, send, start_in_turn,
@@ -12,7 +9,7 @@ import ./scene {
 }
 
 // The long default for `silence_limit` spares most tests from sending heartbeats.
-fn with_relay(silence_limit: Str = "10m", site_file: [u8] = site_json, scenario: fn()) {
+pub fn with_relay(silence_limit: Str = "10m", site_file: [u8] = site_json, scenario: fn()) {
   scenarios.run(
     main,
     settings: [
@@ -29,6 +26,17 @@ fn with_relay(silence_limit: Str = "10m", site_file: [u8] = site_json, scenario:
   )
 }
 
+// The scenario starts the relay itself, with this TOKENS setting.
+pub fn before_start_up(tokens: Str, site_file: [u8] = site_json, scenario: fn()) {
+  scenarios.run(
+    main,
+    autostart: false,
+    settings: ["{tokens}"],
+    files: [("site.json", site_file)],
+    scenario,
+  )
+}
+
 test "a client signs in with its own token, and no other" with scenarios {
   with_relay(() => {
     expect dial("barge").last() == "ok"
@@ -40,58 +48,6 @@ test "a client signs in with its own token, and no other" with scenarios {
       expect reply.is_closed()
     }
   })
-}
-
-test "the relay doesn't start unless the barge has a token" with scenarios {
-  tokens = tokens_setting().replace("barge:", "brage:")
-  scenarios.run(
-    main,
-    autostart: false,
-    settings: [tokens],
-    files: [("site.json", site_json)],
-    () => {
-      result = run_command("--listen 127.0.0.1:8090 --site site.json")
-      expect result.exit_code == 2
-      expect result.stderr.contains("no token for")
-    },
-  )
-}
-
-test "the relay doesn't start if a shore desk has the barge's token, or the silence limit is 0"
-    with scenarios {
-  (tokens, limit, complaint) = each(
-    (tokens_setting().replace(token("shore-1"), token("barge")), "5s", "TOKENS"),
-    (tokens_setting(), "0s", "--silence-limit"),
-  )
-  scenarios.run(
-    main,
-    autostart: false,
-    settings: [tokens],
-    files: [("site.json", site_json)],
-    () => {
-      result = run_command("--listen 127.0.0.1:8090 --site site.json --silence-limit {limit}")
-      expect result.exit_code == 2
-      expect result.stderr.contains(complaint)
-    },
-  )
-}
-
-test "the relay doesn't start if a floor is out of range, or on a doser" with scenarios {
-  (part, replacement, complaint) = each(
-    (`"floor": 40`, `"floor": 101`, "a floor has to be between min and max"),
-    (`"max": 500`, `"max": 500, "floor": 40`, "only a blower can have a floor"),
-  )
-  scenarios.run(
-    main,
-    autostart: false,
-    settings: [tokens_setting()],
-    files: [("site.json", site_json.replace(part, replacement))],
-    () => {
-      result = run_command("--listen 127.0.0.1:8090 --site site.json")
-      expect result.exit_code == 2
-      expect result.stderr.contains(complaint)
-    },
-  )
 }
 
 test "a client that goes silent is dropped" with scenarios {
@@ -1440,75 +1396,5 @@ test "a refused status with any other third word moves nothing" with scenarios {
     expect write_bytes("doser-1", line, 100ms).bytes()
       == if line.size > 1024 { "bye bad-line\n" } else { "bye bad-status\n" }
     expect dial("barge")[0] == "machine doser-1 nobody stopped offline free"
-  })
-}
-
-fn with_tokens(setting: Str, scenario: fn()) {
-  scenarios.run(
-    main,
-    autostart: false,
-    settings: ["{setting}"],
-    files: [("site.json", site_json)],
-    scenario,
-  )
-}
-
-fn expect_refusal_of_token(name: Str) {
-  result = run_command("--listen 127.0.0.1:8090 --site site.json")
-  expect result.exit_code == 2 and result.stdout == ""
-  expect result.stderr.contains(name) and not result.stderr.contains("horse")
-}
-
-fn expect_sign_in(name: Str, secret: Str) {
-  start(["--listen", "127.0.0.1:8090", "--site", "site.json"])
-  expect send(name, "hello {name} {secret}").last() == "ok"
-}
-
-test "the relay doesn't start with a token that has a space, or is too long" with scenarios {
-  (name, secret) = each(
-    ("barge", "correct horse battery staple"),
-    ("barge", "horse".pad_end(1013, 'x')),
-    ("doser-1", "horse".pad_end(1011, 'x')),
-  )
-  with_tokens(tokens_setting().replace(token(name), secret), () => expect_refusal_of_token(name))
-}
-
-test "the longest token that fits in a hello signs in" with scenarios {
-  (name, size) = each(("barge", 1012), ("doser-1", 1010))
-  secret = "horse".pad_end(size, 'x')
-  with_tokens(tokens_setting().replace(token(name), secret), () => expect_sign_in(name, secret))
-}
-
-// TOKENS is pairs, or a JSON object from each token to its name. This gives the client a second.
-fn tokens_with_spare(name: Str, secret: Str, is_json: Bool) -> Text {
-  if not is_json { return "{tokens_setting()},{name}:{secret}" }
-  var names = Map.of(sample_site().client_names(), client => (token(client), client))
-  names["{secret}"] = "{name}"
-  "TOKENS={json.encode(names)}"
-}
-
-test "whatever a token is, either it signs in or the relay names its client and doesn't start"
-    with scenarios {
-  name = each("shore-2", "selector")
-  room = 1024 - "hello {name} ".size
-  odd = each(
-    " ",
-    "\t",
-    "\r",
-    "\n",
-    "\u{c}",
-    ":",
-    "é",
-    "\u{a0}",
-    "x".repeat(room - 10),
-    "é".repeat(505),
-  )
-  secret = each("{odd}horsehorse", "horse{odd}horse", "horsehorse{odd}")
-  with_tokens(tokens_with_spare(name, secret, is_json: each(false, true)), () => {
-    if secret.size <= room and secret.bytes.all(byte => byte > ' ') {
-      expect_sign_in(name, secret)
-    } else {
-      expect_refusal_of_token(name)
-    }
   })
 }
