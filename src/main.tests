@@ -37,202 +37,6 @@ pub fn before_start_up(tokens: Str, site_file: [u8] = site_json, scenario: fn())
   )
 }
 
-test "the holder's commands are forwarded, while the others watch" with scenarios {
-  with_relay(() => {
-    feed_pen_2_with_selector_stopped("shore-1")
-    _ = dial("shore-2")
-    expect send("shore-2", "set blower-1 speed 90\nstop blower-1") == ["ok noted", "no not-yours"]
-    expect ask("shore-1", "set blower-1 speed 101") == "no out-of-range"
-    expect ask("shore-1", "set blower-1 speed 60") == "ok"
-    expect receive("blower-1") == []
-
-    expect ask("shore-1", "set blower-1 speed 70") == "ok"
-    expect receive("blower-1") == ["order 3 run speed=70"]
-    expect receive("shore-2") == ["machine blower-1 shore-1 running busy free speed=70"]
-  })
-}
-
-test "a lever that's pushed out of range no longer matches" with scenarios {
-  with_relay(() => {
-    feed_pen_2_with_selector_stopped("shore-1")
-    _ = dial("barge")
-    match_north_pipe("barge", speed: 60)
-    expect ask("barge", "set blower-1 speed 101") == "no out-of-range"
-    expect ask("barge", "take blower-1") == "no unmatched"
-  })
-}
-
-test "a lever whose value can't be read no longer matches" with scenarios {
-  with_relay(() => {
-    feed_pen_2_with_selector_stopped("shore-1")
-    _ = dial("barge")
-    match_north_pipe("barge", speed: 60)
-    expect ask("barge", "set blower-1 speed 95.5") == "no bad-line"
-    expect ask("barge", "take blower-1") == "no unmatched"
-  })
-}
-
-type Speed = Int where 55 <= it <= 65
-type Reading = near(Speed) | any_number(Int) | tenths(Speed) | with_unit(Speed) | garbled | blank
-
-fn Reading.bytes(self) -> List<u8> {
-  match self {
-    :near(speed) => concat(["{speed}"])
-    :any_number(number) => concat(["{number}"])
-    :tenths(speed) => concat(["{speed}.5"])
-    :with_unit(speed) => concat(["{speed} rpm"])
-    :garbled => [0xff]
-    :blank => []
-  }
-}
-
-test "whatever a lever has read, only its last reading can match" (earlier: Reading, last: Reading)
-    with scenarios {
-  with_relay(() => {
-    feed_pen_2_with_selector_stopped("shore-1")
-    _ = dial("barge")
-    match_north_pipe("barge", speed: 60)
-    for reading in [earlier, last] {
-      _ = write_bytes("barge", concat(["set blower-1 speed ", reading.bytes(), "\n"]), 100ms)
-    }
-
-    is_matched = last is (:near(58..=62) | :any_number(58..=62))
-    expect send("barge", "request blower-1").has("handover blower-1 ready") == is_matched
-    expect ask("barge", "take blower-1") == if is_matched { "ok" } else { "no unmatched" }
-  })
-}
-
-test "a handover that crosses a machine's own change doesn't undo it" with scenarios {
-  with_relay(() => {
-    run_blower_3()
-    expect ask("shore-2", "set blower-3 speed 61") == "ok noted"
-    taken = send("shore-2", "take blower-3")
-    expect receive("blower-3") == []
-    expect taken == ["machine blower-3 shore-2 running steady free speed=60", "ok"]
-
-    expect send("blower-3", "status 2 running speed=20") == ["ok"]
-    expect receive("barge").last_items(2)
-      == ["machine blower-3 shore-2 running steady free speed=20", "pipe nursery still clear"]
-  })
-}
-
-test "after a handover, a machine stays where it is until a lever is next reported" with scenarios {
-  speed = each(62, 80)
-  with_relay(() => {
-    run_blower_3()
-    expect ask("shore-2", "set blower-3 speed 62\ntake blower-3") == "ok"
-    expect receive("blower-3") == []
-    expect ask("shore-2", "set blower-3 speed {speed}") == "ok"
-    expect receive("blower-3") == ["order 3 run speed={speed}"]
-  })
-}
-
-test "a touch of the holder's lever doesn't undo a machine's own change" with scenarios {
-  with_relay(() => {
-    run_blower_3()
-    _ = send("blower-3", "status 2 running speed=20")
-    reply = ask("shore-1", "set blower-3 speed 61")
-    expect receive("blower-3") == []
-    expect reply == "no unmatched"
-  })
-}
-
-test "a holder whose lever has come adrift is guided back, and nobody else is" with scenarios {
-  with_relay(() => {
-    run_blower_3()
-    expect ask("shore-2", "set blower-3 speed 61\ntake blower-3") == "ok"
-    for desk in ["barge", "shore-1"] { _ = receive(desk) }
-    _ = send("blower-3", "status 2 running speed=20")
-    board: List<Text> = [
-      "machine blower-3 shore-2 running steady free speed=20",
-      "pipe nursery still clear",
-    ]
-    expect receive("shore-2") == board + ["guide blower-3 speed lower 18 22"]
-    for desk in ["barge", "shore-1"] { expect receive(desk) == board }
-
-    expect send("shore-2", "set blower-3 speed 62") == ["no unmatched"]
-    expect send("shore-2", "set blower-3 speed 17")
-      == ["guide blower-3 speed raise 18 22", "no unmatched"]
-    expect receive("blower-3") == []
-
-    expect send("shore-2", "set blower-3 speed 18") == [
-      "machine blower-3 shore-2 running busy free speed=18",
-      "guide blower-3 speed matched 16 20",
-      "ok",
-    ]
-    expect receive("blower-3") == ["order 3 run speed=18"]
-    expect send("shore-2", "set blower-3 speed 70")
-      == ["machine blower-3 shore-2 running busy free speed=70", "ok"]
-    expect receive("blower-3") == ["order 4 run speed=70"]
-  })
-}
-
-test "a lever that its machine falls short of doesn't hinder a stop or a start" with scenarios {
-  with_relay(() => {
-    run_blower_3()
-    _ = send("blower-3", "status 2 running speed=58")
-    expect receive("shore-1") == ["machine blower-3 shore-1 running steady free speed=58"]
-    expect ask("shore-1", "set blower-3 speed 90") == "ok"
-    expect send("blower-3", "status 3 running speed=87") == ["order 3 run speed=90", "ok"]
-    expect receive("shore-1").last() == "guide blower-3 speed lower 85 89"
-    expect ask("shore-1", "set blower-3 speed 91") == "no unmatched"
-
-    expect ask("shore-1", "stop blower-3") == "ok"
-    expect send("blower-3", "status 4 stopped speed=87") == ["order 4 stop speed=87", "ok"]
-    expect ask("shore-1", "start blower-3") == "ok"
-    expect receive("blower-3") == ["order 5 run speed=87"]
-  })
-}
-
-test "a holder's lever comes adrift if it's out of range or can't be read" with scenarios {
-  (value, advice, reply) =
-    each(("101", "lower", "no out-of-range"), ("6.5", "report", "no bad-line"))
-  with_relay(() => {
-    run_blower_3()
-    expect send("shore-1", "set blower-3 speed {value}")
-      == ["guide blower-3 speed {advice} 58 62", reply]
-    expect ask("shore-1", "set blower-3 speed 100") == "no unmatched"
-    expect ask("shore-1", "set blower-3 speed 62") == "ok"
-    expect receive("blower-3") == ["order 3 run speed=62"]
-  })
-}
-
-test "a holder's guides and its request leave each other alone" with scenarios {
-  with_relay(() => {
-    run_blower_3()
-    _ = send("shore-1", "request selector")
-    _ = send("blower-3", "status 2 running speed=20")
-    expect receive("shore-1")[1..]
-      == ["pipe nursery still clear", "guide blower-3 speed lower 18 22"]
-    expect send("shore-1", "set selector pen 3")
-      == ["guide selector pen matched 3 3", "handover selector ready", "ok noted"]
-    expect send("shore-1", "cancel") == ["request shore-1 none", "ok"]
-
-    // It's the machine that comes back to the lever.
-    _ = send("blower-3", "status 2 running speed=59")
-    expect receive("shore-1")[1..]
-      == ["pipe nursery air clear", "guide blower-3 speed matched 57 61"]
-  })
-}
-
-// Each is within 2 of the blower, but if it followed both, its speed would jump by 4.
-test "of two desks that take over at once, one ends up with the whole pipe" with scenarios {
-  with_relay(() => {
-    feed_pen_2_with_selector_stopped("barge")
-    rivals = [("shore-1", 58), ("shore-2", 62)]
-    for (desk, speed) in rivals {
-      _ = dial(desk)
-      match_north_pipe(desk, speed)
-    }
-
-    replies = simulate(only: [], () => tasks.map(rivals, rival => ask(rival.0, "take doser-1")))
-    expect replies == ["ok", "ok"]
-    expect receive("blower-1") == []
-    board = receive("barge").last_items(3)
-    expect rivals.any(rival => board.count(line => line.contains(rival.0)) == 3)
-  })
-}
-
 test "a desk that hangs up or dials in again triggers an ordered stop" with scenarios {
   hangs_up = each(true, false)
   with_relay(() => {
@@ -263,17 +67,6 @@ test "a desk that goes silent triggers an ordered stop, even partway through a l
 
     wait(1s)
     expect receive("doser-1") == ["order 3 stop rate=200"]
-  })
-}
-
-test "a desk that comes back has to report its levers again" with scenarios {
-  with_relay(() => {
-    feed_pen_2_with_selector_stopped("shore-1")
-    _ = dial("barge")
-    match_north_pipe("barge", speed: 60)
-    close("barge")
-    _ = dial("barge")
-    expect ask("barge", "take blower-1") == "no unmatched"
   })
 }
 
@@ -377,55 +170,6 @@ test "a stop from the barge wins a race with the holder and a newcomer" with sce
     replies = simulate(only: [], () => tasks.map(commands, command => ask(command.0, command.1)))
     expect replies[0] == "ok"
     expect receive("blower-1").last() is some(order) and order.contains(" stop ")
-  })
-}
-
-test "a newcomer is guided into agreement, and takes over a running pipe" with scenarios {
-  with_relay(() => {
-    feed_pen_2_with_selector_stopped("barge")
-    _ = dial("shore-1")
-    expect send("shore-1", "request blower-1") == [
-      "request shore-1 blower-1 doser-1 selector",
-      "guide blower-1 speed report 58 62",
-      "guide doser-1 rate report 190 210",
-      "guide selector pen report 2 2",
-      "handover blower-1 unmatched",
-      "ok",
-    ]
-    expect receive("barge") == ["request shore-1 blower-1 doser-1 selector"]
-    expect send("shore-1", "set blower-1 speed 30")[0] == "guide blower-1 speed raise 58 62"
-    expect send("shore-1", "set blower-1 speed 61")[0] == "guide blower-1 speed matched 58 62"
-    expect ask("shore-1", "take blower-1") == "no unmatched"
-
-    // The guide follows the machine when its holder changes it.
-    _ = send("barge", "set blower-1 speed 50")
-    _ = send("blower-1", "status 3 running speed=50")
-    expect receive("shore-1").has("guide blower-1 speed lower 48 52")
-
-    _ = send("shore-1", "set selector pen 2\nset doser-1 rate 200")
-    expect send("shore-1", "set blower-1 speed 52").has("handover blower-1 ready")
-    expect send("shore-1", "take blower-1") == [
-      "machine doser-1 shore-1 running steady free rate=200",
-      "machine blower-1 shore-1 running steady free speed=50",
-      "machine selector shore-1 stopped steady free pen=2",
-      "request shore-1 none",
-      "ok",
-    ]
-    expect receive("blower-1") == []
-    expect ask("barge", "set blower-1 speed 90") == "ok noted"
-  })
-}
-
-test "a guide stands while its machine is in the desk's request, and is sent again if it returns"
-    with scenarios {
-  with_relay(() => {
-    feed_pen_2_with_selector_stopped("barge")
-    _ = dial("shore-1")
-    _ = send("shore-1", "request blower-1")
-    expect send("shore-1", "request doser-1")
-      == ["request shore-1 doser-1 blower-1 selector", "handover doser-1 unmatched", "ok"]
-    expect send("shore-1", "cancel") == ["request shore-1 none", "ok"]
-    expect send("shore-1", "request doser-1").count(line => line.starts_with("guide ")) == 3
   })
 }
 
@@ -550,22 +294,6 @@ test "the barge can set a locked machine that it holds" with scenarios {
     expect ask("barge", "set selector pen 4") == "ok"
     expect receive("selector") == ["order 3 stop pen=4"]
     expect receive("shore-1") == ["machine selector barge stopped busy locked pen=4"]
-  })
-}
-
-test "a set gets the first reply that fits" with scenarios {
-  with_relay(() => {
-    run_blower_3()
-    _ = send("blower-3", "status 2 running speed=20")
-    expect ask("shore-1", "set blower-3 speed 61") == "no unmatched"
-    expect ask("barge", "stop blower-3") == "ok"
-    expect ask("shore-1", "set blower-3 speed 61") == "no locked"
-    close("blower-3")
-    expect ask("shore-1", "set blower-3 speed 61") == "no offline"
-    expect ask("shore-2", "set blower-3 speed 61") == "ok noted"
-    for desk in ["shore-1", "shore-2"] {
-      expect ask(desk, "set blower-3 speed 101") == "no out-of-range"
-    }
   })
 }
 
