@@ -1,5 +1,5 @@
 // Helpers for the tests that run the real main on a simulated network and clock.
-import server/scenarios { write_bytes }
+import server/scenarios { close, write_bytes }
 import ./sample { sample_site }
 import ./site { Kind }
 
@@ -129,4 +129,11 @@ pub fn status_after(order: Str) -> Text {
 // The machine has been sent just this order, and confirms it.
 pub fn confirm(machine: Str, order: Str) {
   expect send(machine, status_after(order)) == ["{order}", "ok"]
+}
+
+// Returns who holds each machine, by the board that shore-2 is sent as it signs in.
+pub fn holders() -> List<Text> {
+  board = send("fresh", hello("shore-2")).filter(line => line.starts_with("machine "))
+  close("fresh")
+  board.map(line => "{line.words().list()[2]}")
 }
