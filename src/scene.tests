@@ -1,5 +1,5 @@
 // Helpers for the tests that run the real main on a simulated network and clock.
-import server/scenarios { close, write_bytes }
+import server/scenarios { Checkpoint, checkpoint, close, wait, write_bytes }
 import ./sample { sample_site }
 import ./site { Kind }
 
@@ -18,6 +18,11 @@ pub fn receive(connection: Str) -> List<Text> { exchange(connection, "") }
 
 pub fn exchange(connection: Str, text: Str, timeout: Duration = 100ms) -> List<Text> {
   write_bytes(connection, text, timeout).bytes().utf8_lossy().lines().map(line => "{line}")
+}
+
+// Waits until this long after the checkpoint. Each exchange takes about 150 ms, so `wait` drifts.
+pub fn wait_until(began: Checkpoint, time: Duration) {
+  wait(time - Duration.from_ms(checkpoint().at - began.at))
 }
 
 // Signs in, on a connection that has the client's own name.

@@ -1,8 +1,9 @@
 // A machine trips, starts by itself, is lost or sends a status that's refused.
-import server/scenarios { close, wait, write_bytes }
+import server/scenarios { checkpoint, close, wait, write_bytes }
 import ../main { with_relay }
 import ../scene {
-  ask, dial, feed_pen_2_with_selector_stopped, hello, hold_everything, holders, receive, send,
+  ask, confirm, dial, feed_pen_2_with_selector_stopped, feed_pen_3_with_selector_running, hello,
+  hold_everything, holders, receive, send, start_in_turn, wait_until,
 }
 
 // The ways to write the parts of doser-1's status that come before and after its third word.
@@ -125,5 +126,73 @@ test "a refused status with any other third word moves nothing" with scenarios {
     expect write_bytes("doser-1", line, 100ms).bytes()
       == if line.size > 1024 { "bye bad-line\n" } else { "bye bad-status\n" }
     expect dial("barge")[0] == "machine doser-1 nobody stopped offline free"
+  })
+}
+
+test "losing a running selector gives each doser one stop, and both pipes are blown out"
+    with scenarios {
+  with_relay(() => {
+    feed_pen_3_with_selector_running()
+    start_in_turn(["blower-2", "doser-2", "blower-3"])
+    close("selector")
+    began = checkpoint()
+    for doser in ["doser-1", "doser-2"] { confirm(doser, "order 3 stop rate=200") }
+    news = receive("barge")
+    blowers = ["blower-1", "blower-2"]
+    for name in blowers {
+      expect news.has("machine {name} shore-1 winding-down steady free speed=60")
+    }
+
+    wait_until(began, 9.6s)
+    for name in blowers { expect receive(name) == [] }
+    wait_until(began, 10.3s)
+    for name in blowers { confirm(name, "order 3 stop speed=60") }
+    for name in ["doser-1", "doser-2", "blower-3"] { expect receive(name) == [] }
+    expect holders() == List<Text>.filled(6, "shore-1")
+    board = dial("shore-2")
+    expect board.has("machine selector shore-1 stopping offline free pen=3")
+    expect board.has("machine blower-3 shore-1 running steady free speed=60")
+    for pipe in ["north", "south"] { expect board.has("pipe {pipe} still clear") }
+  })
+}
+
+test "a reading that's just out of range drops a blower, and ends the meal with the pipe loaded"
+    with scenarios {
+  with_relay(() => {
+    feed_pen_3_with_selector_running()
+    expect send("blower-1", "status 2 running speed=101") == ["bye bad-status"]
+    confirm("doser-1", "order 3 stop rate=200")
+    board = dial("shore-2")
+    expect board.has("machine blower-1 shore-1 winding-down offline free speed=60")
+    expect board.has("machine selector shore-1 winding-down steady free pen=3")
+    expect board.has("pipe north still loaded")
+    expect ask("shore-1", "start doser-1") == "no offline"
+  })
+}
+
+test "a doser that's lost while running keeps its pipe loaded, and holds up its selector"
+    with scenarios {
+  with_relay(() => {
+    feed_pen_3_with_selector_running()
+    close("doser-1")
+    began = checkpoint()
+    for (time, name, setting) in [(15s, "blower-1", "speed=60"), (20s, "selector", "pen=3")] {
+      wait_until(began, time - 300ms)
+      expect receive(name) == []
+      wait_until(began, time + 300ms)
+      confirm(name, "order 3 stop {setting}")
+    }
+
+    board = dial("shore-2")
+    expect board.has("machine doser-1 shore-1 stopping offline free rate=200")
+    expect board.has("pipe north still loaded")
+    expect ask("barge", "cleared north") == "no dosing"
+    expect ask("shore-1", "start selector") == "no offline"
+
+    _ = dial("doser-1")
+    expect send("doser-1", "status 0 stopped rate=200") == ["order 1 stop rate=200", "ok"]
+    expect send("doser-1", "status 1 stopped rate=200") == ["ok"]
+    expect ask("barge", "cleared north") == "ok"
+    expect ask("shore-1", "start selector") == "ok"
   })
 }

@@ -1,9 +1,9 @@
 // A `finish` or a lost desk stops dosers, then blowers, and then selectors.
-import server/scenarios { close, wait, write_bytes }
+import server/scenarios { checkpoint, close, wait, write_bytes }
 import ../main { with_relay }
 import ../scene {
   ask, confirm, dial, feed_pen_2_with_selector_stopped, feed_pen_3_with_selector_running, hello,
-  pipe_news, receive, send, start_in_turn,
+  pipe_news, receive, send, start_in_turn, wait_until,
 }
 
 test "the holder finishes a meal in order, and keeps the machines" with scenarios {
@@ -126,5 +126,36 @@ test "a desk that talks but never listens is lost" with scenarios {
     feed_pen_2_with_selector_stopped("shore-1")
     _ = write_bytes("shore-1", "?\n".repeat(15_000), 0s)
     expect receive("doser-1") == ["order 3 stop rate=200"]
+  })
+}
+
+test "no heartbeat, lost client, `cleared` or `finish` cuts a blower's wait short" with scenarios {
+  with_relay(() => {
+    feed_pen_3_with_selector_running()
+    _ = dial("shore-2")
+    began = checkpoint()
+    expect ask("shore-1", "finish doser-1") == "ok"
+    confirm("doser-1", "order 3 stop rate=200")
+    for second in 1..=9 {
+      wait_until(began, Duration.from_seconds(second))
+      match second {
+        2 => expect ask("barge", "cleared north") == "ok"
+        3 => close("shore-2")
+        4 => expect ask("shore-1", "finish all") == "ok"
+        5 => close("blower-3")
+        else => expect ask("shore-1", "ping") == "ok"
+      }
+
+      expect send("doser-1", "status 3 stopped rate=200") == ["ok"]
+      expect send("blower-1", "status 2 running speed=60") == ["ok"]
+      expect send("selector", "status 2 running pen=3") == ["ok"]
+    }
+
+    wait_until(began, 9.7s)
+    expect receive("blower-1") == []
+    expect receive("selector") == []
+    wait_until(began, 10.3s)
+    confirm("blower-1", "order 3 stop speed=60")
+    expect receive("selector") == ["order 3 stop pen=3"]
   })
 }

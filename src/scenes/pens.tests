@@ -1,6 +1,7 @@
 // The pen doesn't change while there's feed in a pipe, or if it does, the feeding stops.
 import server/scenarios { close, wait }
 import ../main { with_relay }
+import ../sample { sample_site, site_json }
 import ../scene {
   ask, confirm, dial, feed_pen_3_with_selector_running, hold_everything, pipe_news, receive, send,
   start_in_turn,
@@ -102,5 +103,31 @@ test "a stopped selector that's lost stops its dosers, and its return starts not
     for name in ["doser-1", "blower-1"] { expect receive(name) == [] }
     expect ask("shore-1", "start doser-1") == "ok"
     expect receive("doser-1") == ["order 4 run rate=200"]
+  })
+}
+
+test "a selector that turns back matches its lever again, and restarts nothing" with scenarios {
+  with_relay(() => {
+    feed_pen_3_with_selector_running()
+    expect send("selector", "status 2 running pen=5") == ["ok"]
+    confirm("doser-1", "order 3 stop rate=200")
+    expect receive("shore-1").has("guide selector pen raise 5 5")
+    expect send("selector", "status 2 running pen=3") == ["ok"]
+    expect receive("shore-1").has("guide selector pen matched 3 3")
+    wait(1m)
+    for equipment in sample_site().machines { expect receive(equipment.name) == [] }
+    expect ask("shore-1", "start doser-1") == "ok"
+    expect receive("doser-1") == ["order 4 run rate=200"]
+  })
+}
+
+test "a selector whose pipe is misspelled is on a new pipe, and can turn during a meal"
+    with scenarios {
+  with_relay(site_file: site_json.replace(`["north", "south"]`, `["nroth", "south"]`), () => {
+    feed_pen_3_with_selector_running()
+    expect dial("shore-2").has("pipe nroth still clear")
+    expect ask("shore-1", "set selector pen 5") == "ok"
+    confirm("selector", "order 3 run pen=5")
+    expect receive("doser-1") == []
   })
 }

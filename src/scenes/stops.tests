@@ -3,8 +3,8 @@ import tasks
 import server/scenarios { close, wait, write_bytes }
 import ../main { with_relay }
 import ../scene {
-  ask, confirm, dial, feed_pen_2_with_selector_stopped, hello, hold_everything, match_north_pipe,
-  receive, run_blower_3, send,
+  ask, confirm, dial, feed_pen_2_with_selector_stopped, feed_pen_3_with_selector_running, hello,
+  hold_everything, match_north_pipe, receive, run_blower_3, send, start_in_turn,
 }
 
 // What may befall the barge's connection ahead of a stop. It reads nothing meanwhile.
@@ -188,5 +188,17 @@ test "a set that races the barge's stop is carried out before it, or not at all"
     expect replies[0] == "ok" and replies[1] is ("ok" | "no locked")
     expect receive("blower-3").first_where(order => order.contains(" stop "))
       == if replies[1] == "ok" { "order 4 stop speed=90" } else { "order 3 stop speed=60" }
+  })
+}
+
+test "stopping and locking a selector doesn't stop the feed through it" with scenarios {
+  with_relay(() => {
+    feed_pen_3_with_selector_running()
+    expect ask("barge", "stop selector") == "ok"
+    confirm("selector", "order 3 stop pen=3")
+    expect receive("barge") == ["machine selector shore-1 stopped steady locked pen=3"]
+    start_in_turn(["blower-2", "doser-2"])
+    expect ask("shore-1", "start selector") == "no locked"
+    expect receive("doser-1") == []
   })
 }
