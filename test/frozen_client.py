@@ -1,40 +1,28 @@
 #!/usr/bin/env python3
 """A client's program freezes, while its system goes on accepting what the relay sends. This needs
 real sockets, since the simulated ones don't acknowledge anything."""
-import json
-import os
-import socket
-import subprocess
 import time
 
-PORT = int(os.environ["PORT"])
+import harness
+
 SILENCE_SECONDS = 2
-NAMES = ["barge", "shore-1", "shore-2", "doser", "blower"]
-
-
-def start_relay():
-    settings = [{"name": "rate", "min": 0, "max": 1000, "tolerance": 0}]
-    machines = [{"name": kind, "kind": kind, "pipes": ["north"], "settings": settings} for kind in NAMES[3:]]
-    with open("site.json", "w") as file:
-        json.dump({"purge_seconds": 1, "machines": machines}, file)
-
-    tokens = ",".join(f"{name}:secret-token-of-{name}" for name in NAMES)
-    options = ["--listen", f"127.0.0.1:{PORT}", "--site", "site.json", "--silence-limit", f"{SILENCE_SECONDS}s"]
-    return subprocess.Popen(
-        [os.environ["PROGRAM"], *options], env={**os.environ, "TOKENS": tokens}, stdout=subprocess.PIPE
-    )
+SITE = [harness.machine(kind, kind, ["north"], [harness.setting("rate", 0, 1000)]) for kind in ["doser", "blower"]]
 
 
 class Client:
-    def __init__(self, name):
-        self.socket = socket.create_connection(("127.0.0.1", PORT), timeout=30)
+    def __init__(self, relay, name):
+        self.spoke_at = time.monotonic()
+        self.socket = relay.dial(name)
         self.lines = self.socket.makefile()
         self.order = "order 0 stop rate=0"
-        self.say(f"hello {name} secret-token-of-{name}")
+        self.read_reply("hello", "ok")
 
     def say(self, line, replies=("ok",)):
         self.spoke_at = time.monotonic()
-        self.socket.sendall(f"{line}\n".encode())
+        self.socket.sendall(harness.encode([line]))
+        self.read_reply(line, replies)
+
+    def read_reply(self, line, replies):
         while not (answer := self.lines.readline()).startswith(replies):
             assert answer and not answer.startswith(("no", "bye")), (line, answer)
             if answer.startswith("order"):
@@ -45,8 +33,8 @@ class Client:
         self.say(f"status {number} {'running' if action == 'run' else 'stopped'} {values}")
 
 
-def start_feeding(holder_name):
-    clients = {name: Client(name) for name in [holder_name, "shore-2", "blower", "doser"]}
+def start_feeding(relay, holder_name):
+    clients = {name: Client(relay, name) for name in [holder_name, "shore-2", "blower", "doser"]}
     for name in ["blower", "doser"]:
         clients[name].report()
         clients[name].report()
@@ -62,8 +50,8 @@ def start_feeding(holder_name):
 
 # Everyone else keeps talking, and keeps the relay sending to the frozen client: the watcher changes
 # the board, and the holder changes the blower's orders.
-def seconds_until_the_doser_stops(holder_name, frozen_name, last_bytes):
-    clients = start_feeding(holder_name)
+def seconds_until_the_doser_stops(relay, holder_name, frozen_name, last_bytes):
+    clients = start_feeding(relay, holder_name)
     frozen = clients.pop(frozen_name)
     for turn in range(1, 1000):
         time.sleep(0.1)
@@ -83,14 +71,9 @@ def seconds_until_the_doser_stops(holder_name, frozen_name, last_bytes):
 
 
 def check(holder_name, frozen_name, last_bytes):
-    relay = start_relay()
-    try:
-        assert relay.stdout.readline().startswith(b"listening on")
-        seconds = seconds_until_the_doser_stops(holder_name, frozen_name, last_bytes)
+    with harness.running_relay(SITE, purge_seconds=1, silence_limit=f"{SILENCE_SECONDS}s") as relay:
+        seconds = seconds_until_the_doser_stops(relay, holder_name, frozen_name, last_bytes)
         assert SILENCE_SECONDS - 0.1 < seconds < SILENCE_SECONDS + 0.9, (frozen_name, last_bytes, seconds)
-    finally:
-        relay.kill()
-        relay.wait()
 
 
 for holder_name, frozen_name in [("shore-1", "shore-1"), ("barge", "barge"), ("shore-1", "blower")]:

@@ -2,14 +2,10 @@
 """Runs the built relay on real sockets, with the largest site that it allows: 256 machines with
 16 settings each, all on one running pipe, and every name and number as long as it can be."""
 import asyncio
-import json
-import os
-import socket
-import subprocess
 import time
 
-PORT = int(os.environ["PORT"])
-DESKS = ["barge", "shore-1", "shore-2"]
+import harness
+
 MACHINES = [f"m{n:031}" for n in range(256)]
 SETTINGS = [f"s{n:031}" for n in range(16)]
 KINDS = ["doser", "blower", "selector"]
@@ -22,10 +18,6 @@ writers = {}
 confirmed = {}
 
 
-def hello(name):
-    return f"hello {name} secret-token-of-{name}\n".encode()
-
-
 def kind_of(name):
     return KINDS[MACHINES.index(name) % 3]
 
@@ -36,32 +28,18 @@ def pipes_of(n):
     return [f"p{owner:015}-{pipe:015}" for pipe in range(15)] + ["manifold"]
 
 
-def start_relay():
-    settings = [{"name": name, "min": LOWEST, "max": -LOWEST, "tolerance": 2} for name in SETTINGS]
+def site():
+    settings = [harness.setting(name, LOWEST, -LOWEST, tolerance=2) for name in SETTINGS]
     with_floors = [{**setting, "floor": LOWEST} for setting in settings]
-    machines = [
-        {
-            "name": name,
-            "kind": KINDS[n % 3],
-            "pipes": pipes_of(n),
-            "settings": with_floors if kind_of(name) == "blower" else settings,
-        }
+    return [
+        harness.machine(name, kind_of(name), pipes_of(n), with_floors if kind_of(name) == "blower" else settings)
         for n, name in enumerate(MACHINES)
     ]
-    with open("site.json", "w") as file:
-        json.dump({"purge_seconds": 1, "machines": machines}, file)
-
-    tokens = ",".join(f"{name}:secret-token-of-{name}" for name in DESKS + MACHINES)
-    options = ["--listen", f"127.0.0.1:{PORT}", "--site", "site.json", "--silence-limit", "10m"]
-    return subprocess.Popen(
-        [os.environ["PROGRAM"], *options], env={**os.environ, "TOKENS": tokens}, stdout=subprocess.PIPE
-    )
 
 
-async def play_machine(name):
-    reader, writer = await asyncio.open_connection("127.0.0.1", PORT)
+async def play_machine(relay, name):
+    reader, writer = await asyncio.open_connection(sock=relay.dial(name, [f"status 0 stopped {values[name]}"]))
     writers[name] = writer
-    writer.write(hello(name) + f"status 0 stopped {values[name]}\n".encode())
     async for line in reader:
         if not line.startswith(b"order "):
             continue
@@ -78,13 +56,12 @@ async def play_machine(name):
 
 
 class Desk:
-    async def dial(self, name):
-        self.reader, self.writer = await asyncio.open_connection("127.0.0.1", PORT)
+    async def dial(self, relay, name):
+        self.reader, self.writer = await asyncio.open_connection(sock=relay.dial(name))
         self.holders = {}
         self.links = {}
         self.advice = {}
         self.pipes = {}
-        self.writer.write(hello(name))
         assert await self.reply() == "ok"
         return self
 
@@ -102,7 +79,7 @@ class Desk:
                 return " ".join(words)
 
     async def expect(self, reply, lines):
-        self.writer.write("".join(f"{line}\n" for line in lines).encode())
+        self.writer.write(harness.encode(lines))
         for line in lines:
             actual = await self.reply()
             assert actual == reply, (line, actual)
@@ -180,13 +157,9 @@ async def guide_the_holder_back(holder):
     assert all(text.count(f"={LOWEST}") == len(SETTINGS) for text in values.values())
 
 
-async def stop_from_a_barge_that_reads_nothing(holder):
-    with socket.socket() as barge:
-        # With small segments, the system buffers much less than the board that the relay sends.
-        barge.setsockopt(socket.SOL_SOCKET, socket.SO_RCVBUF, 1024)
-        barge.setsockopt(socket.IPPROTO_TCP, socket.TCP_MAXSEG, 256)
-        barge.connect(("127.0.0.1", PORT))
-        barge.sendall(hello("barge"))
+async def stop_from_a_barge_that_reads_nothing(relay, holder):
+    # With small segments, the system buffers much less than the board that the relay sends.
+    with relay.dial("barge", receive_buffer=1024, segment_size=256) as barge:
         selectors = [name for name in MACHINES if kind_of(name) == "selector"]
         await holder.expect("no loaded", [f"set {name} {SETTINGS[0]} 0" for name in selectors])
         for value in range(8):
@@ -203,21 +176,20 @@ async def flood_until_locked(holder):
     assert replies == ["ok"] * obeyed + ["no locked"] * (len(flood) - obeyed)
 
 
-async def stop_from_a_barge_that_hangs_up(holder):
-    barge = await Desk().dial("barge")
+async def stop_from_a_barge_that_hangs_up(relay, holder):
+    barge = await Desk().dial(relay, "barge")
     await barge.expect("ok", ["unlock all"])
     await holder.start_everything()
     flooding = asyncio.create_task(flood_until_locked(holder))
     await asyncio.sleep(0.01)
-    with socket.create_connection(("127.0.0.1", PORT)) as hasty:
-        hasty.sendall(hello("barge") + b"ping\n" * 50 + b"stop all\n")
+    relay.dial("barge", ["ping"] * 50 + ["stop all"]).close()
     await timed("stop from a barge that hangs up, in a flood", until_stopped())
     await flooding
 
 
-async def clear_the_pipes_by_hand(holder):
+async def clear_the_pipes_by_hand(relay, holder):
     await holder.until_steady()
-    barge = await Desk().dial("barge")
+    barge = await Desk().dial(relay, "barge")
     assert list(barge.pipes) == list(dict.fromkeys(pipe for n in range(256) for pipe in pipes_of(n)))
     dosed = {pipe for n in range(0, 256, 3) for pipe in pipes_of(n)}
     assert {pipe for pipe, state in barge.pipes.items() if state == "still loaded"} == dosed
@@ -255,8 +227,8 @@ async def start_alone_with_a_bad_status(watcher):
     assert watcher.pipes["manifold"] == "still loaded"
 
 
-async def lose_the_holder(holder):
-    barge = await Desk().dial("barge")
+async def lose_the_holder(relay, holder):
+    barge = await Desk().dial(relay, "barge")
     await barge.expect("ok", ["unlock all"])
     await holder.start_everything()
     stopped_stages.clear()
@@ -266,30 +238,26 @@ async def lose_the_holder(holder):
 
 
 async def play(relay):
-    machines = [asyncio.create_task(play_machine(name)) for name in MACHINES]
-    first, second = await Desk().dial("shore-1"), await Desk().dial("shore-2")
+    machines = [asyncio.create_task(play_machine(relay, name)) for name in MACHINES]
+    first, second = await Desk().dial(relay, "shore-1"), await Desk().dial(relay, "shore-2")
     await hand_over(first, second)
     await guide_the_holder_back(second)
-    await stop_from_a_barge_that_reads_nothing(second)
-    await stop_from_a_barge_that_hangs_up(second)
-    await clear_the_pipes_by_hand(second)
+    await stop_from_a_barge_that_reads_nothing(relay, second)
+    await stop_from_a_barge_that_hangs_up(relay, second)
+    await clear_the_pipes_by_hand(relay, second)
     for line in [f"finish {MACHINES[0]}", "finish all"]:
         await finish_a_meal(second, line)
     await turn_a_selector(second)
-    await lose_the_holder(second)
+    await lose_the_holder(relay, second)
     await start_alone_with_a_bad_status(first)
-    relay.terminate()
+    relay.process.terminate()
     await asyncio.gather(*machines)
 
 
 def main():
-    relay = start_relay()
-    try:
-        assert relay.stdout.readline().startswith(b"listening on")
+    with harness.running_relay(site(), purge_seconds=1, silence_limit="10m") as relay:
         asyncio.run(asyncio.wait_for(play(relay), 240))
-        assert relay.wait(10) == 0
-    finally:
-        relay.kill()
+        assert relay.process.wait(10) == 0
 
 
 main()

@@ -5,51 +5,42 @@ The cases run side by side, each with its own relay and the default silence limi
 import asyncio
 import contextlib
 import itertools
-import json
-import os
 import socket
 import time
 
-DESKS = ["barge", "shore-1", "shore-2"]
+import harness
+from harness import DESKS
+
 MACHINES = {
     "doser-1": ("doser", "north", "rate", 200),
     "blower-1": ("blower", "north", "speed", 60),
     "selector": ("selector", "north", "pen", 3),
     "blower-3": ("blower", "nursery", "speed", 60),
 }
-
-
-def write_site():
-    machines = [
-        {"name": name, "kind": kind, "pipes": [pipe], "settings": [{"name": setting, "min": 0, "max": 500, "tolerance": 0}]}
-        for name, (kind, pipe, setting, _) in MACHINES.items()
-    ]
-    with open("site.json", "w") as file:
-        json.dump({"purge_seconds": 10, "machines": machines}, file)
+SITE = [
+    harness.machine(name, kind, [pipe], [harness.setting(setting, 0, 500)])
+    for name, (kind, pipe, setting, _) in MACHINES.items()
+]
 
 
 class Client:
     """It sends a heartbeat each second, and if it's a machine, confirms each order as it reads it."""
 
-    def __init__(self, name, port, is_slow):
+    def __init__(self, relay, name, is_slow):
         self.name, self.is_slow = name, is_slow
-        self.socket = socket.socket()
-        if is_slow:
-            self.socket.setsockopt(socket.SOL_SOCKET, socket.SO_RCVBUF, 2048)
-            self.socket.setsockopt(socket.IPPROTO_TCP, socket.TCP_MAXSEG, 536)
+        self.socket = relay.dial(name, receive_buffer=2048, segment_size=536) if is_slow else relay.dial(name)
         self.socket.setsockopt(socket.IPPROTO_TCP, socket.TCP_NODELAY, 1)
-        self.socket.connect(("127.0.0.1", port))
         self.socket.setblocking(False)
         self.has_hung_up = False
         self.shown = {}
-        self.sent = self.asked = self.answered = 0
+        self.sent = 1  # the hello
+        self.asked = self.answered = 0
         self.has_read, self.may_read = asyncio.Event(), asyncio.Event()
         self.may_read.set()
         self.heartbeat = "ping" if name in DESKS else "status 0 stopped {2}={3}".format(*MACHINES[name])
-        self.send(f"hello {name} secret-token-of-{name}")
 
     def send(self, *lines):
-        self.socket.sendall("".join(f"{line}\n" for line in lines).encode())
+        self.socket.sendall(harness.encode(lines))
         self.sent += len(lines)
 
     async def beat(self):
@@ -111,15 +102,9 @@ async def within(seconds, what, work):
 
 @contextlib.asynccontextmanager
 async def feeding_north(slow_name):
-    tokens = ",".join(f"{name}:secret-token-of-{name}" for name in [*DESKS, *MACHINES])
-    options = ["--listen", "127.0.0.1:0", "--site", "site.json"]
-    relay = await asyncio.create_subprocess_exec(
-        os.environ["PROGRAM"], *options, env={**os.environ, "TOKENS": tokens}, stdout=asyncio.subprocess.PIPE
-    )
-    try:
-        port = int((await relay.stdout.readline()).split(b":")[-1])
+    with harness.running_relay(SITE, purge_seconds=10) as relay:
         async with asyncio.TaskGroup() as group:
-            clients = {name: Client(name, port, name == slow_name) for name in [*DESKS, *MACHINES]}
+            clients = {name: Client(relay, name, name == slow_name) for name in [*DESKS, *MACHINES]}
             tasks = [group.create_task(work) for client in clients.values() for work in [client.read(), client.beat()]]
             shore = clients["shore-1"]
             for name, (_, _, setting, value) in MACHINES.items():
@@ -132,9 +117,6 @@ async def feeding_north(slow_name):
             yield clients
             for task in tasks:
                 task.cancel()
-    finally:
-        relay.kill()
-        await relay.wait()
 
 
 async def move_the_lever(shore, seconds, pause):
@@ -212,7 +194,6 @@ async def hang_up_while_behind():
 
 
 async def main():
-    write_site()
     cases = [
         stop_a_slow_doser(),
         watch_from_a_slow_barge(10),
