@@ -193,6 +193,21 @@ async def hang_up_while_behind():
         assert barge.shown_at_last_reply["doser-1"][5] == "locked"
 
 
+async def hold_a_machine_while_reading_nothing():
+    async with feeding_north(slow_name=None) as clients:
+        barge, shore, blower = clients["barge"], clients["shore-2"], clients["blower-3"]
+        await clients["shore-1"].ask("start blower-3")
+        await clients["shore-1"].until_shown("blower-3", "steady")
+        await shore.ask("set blower-3 speed 60")
+        await shore.ask("take blower-3")
+        shore.may_read.clear()
+        await asyncio.sleep(30)
+        assert barge.shown["blower-3"] == "machine blower-3 shore-2 running steady free speed=60".split()
+        await barge.ask("stop blower-3")
+        has_stopped = blower.until(lambda: blower.heartbeat == "status 3 stopped speed=60")
+        await within(1, "a stop, whose holder reads nothing", has_stopped)
+
+
 async def main():
     cases = [
         stop_a_slow_doser(),
@@ -201,6 +216,7 @@ async def main():
         *(watch_a_flood(*flood) for flood in FLOODS),
         fall_far_behind(),
         hang_up_while_behind(),
+        hold_a_machine_while_reading_nothing(),
     ]
     await asyncio.wait_for(asyncio.gather(*cases), 120)
 
