@@ -51,6 +51,19 @@ pub spec fn is_safe_to_stop(
   }
 }
 
+// It's in an ordered stop, and has reached its deadline or is safe to stop before it.
+pub spec fn has_turn_come(
+  site: Site,
+  machines: [Machine],
+  feed: [Feed],
+  id: MachineId,
+  now: MonotonicTime,
+) -> Bool {
+  id < machines.size
+    and machines[id].motion is :winding_down(deadline)
+    and (now >= deadline or is_safe_to_stop(site, machines, feed, id, now))
+}
+
 pub fn is_due(
   site: Site,
   machines: [Machine],
@@ -61,9 +74,7 @@ pub fn is_due(
   require machines.size == site.machines.size
     and feed.size == site.pipe_names.size
     and id < machines.size
-  claim result
-    == (machines[id].motion is :winding_down(limit)
-      and (now >= limit or is_safe_to_stop(site, machines, feed, id, now)))
+  claim result == has_turn_come(site, machines, feed, id, now)
 
   :winding_down(deadline) = machines[id].motion else return false
   if now >= deadline { return true }

@@ -38,6 +38,14 @@ pub spec fn is_dosing(site: Site, machines: [Machine], pipe: PipeId) -> Bool {
   }
 }
 
+// The relay wants this doser to be feeding, whether or not it has started yet.
+pub spec fn is_doser_to_run(site: Site, machines: [Machine], id: MachineId) -> Bool {
+  id < site.machines.size
+    and id < machines.size
+    and site.machines[id].kind is :doser
+    and machines[id].motion is (:running | :winding_down(_))
+}
+
 pub spec fn is_on_a_still_pipe(site: Site, machines: [Machine], id: MachineId) -> Bool {
   any pipe in 0..site.pipe_names.size { site.is_on(id, pipe) and not has_air(site, machines, pipe) }
 }

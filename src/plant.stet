@@ -7,7 +7,8 @@ import ./groups { group_is_kept, group_of, is_chain }
 import ./machine { Machine, Motion, Status }
 import ./ordered_stop
 import ./pipes {
-  Feed, air_by_pipe, dosing_by_pipe, has_air, is_dosing, is_on_a_loaded_pipe, is_on_a_still_pipe,
+  Feed, air_by_pipe, dosing_by_pipe, has_air, is_doser_to_run, is_dosing, is_on_a_loaded_pipe,
+  is_on_a_still_pipe,
 }
 import ./site { Desk, Level, MachineId, PipeId, Setting, Site, sharing_is_mutual }
 
@@ -613,10 +614,9 @@ pub fn Plant.lose_machine(edit self, id: MachineId, now: MonotonicTime) {
 // The first is a doser that's to run, and the second a selector on one of its pipes.
 pub spec fn Plant.feeds_through(self, doser: MachineId, selector: MachineId) -> Bool {
   max(doser, selector) < @machines.size
-    and @site.machines[doser].kind is :doser
+    and is_doser_to_run(@site, @machines, doser)
     and @site.machines[selector].kind is :selector
     and @site.shares_pipe(doser, selector)
-    and @machines[doser].motion is (:running | :winding_down(_))
 }
 
 pub spec fn Plant.is_fed_through(self, id: MachineId) -> Bool {
@@ -680,10 +680,7 @@ fn Plant.held_by(self, desk: Desk) -> List<MachineId> {
 
 pub spec fn Plant.has_advanced(self, id: MachineId, before: Plant, now: MonotonicTime) -> Bool {
   if id >= @machines.size or id >= before.machines.size { return false }
-  is_due = before.machines[id].motion is :winding_down(deadline)
-    and (now >= deadline
-      or ordered_stop.is_safe_to_stop(before.site, before.machines, @feed, id, now))
-  if is_due {
+  if ordered_stop.has_turn_come(before.site, before.machines, @feed, id, now) {
     @machines[id].was_told_to_stop(before.machines[id])
   } else {
     @has_followed_its_air(id, before)
@@ -694,9 +691,7 @@ pub spec fn Plant.has_advanced(self, id: MachineId, before: Plant, now: Monotoni
 // it's untouched.
 pub spec fn Plant.has_followed_its_air(self, id: MachineId, before: Plant) -> Bool {
   if id >= @machines.size or id >= before.machines.size { return false }
-  if @site.machines[id].kind is :doser
-      and before.machines[id].motion is (:running | :winding_down(_))
-      and is_on_a_still_pipe(@site, @machines, id) {
+  if is_doser_to_run(@site, before.machines, id) and is_on_a_still_pipe(@site, @machines, id) {
     @machines[id].was_told_to_stop(before.machines[id])
       and @machines[id].values == before.machines[id].values
   } else {
@@ -707,9 +702,7 @@ pub spec fn Plant.has_followed_its_air(self, id: MachineId, before: Plant) -> Bo
 // No doser is to run without air, and each pipe's feed fits what its machines are doing.
 pub spec fn Plant.is_tended(self) -> Bool {
   (every id in 0..@machines.size {
-    if @site.machines[id].kind is :doser and @machines[id].motion is (:running | :winding_down(_)) {
-      not is_on_a_still_pipe(@site, @machines, id)
-    }
+    if is_doser_to_run(@site, @machines, id) { not is_on_a_still_pipe(@site, @machines, id) }
   })
     and every pipe in 0..@feed.size {
       @feed[pipe].fits(is_dosing(@site, @machines, pipe), has_air(@site, @machines, pipe))
@@ -806,10 +799,7 @@ pub fn Plant.advance(edit self, now: MonotonicTime) {
 
 spec fn Plant.has_stopped_if_due(self, id: MachineId, before: Plant, now: MonotonicTime) -> Bool {
   if id >= @machines.size or id >= before.machines.size { return false }
-  is_due = before.machines[id].motion is :winding_down(deadline)
-    and (now >= deadline
-      or ordered_stop.is_safe_to_stop(before.site, before.machines, before.feed, id, now))
-  if is_due {
+  if ordered_stop.has_turn_come(before.site, before.machines, before.feed, id, now) {
     @machines[id].was_told_to_stop(before.machines[id])
       and @machines[id].values == before.machines[id].values
   } else {
@@ -863,8 +853,7 @@ pub fn Plant.tend_pipes(edit self, now: MonotonicTime) {
 
   for id in 0..@machines.size {
     invariant every done in 0..id {
-      if @site.machines[done].kind is :doser
-          and (old @machines)[done].motion is (:running | :winding_down(_))
+      if is_doser_to_run(@site, old @machines, done)
           and is_on_a_still_pipe(@site, old @machines, done) {
         @machines[done].was_told_to_stop((old @machines)[done])
       } else {

@@ -3,7 +3,7 @@ import ./controls { Controls }
 import ./groups { group_is_kept }
 import ./machine { Status }
 import ./ordered_stop
-import ./pipes { has_air, is_dosing, is_on_a_loaded_pipe, is_on_a_still_pipe }
+import ./pipes { has_air, is_doser_to_run, is_dosing, is_on_a_loaded_pipe, is_on_a_still_pipe }
 import ./plant { Plant, Refusal }
 import ./protocol { Command, Message }
 import ./site { Client, Desk, Level, MachineId, Site }
@@ -562,8 +562,7 @@ fn Relay.start(edit self, desk: Desk, id: MachineId, now: MonotonicTime) {
   @plant.start(desk, id)
   spec started = @plant
   prove every each in 0..@plant.machines.size {
-    if @plant.site.machines[each].kind is :doser
-        and @plant.machines[each].motion is (:running | :winding_down(_)) {
+    if is_doser_to_run(@plant.site, @plant.machines, each) {
       not is_on_a_still_pipe(@plant.site, @plant.machines, each)
     }
   }
@@ -675,8 +674,7 @@ fn Relay.stop_all(edit self, desk: Desk, now: MonotonicTime) -> Reply {
 
   // A doser that's still to run has the same operator as its blowers, so they weren't stopped.
   prove every id in 0..@plant.machines.size {
-    if @plant.site.machines[id].kind is :doser
-        and @plant.machines[id].motion is (:running | :winding_down(_)) {
+    if is_doser_to_run(@plant.site, @plant.machines, id) {
       not is_on_a_still_pipe(@plant.site, @plant.machines, id)
     }
   }
