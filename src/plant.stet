@@ -523,17 +523,11 @@ pub fn Plant.report(edit self, id: MachineId, status: Status, now: MonotonicTime
   before = @machines[id].motion
   @machines[id].report(status, now)
 
-  has_tripped = before is :running and not @machines[id].is_active()
-  has_started_alone = before is :stopped and @machines[id].is_active()
-  if not (has_tripped or has_started_alone) { return }
-  proof sharing_is_mutual(@site)
-  members = group_of(@site, @machines, id)
-  spec reported = @machines
-  wind_down(@site, edit @machines, members, now)
-  proof group_is_kept(@site, reported, @machines, id)
-
-  // It may have tied together the machines of two desks, and neither has the better claim.
-  if has_started_alone { assign(edit @operators, members, none) }
+  if before is :running and not @machines[id].is_active() {
+    contain(:tripped, id, @site, edit @machines, edit @operators, now)
+  } else if before is :stopped and @machines[id].is_active() {
+    contain(:started_alone, id, @site, edit @machines, edit @operators, now)
+  }
 }
 
 // The machine has said that it's running, in a status that was refused.
@@ -555,12 +549,31 @@ pub fn Plant.believe_running(edit self, id: MachineId, now: MonotonicTime) {
 
   if @machines[id].is_active() { return }
   @machines[id].start_alone()
-  proof sharing_is_mutual(@site)
-  members = group_of(@site, @machines, id)
-  spec started = @machines
-  wind_down(@site, edit @machines, members, now)
-  proof group_is_kept(@site, started, @machines, id)
-  assign(edit @operators, members, none)
+  contain(:started_alone, id, @site, edit @machines, edit @operators, now)
+}
+
+type Fault = tripped | started_alone
+
+// Begins an ordered stop of all that's tied to a machine that has acted by itself. It takes the
+// plant's fields, since the plant's claims don't hold again until it's done.
+inline fn contain(
+  fault: Fault,
+  id: MachineId,
+  site: Site,
+  edit machines: [Machine],
+  edit operators: [Desk?],
+  now: MonotonicTime,
+) {
+  require id < machines.size == site.machines.size and operators.size == machines.size
+
+  proof sharing_is_mutual(site)
+  members = group_of(site, machines, id)
+  spec before = machines
+  wind_down(site, edit machines, members, now)
+  proof group_is_kept(site, before, machines, id)
+
+  // It may have tied together the machines of two desks, and neither has the better claim.
+  if fault is :started_alone { assign(edit operators, members, none) }
 }
 
 // Begins an ordered stop of the machine and all that's tied to it.
