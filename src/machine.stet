@@ -111,6 +111,11 @@ pub spec fn Machine.was_told_to_stop(self, before: Machine) -> Bool {
     }
 }
 
+// Either it had to stop, and was told to with its settings as they were, or it's untouched.
+pub spec fn Machine.was_stopped_if(self, must_stop: Bool, before: Machine) -> Bool {
+  if must_stop { @was_told_to_stop(before) and @values == before.values } else { self == before }
+}
+
 // It goes on as it was but for these values, which a new order carries unless it has them already.
 pub spec fn Machine.was_set_to(self, values: [Level], before: Machine) -> Bool {
   if values == before.values { return self == before }

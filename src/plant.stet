@@ -641,31 +641,55 @@ pub spec fn Plant.is_fed_through(self, id: MachineId) -> Bool {
 pub fn Plant.stop_feed_through(edit self, id: MachineId) {
   require id < @machines.size
   claim every other in 0..@machines.size {
-    if (old self).feeds_through(other, id) {
-      @machines[other].was_told_to_stop((old @machines)[other])
-    } else {
-      @machines[other] == (old @machines)[other]
-    }
+    @machines[other].was_stopped_if((old self).feeds_through(other, id), (old @machines)[other])
   }
 
   claim @operators == old @operators and @locked == old @locked
   claim has_heard_nothing(@machines, old @machines)
 
   if @site.machines[id].kind is not :selector { return }
-  for other in 0..@machines.size {
-    invariant every done in 0..other {
-      if (old self).feeds_through(done, id) {
-        @machines[done].was_told_to_stop((old @machines)[done])
-      } else {
-        @machines[done] == (old @machines)[done]
-      }
+  var takes_feed = List.filled(@feed.size, true)
+  for pipe in @site.pipes_of(id) { takes_feed[pipe] = false }
+  prove every pipe in 0..takes_feed.size { takes_feed[pipe] == not @site.is_on(id, pipe) }
+  prove every other in 0..@machines.size {
+    is_cut_off(@site, @machines, takes_feed, other) == @feeds_through(other, id)
+  }
+
+  stop_dosers(@site, edit @machines, takes_feed)
+}
+
+// It's a doser that's to run, though one of its pipes can't take feed.
+spec fn is_cut_off(site: Site, machines: [Machine], takes_feed: [Bool], id: MachineId) -> Bool {
+  is_doser_to_run(site, machines, id)
+    and any pipe in 0..takes_feed.size { site.is_on(id, pipe) and not takes_feed[pipe] }
+}
+
+// Stops the dosers on each pipe that can't take feed.
+fn stop_dosers(site: Site, edit machines: [Machine], takes_feed: [Bool]) {
+  require machines.size == site.machines.size and takes_feed.size == site.pipe_names.size
+  claim every id in 0..machines.size {
+    machines[id].was_stopped_if(is_cut_off(site, old machines, takes_feed, id), (old machines)[id])
+  }
+
+  claim has_heard_nothing(machines, old machines)
+
+  // A doser gives no air, and counts as dosing until it says that it has stopped.
+  claim every pipe in 0..site.pipe_names.size {
+    is_dosing(site, machines, pipe) == is_dosing(site, old machines, pipe)
+      and has_air(site, machines, pipe) == has_air(site, old machines, pipe)
+  }
+
+  for id in 0..machines.size {
+    invariant every done in 0..id {
+      must_stop = is_cut_off(site, old machines, takes_feed, done)
+      machines[done].was_stopped_if(must_stop, (old machines)[done])
     }
 
-    invariant every rest in other..@machines.size { @machines[rest] == (old @machines)[rest] }
-    invariant has_heard_nothing(@machines, old @machines)
+    invariant every rest in id..machines.size { machines[rest] == (old machines)[rest] }
+    invariant has_heard_nothing(machines, old machines)
 
-    is_feeding = @site.machines[other].kind is :doser and @machines[other].is_driven()
-    if is_feeding and @site.shares_pipe(other, id) { @machines[other].stop() }
+    is_feeding = site.machines[id].kind is :doser and machines[id].is_driven()
+    if is_feeding and site.pipes_of(id).any(pipe => not takes_feed[pipe]) { machines[id].stop() }
   }
 }
 
@@ -704,12 +728,9 @@ pub spec fn Plant.has_advanced(self, id: MachineId, before: Plant, now: Monotoni
 // it's untouched.
 pub spec fn Plant.has_followed_its_air(self, id: MachineId, before: Plant) -> Bool {
   if id >= @machines.size or id >= before.machines.size { return false }
-  if is_doser_to_run(@site, before.machines, id) and is_on_a_still_pipe(@site, @machines, id) {
-    @machines[id].was_told_to_stop(before.machines[id])
-      and @machines[id].values == before.machines[id].values
-  } else {
-    @machines[id] == before.machines[id]
-  }
+  has_lost_its_air =
+    is_doser_to_run(@site, before.machines, id) and is_on_a_still_pipe(@site, @machines, id)
+  @machines[id].was_stopped_if(has_lost_its_air, before.machines[id])
 }
 
 // No doser is to run without air, and each pipe's feed fits what its machines are doing.
@@ -812,12 +833,8 @@ pub fn Plant.advance(edit self, now: MonotonicTime) {
 
 spec fn Plant.has_stopped_if_due(self, id: MachineId, before: Plant, now: MonotonicTime) -> Bool {
   if id >= @machines.size or id >= before.machines.size { return false }
-  if ordered_stop.has_turn_come(before.site, before.machines, before.feed, id, now) {
-    @machines[id].was_told_to_stop(before.machines[id])
-      and @machines[id].values == before.machines[id].values
-  } else {
-    @machines[id] == before.machines[id]
-  }
+  is_due = ordered_stop.has_turn_come(before.site, before.machines, before.feed, id, now)
+  @machines[id].was_stopped_if(is_due, before.machines[id])
 }
 
 fn Plant.stop_those_due(edit self, now: MonotonicTime) {
@@ -864,27 +881,7 @@ pub fn Plant.tend_pipes(edit self, now: MonotonicTime) {
     @feed[pipe] = @feed[pipe].next(is_dosed[pipe], is_blown[pipe], @site.purge_time, now)
   }
 
-  for id in 0..@machines.size {
-    invariant every done in 0..id {
-      if is_doser_to_run(@site, old @machines, done)
-          and is_on_a_still_pipe(@site, old @machines, done) {
-        @machines[done].was_told_to_stop((old @machines)[done])
-      } else {
-        @machines[done] == (old @machines)[done]
-      }
-    }
-
-    invariant every rest in id..@machines.size { @machines[rest] == (old @machines)[rest] }
-    invariant has_heard_nothing(@machines, old @machines)
-
-    is_feeding = @site.machines[id].kind is :doser and @machines[id].is_driven()
-    if is_feeding and @site.pipes_of(id).any(pipe => not is_blown[pipe]) { @machines[id].stop() }
-  }
-
-  prove every pipe in 0..@feed.size {
-    is_dosing(@site, @machines, pipe) == is_dosed[pipe]
-      and has_air(@site, @machines, pipe) == is_blown[pipe]
-  }
+  stop_dosers(@site, edit @machines, is_blown)
 }
 
 fn wind_down(site: Site, edit machines: [Machine], members: [MachineId], now: MonotonicTime) {
