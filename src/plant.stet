@@ -13,6 +13,8 @@ import ./pipes {
 import ./site { Desk, Level, MachineId, PipeId, Setting, Site, sharing_is_mutual }
 
 part plant/handover
+part plant/commands
+part plant/faults
 
 pub table Refusal | label: Str {
   not_yours       | "not-yours"
@@ -101,14 +103,6 @@ spec fn Plant.has_kept_its_air(self, id: MachineId, before: Plant) -> Bool {
   is_on_a_still_pipe(@site, before.machines, id) or not is_on_a_still_pipe(@site, @machines, id)
 }
 
-// Only a blower takes air away, and only from its own pipes.
-spec fn Plant.has_taken_air_only_beside(self, id: MachineId, before: Plant) -> Bool {
-  id < @machines.size and every other in 0..@machines.size {
-    (@site.machines[id].kind is :blower and @site.shares_pipe(other, id))
-      or @has_kept_its_air(other, before)
-  }
-}
-
 pub spec fn Plant.has_only_slowed(self, before: Plant) -> Bool {
   @machines.size == before.machines.size and every id in 0..@machines.size {
     only_slows(before.machines[id].motion, @machines[id].motion)
@@ -148,97 +142,6 @@ proof fn has_one_operator(plant: Plant, chain: [MachineId], count: Int) {
   if count > 0 { has_one_operator(plant, chain, count - 1) }
 }
 
-fn Plant.is_locked_against(self, desk: Desk, id: MachineId) -> Bool {
-  @locked.has(id) and desk is not :barge
-}
-
-spec fn Plant.differs_only_at(self, id: MachineId, before: Plant) -> Bool {
-  @operators == before.operators and every other in 0..@machines.size {
-    other == id
-      or (@machines[other] == before.machines[other]
-        and @locked.has(other) == before.locked.has(other))
-  }
-}
-
-pub spec fn Plant.accepts_set(
-  self,
-  desk: Desk,
-  id: MachineId,
-  at: Size,
-  value: Level,
-  moved_from: Level?,
-) -> Bool {
-  @site.machines.get(id) is some(equipment)
-    and equipment.settings.get(at) is some(setting)
-    and setting.min <= value <= setting.max
-    and @operators[id] == desk
-    and @machines[id].order is not none
-    and (desk is :barge or not @locked.has(id))
-    and @machines[id].values.get(at) is some(current)
-    and (agrees(moved_from, setting, current) or agrees(value, setting, current))
-    and (value == current
-      or equipment.kind is not :selector
-      or not is_on_a_loaded_pipe(@site, @feed, id))
-}
-
-// That one setting has the value, and nothing else about the machine has changed.
-pub spec fn Plant.has_set(self, id: MachineId, at: Size, value: Level, before: Plant) -> Bool {
-  id < @machines.size
-    and @locked.has(id) == before.locked.has(id)
-    and before.machines.get(id) is some(machine)
-    and at < machine.values.size
-    and @machines[id].was_set_to(machine.values.with_item_at(at, value), machine)
-}
-
-// `moved_from` is where the desk's lever stood just before, if that's known.
-pub fn Plant.set(edit self, desk: Desk, id: MachineId, at: Size, value: Level, moved_from: Level?) {
-  require id < @machines.size and at < @site.machines[id].settings.size
-  claim succeeds == (old self).accepts_set(desk, id, at, value, moved_from)
-  claim if fails {
-    identical(self, old self)
-  } else {
-    @has_set(id, at, value, old self) and @differs_only_at(id, old self)
-  }
-
-  claim @has_taken_air_only_beside(id, old self)
-
-  setting = @site.machines[id].settings[at]
-  if not setting.allows(value) { fail Refusal.out_of_range }
-  if @operators[id] != desk { fail Refusal.not_yours }
-  if not @machines[id].is_online() { fail Refusal.offline }
-  if @is_locked_against(desk, id) { fail Refusal.locked }
-  range = window(setting, @machines[id].values[at])
-  if not (range.matches(moved_from) or range.matches(value)) { fail Refusal.unmatched }
-
-  var values = copy @machines[id].values
-  values[at] = value
-
-  // A desk that repeats its levers' positions mustn't keep the machine too busy to hand over.
-  if values == @machines[id].values { return }
-  is_selector = @site.machines[id].kind is :selector
-  if is_selector and not pipes.are_clear(@site, @feed, id) { fail Refusal.loaded }
-  @machines[id].adjust(values)
-}
-
-// Starting a machine makes its pipes run, so the desk has to hold everything on them already.
-pub spec fn Plant.accepts_start(self, desk: Desk, id: MachineId) -> Bool {
-  id < @machines.size
-    and (@machines[id].motion is :running
-      or (@machines[id].motion is :stopped
-        and @machines[id].confirmed_number >= @machines[id].switch_number))
-    and (desk is :barge or not @locked.has(id))
-    and every other in 0..@machines.size {
-      if other == id or @site.shares_pipe(id, other) {
-        @operators[other] == desk
-          and @machines[other].order is not none
-          and @machines[other].motion is not :winding_down(_)
-      }
-    }
-    and if @site.machines[id].kind is :doser and @machines[id].motion is :stopped {
-      @is_ready_for_feed(id)
-    }
-}
-
 spec fn Plant.is_ready_for_feed(self, id: MachineId) -> Bool {
   id < @machines.size
     and not is_on_a_still_pipe(@site, @machines, id)
@@ -247,36 +150,6 @@ spec fn Plant.is_ready_for_feed(self, id: MachineId) -> Bool {
         @machines[other].has_confirmed_its_order()
       }
     }
-}
-
-pub spec fn Plant.has_started(self, id: MachineId, before: Plant) -> Bool {
-  id < @machines.size
-    and @differs_only_at(id, before)
-    and @machines[id].was_started(before.machines[id])
-}
-
-pub fn Plant.start(edit self, desk: Desk, id: MachineId) {
-  require id < @machines.size
-  claim succeeds == (old self).accepts_start(desk, id)
-  claim if fails { identical(self, old self) } else { @has_started(id, old self) }
-
-  if @operators[id] != desk { fail Refusal.not_yours }
-  if @is_locked_against(desk, id) { fail Refusal.locked }
-  for other, machine in @machines {
-    if other != id and not @site.shares_pipe(id, other) { continue }
-    if @operators[other] != desk { fail Refusal.shared_pipe }
-    if not machine.is_online() { fail Refusal.offline }
-    if machine.motion is :winding_down(_) { fail Refusal.stopping }
-  }
-
-  // A stop can't be overtaken before the machine has carried it out.
-  if @machines[id].owes_a_stop() { fail Refusal.stopping }
-  if @machines[id].motion is :stopped {
-    if @site.machines[id].kind is :doser { @check_ready_for_feed(id) }
-    @machines[id].start()
-  }
-
-  @locked.swap_remove(id)
 }
 
 // Fails unless the doser's feed would be carried, and to a pen that's known.
@@ -290,40 +163,6 @@ fn Plant.check_ready_for_feed(self, id: MachineId) {
     is_its_selector = @site.machines[other].kind is :selector and @site.shares_pipe(id, other)
     if is_its_selector and not machine.is_steady() { fail Refusal.busy }
   }
-}
-
-pub fn Plant.may_stop(self, desk: Desk, id: MachineId) -> Bool {
-  require id < @machines.size
-
-  desk is :barge or @operators[id] == desk
-}
-
-pub fn Plant.stop(edit self, desk: Desk, id: MachineId) {
-  require id < @machines.size
-  claim succeeds == (desk is :barge or (old @operators)[id] == desk)
-  claim if fails or (desk is not :barge and (old @locked).has(id)) {
-    identical(self, old self)
-  } else {
-    @machines[id].was_told_to_stop((old @machines)[id])
-  }
-
-  claim @locked.has(id) == (desk is :barge or (old @locked).has(id))
-  claim @differs_only_at(id, old self) and @has_taken_air_only_beside(id, old self)
-
-  if not @may_stop(desk, id) { fail Refusal.not_yours }
-
-  // It has been told already, and another order could undo the crew's change by hand.
-  if @is_locked_against(desk, id) { return }
-  @machines[id].stop()
-  if desk is :barge { @locked.add(id) }
-}
-
-pub fn Plant.unlock(edit self, desk: Desk, id: MachineId) {
-  claim if desk is :barge { succeeds and not @locked.has(id) } else { identical(self, old self) }
-  claim @differs_only_at(id, old self) and @machines == old @machines
-
-  if desk is not :barge { fail Refusal.barge_only }
-  @locked.swap_remove(id)
 }
 
 // The crew has emptied the pipe by hand.
@@ -343,15 +182,6 @@ pub fn Plant.mark_cleared(edit self, desk: Desk, pipe: PipeId) {
   @feed[pipe] = :clear
 }
 
-// It answers an order that was sent, in turn, and has a value in range for each setting.
-pub spec fn Plant.accepts_status(self, id: MachineId, status: Status) -> Bool {
-  if id >= @machines.size { return false }
-  settings = @site.machines[id].settings
-  @machines[id].confirmed_number <= status.number <= (@machines[id].order?.number else 0)
-    and status.values.size == settings.size
-    and every at in 0..settings.size { settings[at].min <= status.values[at] <= settings[at].max }
-}
-
 // If it's part of the ordered stop and was running, it now has its deadline. Otherwise it's
 // untouched.
 spec fn Plant.has_wound_down(
@@ -368,96 +198,6 @@ spec fn Plant.has_wound_down(
   } else {
     @machines[id] == before.machines[id]
   }
-}
-
-pub fn Plant.report(edit self, id: MachineId, status: Status, now: MonotonicTime) {
-  require id < @machines.size
-  spec trips = (old @machines)[id].is_shown_tripped_by(status)
-  spec starts_alone = (old @machines)[id].is_shown_starting_alone_by(status)
-  claim succeeds == (old self).accepts_status(id, status)
-  claim if fails {
-    identical(self, old self)
-  } else {
-    @machines[id].has_heard(status, (old @machines)[id], now)
-  }
-
-  // A machine that trips or starts by itself is told to stop, and all that's tied to it winds down.
-  // No other status affects another machine.
-  claim if succeeds and (trips or starts_alone) {
-    @machines[id].was_told_to_stop((old @machines)[id])
-  }
-
-  claim if succeeds {
-    every other in 0..@machines.size {
-      other == id
-        or @has_wound_down(other, (trips or starts_alone) and @group(id).has(other), old self, now)
-    }
-  }
-
-  // The holder keeps a machine that trips. Nobody holds what's tied to one that starts by itself.
-  claim if succeeds {
-    every other in 0..@machines.size {
-      @operators[other]
-        == if starts_alone and @group(id).has(other) { none } else { (old @operators)[other] }
-    }
-  }
-
-  if not @machines[id].could_confirm(status.number) { fail Refusal.bad_status }
-  if not @site.machines[id].allows(status.values) { fail Refusal.bad_status }
-  before = @machines[id].motion
-  @machines[id].report(status, now)
-
-  if before is :running and not @machines[id].is_active() {
-    contain(:tripped, id, @site, edit @machines, edit @operators, now)
-  } else if before is :stopped and @machines[id].is_active() {
-    contain(:started_alone, id, @site, edit @machines, edit @operators, now)
-  }
-}
-
-// The machine has said that it's running, in a status that was refused.
-pub fn Plant.believe_running(edit self, id: MachineId, now: MonotonicTime) {
-  require id < @machines.size
-  spec starts_alone = (old @machines)[id].motion is :stopped
-  claim if starts_alone {
-    @machines[id].motion is :stopping and @machines[id].was_told_to_stop((old @machines)[id])
-  } else {
-    identical(self, old self)
-  }
-
-  claim every other in 0..@machines.size {
-    is_tied = starts_alone and @group(id).has(other)
-    @operators[other] == (if is_tied { none } else { (old @operators)[other] })
-      and @machines[other].reported_values == (old @machines)[other].reported_values
-      and (other == id or @has_wound_down(other, is_tied, old self, now))
-  }
-
-  if @machines[id].is_active() { return }
-  @machines[id].start_alone()
-  contain(:started_alone, id, @site, edit @machines, edit @operators, now)
-}
-
-type Fault = tripped | started_alone
-
-// Begins an ordered stop of all that's tied to a machine that has acted by itself. It takes the
-// plant's fields, since the plant's claims don't hold again until it's done.
-inline fn contain(
-  fault: Fault,
-  id: MachineId,
-  site: Site,
-  edit machines: [Machine],
-  edit operators: [Desk?],
-  now: MonotonicTime,
-) {
-  require id < machines.size == site.machines.size and operators.size == machines.size
-
-  proof sharing_is_mutual(site)
-  members = group_of(site, machines, id)
-  spec before = machines
-  wind_down(site, edit machines, members, now)
-  proof group_is_kept(site, before, machines, id)
-
-  // It may have tied together the machines of two desks, and neither has the better claim.
-  if fault is :started_alone { assign(edit operators, members, none) }
 }
 
 // Begins an ordered stop of the machine and all that's tied to it.
@@ -486,26 +226,6 @@ pub fn Plant.finish_all(edit self, desk: Desk, now: MonotonicTime) {
   claim every id in 0..@machines.size { @has_wound_down(id, @operators[id] == desk, old self, now) }
 
   wind_down(@site, edit @machines, @held_by(desk), now)
-}
-
-// The rest of its group stops too, since nobody knows what it's doing to their pipes.
-pub fn Plant.lose_machine(edit self, id: MachineId, now: MonotonicTime) {
-  require id < @machines.size
-  spec was_moving = (old @machines)[id].motion is not :stopped
-  claim @machines[id].order is none and @machines[id].motion is not :running
-  claim (old @machines)[id].motion is :running or @machines[id].motion == (old @machines)[id].motion
-  claim @operators == old @operators
-  claim every other in 0..@machines.size {
-    (other == id and (old @machines)[id].motion is not :running)
-      or @has_wound_down(other, was_moving and (old self).group(id).has(other), old self, now)
-  }
-
-  claim every other in 0..@machines.size {
-    other == id or @machines[other].order == (old @machines)[other].order
-  }
-
-  if @machines[id].is_active() { wind_down(@site, edit @machines, @group(id), now) }
-  @machines[id].go_offline()
 }
 
 // The first is a doser that's to run, and the second a selector on one of its pipes.
