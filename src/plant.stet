@@ -1,5 +1,5 @@
 // All the machines, and the rules for who may do what with them. Nothing here waits or reads a
-// clock.
+// clock. This file has the record and the claims that always hold of it, and its parts change it.
 must only panic explicitly
 
 import ./controls { Controls, agrees, window }
@@ -15,6 +15,8 @@ import ./site { Desk, Level, MachineId, PipeId, Setting, Site, sharing_is_mutual
 part plant/handover
 part plant/commands
 part plant/faults
+part plant/winding_down
+part plant/interlocks
 
 pub table Refusal | label: Str {
   not_yours       | "not-yours"
@@ -142,222 +144,6 @@ proof fn has_one_operator(plant: Plant, chain: [MachineId], count: Int) {
   if count > 0 { has_one_operator(plant, chain, count - 1) }
 }
 
-spec fn Plant.is_ready_for_feed(self, id: MachineId) -> Bool {
-  id < @machines.size
-    and not is_on_a_still_pipe(@site, @machines, id)
-    and every other in 0..@machines.size {
-      if @site.machines[other].kind is :selector and @site.shares_pipe(id, other) {
-        @machines[other].has_confirmed_its_order()
-      }
-    }
-}
-
-// Fails unless the doser's feed would be carried, and to a pen that's known.
-fn Plant.check_ready_for_feed(self, id: MachineId) {
-  require id < @machines.size
-  claim succeeds == @is_ready_for_feed(id)
-
-  is_blown = air_by_pipe(@site, @machines)
-  if @site.pipes_of(id).any(pipe => not is_blown[pipe]) { fail Refusal.air }
-  for other, machine in @machines {
-    is_its_selector = @site.machines[other].kind is :selector and @site.shares_pipe(id, other)
-    if is_its_selector and not machine.is_steady() { fail Refusal.busy }
-  }
-}
-
-// The crew has emptied the pipe by hand.
-pub fn Plant.mark_cleared(edit self, desk: Desk, pipe: PipeId) {
-  require pipe < @feed.size
-  claim succeeds == (desk is :barge and not is_dosing(@site, @machines, pipe))
-  claim if fails {
-    identical(self, old self)
-  } else {
-    @feed == (old @feed).with_item_at(pipe, :clear)
-  }
-
-  claim @machines == old @machines and @operators == old @operators
-
-  if desk is not :barge { fail Refusal.barge_only }
-  if dosing_by_pipe(@site, @machines)[pipe] { fail Refusal.dosing }
-  @feed[pipe] = :clear
-}
-
-// If it's part of the ordered stop and was running, it now has its deadline. Otherwise it's
-// untouched.
-spec fn Plant.has_wound_down(
-  self,
-  id: MachineId,
-  is_part: Bool,
-  before: Plant,
-  now: MonotonicTime,
-) -> Bool {
-  if id >= @machines.size or id >= before.machines.size { return false }
-  if is_part and before.machines[id].motion is :running {
-    @machines[id].motion is :winding_down(deadline)
-      and deadline == now + ordered_stop.longest_wait(@site, id)
-  } else {
-    @machines[id] == before.machines[id]
-  }
-}
-
-// Begins an ordered stop of the machine and all that's tied to it.
-pub fn Plant.finish(edit self, desk: Desk, id: MachineId, now: MonotonicTime) {
-  require id < @machines.size
-  claim succeeds == (@operators[id] == desk)
-  claim if fails {
-    identical(self, old self)
-  } else {
-    every other in 0..@machines.size {
-      @has_wound_down(other, (old self).group(id).has(other), old self, now)
-    }
-  }
-
-  claim every other in 0..@machines.size {
-    @operators[other] == desk or @machines[other] == (old @machines)[other]
-  }
-
-  if @operators[id] != desk { fail Refusal.not_yours }
-  members = @group(id)
-  proof has_one_operator(self, members, members.size)
-  wind_down(@site, edit @machines, members, now)
-}
-
-pub fn Plant.finish_all(edit self, desk: Desk, now: MonotonicTime) {
-  claim every id in 0..@machines.size { @has_wound_down(id, @operators[id] == desk, old self, now) }
-
-  wind_down(@site, edit @machines, @held_by(desk), now)
-}
-
-// The first is a doser that's to run, and the second a selector on one of its pipes.
-pub spec fn Plant.feeds_through(self, doser: MachineId, selector: MachineId) -> Bool {
-  max(doser, selector) < @machines.size
-    and is_doser_to_run(@site, @machines, doser)
-    and @site.machines[selector].kind is :selector
-    and @site.shares_pipe(doser, selector)
-}
-
-pub spec fn Plant.is_fed_through(self, id: MachineId) -> Bool {
-  any doser in 0..@machines.size { @feeds_through(doser, id) }
-}
-
-// If the machine is a selector, this stops the dosers on its pipes, since their feed may be going
-// to the wrong pen.
-pub fn Plant.stop_feed_through(edit self, id: MachineId) {
-  require id < @machines.size
-  claim every other in 0..@machines.size {
-    @machines[other].was_stopped_if((old self).feeds_through(other, id), (old @machines)[other])
-  }
-
-  claim @operators == old @operators and @locked == old @locked
-  claim has_heard_nothing(@machines, old @machines)
-
-  if @site.machines[id].kind is not :selector { return }
-  var takes_feed = List.filled(@feed.size, true)
-  for pipe in @site.pipes_of(id) { takes_feed[pipe] = false }
-  prove every pipe in 0..takes_feed.size { takes_feed[pipe] == not @site.is_on(id, pipe) }
-  prove every other in 0..@machines.size {
-    is_cut_off(@site, @machines, takes_feed, other) == @feeds_through(other, id)
-  }
-
-  stop_dosers(@site, edit @machines, takes_feed)
-}
-
-// It's a doser that's to run, though one of its pipes can't take feed.
-spec fn is_cut_off(site: Site, machines: [Machine], takes_feed: [Bool], id: MachineId) -> Bool {
-  is_doser_to_run(site, machines, id)
-    and any pipe in 0..takes_feed.size { site.is_on(id, pipe) and not takes_feed[pipe] }
-}
-
-// Stops the dosers on each pipe that can't take feed.
-fn stop_dosers(site: Site, edit machines: [Machine], takes_feed: [Bool]) {
-  require machines.size == site.machines.size and takes_feed.size == site.pipe_names.size
-  claim every id in 0..machines.size {
-    machines[id].was_stopped_if(is_cut_off(site, old machines, takes_feed, id), (old machines)[id])
-  }
-
-  claim has_heard_nothing(machines, old machines)
-
-  // A doser gives no air, and counts as dosing until it says that it has stopped.
-  claim every pipe in 0..site.pipe_names.size {
-    is_dosing(site, machines, pipe) == is_dosing(site, old machines, pipe)
-      and has_air(site, machines, pipe) == has_air(site, old machines, pipe)
-  }
-
-  for id in 0..machines.size {
-    invariant every done in 0..id {
-      must_stop = is_cut_off(site, old machines, takes_feed, done)
-      machines[done].was_stopped_if(must_stop, (old machines)[done])
-    }
-
-    invariant every rest in id..machines.size { machines[rest] == (old machines)[rest] }
-    invariant has_heard_nothing(machines, old machines)
-
-    is_feeding = site.machines[id].kind is :doser and machines[id].is_driven()
-    if is_feeding and site.pipes_of(id).any(pipe => not takes_feed[pipe]) { machines[id].stop() }
-  }
-}
-
-pub fn Plant.lose_desk(edit self, desk: Desk, now: MonotonicTime) {
-  claim every id in 0..@machines.size {
-    @has_wound_down(id, (old @operators)[id] == desk, old self, now)
-      and @operators[id] == if (old @operators)[id] == desk { none } else { (old @operators)[id] }
-  }
-
-  held = @held_by(desk)
-  wind_down(@site, edit @machines, held, now)
-  assign(edit @operators, held, none)
-}
-
-fn Plant.held_by(self, desk: Desk) -> List<MachineId> {
-  claim every id in 0..@operators.size { result.has(id) == (@operators[id] == desk) }
-
-  var held = List<MachineId>()
-  for id, operator in @operators {
-    if operator == desk { held.push(id) }
-  }
-
-  held
-}
-
-pub spec fn Plant.has_advanced(self, id: MachineId, before: Plant, now: MonotonicTime) -> Bool {
-  if id >= @machines.size or id >= before.machines.size { return false }
-  if ordered_stop.has_turn_come(before.site, before.machines, @feed, id, now) {
-    @machines[id].was_told_to_stop(before.machines[id])
-  } else {
-    @has_followed_its_air(id, before)
-  }
-}
-
-// If it was a running doser, and a pipe of its has no air now, it has been told to stop. Otherwise
-// it's untouched.
-pub spec fn Plant.has_followed_its_air(self, id: MachineId, before: Plant) -> Bool {
-  if id >= @machines.size or id >= before.machines.size { return false }
-  has_lost_its_air =
-    is_doser_to_run(@site, before.machines, id) and is_on_a_still_pipe(@site, @machines, id)
-  @machines[id].was_stopped_if(has_lost_its_air, before.machines[id])
-}
-
-// No doser is to run without air, and each pipe's feed fits what its machines are doing.
-pub spec fn Plant.is_tended(self) -> Bool {
-  (every id in 0..@machines.size {
-    if is_doser_to_run(@site, @machines, id) { not is_on_a_still_pipe(@site, @machines, id) }
-  })
-    and every pipe in 0..@feed.size {
-      @feed[pipe].fits(is_dosing(@site, @machines, pipe), has_air(@site, @machines, pipe))
-    }
-}
-
-pub spec fn Plant.has_timed_purge(self, pipe: PipeId, before: Plant, now: MonotonicTime) -> Bool {
-  pipe < @feed.size
-    and pipe < before.feed.size
-    and @feed[pipe].follows(
-      before.feed[pipe],
-      is_dosing(@site, @machines, pipe),
-      @site.purge_time,
-      now,
-    )
-}
-
 // Nothing has been heard from a machine, and none has come to rest or left it.
 spec fn has_heard_nothing(machines: [Machine], before: [Machine]) -> Bool {
   machines.size == before.size and every id in 0..machines.size {
@@ -366,145 +152,6 @@ spec fn has_heard_nothing(machines: [Machine], before: [Machine]) -> Bool {
       and machines[id].confirmed_number == before[id].confirmed_number
       and machines[id].reported_values == before[id].reported_values
       and (machines[id].order is none) == (before[id].order is none)
-  }
-}
-
-// If it was running, an ordered stop has just taken it in: it has its deadline, or its turn has
-// come already.
-pub spec fn Plant.has_begun_to_stop(
-  self,
-  id: MachineId,
-  before: Plant,
-  now: MonotonicTime,
-) -> Bool {
-  if id >= @machines.size or id >= before.machines.size { return false }
-  if before.machines[id].motion is not :running { return @machines[id].motion is not :running }
-  deadline = now + ordered_stop.longest_wait(@site, id)
-  if now >= deadline or ordered_stop.is_safe_to_stop(@site, @machines, @feed, id, now) {
-    @machines[id].was_told_to_stop(before.machines[id])
-  } else {
-    @machines[id].motion == :winding_down(deadline)
-  }
-}
-
-// Whether `advance` may have something to do, though no message comes.
-pub fn Plant.is_waiting_on_time(self) -> Bool {
-  @machines.any(machine => machine.motion is :winding_down(_))
-    or @feed.any(feed => feed is :purging(_))
-}
-
-// Stops each machine whose turn has come in an ordered stop.
-pub fn Plant.advance(edit self, now: MonotonicTime) {
-  claim every id in 0..@machines.size { @has_advanced(id, old self, now) }
-  claim @operators == old @operators
-  claim has_heard_nothing(@machines, old @machines)
-  claim @is_tended()
-  claim every pipe in 0..@feed.size { @has_timed_purge(pipe, old self, now) }
-  claim every id in 0..@machines.size {
-    if (old @machines)[id].motion is :running
-        and not (@site.machines[id].kind is :doser
-          and is_on_a_still_pipe(@site, old @machines, id)) {
-      @machines[id] == (old @machines)[id]
-    }
-  }
-
-  @tend_pipes(now)
-  spec tended = self
-  @stop_those_due(now)
-  spec stopped = self
-
-  // A stop can only take air away, so tending the pipes again clears no more of them.
-  prove every pipe in 0..@feed.size {
-    is_dosing(@site, @machines, pipe) == is_dosing(@site, tended.machines, pipe)
-      and if has_air(@site, @machines, pipe) { has_air(@site, tended.machines, pipe) }
-  }
-
-  // A blower that has reached its deadline may have cut a purge short.
-  @tend_pipes(now)
-  prove every pipe in 0..@feed.size { (@feed[pipe] is :clear) == (tended.feed[pipe] is :clear) }
-  prove every id in 0..@machines.size {
-    ordered_stop.is_safe_to_stop(@site, old @machines, @feed, id, now)
-      == ordered_stop.is_safe_to_stop(@site, tended.machines, tended.feed, id, now)
-  }
-
-  prove every id in 0..@machines.size {
-    is_on_a_still_pipe(@site, @machines, id) == is_on_a_still_pipe(@site, stopped.machines, id)
-      and if is_on_a_still_pipe(@site, tended.machines, id) {
-        is_on_a_still_pipe(@site, @machines, id)
-      }
-  }
-}
-
-spec fn Plant.has_stopped_if_due(self, id: MachineId, before: Plant, now: MonotonicTime) -> Bool {
-  if id >= @machines.size or id >= before.machines.size { return false }
-  is_due = ordered_stop.has_turn_come(before.site, before.machines, before.feed, id, now)
-  @machines[id].was_stopped_if(is_due, before.machines[id])
-}
-
-fn Plant.stop_those_due(edit self, now: MonotonicTime) {
-  claim every id in 0..@machines.size { @has_stopped_if_due(id, old self, now) }
-  claim has_heard_nothing(@machines, old @machines)
-
-  for id in 0..@machines.size {
-    invariant every done in 0..id { @has_stopped_if_due(done, old self, now) }
-    invariant every rest in id..@machines.size { @machines[rest] == (old @machines)[rest] }
-    invariant has_heard_nothing(@machines, old @machines)
-
-    if ordered_stop.is_due(@site, @machines, @feed, id, now) { @machines[id].stop() }
-  }
-}
-
-// Brings each pipe's feed up to date, and stops each doser that has lost its air. This follows a
-// whole message, and not each machine's part in it, so that a doser that the message itself stops
-// gets just the one order.
-pub fn Plant.tend_pipes(edit self, now: MonotonicTime) {
-  claim @is_tended()
-  claim every id in 0..@machines.size { @has_followed_its_air(id, old self) }
-  claim every pipe in 0..@feed.size { @has_timed_purge(pipe, old self, now) }
-  claim every pipe in 0..@feed.size {
-    is_dosing(@site, @machines, pipe) == is_dosing(@site, old @machines, pipe)
-      and has_air(@site, @machines, pipe) == has_air(@site, old @machines, pipe)
-      and @feed[pipe] == (old @feed)[pipe].next(
-        is_dosing(@site, @machines, pipe),
-        has_air(@site, @machines, pipe),
-        @site.purge_time,
-        now,
-      )
-  }
-
-  claim every id in 0..@machines.size {
-    is_on_a_still_pipe(@site, @machines, id) == is_on_a_still_pipe(@site, old @machines, id)
-  }
-
-  claim @operators == old @operators
-  claim has_heard_nothing(@machines, old @machines)
-
-  is_blown = air_by_pipe(@site, @machines)
-  is_dosed = dosing_by_pipe(@site, @machines)
-  for pipe in 0..@feed.size {
-    @feed[pipe] = @feed[pipe].next(is_dosed[pipe], is_blown[pipe], @site.purge_time, now)
-  }
-
-  stop_dosers(@site, edit @machines, is_blown)
-}
-
-fn wind_down(site: Site, edit machines: [Machine], members: [MachineId], now: MonotonicTime) {
-  require machines.size == site.machines.size
-  claim every id in 0..machines.size {
-    machines[id].values == (old machines)[id].values
-      and machines[id].order == (old machines)[id].order
-      and if members.has(id) and (old machines)[id].motion is :running {
-        machines[id].motion is :winding_down(deadline)
-          and deadline == now + ordered_stop.longest_wait(site, id)
-      } else {
-        machines[id] == (old machines)[id]
-      }
-  }
-
-  for id in 0..machines.size {
-    if members.has(id) {
-      machines[id].wind_down(now + ordered_stop.longest_wait(site, id))
-    }
   }
 }
 
