@@ -4,7 +4,7 @@ must only panic explicitly
 
 import ./controls { Controls, agrees, window }
 import ./groups { group_is_kept, group_of, is_chain }
-import ./machine { Machine, Motion, Status }
+import ./machine { Machine, Status }
 import ./ordered_stop
 import ./pipes {
   Feed, air_by_pipe, dosing_by_pipe, has_air, is_doser_to_run, is_dosing, is_on_a_loaded_pipe,
@@ -82,7 +82,7 @@ pub type Plant {
     }
   }
   // Only `start` starts a machine, and nothing calls off a stop or puts off its deadline.
-  claim every pub method except [start] { @has_only_slowed(old self) }
+  claim every pub method except [start] { @has_started_nothing(old self) }
   // Nobody gets a machine but by taking it over.
   claim every pub method except [take_over] {
     every each in 0..@operators.size {
@@ -105,14 +105,13 @@ spec fn Plant.has_kept_its_air(self, id: MachineId, before: Plant) -> Bool {
   is_on_a_still_pipe(@site, before.machines, id) or not is_on_a_still_pipe(@site, @machines, id)
 }
 
-pub spec fn Plant.has_only_slowed(self, before: Plant) -> Bool {
+// No machine has been started, and no stop has been called off or had its deadline put off.
+pub spec fn Plant.has_started_nothing(self, before: Plant) -> Bool {
   @machines.size == before.machines.size and every id in 0..@machines.size {
-    only_slows(before.machines[id].motion, @machines[id].motion)
+    @machines[id].motion == before.machines[id].motion
+      or before.machines[id].motion is :running
+      or @machines[id].motion is (:stopped | :stopping)
   }
-}
-
-spec fn only_slows(before: Motion, after: Motion) -> Bool {
-  after == before or before is :running or after is (:stopped | :stopping)
 }
 
 pub fn Plant.new(take site: Site) -> Plant {

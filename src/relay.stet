@@ -48,7 +48,7 @@ pub type Relay { pub readonly plant: Plant, panels: [Panel; 3] }
   // Neither a lost client nor the passing of time starts, sets, locks or unlocks a machine, or
   // gives it to a desk.
   claim every pub method except [handle] {
-    @plant.has_only_slowed(old @plant) and every id in 0..@plant.machines.size {
+    @plant.has_started_nothing(old @plant) and every id in 0..@plant.machines.size {
       @plant.machines[id].values == (old @plant).machines[id].values
         and @plant.locked.has(id) == (old @plant).locked.has(id)
         and (@plant.operators[id] is none or @plant.operators[id] == (old @plant).operators[id])
@@ -179,7 +179,7 @@ pub fn Relay.handle(edit self, message: Message, now: MonotonicTime) -> Reply {
         or (desk is :barge and asks_to_stop(command, id))
         or (desk is :barge and command is :stop(_) and @plant.has_followed_its_air(id, old @plant))
         or (command is (:finish(_) | :finish_all)
-          and has_only_moved_on(@plant, old @plant, id, now))
+          and is_untouched_unless_due(@plant, old @plant, id, now))
         or @plant.machines[id] == (old @plant).machines[id]
     }
   }
@@ -220,7 +220,7 @@ pub fn Relay.handle(edit self, message: Message, now: MonotonicTime) -> Reply {
   claim if message is :command(desk, :finish(named)) {
     if (old @plant).operators[named] == desk {
       result is :done and every id in 0..@plant.machines.size {
-        has_finished(@plant, old @plant, id, (old @plant).group(named).has(id), now)
+        stops_in_order_or_runs_on(@plant, old @plant, id, (old @plant).group(named).has(id), now)
       }
     } else {
       result is :refused(_) and identical(@plant, old @plant)
@@ -229,7 +229,7 @@ pub fn Relay.handle(edit self, message: Message, now: MonotonicTime) -> Reply {
 
   claim if message is :command(desk, :finish_all) {
     result is :done and every id in 0..@plant.machines.size {
-      has_finished(@plant, old @plant, id, (old @plant).operators[id] == desk, now)
+      stops_in_order_or_runs_on(@plant, old @plant, id, (old @plant).operators[id] == desk, now)
     }
   }
 
@@ -254,7 +254,7 @@ pub fn Relay.handle(edit self, message: Message, now: MonotonicTime) -> Reply {
   }
 
   // Only `start` starts a machine, and nothing calls off a stop or puts off its deadline.
-  claim if message is not :command(_, :start(_)) { @plant.has_only_slowed(old @plant) }
+  claim if message is not :command(_, :start(_)) { @plant.has_started_nothing(old @plant) }
 
   // A `take` sends no order, so it can't undo a change that the relay has yet to hear of.
   claim if message is :command(_, :take_over(_)) { @plant.machines == (old @plant).machines }
@@ -438,7 +438,7 @@ spec fn follows_from_running(
     is_tied = before.machines[sender].motion is :stopped and group.has(id)
     plant.machines[id].values == before.machines[id].values
       and plant.operators[id] == (if is_tied { none } else { before.operators[id] })
-      and has_finished(plant, before, id, is_tied, now)
+      and stops_in_order_or_runs_on(plant, before, id, is_tied, now)
   }
 }
 
@@ -595,11 +595,11 @@ fn Relay.finish(edit self, desk: Desk, id: MachineId, now: MonotonicTime) {
     identical(self, old self)
   } else {
     @has_kept_desks_and_purges(old self, now) and every other in 0..@plant.machines.size {
-      has_finished(@plant, old @plant, other, (old @plant).group(id).has(other), now)
+      stops_in_order_or_runs_on(@plant, old @plant, other, (old @plant).group(id).has(other), now)
     }
   }
 
-  claim if succeeds { has_only_wound_down(@plant, old @plant, desk, now) }
+  claim if succeeds { is_finish_confined_to(@plant, old @plant, desk, now) }
 
   @plant.finish(desk, id, now)
   @plant.advance(now)
@@ -607,27 +607,34 @@ fn Relay.finish(edit self, desk: Desk, id: MachineId, now: MonotonicTime) {
 
 fn Relay.finish_all(edit self, desk: Desk, now: MonotonicTime) {
   claim every id in 0..@plant.machines.size {
-    has_finished(@plant, old @plant, id, (old @plant).operators[id] == desk, now)
+    stops_in_order_or_runs_on(@plant, old @plant, id, (old @plant).operators[id] == desk, now)
   }
 
   claim @has_kept_desks_and_purges(old self, now)
-  claim has_only_wound_down(@plant, old @plant, desk, now)
+  claim is_finish_confined_to(@plant, old @plant, desk, now)
 
   @plant.finish_all(desk, now)
   @plant.advance(now)
 }
 
-spec fn has_only_wound_down(plant: Plant, before: Plant, desk: Desk, now: MonotonicTime) -> Bool {
-  plant.has_only_slowed(before) and every id in 0..plant.machines.size {
+// A `finish` starts, sets, locks and unlocks nothing. It touches a machine that's locked, or isn't
+// the desk's, only if that was due to stop anyway.
+spec fn is_finish_confined_to(plant: Plant, before: Plant, desk: Desk, now: MonotonicTime) -> Bool {
+  plant.has_started_nothing(before) and every id in 0..plant.machines.size {
     plant.machines[id].values == before.machines[id].values
       and plant.locked.has(id) == before.locked.has(id)
       and ((plant.operators[id] == desk and not before.locked.has(id))
-        or has_only_moved_on(plant, before, id, now))
+        or is_untouched_unless_due(plant, before, id, now))
   }
 }
 
 // It's untouched, unless it was in an ordered stop already and its turn has come.
-spec fn has_only_moved_on(plant: Plant, before: Plant, id: MachineId, now: MonotonicTime) -> Bool {
+spec fn is_untouched_unless_due(
+  plant: Plant,
+  before: Plant,
+  id: MachineId,
+  now: MonotonicTime,
+) -> Bool {
   id < plant.machines.size
     and id < before.machines.size
     and if before.machines[id].motion is :winding_down(_) {
@@ -637,6 +644,7 @@ spec fn has_only_moved_on(plant: Plant, before: Plant, id: MachineId, now: Monot
     }
 }
 
+// It has been told to stop just if the desk's stop counts there, and the barge's has locked it.
 spec fn has_stopped_if_allowed(plant: Plant, before: Plant, desk: Desk, id: MachineId) -> Bool {
   id < plant.machines.size
     and id < before.machines.size
@@ -692,7 +700,9 @@ spec fn runs_on(plant: Plant, before: Plant, id: MachineId) -> Bool {
     and if before.machines[id].motion is :running { plant.machines[id] == before.machines[id] }
 }
 
-spec fn has_finished(
+// An ordered stop has begun, whether for a `finish` or a fault. If the machine was running, it's
+// stopping if it's part of that, and otherwise it's untouched.
+spec fn stops_in_order_or_runs_on(
   plant: Plant,
   before: Plant,
   id: MachineId,
