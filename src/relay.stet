@@ -74,60 +74,57 @@ pub type Reply =
   | undelivered  // A stop is in force, but a machine is offline and gets it only when it's back.
   | refused(Refusal)
 
+// The claims are grouped by topic. Some say exactly what one command does, and others rule out a
+// harm whatever the message. Keep both kinds, since they don't share their mistakes.
 pub fn Relay.handle(edit self, message: Message, now: MonotonicTime) -> Reply {
   require message.fits(@plant.site)
+  spec before = old @plant
 
   // The other claims are about the calls that return, which all do until order numbers run out.
   claim never panics except [machine.Machine.send_order]
   claim terminates
 
-  // A stop from the barge gets through, whatever state the relay is in.
-  claim if message is :command(:barge, :stop(id)) { is_halted(@plant, old @plant, id) }
-  claim if message is :command(:barge, :stop_all) {
-    every id in 0..@plant.machines.size { is_halted(@plant, old @plant, id) }
-  }
+  // ---- Who holds a machine
 
-  // Only the barge lifts a lock, and only by saying so. Only its stop sets one.
+  // Nothing but a `take` gives a desk a machine, and then only one that its own levers match.
   claim every id in 0..@plant.machines.size {
-    if lifts_lock(message, id) and result is :done {
-      not @plant.locked.has(id)
+    if message is :command(desk, :take_over(_)) {
+      @plant.is_fair_handover(id, desk, (old self).controls_of(desk), before)
     } else {
-      @plant.locked.has(id)
-        == ((old @plant).locked.has(id)
-          or (message is :command(:barge, command) and asks_to_stop(command, id)))
+      @plant.operators[id] is none or @plant.operators[id] == before.operators[id]
     }
   }
 
-  claim if message is :command(:barge, :unlock(_) | :unlock_all) { result is :done }
+  // A newcomer's `take` gets the machine's whole group if its levers match, and otherwise nothing.
+  claim if message is :command(desk, :take_over(id)) {
+    if before.operators[id] == desk {
+      result is :done and identical(@plant, before)
+    } else if before.are_matched(before.group(id), (old self).controls_of(desk)) {
+      result is :done and @plant.has_handed_group_to(desk, id, before)
+    } else {
+      result is not :done and identical(@plant, before)
+    }
+  }
 
-  // The shore changes no setting of a machine that the barge has locked, and sends it no order.
-  claim if message is :command(desk, _) and desk is not :barge {
+  // A `take` sends no order, so it can't undo a change that the relay has yet to hear of.
+  claim if message is :command(_, :take_over(_)) { @plant.machines == before.machines }
+
+  // The only other command that changes a holder is that holder's `release`. It gives up just what
+  // it names, and only what's at rest on pipes that are too.
+  claim if message is :command(desk, command) and command is not :take_over(_) {
     every id in 0..@plant.machines.size {
-      if (old @plant).locked.has(id) { @plant.machines[id] == (old @plant).machines[id] }
+      is_released = asks_to_release(command, id) and before.accepts_release(desk, id)
+      @plant.operators[id] == if is_released { none } else { before.operators[id] }
     }
   }
 
-  // Nothing is saved up to be sent when a lock is lifted.
-  claim if message is :command(_, :unlock(_) | :unlock_all) {
-    @plant.machines == (old @plant).machines
-  }
-
-  // A holder's stop gets through too, unless the barge's already has.
-  claim if message is :command(desk, command) {
-    every id in 0..@plant.machines.size {
-      if (old @plant).operators[id] == desk
-          and asks_to_stop(command, id)
-          and not (old @plant).locked.has(id) {
-        @plant.machines[id].was_told_to_stop((old @plant).machines[id])
-      }
-    }
-  }
-
-  // A stop gets a plain `ok` only if each machine that it stops can be told now.
-  claim if message is :command(desk, command) and command is (:stop(_) | :stop_all) {
-    (result is :undelivered) == any id in 0..@plant.machines.size {
-      asks_to_stop(command, id) and is_out_of_reach(old @plant, desk, id)
-    }
+  // A `release` is refused only for a machine that it names and can't give up. It sends no order,
+  // and changes no setting, lock, pipe, lever or request.
+  claim if message is :command(desk, command) and command is (:release(_) | :release_all) {
+    is_refused = command is :release(id) and not before.accepts_release(desk, id)
+    (if is_refused { result is :refused(_) } else { result is :done })
+      and @plant.differs_only_in_operators(before)
+      and identical(@panels, old @panels)
   }
 
   // A desk can't affect a machine that it doesn't hold, except by a stop from the barge, which may
@@ -136,99 +133,14 @@ pub fn Relay.handle(edit self, message: Message, now: MonotonicTime) -> Reply {
     every id in 0..@plant.machines.size {
       @plant.operators[id] == desk
         or (desk is :barge and asks_to_stop(command, id))
-        or (desk is :barge and command is :stop(_) and @plant.has_followed_its_air(id, old @plant))
+        or (desk is :barge and command is :stop(_) and @plant.has_followed_its_air(id, before))
         or (command is (:finish(_) | :finish_all)
-          and is_untouched_unless_due(@plant, old @plant, id, now))
-        or @plant.machines[id] == (old @plant).machines[id]
+          and is_untouched_unless_due(@plant, before, id, now))
+        or @plant.machines[id] == before.machines[id]
     }
   }
 
-  // A `stop` or a `set` that takes a pipe's air away stops its dosers, and nothing else.
-  claim if message is :command(_, :stop(named) | :set(named, _, _)) {
-    every id in 0..@plant.machines.size {
-      id == named or @plant.has_followed_its_air(id, old @plant)
-    }
-  }
-
-  // No desk changes a selector's setting while one of its pipes is loaded.
-  claim if message is :command(_, _) {
-    every id in 0..@plant.machines.size {
-      if @plant.site.machines[id].kind is :selector
-          and is_on_a_loaded_pipe(@plant.site, (old @plant).feed, id) {
-        @plant.machines[id].values == (old @plant).machines[id].values
-      }
-    }
-  }
-
-  // Only a full purge, or the barge's word, clears a loaded pipe.
-  claim every pipe in 0..@plant.feed.size {
-    if message is :command(:barge, :cleared(named)) and named == pipe and result is :done {
-      @plant.feed[pipe] is :clear
-    } else {
-      @plant.feed[pipe] == (old @plant).feed[pipe] or @plant.has_timed_purge(pipe, old @plant, now)
-    }
-  }
-
-  claim if message is :command(desk, :cleared(pipe)) {
-    @plant.machines == (old @plant).machines
-      and (result is :done)
-        == (desk is :barge and not is_dosing(@plant.site, @plant.machines, pipe))
-  }
-
-  // The holder's `finish` begins an ordered stop of just what it names.
-  claim if message is :command(desk, :finish(named)) {
-    if (old @plant).operators[named] == desk {
-      result is :done and every id in 0..@plant.machines.size {
-        stops_in_order_or_runs_on(@plant, old @plant, id, (old @plant).group(named).has(id), now)
-      }
-    } else {
-      result is :refused(_) and identical(@plant, old @plant)
-    }
-  }
-
-  claim if message is :command(desk, :finish_all) {
-    result is :done and every id in 0..@plant.machines.size {
-      stops_in_order_or_runs_on(@plant, old @plant, id, (old @plant).operators[id] == desk, now)
-    }
-  }
-
-  claim if message is :command(desk, :set(id, at, value)) {
-    if (old @plant).accepts_set(desk, id, at, value, (old self).controls_of(desk).lever(id, at)) {
-      result is :done and @plant.has_set(id, at, value, old @plant)
-    } else {
-      result is not :done and identical(@plant, old @plant)
-    }
-  }
-
-  claim if message is :command(_, :bad_set(_, _)) {
-    result is :refused(_) and identical(@plant, old @plant)
-  }
-
-  claim if message is :command(desk, :start(id)) {
-    if (old @plant).accepts_start(desk, id) {
-      result is :done and @plant.has_started(id, old @plant)
-    } else {
-      result is :refused(_) and identical(@plant, old @plant)
-    }
-  }
-
-  // Only `start` starts a machine, and nothing calls off a stop or puts off its deadline.
-  claim if message is not :command(_, :start(_)) { @plant.has_started_nothing(old @plant) }
-
-  // A `take` sends no order, so it can't undo a change that the relay has yet to hear of.
-  claim if message is :command(_, :take_over(_)) { @plant.machines == (old @plant).machines }
-
-  // Of the commands, only `set` changes a setting.
-  claim if message is :command(_, command) and command is not :set(_, _, _) {
-    every id in 0..@plant.machines.size {
-      @plant.machines[id].values == (old @plant).machines[id].values
-    }
-  }
-
-  // A lever that has come adrift from its machine moves nothing until it's back within tolerance.
-  claim if message is :command(desk, _) {
-    every id in 0..@plant.machines.size { @has_moved_in_step(desk, id, old self) }
-  }
+  // ---- Levers and settings
 
   // A desk's levers are where it last said they were, even if that was refused. One whose last
   // value couldn't be read is unknown.
@@ -242,70 +154,157 @@ pub fn Relay.handle(edit self, message: Message, now: MonotonicTime) -> Reply {
     }
   }
 
-  // A `take` is judged by the sender's own levers, and nothing else gives a desk a machine.
-  claim if message is :command(desk, :take_over(id)) {
-    (result is :done)
-        == ((old @plant).operators[id] == desk
-          or (old @plant).are_matched((old @plant).group(id), (old self).controls_of(desk)))
-      and if result is :done { @plant.operators[id] == desk } else { identical(@plant, old @plant) }
-  }
-
-  claim if message is :command(desk, :take_over(id))
-      and result is :done
-      and (old @plant).operators[id] != desk {
-    @plant.has_handed_group_to(desk, id, old @plant)
-  }
-
-  // A `release` gives up just what it names, and only what's at rest on pipes that are too.
-  claim if message is :command(desk, command) and command is (:release(_) | :release_all) {
-    every id in 0..@plant.machines.size {
-      is_released = asks_to_release(command, id) and (old @plant).accepts_release(desk, id)
-      @plant.operators[id] == if is_released { none } else { (old @plant).operators[id] }
-    }
-  }
-
-  claim if message is :command(desk, :release(id)) {
-    if (old @plant).accepts_release(desk, id) { result is :done } else { result is :refused(_) }
-  }
-
-  claim if message is :command(_, :release_all) { result is :done }
-
-  // It sends no order, and changes no setting, lock, pipe, lever or request.
-  claim if message is :command(_, :release(_) | :release_all) {
-    @plant.differs_only_in_operators(old @plant) and identical(@panels, old @panels)
-  }
-
-  // Only a machine's holder can release it, and that gives it to nobody.
-  claim every id in 0..@plant.machines.size {
-    match message {
-      :command(desk, :take_over(_)) =>
-        @plant.is_fair_handover(id, desk, (old self).controls_of(desk), old @plant)
-      :command(desk, :release(_) | :release_all) => @plant.operators[id]
-          == (old @plant).operators[id]
-        or ((old @plant).operators[id] == desk and @plant.operators[id] is none)
-      :command(_, _) => @plant.operators[id] == (old @plant).operators[id]
-      :status(_, _) | :running(_) =>
-        @plant.operators[id] is none or @plant.operators[id] == (old @plant).operators[id]
-    }
-  }
-
-  claim if message is :status(id, status) {
-    if (old @plant).accepts_status(id, status) {
-      result is :done
-        and has_recorded(@plant, old @plant, id, status)
-        and follows_from_status(@plant, old @plant, id, status, now)
+  // A `set` is carried out just when the plant accepts it, and never if its value can't be read.
+  claim if message is :command(desk, :set(id, at, value)) {
+    if before.accepts_set(desk, id, at, value, (old self).controls_of(desk).lever(id, at)) {
+      result is :done and @plant.has_set(id, at, value, before)
     } else {
-      result is :refused(_) and identical(@plant, old @plant)
+      result is not :done and identical(@plant, before)
     }
   }
 
-  // A machine that says it's running is never left on the board as stopped.
+  claim if message is :command(_, :bad_set(_, _)) {
+    result is :refused(_) and identical(@plant, before)
+  }
+
+  // Of the commands, only `set` changes a setting.
+  claim if message is :command(_, command) and command is not :set(_, _, _) {
+    every id in 0..@plant.machines.size { @plant.machines[id].values == before.machines[id].values }
+  }
+
+  // A lever that has come adrift from its machine moves nothing until it's back within tolerance.
+  claim if message is :command(desk, _) {
+    every id in 0..@plant.machines.size { @has_moved_in_step(desk, id, old self) }
+  }
+
+  // ---- Starting
+
+  // A `start` is carried out just when the plant accepts it.
+  claim if message is :command(desk, :start(id)) {
+    if before.accepts_start(desk, id) {
+      result is :done and @plant.has_started(id, before)
+    } else {
+      result is :refused(_) and identical(@plant, before)
+    }
+  }
+
+  // Only `start` starts a machine, and nothing calls off a stop or puts off its deadline.
+  claim if message is not :command(_, :start(_)) { @plant.has_started_nothing(before) }
+
+  // ---- Stopping
+
+  // A stop from the barge gets through, whatever state the relay is in. So does the holder's,
+  // unless the barge's already has.
+  claim if message is :command(desk, command) {
+    every id in 0..@plant.machines.size {
+      is_obeyed = desk is :barge or (before.operators[id] == desk and not before.locked.has(id))
+      if asks_to_stop(command, id) and is_obeyed {
+        @plant.machines[id].was_told_to_stop(before.machines[id])
+      }
+    }
+  }
+
+  // A stop gets a plain `ok` only if each machine that it stops can be told now.
+  claim if message is :command(desk, command) and command is (:stop(_) | :stop_all) {
+    (result is :undelivered) == any id in 0..@plant.machines.size {
+      asks_to_stop(command, id) and is_out_of_reach(before, desk, id)
+    }
+  }
+
+  // The holder's `finish` begins an ordered stop of just what it names.
+  claim if message is :command(desk, :finish(named)) {
+    if before.operators[named] == desk {
+      result is :done and every id in 0..@plant.machines.size {
+        stops_in_order_or_runs_on(@plant, before, id, before.group(named).has(id), now)
+      }
+    } else {
+      result is :refused(_) and identical(@plant, before)
+    }
+  }
+
+  claim if message is :command(desk, :finish_all) {
+    result is :done and every id in 0..@plant.machines.size {
+      stops_in_order_or_runs_on(@plant, before, id, before.operators[id] == desk, now)
+    }
+  }
+
+  // ---- Locks
+
+  // The barge's stop locks a machine, and nothing else does. Only the barge lifts a lock, and only
+  // by saying so.
+  claim every id in 0..@plant.machines.size {
+    is_halted = message is :command(:barge, command) and asks_to_stop(command, id)
+    is_lifted = lifts_lock(message, id) and result is :done
+    @plant.locked.has(id) == ((before.locked.has(id) or is_halted) and not is_lifted)
+  }
+
+  // The barge's `unlock` is never refused, and nothing is saved up to be sent when a lock is
+  // lifted.
+  claim if message is :command(desk, :unlock(_) | :unlock_all) {
+    @plant.machines == before.machines and if desk is :barge { result is :done }
+  }
+
+  // The shore changes no setting of a machine that the barge has locked, and sends it no order.
+  claim if message is :command(desk, _) and desk is not :barge {
+    every id in 0..@plant.machines.size {
+      if before.locked.has(id) { @plant.machines[id] == before.machines[id] }
+    }
+  }
+
+  // ---- Air and feed
+
+  // A `stop` or a `set` that takes a pipe's air away stops its dosers, and nothing else.
+  claim if message is :command(_, :stop(named) | :set(named, _, _)) {
+    every id in 0..@plant.machines.size { id == named or @plant.has_followed_its_air(id, before) }
+  }
+
+  // No desk changes a selector's setting while one of its pipes is loaded.
+  claim if message is :command(_, _) {
+    every id in 0..@plant.machines.size {
+      if @plant.site.machines[id].kind is :selector
+          and is_on_a_loaded_pipe(@plant.site, before.feed, id) {
+        @plant.machines[id].values == before.machines[id].values
+      }
+    }
+  }
+
+  // Only a full purge, or the barge's word, clears a loaded pipe.
+  claim every pipe in 0..@plant.feed.size {
+    if message is :command(:barge, :cleared(named)) and named == pipe and result is :done {
+      @plant.feed[pipe] is :clear
+    } else {
+      @plant.feed[pipe] == before.feed[pipe] or @plant.has_timed_purge(pipe, before, now)
+    }
+  }
+
+  // That word is accepted just when the pipe's dosers have stopped, and it sends no order.
+  claim if message is :command(desk, :cleared(pipe)) {
+    @plant.machines == before.machines
+      and (result is :done)
+        == (desk is :barge and not is_dosing(@plant.site, @plant.machines, pipe))
+  }
+
+  // ---- What a machine says
+
+  // A status that makes sense is recorded and acted on, and any other changes nothing.
+  claim if message is :status(id, status) {
+    if before.accepts_status(id, status) {
+      result is :done
+        and has_recorded(@plant, before, id, status)
+        and follows_from_status(@plant, before, id, status, now)
+    } else {
+      result is :refused(_) and identical(@plant, before)
+    }
+  }
+
+  // A machine that says it's running is never left on the board as stopped, even if it says so in a
+  // status that's refused.
   claim if message is :status(id, status) and status.is_running and result is :done {
     @plant.machines[id].motion is not :stopped
   }
 
   claim if message is :running(id) {
-    @plant.machines[id].motion is not :stopped and follows_from_running(@plant, old @plant, id, now)
+    @plant.machines[id].motion is not :stopped and follows_from_running(@plant, before, id, now)
   }
 
   match message {

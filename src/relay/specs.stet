@@ -20,13 +20,6 @@ spec fn lifts_lock(message: Message, id: MachineId) -> Bool {
 
 // ---- Stops
 
-spec fn is_halted(plant: Plant, before: Plant, id: MachineId) -> Bool {
-  id < plant.machines.size
-    and id < before.machines.size
-    and plant.locked.has(id)
-    and plant.machines[id].was_told_to_stop(before.machines[id])
-}
-
 // The desk may stop it, but it's offline.
 spec fn is_out_of_reach(plant: Plant, desk: Desk, id: MachineId) -> Bool {
   id < plant.machines.size
