@@ -4,7 +4,6 @@ import tasks
 import ./protocol { Message }
 import ./relay { Relay, Reply }
 import ./site { Client, Site }
-import ./view { View }
 
 const max_unsent_size = 64 << 10
 const max_held_size = 16 << 10
@@ -15,7 +14,10 @@ pub shared port Shared = SharedState<Hub>
 // One connection of a client. Only the newest is obeyed, except in a stop from the barge.
 pub data Session { client: Client, id: Int }
 
-pub type SessionError = replaced | too_far_behind
+pub table SessionError | label: Str {
+  replaced             | "replaced"
+  too_far_behind       | "too-far-behind"
+}
 
 data Seat { session_id: Int, unsent_replies: Text = "" }
 
@@ -126,16 +128,19 @@ pub fn wait_for_room(session: Session, has_room: nonblocking fn() -> Bool) {
   }
 }
 
-pub fn latest_view(session: Session, shown: View) -> View {
-  shared_state.read(Shared, hub => shown.next(hub.relay, session.client, Clock.monotonic()))
-}
+pub fn latest_relay() -> Frozen<Relay> { shared_state.read(Shared, hub => hub.relay) }
 
-pub data Update { version: Int, view: View?, replies: Text }
-
-// Waits until there's a reply to send, the relay has changed since `seen_version`, or the view
-// expires. Returns none once the session has ended, or the task is canceled.
-pub fn next_update(session: Session, seen_version: Int, shown: View) -> Update? {
-  timeout = shown.expires_at().map(time => time - Clock.monotonic()) else forever
+// Waits until there's a reply to send, the relay has changed since `seen_version`, or it's
+// `due_at`. Returns the lines that `news_of` makes of the relay, and then the replies, so a desk
+// that has its `ok` has also seen the result. Returns none once the session has ended, or the task
+// is canceled.
+pub fn next_lines(
+  session: Session,
+  edit seen_version: Int,
+  due_at: MonotonicTime?,
+  news_of: nonblocking fn(Relay) -> Text,
+) -> Text? {
+  timeout = due_at.map(time => time - Clock.monotonic()) else forever
   _ = news.derive(session.id).wait_until(timeout, () => {
     shared_state.read(Shared, hub => {
       not hub.is_seated(session)
@@ -146,17 +151,13 @@ pub fn next_update(session: Session, seen_version: Int, shown: View) -> Update? 
 
   if tasks.is_canceled() { return none }
 
-  shared_state.change(Shared, (hub, _) => {
+  (version, relay, replies) = try shared_state.change(Shared, (hub, _) => {
     if not hub.is_seated(session) { return none }
-    is_current = hub.version == seen_version and shown.expires_at() is none
-    Update {
-      version: hub.version,
-      view: if is_current {
-        none
-      } else {
-        shown.next(hub.relay, session.client, Clock.monotonic())
-      },
-      replies: replace(edit hub.seats.at_to_edit(session.client).unsent_replies, ""),
-    }
+    unsent = replace(edit hub.seats.at_to_edit(session.client).unsent_replies, "")
+    (hub.version, hub.relay, unsent)
   })
+
+  if version == seen_version and due_at is none { return replies }
+  seen_version = version
+  news_of(relay) + replies
 }

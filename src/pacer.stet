@@ -22,8 +22,10 @@ pub type Pacer {
 
 pub fn Pacer.new() -> Pacer { Pacer {} }
 
-// Makes the machine's latest order the one that's `sent`, if it may go now.
-pub fn Pacer.follow(edit self, machine: Machine, now: MonotonicTime) {
+// Makes the machine's latest order the one that's `sent`, if it may go now. Returns whether that's
+// a new order, which the caller has to write.
+pub fn Pacer.follow(edit self, machine: Machine, now: MonotonicTime) -> Bool {
+  claim result == (@sent != old @sent)
   claim @sent == old @sent or @sent == machine.order
 
   // A stop goes at once, unless the last order was a stop too. Then it's within half a second.
@@ -44,19 +46,20 @@ pub fn Pacer.follow(edit self, machine: Machine, now: MonotonicTime) {
 
   @unconfirmed.retain(number => number > machine.confirmed_number)
   @next_stop_at = none
-  order = machine.order else return
-  if order == @sent { return }
+  order = machine.order else return false
+  if order == @sent { return false }
 
   if @unconfirmed.size >= max_unconfirmed {
     has_new_stop = not order.is_run and machine.stop_number > (@sent?.number else 0)
-    if not has_new_stop { return }
+    if not has_new_stop { return false }
     if @unconfirmed.size > max_unconfirmed and now < @sent_at + repeat_interval {
       @next_stop_at = @sent_at + repeat_interval
-      return
+      return false
     }
   }
 
   @sent = order
   @sent_at = now
   @unconfirmed.push(order.number)
+  true
 }

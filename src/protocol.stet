@@ -1,5 +1,6 @@
-// Reads the lines that desks and machines send once they've signed in. README.md lists them.
-import ./machine { Status }
+// Reads the lines that desks and machines send once they've signed in, and writes a machine's
+// orders. README.md lists them.
+import ./machine { Order, Status }
 import ./site { Client, Desk, Equipment, Level, MachineId, PipeId, Site }
 
 pub type Command =
@@ -130,4 +131,16 @@ fn parse_status(equipment: Equipment, words: [Str]) -> Status? {
   }
 
   Status { number: try number.to_int(), is_running: motion == "running", values }
+}
+
+pub fn order_line(equipment: Equipment, order: Order) -> Text {
+  action = if order.is_run { "run" } else { "stop" }
+  "order {order.number} {action}{named_values(equipment, order.values)}"
+}
+
+// Each one has a space before it.
+pub fn named_values(equipment: Equipment, values: [Level]) -> Text {
+  var text = ""
+  for at, value in values { text.add(" {equipment.settings[at].name}={value}") }
+  text
 }

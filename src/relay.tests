@@ -1,15 +1,16 @@
 // Plays days on the pretend farm in farm.tests, most of them drawn at random. The farm makes its
 // own checks at every step, and hands its machines every order without going through the pacer.
+import ./board { Board }
 import ./farm { Farm, Fault, Id, Step, Value, farm_after }
 import ./machine { Order }
-import ./sample { Layout, at_second, low_floor_site, sample_site }
+import ./sample { Layout, low_floor_site, sample_site }
 import ./screen { Screen }
 import ./site { SiteFile }
-import ./view { View }
 
 // Returns the words of each line that the desk is shown and that begins with this word.
 fn Farm.shown(self, desk: Desk, first_word: Str) -> List<List<Text>> {
-  lines = View().next(@relay, :desk(desk), at_second(@second)).news_since(View())
+  var board = Board(desk)
+  lines = board.catch_up(@relay).lines()
   lines.map(line => line.words().map(word => "{word}")).filter(words => words[0] == first_word)
 }
 
@@ -197,7 +198,7 @@ test "whatever happens, and however seldom a desk reads, the guides that stand a
   eagerness: Value,
 ) {
   var farm = farm_after(layout, [])
-  var screens = Desk.all.map(desk => Screen { desk })
+  var screens = Desk.all.map(desk => Screen(desk))
   for (step, reluctance) in steps {
     farm.step(step)
     if reluctance > eagerness { continue }
@@ -206,7 +207,7 @@ test "whatever happens, and however seldom a desk reads, the guides that stand a
 }
 
 test "a guide is right for a desk that has gained or lost the machine since it last read" {
-  var farm = Farm(sample_site()), screen = Screen { desk: :shore_1 }
+  var farm = Farm(sample_site()), screen = Screen(:shore_1)
   farm.deliver_everything()
   farm.type_line(:shore_1, "request selector")
   screen.catch_up(farm)
@@ -223,7 +224,7 @@ test "a guide is right for a desk that has gained or lost the machine since it l
 }
 
 test "a released machine's guide lapses, and is sent again if the desk requests it" {
-  var farm = Farm(sample_site()), screen = Screen { desk: :shore_1 }
+  var farm = Farm(sample_site()), screen = Screen(:shore_1)
   farm.deliver_everything()
   for line in ["set selector pen 5", "take selector", "set selector pen 9"] {
     farm.type_line(:shore_1, line)

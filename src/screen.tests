@@ -1,18 +1,19 @@
 // A pretend desk, which checks each line that it's sent against the pretend farm.
+import ./board { Board }
 import ./farm { Farm }
-import ./sample { at_second }
 import ./site { Desk, Level, Setting }
-import ./view { View }
 
 // A desk's program, which keeps each guide for as long as README.md says that it stands.
 pub data Screen {
   desk: Desk,
-  view: View = View(),
+  board: Board,  // the relay's record of what it has shown this desk
   held: Set<Text> = Set(),
   requested: List<Text> = [],
   guides: Map<(Text, Text), Text> = Map(),  // by machine and setting
   pipe_lines: Map<Text, Text> = Map(),
 }
+
+pub fn Screen.new(desk: Desk) -> Screen { Screen { desk, board: Board(desk) } }
 
 fn Screen.hear(edit self, words: [Str]) {
   match words {
@@ -39,9 +40,8 @@ fn Screen.hear(edit self, words: [Str]) {
 }
 
 pub fn Screen.catch_up(edit self, farm: Farm) {
-  latest = @view.next(farm.relay, :desk(@desk), at_second(farm.second))
-  for line in latest.news_since(@view) { @hear(line.words().list()) }
-  @view = latest
+  news = @board.catch_up(farm.relay)
+  for line in news.lines() { @hear(line.words().list()) }
   expect @pipe_lines.values() == farm.pipe_lines()
 
   for id, equipment in farm.site.machines {

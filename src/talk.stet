@@ -4,10 +4,15 @@ import tasks
 import server/auth_throttle
 import server/config
 import server/listener { Connection }
+import ./board { Board }
 import ./hub { Session, SessionError }
-import ./protocol { ParseError }
-import ./site { Client, Site }
-import ./view { View }
+import ./pacer { Pacer }
+import ./plant { Plant }
+import ./protocol
+import ./site { Client, Desk, MachineId, Site }
+
+part talk/desk
+part talk/machine
 
 const max_line_size = 1024  // The longest status that a site can call for is under 800 bytes.
 
@@ -35,66 +40,27 @@ pub fn handle_connection(edit connection: Connection, site: Site, tokens: config
   session = hub.sign_in(client)
   _signed_in = SignedIn { session }
   output = Output { socket: connection.socket, timeout: connection.idle_timeout }
-  var shown = View()
-
-  goodbye = tasks.cancel_when_with(
-    edit shown,
-    () => read_messages(edit connection, site, session),
-    lent => write_updates(output, session, edit lent),
-  ) catch reason {
-    // A shutdown cancels this task, so the listener has to send that `bye`.
-    if listener.is_draining() {
-      output.write_last(sign_out(session, shown) else "")
-      fail reason
-    }
-
-    // Otherwise `:draining` only means that the writer has ended, and canceled the reader.
-    if reason is :draining { "" } else { goodbye_for(reason) }
-  }
-
-  last_lines = sign_out(session, shown).map(unsent => unsent + goodbye) else "bye replaced\n"
-  _ = tasks.all(
-    () => if client is :desk(:barge) { read_late_stops(edit connection, site, session) },
-    () => output.write_last(last_lines),
-  )
-}
-
-// Returns the replies that weren't sent, after a desk's news of their results, or none if the
-// session had already ended.
-fn sign_out(session: Session, shown: View) -> Text? {
-  latest = hub.latest_view(session, shown)
-  replies = try hub.sign_out(session)
-  if replies.is_empty() or session.client is :machine(_) { return replies }
-  news_text(latest, shown) + replies
-}
-
-// Returns the `bye`, if it's the relay that hangs up.
-fn read_messages(edit connection: Connection, site: Site, session: Session) -> Text {
-  loop {
-    line = read_line_in_time(edit connection) catch :too_long {
-      believe_if_running(session, connection.buffered().cut('\n').0)
-      fail listener.EndReason.too_long
-    }
-
-    answer(site, session, line) catch e {
-      return match e {
-        SessionError(:replaced) => "bye replaced\n"
-        SessionError(:too_far_behind) => "bye too-far-behind\n"
-        BadStatus(_) => {
-          believe_if_running(session, line)
-          "bye bad-status\n"
-        }
-      }
-    }
+  match client {
+    :desk(desk) => serve_desk(edit connection, output, site, session, desk)
+    :machine(id) => serve_machine(edit connection, output, site, session, id)
   }
 }
 
-// A machine whose line is refused is about to be lost, and mustn't be left on the board as stopped
-// if it has said otherwise.
-fn believe_if_running(session: Session, line: [u8]) {
-  if session.client is :machine(id) and protocol.says_running(line) {
-    _ = hub.handle(session, :running(id)) catch SessionError(_) { return }
+// Returns the `bye` for a connection whose reader has failed. A shutdown cancels this task, so then
+// it only ends the session and writes what's left, and the listener has to send the `bye`.
+fn goodbye_after(reason: listener.EndReason, output: Output, end_session: fn() -> Text?) -> Text {
+  if listener.is_draining() {
+    output.write_last(end_session() else "")
+    fail reason
   }
+
+  // Otherwise `:draining` only means that the writer has ended, and canceled the reader.
+  if reason is :draining { "" } else { goodbye_for(reason) }
+}
+
+// `unsent` is none if another connection has ended the session already.
+fn last_lines(unsent: Text?, goodbye: Str) -> Text {
+  unsent.map(lines => lines + goodbye) else "bye replaced\n"
 }
 
 // The listener's own timeout doesn't run while the client's system is accepting our output, which
@@ -104,68 +70,16 @@ fn read_line_in_time(edit connection: Connection) -> List<u8> {
   tasks.limit_waits(connection.idle_timeout, () => connection.read_line(max_line_size))
 }
 
-// However the barge's session ended, it may have sent a stop before it knew. So its lines still go
-// to the hub for one more silence limit, and the hub obeys just the stops.
-fn read_late_stops(edit connection: Connection, site: Site, session: Session) {
-  tasks.limit_waits(connection.idle_timeout, () => {
-    loop {
-      connection.mark_idle()
-      line = connection.read_line(max_line_size) catch :too_long {
-        connection.skip_line()
-        continue
-      }
-
-      message = protocol.parse(site, session.client, line) catch _ { continue }
-      _ = hub.handle(session, message) catch SessionError(_) { continue }
-    }
-  }) catch _ {}  // The connection has closed, or its time is up.
-}
-
-data BadStatus {}
-
-fn answer(site: Site, session: Session, line: [u8]) {
-  message = protocol.parse(site, session.client, line) catch e { return refuse(session, e.label) }
-  match hub.handle(session, message) {
-    :done => hub.queue_reply(session, "ok")
-    :noted => hub.queue_reply(session, "ok noted")
-    :undelivered => hub.queue_reply(session, "ok offline")
-    :refused(refusal) => refuse(session, refusal.label)
-  }
-}
-
-// A desk's mistake is only refused, since hanging up would stop its machines. But if a machine
-// makes no sense, the relay no longer knows what it's doing.
-fn refuse(session: Session, reason: Str) {
-  if session.client is :machine(_) { fail BadStatus {} }
-  hub.queue_reply(session, "no {reason}")
-}
-
-// The view goes ahead of the replies, so a desk that has its `ok` has also seen the result.
-fn write_updates(output: Output, session: Session, edit shown: View) {
-  var seen_version = 0
+// Writes until there are no more lines, or the connection breaks.
+fn keep_writing(output: Output, next_lines: fn() -> Text?) {
   loop {
-    // A machine's view holds its orders back by itself, and a stop mustn't wait here.
-    if session.client is :desk(_) { hub.wait_for_room(session, () => output.has_room()) }
-    update = hub.next_update(session, seen_version, shown) else return
-    seen_version = update.version
-    var text = ""
-    if update.view is some(latest) {
-      text = news_text(latest, shown)
-      shown = latest
-    }
-
-    if not output.write(text + update.replies) { break }
+    text = next_lines() else return
+    if not output.write(text) { break }
   }
 
   // Returning ends the session, and the reader may have yet to reach a command that was sent before
   // the connection broke.
   _ = tasks.sleep(1s)
-}
-
-fn news_text(latest: View, shown: View) -> Text {
-  var text = ""
-  for line in latest.news_since(shown) { text.add("{line}\n") }
-  text
 }
 
 data Output { socket: net.ConnId, timeout: Duration }

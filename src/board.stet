@@ -1,64 +1,53 @@
-// Writes the lines that the relay sends unasked. A client's view is all that it should know now,
-// and its connection sends the lines that weren't in the view before.
+// Writes the lines that a desk is sent unasked. Its board is all that it should know now, and its
+// connection sends the lines that weren't on the board before.
 import ./controls { Advice, Controls, Window, window }
-import ./machine { Order }
-import ./pacer { Pacer }
 import ./pipes { air_by_pipe }
 import ./plant { Plant }
+import ./protocol { named_values }
 import ./relay { Panel, Relay }
-import ./site { Client, Desk, Equipment, Level, MachineId }
+import ./site { Desk, Equipment, MachineId }
 
-pub type View {
+// What one connection of a desk has been shown.
+pub type Board {
+  desk: Desk,
   lines: List<Text> = [],
   // For the machines that the desk holds. These lapse when it loses one, so they're kept apart from
   // a request's guides, which then have to be sent even if they read the same.
   holder_guides: List<Text> = [],
   unmatched: Set<(MachineId, Size)> = Set(),  // the levers that either kind of guide says to move
-  // A site can have thousands of pipes, so only those that differ from the last view get a line.
+  // A site can have thousands of pipes, so only those that differ from the last board get a line.
   pipes: List<PipeState> = [],
-  pacer: Pacer = Pacer(),  // for a machine
 }
 
-// What a connection has been shown when it begins.
-pub fn View.new() -> View { View {} }
+pub fn Board.new(desk: Desk) -> Board { Board { desk } }
 
-// Returns the view that follows this one.
-pub fn View.next(self, relay: Relay, client: Client, now: MonotonicTime) -> View {
+// Brings the board up to date, and returns the lines that do the same for the desk.
+pub fn Board.catch_up(edit self, relay: Relay) -> Text {
+  latest = @next(relay)
+  news = new_lines(latest.lines, @lines) + new_lines(latest.holder_guides, @holder_guides)
+  self = latest
+
+  var text = ""
+  for line in news { text.add("{line}\n") }
+  text
+}
+
+fn Board.next(self, relay: Relay) -> Board {
   plant = relay.plant
-  match client {
-    :machine(id) => {
-      var pacer = copy @pacer
-      pacer.follow(plant.machines[id], now)
-      View { lines: order_lines(plant.site.machines[id], pacer.sent), pacer }
-    }
-    :desk(desk) => {
-      board = List.filled_by(plant.machines.size, id => machine_line(plant, id))
-      requests = Desk.all.map(asker => request_line(relay, asker))
-      pipes = pipe_states(plant)
-      var view = View { lines: board + changed_pipe_lines(plant, pipes, @pipes) + requests, pipes }
-      view.guide_newcomer(plant, relay.panel(desk))
-      view.guide_holder(plant, desk, relay.panel(desk).controls, self)
-      view
-    }
-  }
-}
+  machine_lines = List.filled_by(plant.machines.size, id => machine_line(plant, id))
+  requests = Desk.all.map(asker => request_line(relay, asker))
+  pipes = pipe_states(plant)
+  lines = machine_lines + changed_pipe_lines(plant, pipes, @pipes) + requests
 
-// When the next view is due even if the relay doesn't change.
-pub fn View.expires_at(self) -> MonotonicTime? { @pacer.next_stop_at }
-
-pub fn View.news_since(self, before: View) -> List<Text> {
-  new_lines(@lines, before.lines) + new_lines(@holder_guides, before.holder_guides)
+  var board = Board { desk: @desk, lines, pipes }
+  board.guide_newcomer(plant, relay.panel(@desk))
+  board.guide_holder(plant, relay.panel(@desk).controls, self)
+  board
 }
 
 fn new_lines(lines: [Text], before: [Text]) -> List<Text> {
   shown = Set.of(before)
   lines.filter(line => not shown.has(line))
-}
-
-fn order_lines(equipment: Equipment, sent: Order?) -> List<Text> {
-  order = sent else return []
-  action = if order.is_run { "run" } else { "stop" }
-  ["order {order.number} {action}{named_values(equipment, order.values)}"]
 }
 
 fn machine_line(plant: Plant, id: MachineId) -> Text {
@@ -114,7 +103,7 @@ fn request_line(relay: Relay, desk: Desk) -> Text {
 }
 
 // Says which way to move each lever, and then how a `take` would be answered now.
-fn View.guide_newcomer(edit self, plant: Plant, panel: Panel) {
+fn Board.guide_newcomer(edit self, plant: Plant, panel: Panel) {
   wanted = panel.request else return
   members = plant.group(wanted)
   for id in members {
@@ -129,9 +118,9 @@ fn View.guide_newcomer(edit self, plant: Plant, panel: Panel) {
 }
 
 // A lever that matches gets a guide only if the last one that the desk was shown said otherwise.
-fn View.guide_holder(edit self, plant: Plant, desk: Desk, controls: Controls, before: View) {
+fn Board.guide_holder(edit self, plant: Plant, controls: Controls, before: Board) {
   for id, operator in plant.operators {
-    if operator != desk { continue }
+    if operator != @desk { continue }
     for at, guide in guides(plant, id, controls) {
       if guide.advice is not :matched { @unmatched.add((id, at)) }
       if guide.advice is not :matched or before.unmatched.has((id, at)) {
@@ -163,11 +152,4 @@ fn readiness(plant: Plant, members: [MachineId], controls: Controls) -> Text {
   }
 
   "ready"
-}
-
-// Each one has a space before it.
-fn named_values(equipment: Equipment, values: [Level]) -> Text {
-  var text = ""
-  for at, value in values { text.add(" {equipment.settings[at].name}={value}") }
-  text
 }
