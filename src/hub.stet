@@ -5,8 +5,21 @@ import ./protocol { Message }
 import ./relay { Relay, Reply }
 import ./site { Client, Site }
 
-const max_unsent_size = 64 << 10
+// These three limits apply in turn as a desk falls behind.
+//
+// A line that the system has taken can't be skipped any more, so a desk's news and replies wait
+// here while more than this is on its way. At 9600 baud, it's half a second's worth.
+const max_unacked_size = 512
+
+// Replies are never skipped. Once more than this is waiting, they go to the system anyway, since a
+// desk mustn't be dropped for replies that the system would have taken. So this has to stay well
+// under the next limit.
 const max_held_size = 16 << 10
+
+// If more than this is waiting, the client isn't reading its replies as fast as it asks for them.
+// It's dropped as `too-far-behind`, so that they don't fill the relay's memory.
+const max_unsent_size = 64 << 10
+
 const news = tasks.Notify.new()
 
 pub shared port Shared = SharedState<Hub>
@@ -113,12 +126,12 @@ pub fn queue_reply(session: Session, line: Str) {
   })
 }
 
-// Waits until the session's link has room, which nothing announces. It gives up if replies are
-// piling up, since a desk mustn't be dropped for replies that the system would have taken.
-pub fn wait_for_room(session: Session, has_room: nonblocking fn() -> Bool) {
+// Waits until the session's link has room, or too many replies are being held back. Nothing
+// announces an acknowledgment, so this looks every 10 ms.
+pub fn wait_for_room(session: Session, unacked_size: nonblocking fn() -> Int) {
   loop {
     may_write = news.derive(session.id).wait_until(10ms, () => {
-      has_room() or shared_state.read(Shared, hub => {
+      unacked_size() <= max_unacked_size or shared_state.read(Shared, hub => {
         not hub.is_seated(session)
           or hub.seats.at(session.client).unsent_replies.size > max_held_size
       })

@@ -49,13 +49,16 @@ pub fn Pacer.follow(edit self, machine: Machine, now: MonotonicTime) -> Bool {
   order = machine.order else return false
   if order == @sent { return false }
 
-  if @unconfirmed.size >= max_unconfirmed {
-    has_new_stop = not order.is_run and machine.stop_number > (@sent?.number else 0)
-    if not has_new_stop { return false }
-    if @unconfirmed.size > max_unconfirmed and now < @sent_at + repeat_interval {
-      @next_stop_at = @sent_at + repeat_interval
-      return false
-    }
+  // Once the machine has its fill of orders, only a new stop may follow them.
+  is_full = @unconfirmed.size >= max_unconfirmed
+  has_new_stop = not order.is_run and machine.stop_number > (@sent?.number else 0)
+  if is_full and not has_new_stop { return false }
+
+  // So if it has even more, the last that it was sent is a stop already, and this one can wait.
+  repeats_a_stop = @unconfirmed.size > max_unconfirmed
+  if repeats_a_stop and now < @sent_at + repeat_interval {
+    @next_stop_at = @sent_at + repeat_interval
+    return false
   }
 
   @sent = order

@@ -16,10 +16,6 @@ part talk/machine
 
 const max_line_size = 1024  // The longest status that a site can call for is under 800 bytes.
 
-// A line that the system has taken can't be skipped any more, so a desk's news waits while more
-// than this is on its way. At 9600 baud, it's half a second's worth.
-const max_unacked_size = 512
-
 pub fn options(silence_limit: Duration) -> listener.Options {
   listener.Options {
     idle_timeout: silence_limit,
@@ -83,8 +79,6 @@ fn keep_writing(output: Output, next_lines: fn() -> Text?) {
 }
 
 data Output { socket: net.ConnId, timeout: Duration }
-
-fn Output.has_room(self) -> Bool { Net.unacked_bytes(@socket) <= max_unacked_size }
 
 fn Output.write(self, text: Str) -> Bool {
   text.is_empty() or tasks.idle_write_timeout(@timeout, () => Net.write(@socket, text)) is :sent

@@ -49,7 +49,7 @@ fn answer_command(site: Site, session: Session, line: [u8]) {
 fn write_board(output: Output, session: Session, edit board: Board) {
   var seen_version = 0
   keep_writing(output, () => {
-    hub.wait_for_room(session, () => output.has_room())
+    hub.wait_for_room(session, () => Net.unacked_bytes(output.socket))
     hub.next_lines(session, edit seen_version, due_at: none, relay => board.catch_up(relay))
   })
 }
