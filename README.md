@@ -75,7 +75,7 @@ An *ordered stop* ends a meal without leaving feed in the pipes. A machine is `w
 
 1. The dosers are told to stop at once.
 2. A blower stops once its dosers have been stopped for the purge time and its pipes are clear. The barge's `cleared` doesn't shorten the first of those waits.
-3. A selector stops once its blowers have stopped too.
+3. A selector stops once its dosers have been stopped for the purge time and its blowers have stopped.
 
 If a machine doesn't confirm or a pipe doesn't clear, a blower is stopped anyway at the purge time plus 5 s, and a selector 5 s later. That may leave a pipe loaded.
 
